@@ -1,0 +1,144 @@
+// Finds the places where a source names another file.
+import system
+import ./tokens { Language, Token }
+
+// What a reference does with its file.
+pub type Use = include | load | graphic | data_file
+
+// A file's name in a string. `start` and `end` are the string's offsets, with its quotes.
+pub data Reference { use: Use, name: Text, start: Size, end: Size }
+
+// Something that may use a file, though only running the source would tell which.
+pub data Computed { offset: Size, command: Text }
+
+pub data Found { files: List<Reference> = [], computed: List<Computed> = [] }
+
+// A command that takes a file's name, after `skips` other arguments.
+data FileCommand { use: Use, skips: Size = 0 }
+
+fn lilypond_command(name: [u8]) -> FileCommand? {
+  match name {
+    `\include` => FileCommand { use: :include }
+    `\epsfile` | `\image` | "#:epsfile" | "#:image" => FileCommand { use: :graphic, skips: 2 }
+    `\verbatim-file` | "#:verbatim-file" => FileCommand { use: :data_file }
+    else => none
+  }
+}
+
+fn scheme_function(name: [u8]) -> FileCommand? {
+  match name {
+    "load" | "primitive-load" => FileCommand { use: :load }
+    "make-epsfile-markup" | "make-image-markup" | "eps-file->stencil" => {
+      FileCommand { use: :graphic, skips: 2 }
+    }
+    "make-verbatim-file-markup" | "ly:gulp-file" | "ly:gulp-file-utf8" | "ly:find-file"
+        | "open-input-file" | "call-with-input-file" | "with-input-from-file" => {
+      FileCommand { use: :data_file }
+    }
+    else => none
+  }
+}
+
+// These Scheme functions search for files in ways that aren't followed.
+fn changes_the_search(name: [u8]) -> Bool {
+  name is "add-to-load-path" | "load-from-path" | "ly:parse-file" | "chdir"
+    | "ly:parser-append-to-include-path"
+}
+
+// A string that holds one of these commands is code, as for ly:parser-include-string.
+fn holds_file_command(string: [u8]) -> Bool {
+  [`\\include`, `\\epsfile`].any(
+    command => string.contains("{command} ") or string.contains("{command}\\\"")
+  )
+}
+
+type Reader { source: [u8], tokens: List<Token> }
+
+// The references come in the order of their offsets. Fails with `tokens.Unclosed`.
+pub fn find(source: [u8], language: Language) -> Found {
+  reader = Reader { source, tokens: tokens.split(source, language) }
+  var found = Found {}
+  for index in 0..reader.tokens.size { reader.find_file_at(index, edit found) }
+
+  // One command's arguments may hold another command, whose string then comes first.
+  found.files.sort_by(reference => reference.start)
+  found.files.dedup_by(reference => reference.start)
+  found
+}
+
+fn Reader.find_file_at(self, index: Size, edit found: Found) {
+  if @file_command(index) is some(command) {
+    argument = @argument(index, command.skips)
+    if @string(argument) is some(name) {
+      token = @tokens[argument]
+      found.files.push(Reference { use: command.use, name, start: token.start, end: token.end })
+    } else {
+      found.computed.push(@computed(index))
+    }
+  } else if @is_called(index) and changes_the_search(@text(index)) {
+    found.computed.push(@computed(index))
+  } else if @is_scheme(index) and holds_file_command(@text(index)) {
+    found.computed.push(Computed { offset: @tokens[index].start, command: "the code in a string" })
+  }
+}
+
+fn Reader.file_command(self, index: Size) -> FileCommand? {
+  name = @text(index)
+
+  // \image is new to LilyPond, so without an axis after it, it's a variable of the source's own.
+  if name == `\image` and not @is_scheme(index + 1) { return none }
+  if @is_called(index) and scheme_function(name) is some(function) { return function }
+  lilypond_command(name)
+}
+
+// Returns a token's text, which is empty past the last token.
+fn Reader.text(self, index: Size) -> [u8] {
+  token = @tokens.get(index) else return []
+  @source[token.start..token.end]
+}
+
+fn Reader.is_scheme(self, index: Size) -> Bool { @tokens.get(index)?.language == :scheme }
+
+fn Reader.is_called(self, index: Size) -> Bool {
+  @is_scheme(index) and @tokens.get(index - 1)?.kind == :open
+}
+
+// Returns the index of the argument that comes after `skips` others. If there are too few, that's
+// where the list or the source ends.
+fn Reader.argument(self, command: Size, skips: Size) -> Size {
+  var index = @tokens[command].next
+  for _ in 0..skips {
+    if @tokens.get(index) is some(token) and token.kind != :close { index = token.next }
+  }
+
+  index
+}
+
+fn Reader.computed(self, index: Size) -> Computed {
+  Computed { offset: @tokens[index].start, command: @text(index).utf8_lossy() }
+}
+
+// Returns a string's value. Returns none for any other token, or a string with an unknown escape.
+fn Reader.string(self, index: Size) -> Text? {
+  token = try @tokens.get(index)
+  if token.kind != :string { return none }
+
+  var value = List<u8>(), is_escaped = false
+  for byte in @source[token.start + 1..token.end - 1] {
+    if is_escaped {
+      match byte {
+        'n' => value.push('\n')
+        't' => value.push('\t')
+        '\\' | '"' | '\'' => value.push(byte)
+        _ if token.language == :lilypond => value.extend(['\\', byte])
+        else => return none
+      }
+    } else if byte != '\\' {
+      value.push(byte)
+    }
+
+    is_escaped = byte == '\\' and not is_escaped
+  }
+
+  system.decode_file_name(value)
+}

@@ -1,0 +1,50 @@
+fn files_in(source: Str, language: Language = :lilypond) -> Text {
+  find(source, language).files.map(reference => "{reference.use.name} {reference.name}").join(", ")
+}
+
+fn computed_in(source: Str) -> Text {
+  find(source, :lilypond).computed.map(computed => computed.command).join(", ")
+}
+
+test "each way to name a file" {
+  expect files_in(`\include "a.ily" \include #"../b c.ly"`) == "include a.ily, include ../b c.ly"
+  expect files_in(`\markup \epsfile #X #20 #"a.eps"`) == "graphic a.eps"
+  expect files_in("\\markup \\image #Y #(* 2 (size)) % why\n \"a.png\"") == "graphic a.png"
+  expect files_in(`#(markup #:epsfile X 20 "a.eps")`) == "graphic a.eps"
+  expect files_in(`#(eps-file->stencil X 20 "a.eps")`) == "graphic a.eps"
+  expect files_in(`\markup \verbatim-file "a.txt"`) == "data_file a.txt"
+  expect files_in(`#(f #{ \include "a.ily" #})`) == "include a.ily"
+  expect files_in(`(load "a.scm") (ly:gulp-file "b")`, :scheme) == "load a.scm, data_file b"
+}
+
+test "what only looks like a reference" {
+  source = each(
+    `% \include "a"`,
+    `%{ \include "a" %}`,
+    `title = "\\include \"a\""`,
+    `\included "a" \include-all "a" load "a"`,
+    `#(list load "a") #(f #;(load "a"))`,
+    `\markup { \image a b "c" }`,
+  )
+  expect find(source, :lilypond) == Found {}
+}
+
+test "a reference covers its string, and its name is unescaped" {
+  expect find(`\include "a\"b\\c\d" x`, :lilypond).files
+    == [Reference { use: :include, name: `a"b\c\d`, start: 9, end: 20 }]
+}
+
+test "references are in order, and none is found twice" {
+  expect files_in(`\epsfile #X #(load "a") "b"`) == "load a, graphic b"
+  expect files_in(`\epsfile #X \include "a"`) == "graphic a"
+}
+
+test "a name that's computed is noticed" {
+  expect computed_in(`\include \style`) == `\include`
+  expect computed_in(`\include #(string-append root "a.ily")`) == `\include`
+  expect computed_in(`\epsfile #X #20`) == `\epsfile`
+  expect computed_in(`#(f (eps-file->stencil X) "a")`) == "eps-file->stencil"
+  expect computed_in(`#(load "\x41")`) == "load"
+  expect computed_in(`#(add-to-load-path "lib")`) == "add-to-load-path"
+  expect computed_in(`#(ly:parser-include-string "\\include \"a\"")`) == "the code in a string"
+}
