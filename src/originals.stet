@@ -1,0 +1,36 @@
+// Reads the office drive. A source may name any file at all, so paths are plain text here.
+import file_details
+import io
+import system
+
+// Tells one file from another, whatever path, symbolic link or hard link leads to it. Its size and
+// time are part of it, so a file that has been edited is no longer the same one.
+pub type FileId = system.Stat
+
+fn to_path(path: Str) -> Path { system.any_path(path) }
+
+// Returns none if there's no regular file there. It fails if it can't tell, since a search that
+// went on might take another file of the same name.
+pub fn identify(path: Str) -> FileId? {
+  stat = try io.stat(to_path(path))
+  if stat.kind == :file { stat } else { none }
+}
+
+// Returns the absolute path, with no links in it.
+pub fn real_path(path: Str) -> Text { io.real_path(to_path(path)) }
+
+// Fails unless `path` is a folder.
+pub fn real_folder(path: Str) -> Text {
+  real = real_path(path)
+  if io.stat(to_path(real))?.kind != :folder { fail io.error(to_path(path), :not_folder) }
+  real
+}
+
+// Fails unless the file is the one that `id` describes, from before `f` reads it until after.
+pub fn with_file<T: Owned, E>(path: Str, id: FileId, f: fn(io.File) -> T fails E | io.Error) -> T {
+  file = file_details.open_regular_file(to_path(path))
+  if file.stat() != id { fail file.error(:changed) }
+  answer = f(file)
+  if file.stat() != id { fail file.error(:changed) }
+  answer
+}

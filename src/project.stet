@@ -1,0 +1,40 @@
+// What a survey finds: the files that the scores use, and where each reference leads.
+import ./originals { FileId }
+import ./references { Reference }
+import ./tokens { Language }
+
+pub data Project {
+  scores: List<FileId> = [],
+  files: Map<FileId, Original> = Map(),
+  problems: Set<Problem> = Set(),
+}
+
+pub data Original {
+  path: Text,  // absolute, with no links in it
+  name: Text,  // the name by which it was first reached, which may be a link's
+  content: Content,
+}
+
+pub type Content = source(Source) | graphic | other
+
+pub data Source { bytes: List<u8>, language: Language, links: List<Link> }
+
+pub data Link { reference: Reference, target: Target }
+
+pub type Target =
+  | file(FileId)
+  | built_in    // one of LilyPond's own files
+  | unresolved  // A Problem says why.
+
+// A reference that can't be carried over into the new folder.
+pub data Problem { source: FileId, line: Int, trouble: Trouble }
+
+pub type Trouble = missing(name: Text) | ambiguous(name: Text) | computed(command: Text)
+
+pub fn Trouble.message(self) -> Text {
+  match self {
+    :missing(name) => "\"{name}\" isn't anywhere in the search order"
+    :ambiguous(name) => "\"{name}\" leads to different files, depending on what includes this one"
+    :computed(command) => "can't tell what {command} uses without running it"
+  }
+}

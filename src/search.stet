@@ -1,0 +1,59 @@
+// Where a reference is looked for, and in what order.
+import ./references { Reference }
+import ./tokens { Language }
+
+pub data SearchOrder {
+  folders: List<Text> = [],
+  relative_includes: Bool = true,  // as LilyPond's option of that name
+}
+
+// Where a reference stands. LilyPond is taken to run in the score's folder.
+pub data Origin { score_folder: Text, source_folder: Text, language: Language }
+
+// Returns the paths that the reference may mean. It reaches the first one that's a file.
+pub fn SearchOrder.candidates(self, reference: Reference, origin: Origin) -> List<Text> {
+  if reference.name.starts_with("/") { return [reference.name] }
+
+  looks_beside_source = match reference.use {
+    :include => @relative_includes
+    :load => origin.language == :scheme
+    :graphic | :data_file => false
+  }
+
+  var folders = List<Text>()
+  if looks_beside_source { folders.push(origin.source_folder) }
+  folders.push_unique(origin.score_folder)
+  folders.extend(@folders)
+  folders.map(folder => join(folder, reference.name))
+}
+
+// The files that come with LilyPond, which every engraver has. They're searched last.
+pub const built_in_files: List<Text> = """
+  arabic articulate bagpipe base-tkit catalan chord-modifiers-init chord-repetition-init
+  context-mods-init declarations-init deutsch drumpitch-init dynamic-scripts-init english
+  engraver-init espanol event-listener festival grace-init graphviz-init gregorian guile-debugger
+  hel-arabic init italiano lilypond-book-preamble makam midi-init music-functions-init nederlands
+  norsk paper-defaults-init performer-init persian piano-tkit portugues predefined-fretboards-init
+  predefined-guitar-fretboards predefined-guitar-ninth-fretboards predefined-mandolin-fretboards
+  predefined-ukulele-fretboards property-init satb scale-definitions-init scheme-sandbox
+  script-init spanners-init ssaattbb staff-tkit string-tunings-init suomi svenska swing
+  text-replacements titling-init toc-init turkish-makam vlaams vocal-tkit voice-tkit
+  """.words()
+  .map(stem => "{stem}.ly")
+
+pub fn join(folder: Str, name: Str) -> Text {
+  if name.starts_with("/") { name } else { "{folder.trim_suffix("/")}/{name}" }
+}
+
+pub fn folder_of(path: Str) -> Str {
+  match path.cut_last('/') {
+    (_, none) => "."
+    ("", _) => "/"
+    (folder, _) => folder
+  }
+}
+
+pub fn name_of(path: Str) -> Str { path.cut_last('/').1 else path }
+
+expect folder_of("a.ly") == "." and folder_of("/a.ly") == "/" and folder_of("a/b/c.ly") == "a/b"
+expect join("/", "a") == "/a" and join("a", "../b") == "a/../b" and join("a", "/b") == "/b"

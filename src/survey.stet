@@ -1,0 +1,158 @@
+// Follows every reference from the scores, to find the files that they really use.
+import io
+import ./originals { FileId }
+import ./project { Content, Link, Original, Problem, Project, Source, Target, Trouble }
+import ./references { Found, Reference }
+import ./search { Origin, SearchOrder }
+import ./tokens { Language }
+
+// A source that can't be made sense of.
+pub data BadSource { path: Text, line: Int, message: Text }
+
+// One source may be reached in several ways, and its references are followed for each of them.
+data Visit { source: FileId, origin: Origin }
+
+// A source is only read once.
+data Scanned { found: Found, line_starts: List<Size> }
+
+type Survey {
+  order: SearchOrder,
+  project: Project = Project {},
+  scanned: Map<FileId, Scanned> = Map(),
+}
+
+pub fn survey(scores: [Text], order: SearchOrder) -> Project {
+  // If a drive isn't mounted, the search would quietly take a file from a later folder.
+  folders = order.folders.map(folder => originals.real_folder(folder))
+  var work = Survey { order: SearchOrder { ..order, folders } }
+  for score in scores { work.follow_score(score) }
+  work.project
+}
+
+fn Survey.follow_score(edit self, path: Str) {
+  real = originals.real_path(path)
+  score = originals.identify(real) else fail io.Error { path, reason: :not_file }
+  @add(score, path, :other)
+  @project.scores.push_unique(score)
+
+  folder = originals.real_path(search.folder_of(path))
+  origin = Origin { score_folder: folder, source_folder: folder, language: :lilypond }
+  var waiting = Deque<Visit>(), visited = Set<Visit>()
+  waiting.push_back(Visit { source: score, origin })
+  while waiting.pop_front() is some(visit) {
+    if visited.add(visit) { @visit(visit, edit waiting) }
+  }
+}
+
+fn Survey.add(edit self, id: FileId, path: Str, take content: Content) {
+  if @project.files.has(id) { return }
+  @project.files[id] = Original {
+    path: originals.real_path(path),
+    name: search.name_of(path),
+    content,
+  }
+}
+
+fn Survey.visit(edit self, visit: Visit, edit waiting: Deque<Visit>) {
+  found = @scan(visit.source, visit.origin.language)
+  var links = List<Link>()
+  for reference in found.files {
+    links.push(Link { reference, target: @follow(reference, visit, edit waiting) })
+  }
+
+  @record_links(visit.source, links)
+  for computed in found.computed {
+    @report(visit.source, computed.offset, :computed(computed.command))
+  }
+}
+
+fn Survey.scan(edit self, id: FileId, language: Language) -> Found {
+  edit file = @project.files[id]
+  if file.content is :source(source) {
+    if source.language == language { return @scanned[id].found }
+    fail BadSource { path: file.path, line: 1, message: "it's used as both LilyPond and Scheme" }
+  }
+
+  bytes = originals.with_file(file.path, id, opened => opened.read_all())
+  line_starts = find_line_starts(bytes)
+
+  // No reference would be found in UTF-16, so it would seem to need nothing.
+  if bytes.find(0) is some(offset) {
+    line = line_at(line_starts, offset)
+    fail BadSource { path: file.path, line, message: "it isn't plain text, so save it as UTF-8" }
+  }
+
+  found = references.find(bytes, language) catch unclosed {
+    line = line_at(line_starts, unclosed.offset)
+    fail BadSource { path: file.path, line, message: "a string, comment or expression never ends" }
+  }
+
+  file.content = :source(Source { bytes, language, links: [] })
+  @scanned[id] = Scanned { found, line_starts }
+  found
+}
+
+fn find_line_starts(bytes: [u8]) -> List<Size> {
+  var starts: List<Size> = [0]
+  for offset, byte in bytes {
+    if byte == '\n' { starts.push(offset + 1) }
+  }
+
+  starts
+}
+
+fn line_at(line_starts: [Size], offset: Size) -> Int {
+  line_starts.partition_point(start => start <= offset)
+}
+
+fn Survey.follow(
+  edit self,
+  reference: Reference,
+  from: Visit,
+  edit waiting: Deque<Visit>,
+) -> Target {
+  for path in @order.candidates(reference, from.origin) {
+    id = originals.identify(path) else continue
+    @add(id, path, if reference.use == :graphic { :graphic } else { :other })
+    if reference.use is :include | :load {
+      // If the file is a link, its own references start from beside the link.
+      origin = Origin {
+        score_folder: from.origin.score_folder,
+        source_folder: originals.real_path(search.folder_of(path)),
+        language: if reference.use == :load { :scheme } else { :lilypond },
+      }
+
+      waiting.push_back(Visit { source: id, origin })
+    }
+
+    return :file(id)
+  }
+
+  if reference.use == :include and search.built_in_files.has(reference.name) { return :built_in }
+  @report(from.source, reference.start, :missing(reference.name))
+  :unresolved
+}
+
+// A source has only one copy, so each of its references has to lead to the same file on each visit.
+fn Survey.record_links(edit self, id: FileId, take links: List<Link>) {
+  :source(source) = edit @project.files[id].content else panic("a source is scanned first")
+  if source.links.is_empty() {
+    source.links = links
+    return
+  }
+
+  var ambiguous = List<Reference>()
+  for index, edit earlier in source.links {
+    target = links[index].target
+    if earlier.target == target { continue }
+    if earlier.target != :unresolved and target != :unresolved { ambiguous.push(earlier.reference) }
+    earlier.target = :unresolved
+  }
+
+  for reference in ambiguous { @report(id, reference.start, :ambiguous(reference.name)) }
+}
+
+fn Survey.report(edit self, source: FileId, offset: Size, take trouble: Trouble) {
+  line = line_at(@scanned[source].line_starts, offset)
+  @project.problems.add(Problem { source, line, trouble })
+}

@@ -1,0 +1,97 @@
+import file_details
+import system { FakeDisk }
+import ./drive { put, symlink }
+
+with Fs, Disk, FileInfo, FileControl = FakeDisk.new()
+
+fn paths_used(order: SearchOrder = SearchOrder {}) -> List<Text> {
+  found = survey(["/job/score.ly"], order)
+  expect found.problems.is_empty()
+  found.files.map((_, file) => file.path)
+}
+
+fn troubles(scores: [Text]) -> List<(Int, Trouble)> {
+  survey(scores, SearchOrder {}).problems.map(problem => (problem.line, problem.trouble))
+}
+
+test "an include is looked for beside its source, beside the score, and then in each folder" {
+  put("/job/score.ly", `\include "parts/violin.ily"`)
+  put("/job/parts/violin.ily", `\include "style.ily"`)
+  put("/first/unused.ily", "")
+  for folder in ["/second", "/first", "/job", "/job/parts"] {
+    put("{folder}/style.ily", "")
+    expect paths_used(SearchOrder { folders: ["/first", "/second"] })
+      == ["/job/score.ly", "/job/parts/violin.ily", "{folder}/style.ily"]
+  }
+
+  expect paths_used(SearchOrder { relative_includes: false })[2] == "/job/style.ily"
+}
+
+test "a graphic isn't looked for beside its source, and Scheme loads Scheme from beside it" {
+  put("/job/score.ly", `\include "/house/style.ily"`)
+  put("/house/style.ily", `\epsfile #X #9 "logo.eps" #(load "code/a.scm")`)
+  put("/job/code/a.scm", `(load "b.scm")`)
+  for path in [
+    "/house/logo.eps", "/job/logo.eps", "/house/code/a.scm", "/job/code/b.scm", "/job/b.scm",
+  ] {
+    put(path, "")
+  }
+
+  expect paths_used()[2..] == ["/job/logo.eps", "/job/code/a.scm", "/job/code/b.scm"]
+}
+
+test "a file counts once, by whatever path or link, and a cycle ends" {
+  put(
+    "/job/score.ly",
+    `\include "a.ily" \include "../job/./a.ily" \include "soft.ily" \include "hard.ily"`,
+  )
+  put("/job/a.ily", `\include "here/a.ily" \include "score.ly"`)
+  symlink("/job/soft.ily", "a.ily")
+  symlink("/job/here", "/job")
+  file_details.make_hard_link("/job/a.ily", "/job/hard.ily")
+  expect paths_used() == ["/job/score.ly", "/job/a.ily"]
+}
+
+test "two dots after a link go up from where it leads" {
+  put("/job/score.ly", `\include "house/../a.ily"`)
+  for path in ["/job/a.ily", "/office/a.ily", "/office/house/b.ily"] { put(path, "") }
+  symlink("/job/house", "/office/house")
+  expect paths_used()[1] == "/office/a.ily"
+}
+
+test "what can't be followed is a problem, unless it comes with LilyPond" {
+  put("/job/score.ly", "\\include \"english.ly\"\n\\include \"gone.ily\"\n\\include \\name")
+  expect troubles(["/job/score.ly"]) == [(2, :missing("gone.ily")), (3, :computed(`\include`))]
+}
+
+test "a reference that leads to a different file for each score is a problem" {
+  put("/house/style.ily", `\include "local.ily"`)
+  for folder in ["/a", "/b"] {
+    put("{folder}/score.ly", `\include "/house/style.ily"`)
+    put("{folder}/local.ily", "")
+  }
+
+  expect troubles(["/a/score.ly", "/b/score.ly"]) == [(1, :ambiguous("local.ily"))]
+}
+
+test "a search folder that's missing, or a file that can't be read, isn't passed over" {
+  put("/job/score.ly", `\include "a.ily"`)
+  for path in ["/first/a.ily", "/second/a.ily"] { put(path, "") }
+  expect paths_used(SearchOrder { folders: ["/gone", "/second"] }) fails io.Error {
+    reason: :missing,
+    ..,
+  }
+
+  Fs.denied = ["/first/a.ily"]
+  expect paths_used(SearchOrder { folders: ["/first", "/second"] }) fails io.Error {
+    reason: :denied,
+    ..,
+  }
+}
+
+test "a source that can't be made sense of is refused" {
+  put("/job/score.ly", each("a\n\"b\n", "a\n\\\0i\0"))
+  expect paths_used() fails BadSource { line: 2, .. }
+  put("/job/score.ly", `#(load "score.ly")`)
+  expect paths_used() fails BadSource { line: 1, .. }
+}
