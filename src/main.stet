@@ -1,23 +1,28 @@
 import cli
 import io
-import printf
 import system
+import ./plan { Plan }
+import ./report
 import ./search { SearchOrder }
 import ./survey
 
 // Gathers LilyPond scores, and the includes, graphics and fonts that they use, into one new folder.
 data Options {
   scores: Scores,
+  to: cli.File,                // the folder to make, which mustn't exist yet
   search: List<cli.File>,      // look here for includes and graphics, in the order given
   no_relative_includes: Bool,  // don't look beside the including file first
 }
 
 type Scores = List<cli.File> where it.size > 0
 
-Options is cli.Cli { scores as "SCORE", search as "-I --search FOLDER" }
+Options is cli.Cli {
+  scores as "SCORE", to as "--to FOLDER", search as "-I --search FOLDER"
+}
 
 const exit_refused: u8 = 1
 const exit_bad_input: u8 = 2
+const exit_not_written: u8 = 3
 
 fn stop(exit_code: u8, message: Str) -> u8 {
   io.report(exit_code, "gather: {system.unquoted_line(message)}")
@@ -37,11 +42,10 @@ fn main() -> u8 {
     }
   }
 
-  for _, file in project.files { Console.print(printf.replace_control_chars(file.path)) }
-  for problem in project.problems {
-    path = project.files[problem.source].path
-    io.print_error("{path}:{problem.line}: {problem.trouble.message()}")
+  plan = Plan(project)
+  io.write_stdout(report.preview(plan, options.to.text())) catch e {
+    return stop(exit_not_written, "the preview was lost: {e.unquoted()}")
   }
 
-  if project.problems.is_empty() { 0 } else { exit_refused }
+  if plan.project.problems.is_empty() { 0 } else { exit_refused }
 }

@@ -17,16 +17,37 @@ fn with_office(scene: fn()) {
   scenarios.run(main, autostart: false, files: files, scene)
 }
 
-test "the files that a score uses are listed" with scenarios {
+const job = "/job/score.ly -I /house --to sent"
+
+const job_preview = """
+  To copy into sent (5 files, 169 B):
+    score.ly               from /job/score.ly
+    style.ily              from /house/style.ily
+    viola-notes.ily        from /job/viola/notes.ily
+    cello-notes.ily        from /job/cello/notes.ily
+    graphics/our logo.eps  from /art/our logo.eps
+
+  """
+
+test "the preview shows where each file goes" with scenarios {
   with_office(() => {
-    expect run_command("/job/viola/notes.ily -I /house")
-      == CommandResult { stdout: "/job/viola/notes.ily\n/house/style.ily\n/art/our logo.eps\n" }
+    expect run_command(job) == CommandResult { stdout: job_preview }
+  })
+}
+
+test "the preview shows what can't be followed" with scenarios {
+  with_office(() => {
+    outcome = run_command("/job/score.ly --to sent")
+    expect outcome.exit_code == 1
+    expect outcome.stdout.contains(
+      `/job/score.ly:1: "style.ily" isn't anywhere in the search order`
+    )
   })
 }
 
 test "a score that can't be read is reported" with scenarios {
   with_office(() => {
-    expect run_command("gone.ly")
+    expect run_command("gone.ly --to sent")
       == CommandResult { exit_code: 2, stderr: "gather: gone.ly: no such file or folder\n" }
   })
 }

@@ -21,10 +21,10 @@ expect_text() {
 printf '%s\n' '\include "style.ily"' > score.ly
 mkdir house
 : > house/style.ily
-expect_exit 0 "$PROGRAM" score.ly -I house
+expect_exit 0 "$PROGRAM" score.ly -I house --to sent
 expect_text out house/style.ily
 
-expect_exit 2 "$PROGRAM" missing
+expect_exit 2 "$PROGRAM" missing --to sent
 expect_text err 'no such file or folder'
 
 expect_exit 0 "$PROGRAM" --help

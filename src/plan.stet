@@ -1,0 +1,65 @@
+// Lays out the new folder. Every source goes at its top, so a reference means the same whether
+// LilyPond starts from the score's folder or from the including file's, and never needs a `..`.
+import unicode
+import ./naming { Wish }
+import ./originals { FileId }
+import ./project { Content, Project }
+import ./search
+
+pub table Folder | prefix: Str {
+  top            | ""
+  graphics       | "graphics/"
+}
+
+pub data Place { folder: Folder, name: Text }
+
+// The path from the top of the new folder. Copies are saved by it, and references use it.
+pub fn Place.path(self) -> Text {
+  claim any prefix in ["", "graphics/"] { result.bytes == prefix.bytes + @name.bytes }
+
+  @folder.prefix + @name
+}
+
+pub type Plan { pub readonly project: Project, pub readonly places: Map<FileId, Place> }
+  // Each file has exactly one place.
+  claim @places.keys() == @project.files.keys()
+  // No place is outside the new folder.
+  claim every _, place in @places { naming.is_plain(place.name.bytes) }
+  // Different files have different names, even on a disk that ignores case.
+  claim every id, place in @places {
+    every other_id, other in @places {
+      if id != other_id { unicode.name_key(place.name) != unicode.name_key(other.name) }
+    }
+  }
+
+pub fn Plan.new(take found: Project) -> Plan {
+  claim identical(result.project, old found)
+
+  ids = found.files.keys()
+  names = naming.choose(ids.map(id => wish_of(found, id)), reserved_names())
+  var places = Map<FileId, Place>()
+  for index, id in ids {
+    invariant places.keys() == ids[..index]
+    invariant every i in 0..index { places.get(ids[i])?.name == names[i] }
+
+    places[id] = Place { folder: folder_for(found.files[id].content), name: names[index] }
+  }
+
+  Plan { project: found, places }
+}
+
+fn wish_of(found: Project, id: FileId) -> Wish {
+  file = found.files[id]
+  folder = search.name_of(search.folder_of(file.path))
+  Wish { name: file.name, folder, is_score: found.scores.has(id) }
+}
+
+// A copy with the name of one of LilyPond's own files would be found in its place.
+fn reserved_names() -> List<Text> { search.built_in_files + ["graphics"] }
+
+fn folder_for(content: Content) -> Folder {
+  match content {
+    :source(_) | :other => :top
+    :graphic => :graphics
+  }
+}
