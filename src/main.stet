@@ -1,10 +1,28 @@
+// gather SCORE... --to FOLDER
+//
+// Surveys the scores, prints the plan, and makes the folder once the user agrees.
 import cli
+import error
+import file_details
+import file_trees
 import io
 import system
 import ./plan { Plan }
 import ./report
+import ./saving
 import ./search { SearchOrder }
 import ./survey
+
+// The originals are never touched: the only write makes a new folder, and replaces nothing.
+claim never uses files except [
+  files.read,
+  file_trees.save_tree_with,
+  file_trees.TreeWriter.add_file,
+]
+
+claim before file_trees.save_tree_with(_, tree, _) {
+  not tree.replace_target and not tree.allow_empty_target
+}
 
 // Gathers LilyPond scores, and the includes, graphics and fonts that they use, into one new folder.
 data Options {
@@ -12,40 +30,114 @@ data Options {
   to: cli.File,                // the folder to make, which mustn't exist yet
   search: List<cli.File>,      // look here for includes and graphics, in the order given
   no_relative_includes: Bool,  // don't look beside the including file first
-}
+  preview: Bool,               // only show the plan
+  yes: Bool,                   // copy without asking
+} where not (preview and yes), "--preview and --yes can't both be given"
 
 type Scores = List<cli.File> where it.size > 0
 
 Options is cli.Cli {
-  scores as "SCORE", to as "--to FOLDER", search as "-I --search FOLDER"
+  scores as "SCORE",
+  to as "--to FOLDER",
+  search as "-I --search FOLDER",
+  preview as "-n --preview",
+  yes as "-y --yes"
 }
 
-const exit_refused: u8 = 1
-const exit_bad_input: u8 = 2
-const exit_not_written: u8 = 3
-
-fn stop(exit_code: u8, message: Str) -> u8 {
-  io.report(exit_code, "gather: {system.unquoted_line(message)}")
+// Why a run ended without making the folder.
+table Reason  | exit_code: u8 {
+  refused     | 1
+  bad_input   | 2
+  not_written | 3
 }
+
+data Stop { reason: Reason, message: Text }
 
 fn main() -> u8 {
   options = cli.read<Options>("gather") catch e { return cli.report(e) }
+  run(options) catch stop {
+    return io.report(stop.reason.exit_code, "gather: {system.unquoted_line(stop.message)}")
+  }
+
+  0
+}
+
+fn run(options: Options) {
+  claim if options.preview { file_trees.save_tree_with never called }
+  claim before file_trees.save_tree_with(_, _, _) { options.yes or user_agrees returned true }
+  claim before saving.save(saved, _) { show_preview(plan: saved) returned _ }
+  claim never uses files except [files.read, saving.save]
+
+  plan = make_plan(options)
+  show_preview(plan, options.to.text())
+  if not plan.project.problems.is_empty() {
+    fail Stop {
+      reason: :refused,
+      message: "some references can't be followed, so nothing was copied",
+    }
+  }
+
+  check_destination(options.to)
+  if options.preview { return }
+  if not options.yes and not user_agrees() {
+    fail Stop { reason: :refused, message: "nothing was copied" }
+  }
+
+  saving.save(plan, options.to.path()) catch e {
+    message = match e {
+      io.Error(failure) => failure.unquoted()
+      error.Error { code: "exists", .. } => "it already exists"
+      error.Error(failure) => "{failure}"
+    }
+
+    fail cannot_make(options.to, message)
+  }
+
+  io.print_error("Gathered into {options.to.text()}.")
+}
+
+// Saving checks this too, but only after the user has answered.
+fn check_destination(destination: cli.File) {
+  existing = file_details.metadata(destination.path(), follow: false) catch e {
+    fail cannot_make(destination, e.unquoted())
+  }
+
+  if existing is not none { fail cannot_make(destination, "it already exists") }
+}
+
+fn cannot_make(destination: cli.File, why: Str) -> Stop {
+  Stop { reason: :not_written, message: "can't make {destination.text()}: {why}" }
+}
+
+fn make_plan(options: Options) -> Plan {
   order = SearchOrder {
     folders: options.search.map(folder => folder.text()),
     relative_includes: not options.no_relative_includes,
   }
 
   project = survey.survey(options.scores.map(score => copy score.text()), order) catch e {
-    return match e {
-      survey.BadSource(bad) => stop(exit_bad_input, "{bad.path}:{bad.line}: {bad.message}")
-      io.Error(failure) => stop(exit_bad_input, failure.unquoted())
+    message = match e {
+      survey.BadSource(bad) => "{bad.path}:{bad.line}: {bad.message}"
+      io.Error(failure) => failure.unquoted()
     }
+
+    fail Stop { reason: :bad_input, message }
   }
 
-  plan = Plan(project)
-  io.write_stdout(report.preview(plan, options.to.text())) catch e {
-    return stop(exit_not_written, "the preview was lost: {e.unquoted()}")
+  Plan(project)
+}
+
+fn show_preview(plan: Plan, destination: Str) {
+  io.write_stdout(report.preview(plan, destination)) catch e {
+    fail Stop { reason: :not_written, message: "the preview was lost: {e.unquoted()}" }
+  }
+}
+
+fn user_agrees() -> Bool {
+  io.print_error("\nCopy these files? [y/N]")
+  answer = io.read_stdin_line(system.no_limit) catch e {
+    fail Stop { reason: :bad_input, message: e.unquoted() }
   }
 
-  if plan.project.problems.is_empty() { 0 } else { exit_refused }
+  answer is some(line) and line.trim().lower_ascii() is "y" | "yes"
 }

@@ -1,5 +1,9 @@
 // These tests run the real main on a simulated machine.
-import server/scenarios { CommandResult, run_command }
+import tasks
+import server/scenarios {
+  CommandResult, check_all_or_nothing, check_concurrent, read_file, run_command, start_command,
+  write_file,
+}
 
 fn with_office(scene: fn()) {
   files: List<(Str, [u8])> = [
@@ -31,14 +35,15 @@ const job_preview = """
 
 test "the preview shows where each file goes" with scenarios {
   with_office(() => {
-    expect run_command(job) == CommandResult { stdout: job_preview }
+    expect run_command("{job} --preview", input: "y\n") == CommandResult { stdout: job_preview }
+    expect read_file("sent/score.ly") is none
   })
 }
 
 test "the preview shows what can't be followed" with scenarios {
   with_office(() => {
-    outcome = run_command("/job/score.ly --to sent")
-    expect outcome.exit_code == 1
+    outcome = run_command("/job/score.ly --to sent --yes")
+    expect outcome.exit_code == 1 and read_file("sent/score.ly") is none
     expect outcome.stdout.contains(
       `/job/score.ly:1: "style.ily" isn't anywhere in the search order`
     )
@@ -49,5 +54,72 @@ test "a score that can't be read is reported" with scenarios {
   with_office(() => {
     expect run_command("gone.ly --to sent")
       == CommandResult { exit_code: 2, stderr: "gather: gone.ly: no such file or folder\n" }
+  })
+}
+
+test "once the user agrees, the files are copied and their references rewritten" with scenarios {
+  with_office(() => {
+    expect run_command(job, input: each("y\n", " YES\r\n")) == CommandResult {
+      stdout: job_preview,
+      stderr: "\nCopy these files? [y/N]\nGathered into sent.\n",
+    }
+
+    expect read_file("sent/score.ly")
+      == `\include "english.ly" \include "style.ily" \include "viola-notes.ily" \include "cello-notes.ily"`
+    expect read_file("sent/style.ily") == `\markup \epsfile #X #20 #"graphics/our logo.eps"`
+    expect read_file("sent/viola-notes.ily") == `\include "style.ily" c4`
+    expect read_file("sent/cello-notes.ily") == "d4"
+    expect read_file("sent/graphics/our logo.eps") == "%!PS"
+    expect read_file("sent/unused.ily") is none
+  })
+}
+
+test "any other answer copies nothing" with scenarios {
+  with_office(() => {
+    expect run_command(job, input: each("", "\n", "n\n", "yesterday\n")).exit_code == 1
+    expect read_file("sent/score.ly") is none
+  })
+}
+
+test "a destination that exists is left alone" with scenarios {
+  with_office(() => {
+    destination = each("/job", "/job/score.ly")
+    outcome = run_command("/job/score.ly -I /house --to {destination} --yes")
+    expect outcome.exit_code == 3
+    expect outcome.stderr == "gather: can't make {destination}: it already exists\n"
+  })
+}
+
+test "nothing is copied if a file changes after the preview" with scenarios {
+  with_office(() => {
+    process = start_command(job)
+    _ = tasks.sleep(10s)
+    write_file(each("/house/style.ily", "/art/our logo.eps"), "edited")
+    process.type_text("y\n")
+    expect process.wait_for_exit(1m) == 3
+    expect read_file("sent/score.ly") is none
+  })
+}
+
+test "nothing is copied if the preview can't be shown" with scenarios {
+  with_office(() => {
+    process = start_command("{job} --yes")
+    process.close_output()
+    expect process.wait_for_exit(1m) == 3
+    expect read_file("sent/score.ly") is none
+  })
+}
+
+test "whatever fails, there's the whole folder or none" with scenarios {
+  with_office(() => check_all_or_nothing("/house/style.ily --to sent --yes"))
+}
+
+test "two runs with one destination don't mix their files" with scenarios {
+  with_office(() => {
+    check_concurrent(
+      "/house/style.ily --to sent --yes",
+      "/job/cello/notes.ily --to sent --yes",
+      busy: ["busy"],
+    )
   })
 }

@@ -21,7 +21,7 @@ expect_text() {
 printf '%s\n' '\include "style.ily"' > score.ly
 mkdir house
 : > house/style.ily
-expect_exit 0 "$PROGRAM" score.ly -I house --to sent
+expect_exit 0 "$PROGRAM" score.ly -I house --to sent --yes
 expect_text out house/style.ily
 
 expect_exit 2 "$PROGRAM" missing --to sent

@@ -1,0 +1,53 @@
+// Makes the text of a source's copy.
+import ./originals { FileId }
+import ./plan { Place }
+import ./project { Link }
+
+// The source with each link's string replaced, and every other byte as it was.
+spec fn with_links_replaced(source: [u8], links: [Link], places: Map<FileId, Place>) -> [u8] {
+  through_last_link(source, links, places) + between(source, end_of(links), source.size)
+}
+
+spec fn through_last_link(source: [u8], links: [Link], places: Map<FileId, Place>) -> [u8] {
+  link = links.last() else return []
+  earlier = links[..links.size - 1]
+  through_last_link(source, earlier, places)
+    + between(source, end_of(earlier), link.reference.start)
+    + new_string(source, link, places)
+}
+
+spec fn new_string(source: [u8], link: Link, places: Map<FileId, Place>) -> [u8] {
+  if link.target is :file(id) and places.get(id) is some(place) {
+    return ['"'] + place.folder.prefix.bytes + place.name.bytes + ['"']
+  }
+
+  between(source, link.reference.start, link.reference.end)
+}
+
+spec fn end_of(links: [Link]) -> Int { links.last()?.reference.end else 0 }
+
+spec fn between(source: [u8], start: Int, end: Int) -> [u8] {
+  if 0 <= start <= end <= source.size { source[start..end] } else { [] }
+}
+
+// Points each link at the place of the file that it reached. The links have to be in order.
+pub fn relink(source: [u8], links: [Link], places: Map<FileId, Place>) -> List<u8> {
+  claim result == with_links_replaced(source, links, places)
+
+  var text = List<u8>(), copied: Size = 0
+  for index, link in links {
+    invariant copied == end_of(links[..index])
+    invariant text == through_last_link(source, links[..index], places)
+
+    text.extend(source[copied..link.reference.start])
+    match link.target {
+      :file(id) => text.extend("\"{places[id].path()}\"")
+      :built_in | :unresolved => text.extend(source[link.reference.start..link.reference.end])
+    }
+
+    copied = link.reference.end
+  }
+
+  text.extend(source[copied..])
+  text
+}

@@ -1,0 +1,33 @@
+// Makes the new folder. Nothing else in the program writes to the disk.
+import file_trees
+import system
+import ./originals { FileId }
+import ./plan { Plan }
+import ./rewrite
+
+// The folder appears whole or not at all. It fails if something is already at `destination`, or if
+// an original has changed since the plan was made.
+pub fn save(plan: Plan, destination: Path) {
+  options = system.TreeOptions {
+    max_total_bytes: Size.largest(),
+    max_entries: Size.largest(),
+    mode: 0o666,
+  }
+
+  file_trees.save_tree_with(destination, options, tree => {
+    for id, _ in plan.project.files { add_copy(edit tree, plan, id) }
+  })
+}
+
+fn add_copy(edit tree: file_trees.TreeWriter, plan: Plan, id: FileId) {
+  original = plan.project.files[id]
+  originals.with_file(original.path, id, file => {
+    tree.add_file(plan.places[id].path(), add => {
+      if original.content is :source(source) {
+        add(rewrite.relink(source.bytes, source.links, plan.places))
+      } else {
+        file.read_with(piece => add(piece))
+      }
+    })
+  })
+}
