@@ -1,0 +1,126 @@
+// Reads the names and licence flags of OpenType and TrueType fonts and collections. Only two small
+// tables are read from each, since an office's font folders can hold gigabytes.
+
+// What a font's own flags allow, from the most to the least.
+pub type Permission = installing | unknown | embedding_only | nothing
+
+// `name` is a family and a style, as in "Academico Bold". `families` has all that it goes by.
+pub data Face { name: Text, families: List<Text> }
+
+pub data Font { permission: Permission = :unknown, faces: List<Face> = [] }
+
+const extensions: List<Text> = [
+  ".otf", ".ttf", ".otc", ".ttc", ".pfa", ".pfb", ".t1", ".cff", ".dfont", ".woff", ".woff2",
+]
+
+const opentype_signatures: List<Text> = ["\0\u{1}\0\0\0", "OTTO\0", "true\0"]
+const other_signatures: List<Text> = ["ttcf\0", "wOFF", "wOF2", "%!PS-AdobeFont", "%!FontType1"]
+
+// `has_font_signature` needs this many of a file's first bytes.
+pub const signature_size = 32
+
+pub fn has_font_extension(name: Str) -> Bool {
+  extensions.any(extension => name.lower_ascii().ends_with(extension))
+}
+
+// Recognizes a font by its first bytes, even one whose flags can't be read.
+pub fn has_font_signature(start: [u8]) -> Bool {
+  is_binary_type_1 = start.starts_with([0x80, 0x01])
+  is_binary_type_1
+    or (opentype_signatures + other_signatures).any(signature => start.starts_with(signature))
+}
+
+// `read_at` returns the bytes at an offset, or none if the file is too short. A damaged font, or
+// one in another format, has the permission `unknown`. A collection has that of its strictest face.
+pub fn read<E>(read_at: fn(Int, Int) -> List<u8>? fails E) -> Font {
+  offsets = face_offsets(read_at) else return Font {}
+  var font = Font { permission: :installing }
+  for offset in offsets {
+    permission = permission_in(read_table(offset, "OS/2", read_at) else [])
+    if Int(permission) > Int(font.permission) { font.permission = permission }
+    if face_in(read_table(offset, "name", read_at) else []) is some(face) {
+      font.faces.push(face)
+    } else if font.permission == :installing {
+      font.permission = :unknown  // It may belong to a family that the publisher has restricted.
+    }
+  }
+
+  font
+}
+
+fn face_offsets<E>(read_at: fn(Int, Int) -> List<u8>? fails E) -> List<Int>? {
+  header = try read_at(0, 12)
+  if not header.starts_with("ttcf") { return [0] }
+
+  count = Int(try header.be32(8))
+  if count == 0 { return none }
+  entries = try read_at(12, 4 * count)
+  var offsets = List<Int>()
+  for index in 0..count { offsets.push(try entries.be32(4 * index)) }
+  offsets
+}
+
+fn read_table<E>(face: Int, tag: Str, read_at: fn(Int, Int) -> List<u8>? fails E) -> List<u8>? {
+  header = try read_at(face, 12)
+  if not opentype_signatures.any(signature => header.starts_with(signature)) { return none }
+  directory = try read_at(face + 12, 16 * Int(try header.be16(4)))
+  for entry in directory.chunks(16) {
+    if entry.starts_with(tag) { return read_at(try entry.be32(8), try entry.be32(12)) }
+  }
+
+  none
+}
+
+// The flags are the OS/2 table's fsType.
+fn permission_in(os2_table: [u8]) -> Permission {
+  // Only a font with none of the four licence bits set may be installed by others.
+  claim if result == :installing { os2_table.size >= 10 and os2_table[9] % 16 == 0 }
+
+  // The "restricted license" bit counts, whatever else is set.
+  claim (result == :nothing) == (os2_table.size >= 10 and os2_table[9] % 4 >= 2)
+
+  restricted_license = u16(0x0002)
+  no_subsetting = u16(0x0100)
+  flags = os2_table.be16(8) else return :unknown
+  if flags & restricted_license != 0 { return :nothing }
+  if flags == 0 or flags == no_subsetting { :installing } else { :embedding_only }
+}
+
+const family_id = 1
+const style_id = 2
+const typographic_family_id = 16
+const macintosh_platform = 1
+const windows_english = 0x409
+
+data Name { id: u16, is_english: Bool, text: Text }
+
+fn face_in(name_table: [u8]) -> Face? {
+  var names = try names_in(name_table)
+  names.sort_by(name => not name.is_english)
+  family = try names.first_where(name => name.id == family_id)
+  style = names.first_where(name => name.id == style_id)?.text else "Regular"
+  families = Set.of(names.filter(name => name.id != style_id).map(name => name.text))
+  Face { name: "{family.text} {style}", families: families.keys() }
+}
+
+fn names_in(name_table: [u8]) -> List<Name>? {
+  strings = Int(try name_table.be16(4))
+  var names = List<Name>()
+  for index in 0..Int(try name_table.be16(2)) {
+    record = try name_table.slice(6 + 12 * index, 18 + 12 * index)
+    id = try record.be16(6)
+    if id != family_id and id != style_id and id != typographic_family_id { continue }
+
+    start = strings + try record.be16(10)
+    encoded = try name_table.slice(start, start + try record.be16(8))
+    is_macintosh = record.be16(0) == macintosh_platform
+    text = if is_macintosh { encoded.utf8_lossy() } else { from_utf16(encoded) }
+    names.push(Name { id, is_english: record.be16(4) == windows_english, text })
+  }
+
+  names
+}
+
+fn from_utf16(encoded: [u8]) -> Text {
+  Text.from_utf16(encoded.chunks(2).filter_map(unit => unit.be16(0)))
+}
