@@ -1,5 +1,6 @@
 // Reads the names and licence flags of OpenType and TrueType fonts and collections. Only two small
 // tables are read from each, since an office's font folders can hold gigabytes.
+import unicode
 
 // What a font's own flags allow, from the most to the least.
 pub type Permission = installing | unknown | embedding_only | nothing
@@ -18,6 +19,9 @@ const other_signatures: List<Text> = ["ttcf\0", "wOFF", "wOF2", "%!PS-AdobeFont"
 
 // `has_font_signature` needs this many of a file's first bytes.
 pub const signature_size = 32
+
+// Fonts' names are compared without their case or their spaces, as Fontconfig compares them.
+pub fn name_key(name: Str) -> Text { unicode.name_key(name).replace(" ", "") }
 
 pub fn has_font_extension(name: Str) -> Bool {
   extensions.any(extension => name.lower_ascii().ends_with(extension))

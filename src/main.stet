@@ -7,6 +7,7 @@ import file_details
 import file_trees
 import io
 import system
+import ./licensing { Policy }
 import ./plan { Plan }
 import ./report
 import ./saving
@@ -30,8 +31,11 @@ data Options {
   to: cli.File,                // the folder to make, which mustn't exist yet
   search: List<cli.File>,      // look here for includes and graphics, in the order given
   no_relative_includes: Bool,  // don't look beside the including file first
-  preview: Bool,               // only show the plan
-  yes: Bool,                   // copy without asking
+  // never copy a font whose family or file has this name, which may have * and ?
+  restrict: List<Text>,
+  allow: List<Text>,  // copy such a font if its flags are unreadable or only allow embedding
+  preview: Bool,      // only show the plan
+  yes: Bool,          // copy without asking
 } where not (preview and yes), "--preview and --yes can't both be given"
 
 type Scores = List<cli.File> where it.size > 0
@@ -40,6 +44,8 @@ Options is cli.Cli {
   scores as "SCORE",
   to as "--to FOLDER",
   search as "-I --search FOLDER",
+  restrict as "--restrict NAME",
+  allow as "--allow NAME",
   preview as "-n --preview",
   yes as "-y --yes"
 }
@@ -124,7 +130,7 @@ fn make_plan(options: Options) -> Plan {
     fail Stop { reason: :bad_input, message }
   }
 
-  Plan(project)
+  Plan(project, Policy { restrict: options.restrict, allow: options.allow })
 }
 
 fn show_preview(plan: Plan, destination: Str) {

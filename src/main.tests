@@ -1,8 +1,9 @@
 // These tests run the real main on a simulated machine.
 import tasks
+import ./sample_fonts { sample_font }
 import server/scenarios {
-  CommandResult, check_all_or_nothing, check_concurrent, read_file, run_command, start_command,
-  write_file,
+  CommandResult, check_all_or_nothing, check_concurrent, read_file, read_file_bytes, run_command,
+  start_command, write_file,
 }
 
 fn with_office(scene: fn()) {
@@ -121,5 +122,45 @@ test "two runs with one destination don't mix their files" with scenarios {
       "/job/cello/notes.ily --to sent --yes",
       busy: ["busy"],
     )
+  })
+}
+
+test "restricted fonts are listed, and their places are left empty" with scenarios {
+  with_office(() => {
+    write_file("/art/free.otf", sample_font("Free"))
+    write_file("/art/locked.otf", sample_font("Locked", flags: 2))
+    write_file("/art/ours.otf", sample_font("House Serif"))
+    names = ["free", "locked", "ours"]
+    write_file("a.ly", names.map(name => "#(ly:font-config-add-font \"/art/{name}.otf\")").join(""))
+
+    outcome = run_command("a.ly --to sent --yes --restrict 'House*'")
+    expect outcome.stdout.ends_with("""
+      Fonts that can't be passed on:
+        Locked Regular       /art/locked.otf  marked as under a restricted licence
+        House Serif Regular  /art/ours.otf    restricted by the publisher
+
+      """)
+    expect read_file("sent/READ-ME.txt") == """
+      Run LilyPond from this folder, on:
+        a.ly
+
+      These fonts can't be passed on. Put your own licensed copies where shown:
+        Locked Regular       fonts/locked.otf  marked as under a restricted licence
+        House Serif Regular  fonts/ours.otf    restricted by the publisher
+
+      """
+    expect read_file("sent/a.ly") == read_file("a.ly")?.replace("/art/", "fonts/")
+    expect names.map(name => read_file_bytes("sent/fonts/{name}.otf"))
+      == [sample_font("Free"), none, none]
+  })
+}
+
+test "a restricted font can't travel as something else" with scenarios {
+  with_office(() => {
+    write_file("/art/x.eps", sample_font("Locked", flags: 2))
+    (command, exit_code) = each((`\epsfile #X #1`, 0), (`\verbatim-file`, 0), (`\include`, 2))
+    write_file("a.ly", "{command} \"/art/x.eps\"")
+    expect run_command("a.ly --to sent --yes").exit_code == exit_code
+    expect ["", "graphics/", "fonts/"].all(folder => read_file_bytes("sent/{folder}x.eps") is none)
   })
 }

@@ -2,6 +2,7 @@
 import file_details
 import io
 import system
+import ./font_files { Font }
 
 // Tells one file from another, whatever path, symbolic link or hard link leads to it. Its size and
 // time are part of it, so a file that has been edited is no longer the same one.
@@ -33,4 +34,22 @@ pub fn with_file<T: Owned, E>(path: Str, id: FileId, f: fn(io.File) -> T fails E
   answer = f(file)
   if file.stat() != id { fail file.error(:changed) }
   answer
+}
+
+// Returns none unless the file's name or its first bytes say that it's a font.
+pub fn read_font(path: Str, id: FileId) -> Font? {
+  with_file(path, id, file => {
+    start =
+      file.read_exact(0, min(id.size, font_files.signature_size)) else fail file.error(:changed)
+    if not font_files.has_font_signature(start) and not font_files.has_font_extension(path) {
+      return none
+    }
+
+    // A damaged font may ask for gigabytes.
+    some(font_files.read((at, size) => if size <= id.size - at {
+      file.read_exact(at, size)
+    } else {
+      none
+    }))
+  })
 }

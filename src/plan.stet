@@ -1,26 +1,35 @@
 // Lays out the new folder. Every source goes at its top, so a reference means the same whether
 // LilyPond starts from the score's folder or from the including file's, and never needs a `..`.
 import unicode
+import ./licensing { Policy, Restriction }
 import ./naming { Wish }
 import ./originals { FileId }
 import ./project { Content, Project }
 import ./search
 
+// The note to the engraver.
+pub const note_name = "READ-ME.txt"
+
 pub table Folder | prefix: Str {
   top            | ""
   graphics       | "graphics/"
+  fonts          | "fonts/"
 }
 
 pub data Place { folder: Folder, name: Text }
 
 // The path from the top of the new folder. Copies are saved by it, and references use it.
 pub fn Place.path(self) -> Text {
-  claim any prefix in ["", "graphics/"] { result.bytes == prefix.bytes + @name.bytes }
+  claim any prefix in ["", "graphics/", "fonts/"] { result.bytes == prefix.bytes + @name.bytes }
 
   @folder.prefix + @name
 }
 
-pub type Plan { pub readonly project: Project, pub readonly places: Map<FileId, Place> }
+pub type Plan {
+  pub readonly project: Project,
+  pub readonly policy: Policy,
+  pub readonly places: Map<FileId, Place>,
+}
   // Each file has exactly one place.
   claim @places.keys() == @project.files.keys()
   // No place is outside the new folder.
@@ -32,8 +41,8 @@ pub type Plan { pub readonly project: Project, pub readonly places: Map<FileId, 
     }
   }
 
-pub fn Plan.new(take found: Project) -> Plan {
-  claim identical(result.project, old found)
+pub fn Plan.new(take found: Project, policy: Policy) -> Plan {
+  claim identical(result.project, old found) and result.policy == policy
 
   ids = found.files.keys()
   names = naming.choose(ids.map(id => wish_of(found, id)), reserved_names())
@@ -45,7 +54,20 @@ pub fn Plan.new(take found: Project) -> Plan {
     places[id] = Place { folder: folder_for(found.files[id].content), name: names[index] }
   }
 
-  Plan { project: found, places }
+  Plan { project: found, policy, places }
+}
+
+// Returns why a file isn't to be copied, or none if it is. A restricted font still has a place,
+// which is left empty for the engraver's own copy.
+pub fn Plan.restriction(self, id: FileId) -> Restriction? {
+  claim if @project.files.get(id) is some(original) and original.content is :font(font) {
+    result == @policy.restriction(font, original.all_names)
+  } else {
+    result is none
+  }
+
+  file = @project.files[id]
+  if file.content is :font(font) { @policy.restriction(font, file.all_names) } else { none }
 }
 
 fn wish_of(found: Project, id: FileId) -> Wish {
@@ -55,11 +77,12 @@ fn wish_of(found: Project, id: FileId) -> Wish {
 }
 
 // A copy with the name of one of LilyPond's own files would be found in its place.
-fn reserved_names() -> List<Text> { search.built_in_files + ["graphics"] }
+fn reserved_names() -> List<Text> { search.built_in_files + ["graphics", "fonts", note_name] }
 
 fn folder_for(content: Content) -> Folder {
   match content {
     :source(_) | :other => :top
     :graphic => :graphics
+    :font(_) => :fonts
   }
 }

@@ -1,4 +1,5 @@
 // What a survey finds: the files that the scores use, and where each reference leads.
+import ./font_files { Font }
 import ./originals { FileId }
 import ./references { Reference }
 import ./tokens { Language }
@@ -10,12 +11,13 @@ pub data Project {
 }
 
 pub data Original {
-  path: Text,  // absolute, with no links in it
-  name: Text,  // the name by which it was first reached, which may be a link's
+  path: Text,             // absolute, with no links in it
+  name: Text,             // the name by which it was first reached, which may be a link's
+  all_names: List<Text>,  // its own name, and that of each link that led to it
   content: Content,
 }
 
-pub type Content = source(Source) | graphic | other
+pub type Content = source(Source) | font(Font) | graphic | other
 
 pub data Source { bytes: List<u8>, language: Language, links: List<Link> }
 

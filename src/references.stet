@@ -3,7 +3,7 @@ import system
 import ./tokens { Language, Token }
 
 // What a reference does with its file.
-pub type Use = include | load | graphic | data_file
+pub type Use = include | load | graphic | data_file | font_file
 
 // A file's name in a string. `start` and `end` are the string's offsets, with its quotes.
 pub data Reference { use: Use, name: Text, start: Size, end: Size }
@@ -35,6 +35,7 @@ fn scheme_function(name: [u8]) -> FileCommand? {
         | "open-input-file" | "call-with-input-file" | "with-input-from-file" => {
       FileCommand { use: :data_file }
     }
+    "ly:font-config-add-font" => FileCommand { use: :font_file }
     else => none
   }
 }

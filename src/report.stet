@@ -2,23 +2,52 @@
 import printf
 import unicode
 import ./plan { Plan }
+import ./project { Original }
 
 // What the publisher sees before anything is written.
 pub fn preview(plan: Plan, destination: Str) -> Text {
-  files = plan.project.files
-  copies = files.map((id, file) => row([plan.places[id].path(), "from {file.path}"]))
-  size = printf.format_size(files.keys().sum(id => id.size), :decimal)
+  var copies = List<List<Text>>(), withheld = List<List<Text>>(), bytes = 0
+  for id, file in plan.project.files {
+    if plan.restriction(id) is some(restriction) {
+      withheld.push([font_title(file), file.path, restriction.reason])
+    } else {
+      copies.push([plan.places[id].path(), "from {file.path}"])
+      bytes += id.size
+    }
+  }
+
+  total = "{copies.size.with_noun("file", "files")}, {printf.format_size(bytes, :decimal)}"
   problems = plan.project.problems.map(problem => {
-    row(["{files[problem.source].path}:{problem.line}: {problem.trouble.message()}"])
+    row(["{plan.project.files[problem.source].path}:{problem.line}: {problem.trouble.message()}"])
   })
 
   join_sections([
-    section(
-      "To copy into {destination} ({copies.size.with_noun("file", "files")}, {size}):",
-      copies,
-    ),
+    section("To copy into {destination} ({total}):", copies),
+    section("Fonts that can't be passed on:", withheld),
     section("References that can't be followed:", problems),
   ])
+}
+
+// What the engraver finds in the folder. It has none of the office's paths.
+pub fn note(plan: Plan) -> Text {
+  scores = plan.project.scores.map(id => row([plan.places[id].path()]))
+  withheld = plan.project.files.filter_map((id, file) => {
+    restriction = try plan.restriction(id)
+    some(row([font_title(file), plan.places[id].path(), restriction.reason]))
+  })
+
+  join_sections([
+    section("Run LilyPond from this folder, on:", scores),
+    section("These fonts can't be passed on. Put your own licensed copies where shown:", withheld),
+  ])
+}
+
+fn font_title(file: Original) -> Text {
+  if file.content is :font(font) and not font.faces.is_empty() {
+    return font.faces.map(face => face.name).join(", ")
+  }
+
+  file.name
 }
 
 fn row(take cells: List<Text>) -> List<Text> { cells }

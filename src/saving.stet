@@ -2,7 +2,8 @@
 import file_trees
 import system
 import ./originals { FileId }
-import ./plan { Plan }
+import ./plan { Plan, note_name }
+import ./report
 import ./rewrite
 
 // The folder appears whole or not at all. It fails if something is already at `destination`, or if
@@ -14,12 +15,27 @@ pub fn save(plan: Plan, destination: Path) {
     mode: 0o666,
   }
 
-  file_trees.save_tree_with(destination, options, tree => {
-    for id, _ in plan.project.files { add_copy(edit tree, plan, id) }
-  })
+  file_trees.save_tree_with(destination, options, tree => fill(edit tree, plan))
+}
+
+fn fill(edit tree: file_trees.TreeWriter, plan: Plan) {
+  claim never uses files except [add_copy, add_note]
+
+  for id, _ in plan.project.files {
+    if plan.restriction(id) is none { add_copy(edit tree, plan, id) }
+  }
+
+  add_note(edit tree, plan)
+}
+
+fn add_note(edit tree: file_trees.TreeWriter, plan: Plan) {
+  tree.add_file(note_name, add => add(report.note(plan)))
 }
 
 fn add_copy(edit tree: file_trees.TreeWriter, plan: Plan, id: FileId) {
+  // A restricted font is never copied.
+  proved require plan.restriction(id) is none
+
   original = plan.project.files[id]
   originals.with_file(original.path, id, file => {
     tree.add_file(plan.places[id].path(), add => {

@@ -17,7 +17,7 @@ pub fn SearchOrder.candidates(self, reference: Reference, origin: Origin) -> Lis
   looks_beside_source = match reference.use {
     :include => @relative_includes
     :load => origin.language == :scheme
-    :graphic | :data_file => false
+    :graphic | :data_file | :font_file => false
   }
 
   var folders = List<Text>()

@@ -1,8 +1,9 @@
 // Follows every reference from the scores, to find the files that they really use.
 import io
+import ./font_files { Font }
 import ./originals { FileId }
 import ./project { Content, Link, Original, Problem, Project, Source, Target, Trouble }
-import ./references { Found, Reference }
+import ./references { Found, Reference, Use }
 import ./search { Origin, SearchOrder }
 import ./tokens { Language }
 
@@ -32,7 +33,7 @@ pub fn survey(scores: [Text], order: SearchOrder) -> Project {
 fn Survey.follow_score(edit self, path: Str) {
   real = originals.real_path(path)
   score = originals.identify(real) else fail io.Error { path, reason: :not_file }
-  @add(score, path, :other)
+  @add(score, path, :include)
   @project.scores.push_unique(score)
 
   folder = originals.real_path(search.folder_of(path))
@@ -44,13 +45,24 @@ fn Survey.follow_score(edit self, path: Str) {
   }
 }
 
-fn Survey.add(edit self, id: FileId, path: Str, take content: Content) {
-  if @project.files.has(id) { return }
-  @project.files[id] = Original {
-    path: originals.real_path(path),
-    name: search.name_of(path),
-    content,
+fn Survey.add(edit self, id: FileId, path: Str, use: Use) {
+  name = search.name_of(path)
+  if not @project.files.has(id) {
+    real = originals.real_path(path)
+    content = content_of(real, id, use)
+    @project.files[id] = Original { path: real, name, all_names: [search.name_of(real)], content }
   }
+
+  edit file = @project.files[id]
+  file.all_names.push_unique(name)
+  if use == :font_file and file.content is not :font(_) { file.content = :font(Font {}) }
+}
+
+// A font is a font whatever refers to it, so that a restricted one can't travel as a graphic. A
+// source counts as `other` until it's scanned.
+fn content_of(path: Str, id: FileId, use: Use) -> Content {
+  if originals.read_font(path, id) is some(font) { return :font(font) }
+  if use == :graphic { :graphic } else { :other }
 }
 
 fn Survey.visit(edit self, visit: Visit, edit waiting: Deque<Visit>) {
@@ -71,6 +83,10 @@ fn Survey.scan(edit self, id: FileId, language: Language) -> Found {
   if file.content is :source(source) {
     if source.language == language { return @scanned[id].found }
     fail BadSource { path: file.path, line: 1, message: "it's used as both LilyPond and Scheme" }
+  }
+
+  if file.content is :font(_) {
+    fail BadSource { path: file.path, line: 1, message: "it's a font, but it's used as a source" }
   }
 
   bytes = originals.with_file(file.path, id, opened => opened.read_all())
@@ -113,7 +129,7 @@ fn Survey.follow(
 ) -> Target {
   for path in @order.candidates(reference, from.origin) {
     id = originals.identify(path) else continue
-    @add(id, path, if reference.use == :graphic { :graphic } else { :other })
+    @add(id, path, reference.use)
     if reference.use is :include | :load {
       // If the file is a link, its own references start from beside the link.
       origin = Origin {
