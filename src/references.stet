@@ -1,6 +1,8 @@
-// Finds the places where a source names another file.
+// Finds the places where a source names another file, or a font.
 import system
 import ./tokens { Language, Token }
+
+part font_references
 
 // What a reference does with its file.
 pub type Use = include | load | graphic | data_file | font_file
@@ -11,7 +13,11 @@ pub data Reference { use: Use, name: Text, start: Size, end: Size }
 // Something that may use a file, though only running the source would tell which.
 pub data Computed { offset: Size, command: Text }
 
-pub data Found { files: List<Reference> = [], computed: List<Computed> = [] }
+pub data Found {
+  files: List<Reference> = [],
+  fonts: List<FontRequest> = [],
+  computed: List<Computed> = [],
+}
 
 // A command that takes a file's name, after `skips` other arguments.
 data FileCommand { use: Use, skips: Size = 0 }
@@ -59,7 +65,10 @@ type Reader { source: [u8], tokens: List<Token> }
 pub fn find(source: [u8], language: Language) -> Found {
   reader = Reader { source, tokens: tokens.split(source, language) }
   var found = Found {}
-  for index in 0..reader.tokens.size { reader.find_file_at(index, edit found) }
+  for index in 0..reader.tokens.size {
+    reader.find_file_at(index, edit found)
+    reader.find_fonts_at(index, edit found)
+  }
 
   // One command's arguments may hold another command, whose string then comes first.
   found.files.sort_by(reference => reference.start)
@@ -92,8 +101,8 @@ fn Reader.file_command(self, index: Size) -> FileCommand? {
   lilypond_command(name)
 }
 
-// Returns a token's text, which is empty past the last token.
-fn Reader.text(self, index: Size) -> [u8] {
+// Returns a token's text, which is empty if there's no such token.
+fn Reader.text(self, index: Int) -> [u8] {
   token = @tokens.get(index) else return []
   @source[token.start..token.end]
 }

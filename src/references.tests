@@ -48,3 +48,63 @@ test "a name that's computed is noticed" {
   expect computed_in(`#(add-to-load-path "lib")`) == "add-to-load-path"
   expect computed_in(`#(ly:parser-include-string "\\include \"a\"")`) == "the code in a string"
 }
+
+fn fonts_in(source: Str) -> Text {
+  found = find(source, :lilypond)
+  expect found.computed.is_empty()
+  found.fonts.map(font => if font.is_music { "music {font.name}" } else { font.name }).join("|")
+}
+
+test "each way to name a font" {
+  expect fonts_in(`\override Score.LyricText.font-name = #"A Bold"`) == "A Bold"
+  expect fonts_in(`\override LyricText #'font-name = "A, B,"`) == "A|B"
+  expect fonts_in(`\markup \override #'(font-name . "A") x \tweak font-name "B"`) == "A|B"
+  expect fonts_in(`property-defaults.fonts.serif = "A" fonts.music="b"`) == "A|music b"
+  expect fonts_in(`\override #'(fonts . ((serif . "A") (sans . "B")))`) == "A|B"
+  expect fonts_in(`#(define fonts (make-pango-font-tree "A" "B" "C" (/ 18 20)))`) == "A|B|C"
+  expect fonts_in(`#(set-global-fonts #:factor (/ 1 2) #:brace "a" #:sans "B")`) == "music a|B"
+}
+
+test "what only looks like a font's name" {
+  expect fonts_in(`#(markup #:sans "words") \revert LyricText.font-name c4`) == ""
+  expect fonts_in(`\override A.font-name = ##f \override A.font-name = #'() "font-name" = 1`) == ""
+}
+
+test "a font's name that's computed is noticed" {
+  expect computed_in(`\override A.font-name = \house \tweak font-name #house`)
+    == "A.font-name, font-name"
+  expect computed_in(`#(set-global-fonts #:roman house)`) == "#:roman"
+}
+
+const vocabulary: List<Text> = [
+  `\include`,
+  `\epsfile`,
+  `\image`,
+  "font-name",
+  "fonts",
+  "set-global-fonts",
+  "make-pango-font-tree",
+  "#:sans",
+  "serif",
+  "load",
+  "=",
+  ".",
+  "#",
+  "(",
+  ")",
+  `#{`,
+  `#}`,
+  `"a"`,
+]
+
+test "references are strings, in order and apart, whatever the source" (
+  picks: List<u8>,
+  language: Language,
+) {
+  source = picks.map(pick => vocabulary[Int(pick) % vocabulary.size]).join(" ")
+  found = find(source, language) catch _ { return }
+  for index, reference in found.files {
+    expect source[reference.start..reference.end] == `"a"`
+    if index > 0 { expect found.files[index - 1].end <= reference.start }
+  }
+}
