@@ -19,6 +19,7 @@ claim never uses files except [
   files.read,
   file_trees.save_tree_with,
   file_trees.TreeWriter.add_file,
+  file_trees.TreeWriter.add_folder,
 ]
 
 claim before file_trees.save_tree_with(_, tree, _) {
@@ -30,6 +31,7 @@ data Options {
   scores: Scores,
   to: cli.File,                // the folder to make, which mustn't exist yet
   search: List<cli.File>,      // look here for includes and graphics, in the order given
+  fonts: List<cli.File>,       // look here for fonts, in the order given
   no_relative_includes: Bool,  // don't look beside the including file first
   // never copy a font whose family or file has this name, which may have * and ?
   restrict: List<Text>,
@@ -44,6 +46,7 @@ Options is cli.Cli {
   scores as "SCORE",
   to as "--to FOLDER",
   search as "-I --search FOLDER",
+  fonts as "--fonts FOLDER",
   restrict as "--restrict NAME",
   allow as "--allow NAME",
   preview as "-n --preview",
@@ -118,6 +121,7 @@ fn cannot_make(destination: cli.File, why: Str) -> Stop {
 fn make_plan(options: Options) -> Plan {
   order = SearchOrder {
     folders: options.search.map(folder => folder.text()),
+    font_folders: options.fonts.map(folder => folder.text()),
     relative_includes: not options.no_relative_includes,
   }
 

@@ -164,3 +164,30 @@ test "a restricted font can't travel as something else" with scenarios {
     expect ["", "graphics/", "fonts/"].all(folder => read_file_bytes("sent/{folder}x.eps") is none)
   })
 }
+
+test "fonts that are asked for by name are gathered, and the score is told where" with scenarios {
+  with_office(() => {
+    write_file("/art/free.otf", sample_font("Free"))
+    write_file("/art/locked.otf", sample_font("Locked", flags: 2))
+    settings = `fonts.serif = "Free, Locked, Lost, serif"`
+    mark = each("", "\u{feff}")
+    write_file("a.ly", "{mark}{settings}")
+
+    outcome = run_command("a.ly --fonts /art --to sent --yes")
+    expect outcome.stdout.ends_with("""
+      Fonts that can't be passed on:
+        Locked Regular  /art/locked.otf  marked as under a restricted licence
+
+      Fonts that aren't in any font folder:
+        Lost
+
+      """)
+    expect read_file("sent/a.ly") == "{mark}#(ly:font-config-add-directory \"fonts\") {settings}"
+    expect read_file_bytes("sent/fonts/locked.otf") is none
+
+    // The new folder needs no search order, and gathering it again changes nothing.
+    expect run_command("sent/a.ly --to again --yes").exit_code == 0
+    expect read_file("again/a.ly") == read_file("sent/a.ly")
+    expect read_file_bytes("again/fonts/free.otf") == sample_font("Free")
+  })
+}

@@ -20,10 +20,12 @@ pub fn identify(path: Str) -> FileId? {
 // Returns the absolute path, with no links in it.
 pub fn real_path(path: Str) -> Text { io.real_path(to_path(path)) }
 
+pub fn is_folder(path: Str) -> Bool { io.stat(to_path(path))?.kind == :folder }
+
 // Fails unless `path` is a folder.
 pub fn real_folder(path: Str) -> Text {
   real = real_path(path)
-  if io.stat(to_path(real))?.kind != :folder { fail io.error(to_path(path), :not_folder) }
+  if not is_folder(real) { fail io.error(to_path(path), :not_folder) }
   real
 }
 

@@ -70,6 +70,15 @@ pub fn Plan.restriction(self, id: FileId) -> Restriction? {
   if file.content is :font(font) { @policy.restriction(font, file.all_names) } else { none }
 }
 
+// Whether a copy may refer to fonts/, even if no font is copied into it.
+pub fn Plan.has_font_folder(self) -> Bool {
+  @project.files.any((_, file) => match file.content {
+    :font(_) => true
+    :source(source) => source.links.any(link => link.target == :font_folder)
+    :graphic | :other => false
+  })
+}
+
 fn wish_of(found: Project, id: FileId) -> Wish {
   file = found.files[id]
   folder = search.name_of(search.folder_of(file.path))

@@ -7,6 +7,7 @@ import ./tokens { Language }
 pub data Project {
   scores: List<FileId> = [],
   files: Map<FileId, Original> = Map(),
+  absent_fonts: Set<Text> = Set(),  // asked for by name, but in no font folder
   problems: Set<Problem> = Set(),
 }
 
@@ -19,24 +20,35 @@ pub data Original {
 
 pub type Content = source(Source) | font(Font) | graphic | other
 
-pub data Source { bytes: List<u8>, language: Language, links: List<Link> }
+pub data Source {
+  bytes: List<u8>,
+  language: Language,
+  links: List<Link>,
+  needs_font_folder: Bool = false,  // It's a score that has to be told where its fonts now are.
+}
 
 pub data Link { reference: Reference, target: Target }
 
 pub type Target =
   | file(FileId)
+  | font_folder
   | built_in    // one of LilyPond's own files
   | unresolved  // A Problem says why.
 
 // A reference that can't be carried over into the new folder.
 pub data Problem { source: FileId, line: Int, trouble: Trouble }
 
-pub type Trouble = missing(name: Text) | ambiguous(name: Text) | computed(command: Text)
+pub type Trouble =
+  | missing(name: Text)
+  | ambiguous(name: Text)
+  | rival_fonts(name: Text)
+  | computed(command: Text)
 
 pub fn Trouble.message(self) -> Text {
   match self {
     :missing(name) => "\"{name}\" isn't anywhere in the search order"
     :ambiguous(name) => "\"{name}\" leads to different files, depending on what includes this one"
+    :rival_fonts(name) => "the font \"{name}\" comes from two files, which can't share a folder"
     :computed(command) => "can't tell what {command} uses without running it"
   }
 }

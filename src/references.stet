@@ -5,7 +5,7 @@ import ./tokens { Language, Token }
 part font_references
 
 // What a reference does with its file.
-pub type Use = include | load | graphic | data_file | font_file
+pub type Use = include | load | graphic | data_file | font_file | font_folder
 
 // A file's name in a string. `start` and `end` are the string's offsets, with its quotes.
 pub data Reference { use: Use, name: Text, start: Size, end: Size }
@@ -42,6 +42,7 @@ fn scheme_function(name: [u8]) -> FileCommand? {
       FileCommand { use: :data_file }
     }
     "ly:font-config-add-font" => FileCommand { use: :font_file }
+    "ly:font-config-add-directory" => FileCommand { use: :font_folder }
     else => none
   }
 }

@@ -24,6 +24,7 @@ pub fn preview(plan: Plan, destination: Str) -> Text {
   join_sections([
     section("To copy into {destination} ({total}):", copies),
     section("Fonts that can't be passed on:", withheld),
+    section("Fonts that aren't in any font folder:", absent_fonts(plan)),
     section("References that can't be followed:", problems),
   ])
 }
@@ -39,7 +40,12 @@ pub fn note(plan: Plan) -> Text {
   join_sections([
     section("Run LilyPond from this folder, on:", scores),
     section("These fonts can't be passed on. Put your own licensed copies where shown:", withheld),
+    section("These fonts are used too, but weren't found:", absent_fonts(plan)),
   ])
+}
+
+fn absent_fonts(plan: Plan) -> List<List<Text>> {
+  plan.project.absent_fonts.map(name => row([name]))
 }
 
 fn font_title(file: Original) -> Text {

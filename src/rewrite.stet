@@ -1,7 +1,27 @@
 // Makes the text of a source's copy.
 import ./originals { FileId }
 import ./plan { Place }
-import ./project { Link }
+import ./project { Link, Source }
+import ./tokens
+
+// It has no line break, so that the publisher and the engraver see the same line numbers.
+const add_font_folder = `#(ly:font-config-add-directory "fonts") `
+
+pub fn copy_of(source: Source, places: Map<FileId, Place>) -> List<u8> {
+  spec relinked = with_links_replaced(source.bytes, source.links, places)
+  claim if source.needs_font_folder {
+    any at in [0, 3] {
+      at <= relinked.size and result == relinked[..at] + add_font_folder.bytes + relinked[at..]
+    }
+  } else {
+    result == relinked
+  }
+
+  text = relink(source.bytes, source.links, places)
+  if not source.needs_font_folder { return text }
+  start = tokens.text_start(text)
+  text[..start] + add_font_folder.bytes + text[start..]
+}
 
 // The source with each link's string replaced, and every other byte as it was.
 spec fn with_links_replaced(source: [u8], links: [Link], places: Map<FileId, Place>) -> [u8] {
@@ -21,6 +41,7 @@ spec fn new_string(source: [u8], link: Link, places: Map<FileId, Place>) -> [u8]
     return ['"'] + place.folder.prefix.bytes + place.name.bytes + ['"']
   }
 
+  if link.target == :font_folder { return `"fonts"`.bytes }
   between(source, link.reference.start, link.reference.end)
 }
 
@@ -31,7 +52,7 @@ spec fn between(source: [u8], start: Int, end: Int) -> [u8] {
 }
 
 // Points each link at the place of the file that it reached. The links have to be in order.
-pub fn relink(source: [u8], links: [Link], places: Map<FileId, Place>) -> List<u8> {
+fn relink(source: [u8], links: [Link], places: Map<FileId, Place>) -> List<u8> {
   claim result == with_links_replaced(source, links, places)
 
   var text = List<u8>(), copied: Size = 0
@@ -42,6 +63,7 @@ pub fn relink(source: [u8], links: [Link], places: Map<FileId, Place>) -> List<u
     text.extend(source[copied..link.reference.start])
     match link.target {
       :file(id) => text.extend("\"{places[id].path()}\"")
+      :font_folder => text.extend(`"fonts"`)
       :built_in | :unresolved => text.extend(source[link.reference.start..link.reference.end])
     }
 

@@ -19,8 +19,9 @@ pub fn save(plan: Plan, destination: Path) {
 }
 
 fn fill(edit tree: file_trees.TreeWriter, plan: Plan) {
-  claim never uses files except [add_copy, add_note]
+  claim never uses files except [add_copy, add_note, file_trees.TreeWriter.add_folder]
 
+  if plan.has_font_folder() { tree.add_folder("fonts") }
   for id, _ in plan.project.files {
     if plan.restriction(id) is none { add_copy(edit tree, plan, id) }
   }
@@ -40,7 +41,7 @@ fn add_copy(edit tree: file_trees.TreeWriter, plan: Plan, id: FileId) {
   originals.with_file(original.path, id, file => {
     tree.add_file(plan.places[id].path(), add => {
       if original.content is :source(source) {
-        add(rewrite.relink(source.bytes, source.links, plan.places))
+        add(rewrite.copy_of(source, plan.places))
       } else {
         file.read_with(piece => add(piece))
       }

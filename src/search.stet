@@ -4,20 +4,21 @@ import ./tokens { Language }
 
 pub data SearchOrder {
   folders: List<Text> = [],
+  font_folders: List<Text> = [],
   relative_includes: Bool = true,  // as LilyPond's option of that name
 }
 
 // Where a reference stands. LilyPond is taken to run in the score's folder.
 pub data Origin { score_folder: Text, source_folder: Text, language: Language }
 
-// Returns the paths that the reference may mean. It reaches the first one that's a file.
+// Returns the paths that the reference may mean. It reaches the first one that's there.
 pub fn SearchOrder.candidates(self, reference: Reference, origin: Origin) -> List<Text> {
   if reference.name.starts_with("/") { return [reference.name] }
 
   looks_beside_source = match reference.use {
     :include => @relative_includes
     :load => origin.language == :scheme
-    :graphic | :data_file | :font_file => false
+    :graphic | :data_file | :font_file | :font_folder => false
   }
 
   var folders = List<Text>()

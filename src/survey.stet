@@ -1,11 +1,14 @@
 // Follows every reference from the scores, to find the files that they really use.
 import io
 import ./font_files { Font }
+import ./font_library { Library }
 import ./originals { FileId }
 import ./project { Content, Link, Original, Problem, Project, Source, Target, Trouble }
-import ./references { Found, Reference, Use }
+import ./references { FontRequest, Found, Reference, Use }
 import ./search { Origin, SearchOrder }
 import ./tokens { Language }
+
+part survey_fonts
 
 // A source that can't be made sense of.
 pub data BadSource { path: Text, line: Int, message: Text }
@@ -18,15 +21,23 @@ data Scanned { found: Found, line_starts: List<Size> }
 
 type Survey {
   order: SearchOrder,
+  library: Library,
   project: Project = Project {},
   scanned: Map<FileId, Scanned> = Map(),
+  font_choices: List<FontChoice> = [],
 }
+
+// The state of the walk from one score.
+data Walk { waiting: Deque<Visit> = Deque(), fonts: ScoreFonts = ScoreFonts {} }
 
 pub fn survey(scores: [Text], order: SearchOrder) -> Project {
   // If a drive isn't mounted, the search would quietly take a file from a later folder.
   folders = order.folders.map(folder => originals.real_folder(folder))
-  var work = Survey { order: SearchOrder { ..order, folders } }
+  font_folders = order.font_folders.map(folder => originals.real_folder(folder))
+
+  var work = Survey { order: SearchOrder { ..order, folders, font_folders }, library: Library() }
   for score in scores { work.follow_score(score) }
+  work.report_rival_fonts()
   work.project
 }
 
@@ -38,11 +49,13 @@ fn Survey.follow_score(edit self, path: Str) {
 
   folder = originals.real_path(search.folder_of(path))
   origin = Origin { score_folder: folder, source_folder: folder, language: :lilypond }
-  var waiting = Deque<Visit>(), visited = Set<Visit>()
-  waiting.push_back(Visit { source: score, origin })
-  while waiting.pop_front() is some(visit) {
-    if visited.add(visit) { @visit(visit, edit waiting) }
+  var walk = Walk {}, visited = Set<Visit>()
+  walk.waiting.push_back(Visit { source: score, origin })
+  while walk.waiting.pop_front() is some(visit) {
+    if visited.add(visit) { @visit(visit, edit walk) }
   }
+
+  @add_fonts(score, walk.fonts)
 }
 
 fn Survey.add(edit self, id: FileId, path: Str, use: Use) {
@@ -65,14 +78,15 @@ fn content_of(path: Str, id: FileId, use: Use) -> Content {
   if use == :graphic { :graphic } else { :other }
 }
 
-fn Survey.visit(edit self, visit: Visit, edit waiting: Deque<Visit>) {
+fn Survey.visit(edit self, visit: Visit, edit walk: Walk) {
   found = @scan(visit.source, visit.origin.language)
   var links = List<Link>()
   for reference in found.files {
-    links.push(Link { reference, target: @follow(reference, visit, edit waiting) })
+    links.push(Link { reference, target: @follow(reference, visit, edit walk) })
   }
 
   @record_links(visit.source, links)
+  for request in found.fonts { walk.fonts.requests.push((visit.source, request)) }
   for computed in found.computed {
     @report(visit.source, computed.offset, :computed(computed.command))
   }
@@ -121,32 +135,39 @@ fn line_at(line_starts: [Size], offset: Size) -> Int {
   line_starts.partition_point(start => start <= offset)
 }
 
-fn Survey.follow(
-  edit self,
-  reference: Reference,
-  from: Visit,
-  edit waiting: Deque<Visit>,
-) -> Target {
+fn Survey.follow(edit self, reference: Reference, from: Visit, edit walk: Walk) -> Target {
   for path in @order.candidates(reference, from.origin) {
-    id = originals.identify(path) else continue
-    @add(id, path, reference.use)
-    if reference.use is :include | :load {
-      // If the file is a link, its own references start from beside the link.
-      origin = Origin {
-        score_folder: from.origin.score_folder,
-        source_folder: originals.real_path(search.folder_of(path)),
-        language: if reference.use == :load { :scheme } else { :lilypond },
-      }
-
-      waiting.push_back(Visit { source: id, origin })
-    }
-
-    return :file(id)
+    if @reach(path, reference.use, from.origin, edit walk) is some(target) { return target }
   }
 
   if reference.use == :include and search.built_in_files.has(reference.name) { return :built_in }
   @report(from.source, reference.start, :missing(reference.name))
   :unresolved
+}
+
+// Takes in what's at `path`, or returns none if the search has to go on.
+fn Survey.reach(edit self, path: Str, use: Use, from: Origin, edit walk: Walk) -> Target? {
+  if use == :font_folder {
+    if not originals.is_folder(path) { return none }
+    walk.fonts.locations.push_unique(path)
+    return :font_folder
+  }
+
+  id = try originals.identify(path)
+  @add(id, path, use)
+  if use == :font_file { walk.fonts.locations.push_unique(path) }
+  if use is :include | :load {
+    // If the file is a link, its own references start from beside the link.
+    origin = Origin {
+      score_folder: from.score_folder,
+      source_folder: originals.real_path(search.folder_of(path)),
+      language: if use == :load { :scheme } else { :lilypond },
+    }
+
+    walk.waiting.push_back(Visit { source: id, origin })
+  }
+
+  :file(id)
 }
 
 // A source has only one copy, so each of its references has to lead to the same file on each visit.

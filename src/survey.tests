@@ -1,6 +1,7 @@
 import file_details
 import system { FakeDisk }
 import ./drive { put, symlink }
+import ./sample_fonts { sample_font }
 
 with Fs, Disk, FileInfo, FileControl = FakeDisk.new()
 
@@ -94,4 +95,23 @@ test "a source that can't be made sense of is refused" {
   expect paths_used() fails BadSource { line: 2, .. }
   put("/job/score.ly", `#(load "score.ly")`)
   expect paths_used() fails BadSource { line: 1, .. }
+}
+
+test "a source's own font folder comes first, and only the fonts that are used are taken" {
+  put("/job/score.ly", `fonts.serif = "A" #(ly:font-config-add-directory "type")`)
+  put("/job/type/a.otf", sample_font("A"))
+  put("/job/type/b.otf", sample_font("B"))
+  put("/office/a.otf", sample_font("A"))
+  expect paths_used(SearchOrder { font_folders: ["/office"] })
+    == ["/job/score.ly", "/job/type/a.otf"]
+}
+
+test "two scores that take one face from different files are a problem" {
+  for folder in ["/a", "/b"] {
+    put("{folder}/score.ly", `#(ly:font-config-add-font "x.otf") fonts.serif = "X"`)
+    put("{folder}/x.otf", sample_font("X"))
+  }
+
+  expect troubles(["/a/score.ly", "/b/score.ly"])
+    == [(1, :rival_fonts("X")), (1, :rival_fonts("X"))]
 }

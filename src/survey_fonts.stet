@@ -1,0 +1,50 @@
+// Adds the fonts that the scores ask for by name.
+part of survey
+
+// What one score's sources say about fonts. It's all needed before any font can be looked up.
+data ScoreFonts {
+  locations: List<Text> = [],  // the font files and folders that they add
+  requests: List<(FileId, FontRequest)> = [],
+}
+
+data FontChoice { source: FileId, request: FontRequest, files: List<FileId> }
+
+fn Survey.add_fonts(edit self, score: FileId, fonts: ScoreFonts) {
+  locations = fonts.locations + @order.font_folders
+  var looked_up = Set<(Text, Bool)>()
+  for (source, request) in fonts.requests {
+    if not looked_up.add((request.name, request.is_music)) { continue }
+
+    offers = @library.find(request, locations)
+    if offers.is_empty() {
+      if not font_library.is_built_in(request) { @project.absent_fonts.add(request.name) }
+      continue
+    }
+
+    for offer in offers { @add(offer.id, offer.path, :font_file) }
+    @font_choices.push(FontChoice { source, request, files: offers.map(offer => offer.id) })
+    if edit @project.files[score].content is :source(text) {
+      text.needs_font_folder = not text.links.any(link => link.target == :font_folder)
+    }
+  }
+}
+
+// All the fonts end up in one folder, where a name can't choose between two files of one face.
+fn Survey.report_rival_fonts(edit self) {
+  var files_by_face = Map<Text, List<FileId>>()
+  for id, file in @project.files {
+    for face in face_keys(file) { files_by_face.get_or_insert(face, []).push(id) }
+  }
+
+  for choice in copy @font_choices {
+    faces = choice.files.flat_map(id => face_keys(@project.files[id]))
+    if faces.any(face => files_by_face[face].any(id => not choice.files.has(id))) {
+      @report(choice.source, choice.request.offset, :rival_fonts(choice.request.name))
+    }
+  }
+}
+
+fn face_keys(file: Original) -> List<Text> {
+  :font(font) = file.content else return []
+  font.faces.map(face => font_files.name_key(face.name))
+}
