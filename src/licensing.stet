@@ -2,8 +2,18 @@
 import glob
 import ./font_files { Font }
 
-// The publisher's patterns for the names of families and files, in which * and ? are wildcards.
-pub data Policy { restrict: List<Text> = [], allow: List<Text> = [] }
+// The name of a family, a face or a file, in which * and ? are wildcards. A path, quotes or a
+// comment would match nothing, and so restrict nothing.
+pub type Pattern = Text where is_pattern(it), "takes just a font's name, with no folder or quotes"
+
+fn is_pattern(text: Str) -> Bool {
+  not text.is_blank()
+    and not text.starts_with("'")
+    and not text.bytes.any(byte => byte is '/' | '\\' | '"' | '#')
+}
+
+// The publisher's own rules.
+pub data Policy { restrict: List<Pattern> = [], allow: List<Pattern> = [] }
 
 pub table Restriction | reason: Str {
   by_publisher        | "restricted by the publisher"
@@ -48,11 +58,11 @@ pub fn Policy.restriction(self, font: Font, file_names: [Text]) -> Restriction? 
   }
 }
 
-fn matches_any(patterns: [Text], names: [Text]) -> Bool {
+fn matches_any(patterns: [Pattern], names: [Text]) -> Bool {
   names.any(name => matches(patterns, name))
 }
 
-fn matches(patterns: [Text], name: Str) -> Bool {
+fn matches(patterns: [Pattern], name: Str) -> Bool {
   patterns.any(
     pattern => glob.matches_wildcard(font_files.name_key(pattern), font_files.name_key(name))
   )

@@ -7,7 +7,8 @@ import file_details
 import file_trees
 import io
 import system
-import ./licensing { Policy }
+import ./configuration { Configuration }
+import ./licensing { Pattern, Policy }
 import ./plan { Plan }
 import ./report
 import ./saving
@@ -30,14 +31,14 @@ claim before file_trees.save_tree_with(_, tree, _) {
 data Options {
   scores: Scores,
   to: cli.File,                // the folder to make, which mustn't exist yet
+  config: List<cli.File>,      // read more folders and font rules from this file
   search: List<cli.File>,      // look here for includes and graphics, in the order given
   fonts: List<cli.File>,       // look here for fonts, in the order given
   no_relative_includes: Bool,  // don't look beside the including file first
-  // never copy a font whose family or file has this name, which may have * and ?
-  restrict: List<Text>,
-  allow: List<Text>,  // copy such a font if its flags are unreadable or only allow embedding
-  preview: Bool,      // only show the plan
-  yes: Bool,          // copy without asking
+  restrict: List<Pattern>,     // never copy the fonts with this name, which may have * and ?
+  allow: List<Pattern>,        // copy these fonts, unless they're restricted outright
+  preview: Bool,               // only show the plan
+  yes: Bool,                   // copy without asking
 } where not (preview and yes), "--preview and --yes can't both be given"
 
 type Scores = List<cli.File> where it.size > 0
@@ -45,6 +46,7 @@ type Scores = List<cli.File> where it.size > 0
 Options is cli.Cli {
   scores as "SCORE",
   to as "--to FOLDER",
+  config as "-c --config FILE",
   search as "-I --search FOLDER",
   fonts as "--fonts FOLDER",
   restrict as "--restrict NAME",
@@ -118,13 +120,32 @@ fn cannot_make(destination: cli.File, why: Str) -> Stop {
   Stop { reason: :not_written, message: "can't make {destination.text()}: {why}" }
 }
 
-fn make_plan(options: Options) -> Plan {
-  order = SearchOrder {
-    folders: options.search.map(folder => folder.text()),
-    font_folders: options.fonts.map(folder => folder.text()),
-    relative_includes: not options.no_relative_includes,
+fn configure(options: Options) -> Configuration {
+  var settings = Configuration {
+    order: SearchOrder {
+      folders: options.search.map(folder => folder.text()),
+      font_folders: options.fonts.map(folder => folder.text()),
+      relative_includes: not options.no_relative_includes,
+    },
+    policy: Policy { restrict: options.restrict, allow: options.allow },
   }
 
+  for file in options.config {
+    settings.add_file(io.read_text(file.path()), search.folder_of(file.text())) catch e {
+      message = match e {
+        configuration.BadLine(bad) => "{file.text()}:{bad.line}: {bad.message}"
+        io.Error(failure) => failure.unquoted()
+      }
+
+      fail Stop { reason: :bad_input, message }
+    }
+  }
+
+  settings
+}
+
+fn make_plan(options: Options) -> Plan {
+  Configuration { order, policy } = configure(options)
   project = survey.survey(options.scores.map(score => copy score.text()), order) catch e {
     message = match e {
       survey.BadSource(bad) => "{bad.path}:{bad.line}: {bad.message}"
@@ -134,7 +155,7 @@ fn make_plan(options: Options) -> Plan {
     fail Stop { reason: :bad_input, message }
   }
 
-  Plan(project, Policy { restrict: options.restrict, allow: options.allow })
+  Plan(project, policy)
 }
 
 fn show_preview(plan: Plan, destination: Str) {

@@ -191,3 +191,22 @@ test "fonts that are asked for by name are gathered, and the score is told where
     expect read_file_bytes("again/fonts/free.otf") == sample_font("Free")
   })
 }
+
+test "a configuration file's folders start from it, and come after the command line's"
+    with scenarios {
+  with_office(() => {
+    write_file("/house/office.conf", "search .\n")
+    command = "/job/score.ly -c /house/office.conf --to sent --preview"
+    expect run_command(command) == CommandResult { stdout: job_preview }
+
+    write_file("/art/style.ily", "")
+    expect run_command("{command} -I /art").stdout.contains("from /art/style.ily")
+    expect run_command("{command} --restrict /art/a.otf").exit_code == 2
+
+    write_file("/house/office.conf", "serch .\n")
+    expect run_command(command) == CommandResult {
+      exit_code: 2,
+      stderr: "gather: /house/office.conf:1: there's no setting called serch\n",
+    }
+  })
+}
