@@ -13,9 +13,13 @@ pub data Reference { use: Use, name: Text, start: Size, end: Size }
 // Something that may use a file, though only running the source would tell which.
 pub data Computed { offset: Size, command: Text }
 
+// A source turns LilyPond's relative-includes option on or off.
+pub data Switch { offset: Size, relative_includes: Bool }
+
 pub data Found {
   files: List<Reference> = [],
   fonts: List<FontRequest> = [],
+  switches: List<Switch> = [],
   computed: List<Computed> = [],
 }
 
@@ -88,6 +92,9 @@ fn Reader.find_file_at(self, index: Size, edit found: Found) {
     }
   } else if @is_called(index) and changes_the_search(@text(index)) {
     found.computed.push(@computed(index))
+  } else if @text(index) == "ly:set-option" and @text(index + 1) == "relative-includes" {
+    relative_includes = @text(index + 2) != "#f"
+    found.switches.push(Switch { offset: @tokens[index].start, relative_includes })
   } else if @is_scheme(index) and holds_file_command(@text(index)) {
     found.computed.push(Computed { offset: @tokens[index].start, command: "the code in a string" })
   }

@@ -87,6 +87,12 @@ fn Survey.visit(edit self, visit: Visit, edit walk: Walk) {
 
   @record_links(visit.source, links)
   for request in found.fonts { walk.fonts.requests.push((visit.source, request)) }
+  for switch in found.switches {
+    if switch.relative_includes != @order.relative_includes {
+      @report(visit.source, switch.offset, :other_search_order)
+    }
+  }
+
   for computed in found.computed {
     @report(visit.source, computed.offset, :computed(computed.command))
   }

@@ -115,3 +115,9 @@ test "two scores that take one face from different files are a problem" {
   expect troubles(["/a/score.ly", "/b/score.ly"])
     == [(1, :rival_fonts("X")), (1, :rival_fonts("X"))]
 }
+
+test "a source that searches in another order is a problem, until the order agrees" {
+  put("/job/score.ly", "#(ly:set-option 'relative-includes #f)")
+  expect troubles(["/job/score.ly"]) == [(1, :other_search_order)]
+  expect paths_used(SearchOrder { relative_includes: false }) == ["/job/score.ly"]
+}
