@@ -37,6 +37,7 @@ data Options {
   no_relative_includes: Bool,  // don't look beside the including file first
   restrict: List<Pattern>,     // never copy the fonts with this name, which may have * and ?
   allow: List<Pattern>,        // copy these fonts, unless they're restricted outright
+  incomplete: Bool,            // copy even if some references can't be followed
   preview: Bool,               // only show the plan
   yes: Bool,                   // copy without asking
 } where not (preview and yes), "--preview and --yes can't both be given"
@@ -77,14 +78,15 @@ fn run(options: Options) {
   claim if options.preview { file_trees.save_tree_with never called }
   claim before file_trees.save_tree_with(_, _, _) { options.yes or user_agrees returned true }
   claim before saving.save(saved, _) { show_preview(plan: saved) returned _ }
+  claim before saving.save(saved, _) { options.incomplete or saved.project.problems.is_empty() }
   claim never uses files except [files.read, saving.save]
 
   plan = make_plan(options)
   show_preview(plan, options.to.text())
-  if not plan.project.problems.is_empty() {
+  if not plan.project.problems.is_empty() and not options.incomplete {
     fail Stop {
       reason: :refused,
-      message: "some references can't be followed, so nothing was copied",
+      message: "some references can't be followed: mend them, or pass --incomplete",
     }
   }
 

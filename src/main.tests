@@ -210,3 +210,20 @@ test "a configuration file's folders start from it, and come after the command l
     }
   })
 }
+
+test "with --incomplete, a missing file's reference is listed, and reaches no other"
+    with scenarios {
+  with_office(() => {
+    write_file("a.ly", `\include "notes.ily" \include "/job/cello/notes.ily"`)
+    expect run_command("a.ly --to sent --yes --incomplete").exit_code == 0
+    expect read_file("sent/a.ly") == `\include "notes.ily" \include "cello-notes.ily"`
+    expect read_file("sent/READ-ME.txt") == """
+      Run LilyPond from this folder, on:
+        a.ly
+
+      These references couldn't be followed, and are left as they were:
+        a.ly:1: "notes.ily" isn't anywhere in the search order
+
+      """
+  })
+}

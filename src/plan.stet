@@ -45,7 +45,7 @@ pub fn Plan.new(take found: Project, policy: Policy) -> Plan {
   claim identical(result.project, old found) and result.policy == policy
 
   ids = found.files.keys()
-  names = naming.choose(ids.map(id => wish_of(found, id)), reserved_names())
+  names = naming.choose(ids.map(id => wish_of(found, id)), reserved_names(found))
   var places = Map<FileId, Place>()
   for index, id in ids {
     invariant places.keys() == ids[..index]
@@ -85,8 +85,19 @@ fn wish_of(found: Project, id: FileId) -> Wish {
   Wish { name: file.name, folder, is_score: found.scores.has(id) }
 }
 
-// A copy with the name of one of LilyPond's own files would be found in its place.
-fn reserved_names() -> List<Text> { search.built_in_files + ["graphics", "fonts", note_name] }
+// No copy may take the name in a reference that's left as written, or it would be reached by
+// mistake. LilyPond reads some of its own files without being asked, so they're all reserved.
+fn reserved_names(found: Project) -> List<Text> {
+  var names = search.built_in_files + ["graphics", "fonts", note_name]
+  for _, file in found.files {
+    :source(source) = file.content else continue
+    for link in source.links {
+      if link.target == :unresolved { names.push(search.name_of(link.reference.name)) }
+    }
+  }
+
+  names
+}
 
 fn folder_for(content: Content) -> Folder {
   match content {

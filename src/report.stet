@@ -2,7 +2,7 @@
 import printf
 import unicode
 import ./plan { Plan }
-import ./project { Original }
+import ./project { Original, Problem }
 
 // What the publisher sees before anything is written.
 pub fn preview(plan: Plan, destination: Str) -> Text {
@@ -18,7 +18,7 @@ pub fn preview(plan: Plan, destination: Str) -> Text {
 
   total = "{copies.size.with_noun("file", "files")}, {printf.format_size(bytes, :decimal)}"
   problems = plan.project.problems.map(problem => {
-    row(["{plan.project.files[problem.source].path}:{problem.line}: {problem.trouble.message()}"])
+    problem_row(plan.project.files[problem.source].path, problem)
   })
 
   join_sections([
@@ -37,11 +37,19 @@ pub fn note(plan: Plan) -> Text {
     some(row([font_title(file), plan.places[id].path(), restriction.reason]))
   })
 
+  problems =
+    plan.project.problems.map(problem => problem_row(plan.places[problem.source].path(), problem))
+
   join_sections([
     section("Run LilyPond from this folder, on:", scores),
     section("These fonts can't be passed on. Put your own licensed copies where shown:", withheld),
     section("These fonts are used too, but weren't found:", absent_fonts(plan)),
+    section("These references couldn't be followed, and are left as they were:", problems),
   ])
+}
+
+fn problem_row(path: Str, problem: Problem) -> List<Text> {
+  ["{path}:{problem.line}: {problem.trouble.message()}"]
 }
 
 fn absent_fonts(plan: Plan) -> List<List<Text>> {
