@@ -57,6 +57,11 @@ fn changes_the_search(name: [u8]) -> Bool {
     | "ly:parser-append-to-include-path"
 }
 
+// These Scheme functions run a string as LilyPond.
+fn runs_a_string(name: [u8]) -> Bool {
+  name is "ly:parser-include-string" | "ly:parser-parse-string" | "ly:parse-string-expression"
+}
+
 // A string that holds one of these commands is code, as for ly:parser-include-string.
 fn holds_file_command(string: [u8]) -> Bool {
   [`\\include`, `\\epsfile`].any(
@@ -91,6 +96,8 @@ fn Reader.find_file_at(self, index: Size, edit found: Found) {
       found.computed.push(@computed(index))
     }
   } else if @is_called(index) and changes_the_search(@text(index)) {
+    found.computed.push(@computed(index))
+  } else if runs_a_string(@text(index)) and @string(index + 1) is none {
     found.computed.push(@computed(index))
   } else if @text(index) == "ly:set-option" and @text(index + 1) == "relative-includes" {
     relative_includes = @text(index + 2) != "#f"

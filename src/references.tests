@@ -47,6 +47,8 @@ test "a name that's computed is noticed" {
   expect computed_in(`#(load "\x41")`) == "load"
   expect computed_in(`#(add-to-load-path "lib")`) == "add-to-load-path"
   expect computed_in(`#(ly:parser-include-string "\\include \"a\"")`) == "the code in a string"
+  expect computed_in(`#(ly:parser-include-string (ly:gulp-file "a"))`) == "ly:parser-include-string"
+  expect computed_in(`#(ly:parser-include-string "c4")`) == ""
 }
 
 fn fonts_in(source: Str) -> Text {
