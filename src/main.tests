@@ -55,6 +55,8 @@ test "a score that can't be read is reported" with scenarios {
   with_office(() => {
     expect run_command("gone.ly --to sent")
       == CommandResult { exit_code: 2, stderr: "gather: gone.ly: no such file or folder\n" }
+    expect run_command("/job --to sent")
+      == CommandResult { exit_code: 2, stderr: "gather: /job: it's a folder\n" }
   })
 }
 

@@ -43,6 +43,7 @@ pub fn survey(scores: [Text], order: SearchOrder) -> Project {
 
 fn Survey.follow_score(edit self, path: Str) {
   real = originals.real_path(path)
+  if originals.is_folder(real) { fail io.Error { path, reason: :is_folder } }
   score = originals.identify(real) else fail io.Error { path, reason: :not_file }
   @add(score, path, :include)
   @project.scores.push_unique(score)
