@@ -1,5 +1,5 @@
 #!/bin/sh
-# Tests the output and exit codes of the built program, $PROGRAM. It runs in an empty folder.
+# Tries the built program, $PROGRAM, on a real disk. It runs in an empty folder.
 set -eu
 
 # Runs a command, saves what it prints in the files out and err, and checks its exit code.
@@ -18,14 +18,44 @@ expect_text() {
   grep -qF -- "$2" "$1" || { echo "expected '$2' in $1, but got: $(cat "$1")"; exit 1; }
 }
 
-printf '%s\n' '\include "style.ily"' > score.ly
-mkdir house
-: > house/style.ily
-expect_exit 0 "$PROGRAM" score.ly -I house --to sent --yes
-expect_text out house/style.ily
+snapshot() { find office -type f -exec cksum {} + | sort; ls -lR office; }
 
-expect_exit 2 "$PROGRAM" missing --to sent
-expect_text err 'no such file or folder'
+mkdir -p office/job office/house office/art
+cat > office/job/score.ly <<'END'
+\include "style.ily"
+\include "soft.ily"
+\include "hard.ily"
+END
+printf '\\markup \\epsfile #X #20 "%s/office/art/logo.eps"\n' "$PWD" > office/house/style.ily
+echo '%!PS' > office/art/logo.eps
+echo 'search house' > office/gather.conf
+ln -s ../house/style.ily office/job/soft.ily
+ln office/house/style.ily office/job/hard.ily
+snapshot > before
+
+set -- office/job/score.ly --config office/gather.conf --to sent
+expect_exit 0 "$PROGRAM" "$@" --preview
+expect_text out '(3 files'
+echo n | expect_exit 1 "$PROGRAM" "$@"
+test ! -e sent
+echo y | expect_exit 0 "$PROGRAM" "$@"
+expect_exit 3 "$PROGRAM" "$@" --yes
+snapshot | diff before -
+
+test "$(sort -u sent/score.ly)" = '\include "style.ily"'
+cmp office/art/logo.eps sent/graphics/logo.eps
+
+# The folder stands alone: moved, and with the office gone, it gathers into a copy of itself.
+rm -r office
+mv sent moved
+expect_exit 0 "$PROGRAM" moved/score.ly --to again --yes
+diff -r moved again
+
+# A named pipe isn't a file to wait for.
+mkfifo pipe.ily
+printf '%s\n' '\include "pipe.ily"' > piped.ly
+expect_exit 1 "$PROGRAM" piped.ly --to piped --yes
+expect_text out "isn't anywhere in the search order"
 
 expect_exit 0 "$PROGRAM" --help
 expect_text out usage

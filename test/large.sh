@@ -1,0 +1,21 @@
+#!/bin/sh
+# Gathers a project far larger than a real one: a chain of 2,000 includes that all have the same
+# name and folder name, a score with 200,000 references and a graphic of 100 MB.
+set -eu
+
+depth=2000
+seq 1 $depth | sed 's|.*|office/&/parts|' | xargs mkdir -p
+for level in $(seq 1 $depth); do
+  printf '\\include "../../%s/parts/notes.ily"\n' $((level + 1)) > "office/$level/parts/notes.ily"
+done
+echo c4 > "office/$depth/parts/notes.ily"
+
+head -c 100000000 /dev/urandom > office/scan.eps
+printf '%s\n' '\include "1/parts/notes.ily"' > office/score.ly
+yes 'c4 d e f^\markup \epsfile #X #20 "scan.eps"' | head -n 200000 >> office/score.ly
+
+"$PROGRAM" office/score.ly --to sent --yes > preview
+test "$(ls sent | grep -c '^parts-notes')" = $depth
+test "$(cat sent/parts-notes-$depth.ily)" = c4
+test "$(grep -c '"graphics/scan.eps"' sent/score.ly)" = 200000
+cmp office/scan.eps sent/graphics/scan.eps
