@@ -21,6 +21,13 @@ pub fn save(plan: Plan, destination: Path) {
 fn fill(edit tree: file_trees.TreeWriter, plan: Plan) {
   claim never uses files except [add_copy, add_note, file_trees.TreeWriter.add_folder]
 
+  // Every file that isn't restricted is copied.
+  claim if succeeds {
+    every id, _ in plan.project.files {
+      if plan.restriction(id) is none { add_copy(id: id) returned _ }
+    }
+  }
+
   if plan.has_font_folder() { tree.add_folder("fonts") }
   for id, _ in plan.project.files {
     if plan.restriction(id) is none { add_copy(edit tree, plan, id) }
@@ -36,6 +43,11 @@ fn add_note(edit tree: file_trees.TreeWriter, plan: Plan) {
 fn add_copy(edit tree: file_trees.TreeWriter, plan: Plan, id: FileId) {
   // A restricted font is never copied.
   proved require plan.restriction(id) is none
+
+  // A copy is saved at the place that references to its file are given.
+  claim before file_trees.TreeWriter.add_file(_, path, _, _) {
+    plan.places.get(id) is some(place) and path == place.path()
+  }
 
   original = plan.project.files[id]
   originals.with_file(original.path, id, file => {
