@@ -19,3 +19,20 @@
 5. My originals are never touched.
 6. Nothing is written until I've seen the preview and agreed. Then I get the whole folder or none.
 7. The music isn't changed: a copy differs from its original only in how it finds other files.
+
+## Other rules
+- The folder named by `--to` mustn't exist, even empty, and the folder above it must.
+- LilyPond is taken to run in each score's own folder.
+- Paths and links that lead to one file count as that file. Two files with equal contents stay two.
+- Namesakes are named after their folders, and then numbered. A score keeps its name if it can.
+- Names are changed where Windows or macOS couldn't hold them, or LilyPond has a file of that name.
+- Copies are plain, writable files, whatever the originals' modes and times.
+- A search folder that's missing, or a file there that can't be read, stops the run, since going on
+  might take another file of the same name. So does a source in UTF-16, or with a string left open.
+- A reference in a comment isn't followed. One in code that never runs is.
+- All of a family's faces are gathered, each from the first place that has it: the sources' own font
+  files and folders, then the configured ones. The system's fonts aren't searched unless configured.
+- A family that isn't found is listed and doesn't stop the run, as LilyPond would use another font.
+- Only OpenType and TrueType fonts are found by family. A music font is found by its files' names,
+  and goes in fonts/, from where an older LilyPond may need it installed.
+- Fonts' names and patterns are compared without case or spaces. A pattern has to match a whole name.

@@ -1,0 +1,5 @@
+# The office's search order.
+search house
+search art
+
+restrict House Serif*

@@ -1,0 +1,1 @@
+e'2 d' c'1
