@@ -27,6 +27,9 @@ claim before file_trees.save_tree_with(_, tree, _) {
   not tree.replace_target and not tree.allow_empty_target
 }
 
+// No file gets into the folder except through the function that leaves restricted fonts out.
+claim before file_trees.TreeWriter.add_file(_, _, _, _) inside saving.fill { true }
+
 // Gathers LilyPond scores, and the includes, graphics and fonts that they use, into one new folder.
 data Options {
   scores: Scores,
@@ -75,6 +78,7 @@ fn main() -> u8 {
 }
 
 fn run(options: Options) {
+  claim file_trees.save_tree_with.calls.size <= 1
   claim if options.preview { file_trees.save_tree_with never called }
   claim before file_trees.save_tree_with(_, _, _) { options.yes or user_agrees returned true }
   claim before saving.save(saved, _) { show_preview(plan: saved) returned _ }
