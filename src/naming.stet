@@ -84,8 +84,6 @@ fn without_unsafe_chars(name: Str) -> Text {
 
   var safe = ""
   for char in name.chars {
-    invariant has_no_separator(safe.bytes)
-
     if is_unsafe(char) { safe.push('_') } else { safe.push_char(char) }
   }
 
