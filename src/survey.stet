@@ -69,7 +69,14 @@ fn Survey.add(edit self, id: FileId, path: Str, use: Use) {
 
   edit file = @project.files[id]
   file.all_names.push_unique(name)
-  if use == :font_file and file.content is not :font(_) { file.content = :font(Font {}) }
+  if use == :font_file and file.content is not :font(_) {
+    if file.content is :source(_) { fail font_as_source(file.path) }
+    file.content = :font(Font {})
+  }
+}
+
+fn font_as_source(path: Str) -> BadSource {
+  BadSource { path, line: 1, message: "it's used as both a font and a source" }
 }
 
 // A font is a font whatever refers to it, so that a restricted one can't travel as a graphic. A
@@ -106,9 +113,7 @@ fn Survey.scan(edit self, id: FileId, language: Language) -> Found {
     fail BadSource { path: file.path, line: 1, message: "it's used as both LilyPond and Scheme" }
   }
 
-  if file.content is :font(_) {
-    fail BadSource { path: file.path, line: 1, message: "it's a font, but it's used as a source" }
-  }
+  if file.content is :font(_) { fail font_as_source(file.path) }
 
   bytes = originals.with_file(file.path, id, opened => opened.read_all())
   line_starts = find_line_starts(bytes)

@@ -121,3 +121,18 @@ test "a source that searches in another order is a problem, until the order agre
   expect troubles(["/job/score.ly"]) == [(1, :other_search_order)]
   expect paths_used(SearchOrder { relative_includes: false }) == ["/job/score.ly"]
 }
+
+test "a source that's also added as a font is refused, whichever comes first" {
+  put("/job/a.ily", "")
+  put("/job/b.ily", `#(ly:font-config-add-font "a.ily")`)
+  put(
+    "/job/score.ly",
+    each(
+      `#(ly:font-config-add-font "score.ly")`,
+      `\include "a.ily" \include "b.ily"`,
+      `\include "b.ily" \include "a.ily"`,
+      `#(ly:font-config-add-font "a.ily") \include "a.ily"`,
+    ),
+  )
+  expect paths_used() fails BadSource { message: "it's used as both a font and a source", .. }
+}
