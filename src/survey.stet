@@ -69,9 +69,14 @@ fn Survey.add(edit self, id: FileId, path: Str, use: Use) {
 
   edit file = @project.files[id]
   file.all_names.push_unique(name)
-  if use == :font_file and file.content is not :font(_) {
+  if use == :font_file or font_files.has_font_extension(name) {
     if file.content is :source(_) { fail font_as_source(file.path) }
-    file.content = :font(Font {})
+    if file.content is not :font(_) { file.content = :font(Font {}) }
+  }
+
+  // This path may be a link to another of the font's hard links, whose name may be restricted.
+  if file.content is :font(_) {
+    file.all_names.push_unique(search.name_of(originals.real_path(path)))
   }
 }
 

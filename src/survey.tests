@@ -136,3 +136,20 @@ test "a source that's also added as a font is refused, whichever comes first" {
   )
   expect paths_used() fails BadSource { message: "it's used as both a font and a source", .. }
 }
+
+test "a font has the name of each hard link that it's reached through, in any order" {
+  put("/job/free.otf", sample_font("A"))
+  file_details.make_hard_link("/job/free.otf", "/job/bought.otf")
+  symlink("/job/link.otf", "bought.otf")
+  names = each(["free", "link"], ["link", "free"])
+  put("/job/score.ly", names.map(name => "#(ly:font-config-add-font \"{name}.otf\")").join(""))
+  font = survey(["/job/score.ly"], SearchOrder {}).files.values()[1]
+  expect font.all_names.sorted() == ["bought.otf", "free.otf", "link.otf"]
+}
+
+test "a file is a font if a link to it is named like one" {
+  put("/job/outlines", "in no known format")
+  symlink("/job/bought.pfb", "outlines")
+  put("/job/score.ly", `\verbatim-file "bought.pfb"`)
+  expect survey(["/job/score.ly"], SearchOrder {}).files.values()[1].content == :font(Font {})
+}
