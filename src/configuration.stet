@@ -10,10 +10,13 @@ pub data BadLine { line: Int, message: Text }
 // that isn't understood is refused, since a misspelled `restrict` would let a font out.
 pub fn Configuration.add_file(edit self, text: Str, folder: Str) {
   for index, whole_line in text.trim_prefix("\u{feff}").lines() {
+    // If CR alone ends the lines, a comment at the top would hide every setting.
+    line = index + 1
+    if whole_line.trim().has('\r') { fail BadLine { line, message: "end lines with LF or CR LF" } }
+
     keyword = whole_line.words().first() else continue
     if keyword.starts_with("#") { continue }
 
-    line = index + 1
     value = whole_line.trim().trim_prefix(keyword).trim()
     if value.is_empty() { fail BadLine { line, message: "{keyword} needs a value" } }
     match keyword {

@@ -25,6 +25,8 @@ test "a line that would silently restrict nothing is refused" {
     `restrict "A"`,
     "restrict 'A'",
     "restrict A # ours",
+    "# ours\rrestrict A\r",
+    "restrict A\rrestrict B\r",
   )
   expect parsed("search a\n{line}") fails BadLine { line: 2, .. }
 }
