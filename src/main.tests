@@ -51,6 +51,22 @@ test "the preview shows what can't be followed" with scenarios {
   })
 }
 
+test "a Scheme module stops the copy, unless it comes with LilyPond" with scenarios {
+  with_office(() => {
+    folder = each("house", "scm")
+    write_file("/house/{folder}/tools.scm", "")
+    write_file("/job/a.ly", "#(use-modules (ice-9 regex) (lily)\n ({folder} tools)\n (lost))")
+    outcome = run_command("/job/a.ly -I /house --to sent --yes")
+    expect outcome.exit_code == 1
+    expect outcome.stdout.ends_with("""
+      References that can't be followed:
+        /job/a.ly:2: {folder}/tools.scm is used as a Scheme module, and modules aren't gathered
+        /job/a.ly:3: lost.scm is used as a Scheme module, and modules aren't gathered
+
+      """)
+  })
+}
+
 test "a score that can't be read is reported" with scenarios {
   with_office(() => {
     expect run_command("gone.ly --to sent")

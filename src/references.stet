@@ -2,7 +2,7 @@
 import system
 import ./tokens { Language, Token }
 
-part font_references
+part font_references, module_references
 
 // What a reference does with its file.
 pub type Use = include | load | graphic | data_file | font_file | font_folder
@@ -19,6 +19,7 @@ pub data Switch { offset: Size, relative_includes: Bool }
 pub data Found {
   files: List<Reference> = [],
   fonts: List<FontRequest> = [],
+  modules: List<ModuleUse> = [],
   switches: List<Switch> = [],
   computed: List<Computed> = [],
 }
@@ -78,6 +79,7 @@ pub fn find(source: [u8], language: Language) -> Found {
   for index in 0..reader.tokens.size {
     reader.find_file_at(index, edit found)
     reader.find_fonts_at(index, edit found)
+    reader.find_modules_at(index, edit found)
   }
 
   // One command's arguments may hold another command, whose string then comes first.

@@ -51,6 +51,23 @@ test "a name that's computed is noticed" {
   expect computed_in(`#(ly:parser-include-string "c4")`) == ""
 }
 
+test "each way to use a module" {
+  source = each(
+    "#(use-modules (house tools))",
+    "#(use-modules ((house tools) #:select (a (b . c))))",
+    "#(define-module (ours) #:use-module (house tools))",
+    "#(define-module (ours) #:autoload (house tools) (a))",
+    "#(import (prefix (only (house tools) a) house:))",
+    "#((@ (house tools) a) 1)",
+    "#(resolve-module '(house tools))",
+  )
+  expect find(source, :lilypond).modules.map(used => used.file) == ["house/tools.scm"]
+}
+
+test "a module's name that's computed is noticed" {
+  expect computed_in("#(resolve-interface name)") == "resolve-interface"
+}
+
 fn fonts_in(source: Str) -> Text {
   found = find(source, :lilypond)
   expect found.computed.is_empty()
@@ -89,6 +106,8 @@ const vocabulary: List<Text> = [
   "#:sans",
   "serif",
   "load",
+  "use-modules",
+  "#:use-module",
   "=",
   ".",
   "#",

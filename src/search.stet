@@ -1,5 +1,5 @@
 // Where a reference is looked for, and in what order.
-import ./references { Reference }
+import ./references { Use }
 import ./tokens { Language }
 
 pub data SearchOrder {
@@ -11,11 +11,11 @@ pub data SearchOrder {
 // Where a reference stands. LilyPond is taken to run in the score's folder.
 pub data Origin { score_folder: Text, source_folder: Text, language: Language }
 
-// Returns the paths that the reference may mean. It reaches the first one that's there.
-pub fn SearchOrder.candidates(self, reference: Reference, origin: Origin) -> List<Text> {
-  if reference.name.starts_with("/") { return [reference.name] }
+// Returns the paths that a reference's name may mean. It reaches the first one that's there.
+pub fn SearchOrder.candidates(self, name: Str, use: Use, origin: Origin) -> List<Text> {
+  if name.starts_with("/") { return [name] }
 
-  looks_beside_source = match reference.use {
+  looks_beside_source = match use {
     :include => @relative_includes
     :load => origin.language == :scheme
     :graphic | :data_file | :font_file | :font_folder => false
@@ -25,7 +25,7 @@ pub fn SearchOrder.candidates(self, reference: Reference, origin: Origin) -> Lis
   if looks_beside_source { folders.push(origin.source_folder) }
   folders.push_unique(origin.score_folder)
   folders.extend(@folders)
-  folders.map(folder => join(folder, reference.name))
+  folders.map(folder => join(folder, name))
 }
 
 // The files that come with LilyPond, which every engraver has. They're searched last.
@@ -41,6 +41,12 @@ pub const built_in_files: List<Text> = """
   text-replacements titling-init toc-init turkish-makam vlaams vocal-tkit voice-tkit
   """.words()
   .map(stem => "{stem}.ly")
+
+// Whether a module's file is in one of the folders that come with Guile or LilyPond.
+pub fn is_built_in_module(file: Str) -> Bool {
+  file.cut('/').0 is "guile.scm" | "guile-user.scm" | "lily.scm" | "rnrs.scm" | "ice-9" | "lily"
+    | "oop" | "rnrs" | "scheme" | "scm" | "srfi" | "sxml" | "system" | "web"
+}
 
 pub fn join(folder: Str, name: Str) -> Text {
   if name.starts_with("/") { name } else { "{folder.trim_suffix("/")}/{name}" }

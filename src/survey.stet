@@ -106,9 +106,21 @@ fn Survey.visit(edit self, visit: Visit, edit walk: Walk) {
     }
   }
 
+  for used in found.modules {
+    if @is_office_module(used.file, visit.origin) {
+      @report(visit.source, used.offset, :scheme_module(used.file))
+    }
+  }
+
   for computed in found.computed {
     @report(visit.source, computed.offset, :computed(computed.command))
   }
+}
+
+// An office may put its own module in a folder with a built-in name, as in scm/house.scm.
+fn Survey.is_office_module(self, file: Str, origin: Origin) -> Bool {
+  not search.is_built_in_module(file)
+    or @order.candidates(file, :data_file, origin).any(path => originals.identify(path) is not none)
 }
 
 fn Survey.scan(edit self, id: FileId, language: Language) -> Found {
@@ -153,7 +165,7 @@ fn line_at(line_starts: [Size], offset: Size) -> Int {
 }
 
 fn Survey.follow(edit self, reference: Reference, from: Visit, edit walk: Walk) -> Target {
-  for path in @order.candidates(reference, from.origin) {
+  for path in @order.candidates(reference.name, reference.use, from.origin) {
     if @reach(path, reference.use, from.origin, edit walk) is some(target) { return target }
   }
 
