@@ -1,5 +1,6 @@
 // Finds the places where a source names another file, or a font.
 import system
+import ./postscript
 import ./tokens { Language, Token }
 
 part font_references, module_references
@@ -63,6 +64,11 @@ fn runs_a_string(name: [u8]) -> Bool {
   name is "ly:parser-include-string" | "ly:parser-parse-string" | "ly:parse-string-expression"
 }
 
+// The string after one of these is PostScript.
+fn runs_postscript(name: [u8]) -> Bool {
+  name is `\postscript` | "#:postscript" | "make-postscript-markup" | "embedded-ps"
+}
+
 // A string that holds one of these commands is code, as for ly:parser-include-string.
 fn holds_file_command(string: [u8]) -> Bool {
   [`\\include`, `\\epsfile`].any(
@@ -101,6 +107,9 @@ fn Reader.find_file_at(self, index: Size, edit found: Found) {
     found.computed.push(@computed(index))
   } else if runs_a_string(@text(index)) and @string(index + 1) is none {
     found.computed.push(@computed(index))
+  } else if runs_postscript(@text(index)) {
+    is_self_contained = @string(index + 1) is some(code) and not postscript.opens_a_file(code)
+    if not is_self_contained { found.computed.push(@computed(index)) }
   } else if @text(index) == "ly:set-option" and @text(index + 1) == "relative-includes" {
     relative_includes = @text(index + 2) != "#f"
     found.switches.push(Switch { offset: @tokens[index].start, relative_includes })

@@ -51,6 +51,15 @@ test "a name that's computed is noticed" {
   expect computed_in(`#(ly:parser-include-string "c4")`) == ""
 }
 
+test "PostScript is noticed if it opens a file, or is computed" {
+  expect computed_in(`\markup \postscript #"(/office/art/x.eps) run"`) == `\postscript`
+  expect computed_in(`\markup \postscript #(format #f "(~a) run" art)`) == `\postscript`
+  expect computed_in(`#(markup #:postscript "% art\n(x.eps)\trun")`) == "#:postscript"
+  expect computed_in(`#(make-postscript-markup code)`) == "make-postscript-markup"
+  expect computed_in(`#(ly:make-stencil '(embedded-ps "(x.eps) run"))`) == "embedded-ps"
+  expect computed_in(`\markup { \postscript "0 0 moveto (run) show" "(let it) run" }`) == ""
+}
+
 test "each way to use a module" {
   source = each(
     "#(use-modules (house tools))",
