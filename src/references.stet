@@ -53,15 +53,17 @@ fn scheme_function(name: [u8]) -> FileCommand? {
   }
 }
 
-// These Scheme functions search for files in ways that aren't followed.
-fn changes_the_search(name: [u8]) -> Bool {
-  name is "add-to-load-path" | "load-from-path" | "ly:parse-file" | "chdir"
-    | "ly:parser-append-to-include-path"
+// These Scheme functions use files, or search for them, in ways that aren't followed.
+fn is_not_followed(name: [u8]) -> Bool {
+  name is "add-to-load-path" | "load-from-path" | "primitive-load-path" | "load-compiled"
+    | "include" | "include-ci" | "include-from-path" | "%search-load-path" | "search-path"
+    | "open-file" | "ly:parse-file" | "chdir" | "ly:parser-append-to-include-path"
 }
 
-// These Scheme functions run a string as LilyPond.
+// These Scheme functions run a string as LilyPond or Scheme.
 fn runs_a_string(name: [u8]) -> Bool {
   name is "ly:parser-include-string" | "ly:parser-parse-string" | "ly:parse-string-expression"
+    | "eval-string"
 }
 
 // The string after one of these is PostScript.
@@ -71,7 +73,7 @@ fn runs_postscript(name: [u8]) -> Bool {
 
 // A string that holds one of these commands is code, as for ly:parser-include-string.
 fn holds_file_command(string: [u8]) -> Bool {
-  [`\\include`, `\\epsfile`].any(
+  [`\\include`, `\\epsfile`, `\\image`, `\\verbatim-file`].any(
     command => string.contains("{command} ") or string.contains("{command}\\\"")
   )
 }
@@ -103,9 +105,13 @@ fn Reader.find_file_at(self, index: Size, edit found: Found) {
     } else {
       found.computed.push(@computed(index))
     }
-  } else if @is_called(index) and changes_the_search(@text(index)) {
+  } else if @is_called(index) and is_not_followed(@text(index)) {
     found.computed.push(@computed(index))
-  } else if runs_a_string(@text(index)) and @string(index + 1) is none {
+  } else if @is_scheme(index) and @text(index) == "%load-path" {
+    found.computed.push(@computed(index))
+  } else if @is_applied(index) and @is_file_function(index) {
+    found.computed.push(@computed(index))
+  } else if runs_a_string(@text(index)) and not @is_self_contained_code(index + 1) {
     found.computed.push(@computed(index))
   } else if runs_postscript(@text(index)) {
     is_self_contained = @string(index + 1) is some(code) and not postscript.opens_a_file(code)
@@ -137,6 +143,24 @@ fn Reader.is_scheme(self, index: Size) -> Bool { @tokens.get(index)?.language ==
 
 fn Reader.is_called(self, index: Size) -> Bool {
   @is_scheme(index) and @tokens.get(index - 1)?.kind == :open
+}
+
+// Whether a function is handed to one that calls it, as in (for-each load names).
+fn Reader.is_applied(self, index: Size) -> Bool {
+  index > 0 and @is_called(index - 1) and @text(index - 1) is "for-each" | "map" | "apply"
+}
+
+fn Reader.is_file_function(self, index: Size) -> Bool {
+  scheme_function(@text(index)) is not none or is_not_followed(@text(index))
+}
+
+// Whether a token is a string of code that calls none of Scheme's file functions. LilyPond's own
+// commands are looked for in every string.
+fn Reader.is_self_contained_code(self, index: Size) -> Bool {
+  code = @string(index) else return false
+  not code.split_in(ascii_set(" \t\r\n()\"")).any(
+    word => scheme_function(word) is not none or is_not_followed(word) or word == "use-modules"
+  )
 }
 
 // Returns the index of the argument that comes after `skips` others. If there are too few, that's

@@ -51,6 +51,20 @@ test "a name that's computed is noticed" {
   expect computed_in(`#(ly:parser-include-string "c4")`) == ""
 }
 
+test "Scheme's other ways to use a file are noticed" {
+  name = each("include", "include-from-path", "primitive-load-path", "load-compiled", "open-file")
+  expect computed_in("#({name} \"a\")") == name
+}
+
+test "a file that's used indirectly is noticed" {
+  expect computed_in(`#(for-each load '("a.scm" "b.scm"))`) == "load"
+  expect computed_in(`#(set! %load-path '("lib"))`) == "%load-path"
+  expect computed_in(`#(eval-string "(load \"a\")")`) == "eval-string"
+  expect computed_in(`#(ly:parser-include-string "#(load \"a\")")`) == "ly:parser-include-string"
+  expect computed_in(`#(f "\\markup \\image #X #2 \"a\"")`) == "the code in a string"
+  expect computed_in(`#(eval-string "(+ 1 2)") #(map car loads) include open-file`) == ""
+}
+
 test "PostScript is noticed if it opens a file, or is computed" {
   expect computed_in(`\markup \postscript #"(/office/art/x.eps) run"`) == `\postscript`
   expect computed_in(`\markup \postscript #(format #f "(~a) run" art)`) == `\postscript`
