@@ -1,5 +1,6 @@
 // These tests run the real main on a simulated machine.
 import tasks
+import ./font_office { FontOffice, all_font_files }
 import ./sample_fonts { sample_font }
 import server/scenarios {
   CommandResult, check_all_or_nothing, check_concurrent, read_file, read_file_bytes, run_command,
@@ -243,5 +244,59 @@ test "with --incomplete, a missing file's reference is listed, and reaches no ot
         a.ly:1: "notes.ily" isn't anywhere in the search order
 
       """
+  })
+}
+
+// Returns the rows below a heading, with one space between their words.
+fn rows_under(heading: Str, text: Str) -> List<Text> {
+  section = text.split_text("\n\n").first_where(part => part.starts_with(heading)) else return []
+  section.lines()[1..].map(line => line.words().list().join(" "))
+}
+
+test "each font that's needed is either copied or listed, as the office's rules say" (
+  office: FontOffice,
+) with scenarios {
+  set_time_limit(120s)
+  scenarios.run(main, autostart: false, () => {
+    office.write((path, contents) => write_file(path, contents))
+    needs = office.needs()
+    preview = run_command("{office.arguments()} --to sent --preview")
+    expect preview.exit_code == if needs.has_problem { 1 } else { 0 }
+    outcome = run_command("{office.arguments()} --to sent --yes --incomplete")
+    expect outcome.exit_code == 0 and outcome.stdout == preview.stdout
+
+    note = read_file("sent/READ-ME.txt") else panic("there's always a note")
+    noted = rows_under("These fonts can't be passed on", note)
+    var withheld = List<Text>()
+    for file in all_font_files() {
+      places = ["fonts/{file.name()}", "fonts/{file.shelf.name}-{file.name()}"]
+      copies = places.count(place => read_file_bytes("sent/{place}") == file.contents())
+      if not needs.files.has(file) {
+        expect copies == 0
+      } else if office.objection(file) is some(reason) {
+        withheld.push("{file.title()} {file.path()} {reason}")
+        expect copies == 0 and places.any(place => noted.has("{file.title()} {place} {reason}"))
+      } else {
+        expect copies == 1
+      }
+    }
+
+    expect rows_under("Fonts that can't be passed on", preview.stdout).sorted() == withheld.sorted()
+    expect noted.size == withheld.size
+    copied = rows_under("To copy", preview.stdout)
+    expect copied.size == 3 + needs.files.size - withheld.size
+
+    absent = needs.absent.map(family => copy family.title).sorted()
+    expect rows_under("Fonts that aren't in any", preview.stdout).sorted() == absent
+    expect rows_under("These fonts are used too", note).sorted() == absent
+
+    // A score that needs a font from a folder says where that folder is now.
+    for name, lines in Map.of_pairs([
+      ("first", office.first_score),
+      ("second", office.second_score),
+    ]) {
+      expect read_file("sent/{name}.ly")?.contains(`add-directory "fonts"`)
+        == (office.finds_a_font(lines) or lines.any(line => line is :add_folder(_)))
+    }
   })
 }
