@@ -22,23 +22,38 @@ pub table Restriction | reason: Str {
   unreadable          | "its licence flags can't be read"
 }
 
+// Whether the pattern matches a name of the font's file, of a face, or of a face's family.
+pub spec fn names_font(pattern: Str, font: Font, file_names: [Text]) -> Bool {
+  (any name in file_names { fits(pattern, name) }) or any face in font.faces {
+    fits(pattern, face.name) or any family in face.families { fits(pattern, family) }
+  }
+}
+
+pub spec fn fits(pattern: Str, name: Str) -> Bool {
+  glob.matches_wildcard(font_files.name_key(pattern), font_files.name_key(name))
+}
+
 // Returns none if the font may be passed on. `file_names` are all the names that lead to its file.
 pub fn Policy.restriction(self, font: Font, file_names: [Text]) -> Restriction? {
   // Nothing that the publisher allows lifts a restriction, whether it's theirs or the font's.
   claim if font.permission == :nothing { result is not none }
-  claim every name in file_names {
-    if matches(@restrict, name) { result is not none }
+  claim (result == :by_publisher)
+    == any pattern in @restrict { names_font(pattern, font, file_names) }
+
+  // A font in doubt is passed on only if the publisher allows it, by its file or by every face.
+  claim if result is none and font.permission != :installing {
+    (any name in file_names {
+      any pattern in @allow { fits(pattern, name) }
+    })
+      or (font.faces.size > 0 and every face in font.faces {
+        any family in face.families {
+          any pattern in @allow { fits(pattern, family) }
+        }
+      })
   }
 
-  claim every face in font.faces {
-    every family in face.families {
-      if matches(@restrict, family) { result is not none }
-    }
-  }
-
-  // A font in doubt isn't passed on by default, and a free one is.
-  claim if @allow.is_empty() and font.permission != :installing { result is not none }
-  claim if @restrict.is_empty() and font.permission == :installing { result is none }
+  // A free font is withheld only by the publisher.
+  claim if font.permission == :installing { result is none or result == :by_publisher }
 
   is_restricted = matches_any(@restrict, file_names)
     or font.faces.any(
