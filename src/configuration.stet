@@ -6,10 +6,42 @@ pub data Configuration { order: SearchOrder = SearchOrder {}, policy: Policy = P
 
 pub data BadLine { line: Int, message: Text }
 
+// The lines of a configuration file.
+pub spec fn lines_of(text: Str) -> List<Str> { text.trim_prefix("\u{feff}").lines() }
+
+// What follows the keyword, on each line that begins with it.
+pub spec fn values_of(keyword: Str, lines: [Str]) -> List<List<u8>> {
+  lines
+    .filter(line => line.word_list().first() == keyword.bytes)
+    .map(line => line.trim().trim_prefix(keyword).trim())
+}
+
+// The folders that a file's lines name, starting from the file's own.
+pub spec fn folders_of(keyword: Str, lines: [Str], folder: Str) -> List<List<u8>> {
+  values_of(keyword, lines).map(value => search.joined(folder, value))
+}
+
+// Whether `later` has the settings of `earlier`, then those on the lines, and no others.
+spec fn extends(later: Configuration, earlier: Configuration, lines: [Str], folder: Str) -> Bool {
+  later.policy.restrict == earlier.policy.restrict + values_of("restrict", lines)
+    and later.policy.allow == earlier.policy.allow + values_of("allow", lines)
+    and later.order.folders == earlier.order.folders + folders_of("search", lines, folder)
+    and later.order.font_folders == earlier.order.font_folders + folders_of("fonts", lines, folder)
+    and later.order.relative_includes
+      == (earlier.order.relative_includes and not values_of("relative-includes", lines).has("no"))
+}
+
 // Adds a file's settings after those that are already here. `folder` is where the file is. A line
 // that isn't understood is refused, since a misspelled `restrict` would let a font out.
 pub fn Configuration.add_file(edit self, text: Str, folder: Str) {
-  for index, whole_line in text.trim_prefix("\u{feff}").lines() {
+  claim if succeeds { extends(self, old self, lines_of(text), folder) }
+
+  lines = text.trim_prefix("\u{feff}").lines()
+  for index, whole_line in lines {
+    invariant extends(self, old self, lines[..index], folder)
+
+    proof values_after(lines, index)
+
     // If CR alone ends the lines, a comment at the top would hide every setting.
     line = index + 1
     if whole_line.trim().has('\r') { fail BadLine { line, message: "end lines with LF or CR LF" } }
@@ -38,5 +70,18 @@ fn pattern_on(line: Int, value: Str) -> licensing.Pattern {
   licensing.Pattern.of(value) else fail BadLine {
     line,
     message: "give just a font's name, with no folder, quotes or comment",
+  }
+}
+
+proof fn values_after(lines: [Str], index: Size) {
+  require index < lines.size
+  claim every keyword in ["search", "fonts", "restrict", "allow", "relative-includes"] {
+    values_of(keyword, lines[..index + 1])
+      == values_of(keyword, lines[..index])
+        + if lines[index].word_list().first() == keyword.bytes {
+          [lines[index].trim().trim_prefix(keyword).trim()]
+        } else {
+          []
+        }
   }
 }

@@ -7,13 +7,15 @@ import file_details
 import file_trees
 import io
 import system
-import ./configuration { Configuration }
+import ./configuration { Configuration, folders_of, lines_of, values_of }
 import ./licensing { Pattern, Policy }
 import ./plan { Plan }
 import ./report
 import ./saving
 import ./search { SearchOrder }
 import ./survey
+
+part main_settings
 
 // The originals are never touched: the only write makes a new folder, and replaces nothing.
 claim never uses files except [
@@ -81,6 +83,10 @@ fn run(options: Options) {
   claim file_trees.save_tree_with.calls.size <= 1
   claim if options.preview { file_trees.save_tree_with never called }
   claim before file_trees.save_tree_with(_, _, _) { options.yes or user_agrees returned true }
+  claim before saving.save(saved, _) {
+    last make_plan(given) returned made and given == options and identical(made, saved)
+  }
+
   claim before saving.save(saved, _) { show_preview(plan: saved) returned _ }
   claim before saving.save(saved, _) { options.incomplete or saved.project.problems.is_empty() }
   claim never uses files except [files.read, saving.save]
@@ -126,32 +132,25 @@ fn cannot_make(destination: cli.File, why: Str) -> Stop {
   Stop { reason: :not_written, message: "can't make {destination.text()}: {why}" }
 }
 
-fn configure(options: Options) -> Configuration {
-  var settings = Configuration {
-    order: SearchOrder {
-      folders: options.search.map(folder => folder.text()),
-      font_folders: options.fonts.map(folder => folder.text()),
-      relative_includes: not options.no_relative_includes,
-    },
-    policy: Policy { restrict: options.restrict, allow: options.allow },
-  }
-
-  for file in options.config {
-    settings.add_file(io.read_text(file.path()), search.folder_of(file.text())) catch e {
-      message = match e {
-        configuration.BadLine(bad) => "{file.text()}:{bad.line}: {bad.message}"
-        io.Error(failure) => failure.unquoted()
-      }
-
-      fail Stop { reason: :bad_input, message }
+fn make_plan(options: Options) -> Plan {
+  claim if succeeds {
+    any read_config_files(given) returned files {
+      given == options and is_policy_of(result.policy, options, files)
     }
   }
 
-  settings
-}
+  claim before survey.survey(scores, order) {
+    scores == options.scores.map(score => score.text())
+      and any read_config_files(given) returned files {
+        given == options and is_order_of(order, options, files)
+      }
+  }
 
-fn make_plan(options: Options) -> Plan {
-  Configuration { order, policy } = configure(options)
+  claim if succeeds {
+    last survey.survey returned found and identical(found, result.project)
+  }
+
+  Configuration { order, policy } = configure(options, read_config_files(options))
   project = survey.survey(options.scores.map(score => copy score.text()), order) catch e {
     message = match e {
       survey.BadSource(bad) => "{bad.path}:{bad.line}: {bad.message}"

@@ -48,7 +48,14 @@ pub fn is_built_in_module(file: Str) -> Bool {
     | "oop" | "rnrs" | "scheme" | "scm" | "srfi" | "sxml" | "system" | "web"
 }
 
+pub spec fn joined(folder: [u8], name: [u8]) -> [u8] {
+  if name.first() == '/' { return name }
+  if folder.last() == '/' { folder + name } else { folder + ['/'] + name }
+}
+
 pub fn join(folder: Str, name: Str) -> Text {
+  claim result == joined(folder, name)
+
   if name.starts_with("/") { name } else { "{folder.trim_suffix("/")}/{name}" }
 }
 
