@@ -164,6 +164,8 @@ fn make_plan(options: Options) -> Plan {
 }
 
 fn show_preview(plan: Plan, destination: Str) {
+  claim if succeeds { io.printed() == report.preview(plan, destination).bytes }
+
   io.write_stdout(report.preview(plan, destination)) catch e {
     fail Stop { reason: :not_written, message: "the preview was lost: {e.unquoted()}" }
   }

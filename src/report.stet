@@ -4,13 +4,16 @@ import unicode
 import ./plan { Plan }
 import ./project { Original, Problem }
 
+const withheld_in_preview = "Fonts that can't be passed on:"
+const withheld_in_note = "These fonts can't be passed on. Put your own licensed copies where shown:"
+
 // What the publisher sees before anything is written.
 pub fn preview(plan: Plan, destination: Str) -> Text {
-  var copies = List<List<Text>>(), withheld = List<List<Text>>(), bytes = 0
+  claim result.contains(section(withheld_in_preview, withheld_fonts(plan, :publisher)))
+
+  var copies = List<List<Text>>(), bytes = 0
   for id, file in plan.project.files {
-    if plan.restriction(id) is some(restriction) {
-      withheld.push([font_title(file), file.path, restriction.reason])
-    } else {
+    if plan.restriction(id) is none {
       copies.push([plan.places[id].path(), "from {file.path}"])
       bytes += id.size
     }
@@ -23,7 +26,7 @@ pub fn preview(plan: Plan, destination: Str) -> Text {
 
   join_sections([
     section("To copy into {destination} ({total}):", copies),
-    section("Fonts that can't be passed on:", withheld),
+    section(withheld_in_preview, withheld_fonts(plan, :publisher)),
     section("Fonts that aren't in any font folder:", absent_fonts(plan)),
     section("References that can't be followed:", problems),
   ])
@@ -31,21 +34,43 @@ pub fn preview(plan: Plan, destination: Str) -> Text {
 
 // What the engraver finds in the folder. It has none of the office's paths.
 pub fn note(plan: Plan) -> Text {
-  scores = plan.project.scores.map(id => row([plan.places[id].path()]))
-  withheld = plan.project.files.filter_map((id, file) => {
-    restriction = try plan.restriction(id)
-    some(row([font_title(file), plan.places[id].path(), restriction.reason]))
-  })
+  claim result.contains(section(withheld_in_note, withheld_fonts(plan, :engraver)))
 
+  scores = plan.project.scores.map(id => row([plan.places[id].path()]))
   problems =
     plan.project.problems.map(problem => problem_row(plan.places[problem.source].path(), problem))
 
   join_sections([
     section("Run LilyPond from this folder, on:", scores),
-    section("These fonts can't be passed on. Put your own licensed copies where shown:", withheld),
+    section(withheld_in_note, withheld_fonts(plan, :engraver)),
     section("These fonts are used too, but weren't found:", absent_fonts(plan)),
     section("These references couldn't be followed, and are left as they were:", problems),
   ])
+}
+
+type Audience = publisher | engraver
+
+// The publisher is told where each font is, and the engraver where it belongs.
+fn withheld_fonts(plan: Plan, audience: Audience) -> List<List<Text>> {
+  claim every id, file in plan.project.files {
+    if plan.restriction(id) is some(restriction) {
+      any cells in result {
+        cells.size == 3 and cells[2] == restriction.reason and match audience {
+          :publisher => cells[1] == file.path
+          :engraver => plan.places.get(id) is some(place) and cells[1] == place.path()
+        }
+      }
+    }
+  }
+
+  var rows = List<List<Text>>()
+  for id, file in plan.project.files {
+    restriction = plan.restriction(id) else continue
+    path = if audience == :publisher { file.path } else { plan.places[id].path() }
+    rows.push([font_title(file), path, restriction.reason])
+  }
+
+  rows
 }
 
 fn problem_row(path: Str, problem: Problem) -> List<Text> {
@@ -68,6 +93,12 @@ fn row(take cells: List<Text>) -> List<Text> { cells }
 
 // Returns nothing if there are no rows.
 fn section(heading: Str, rows: [List<Text>]) -> Text {
+  claim if not rows.is_empty() {
+    result.bytes
+      == "{printf.replace_control_chars(heading)}\n".bytes
+        + unicode.format_table(rows, []).lines().flat_map(line => "  {line}\n".bytes)
+  }
+
   if rows.is_empty() { return "" }
   var text = "{printf.replace_control_chars(heading)}\n"
   for line in unicode.format_table(rows, []).lines() { text.add("  {line}\n") }
@@ -75,5 +106,7 @@ fn section(heading: Str, rows: [List<Text>]) -> Text {
 }
 
 fn join_sections(sections: [Text]) -> Text {
+  claim every text in sections { result.contains(text) }
+
   sections.filter(text => not text.is_empty()).join("\n")
 }
