@@ -89,6 +89,10 @@ fn run(options: Options) {
 
   claim before saving.save(saved, _) { show_preview(plan: saved) returned _ }
   claim before saving.save(saved, _) { options.incomplete or saved.project.problems.is_empty() }
+  claim if succeeds and not options.preview {
+    saving.save(destination: options.to.path()) returned _
+  }
+
   claim never uses files except [files.read, saving.save]
 
   plan = make_plan(options)

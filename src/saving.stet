@@ -1,5 +1,6 @@
 // Makes the new folder. Nothing else in the program writes to the disk.
 import file_trees
+import io
 import system
 import ./originals { FileId }
 import ./plan { Plan, note_name }
@@ -9,6 +10,12 @@ import ./rewrite
 // The folder appears whole or not at all. It fails if something is already at `destination`, or if
 // an original has changed since the plan was made.
 pub fn save(plan: Plan, destination: Path) {
+  claim if succeeds {
+    any fill(_, filled) returned _ { identical(filled, plan) }
+  }
+
+  claim before file_trees.save_tree_with(path, _, _) { path == destination }
+
   options = system.TreeOptions {
     max_total_bytes: Size.largest(),
     max_entries: Size.largest(),
@@ -28,6 +35,11 @@ fn fill(edit tree: file_trees.TreeWriter, plan: Plan) {
     }
   }
 
+  claim before add_copy(_, given, _) { identical(given, plan) }
+  claim if succeeds {
+    any add_note(_, given) returned _ { identical(given, plan) }
+  }
+
   if plan.has_font_folder() { tree.add_folder("fonts") }
   for id, _ in plan.project.files {
     if plan.restriction(id) is none { add_copy(edit tree, plan, id) }
@@ -37,7 +49,14 @@ fn fill(edit tree: file_trees.TreeWriter, plan: Plan) {
 }
 
 fn add_note(edit tree: file_trees.TreeWriter, plan: Plan) {
-  tree.add_file(note_name, add => add(report.note(plan)))
+  claim if succeeds {
+    add_bytes(path: note_name, bytes: report.note(plan).bytes) returned _
+  }
+
+  claim before add_bytes(_, path, bytes) { path == note_name and bytes == report.note(plan).bytes }
+  claim never uses files except [add_bytes]
+
+  add_bytes(edit tree, note_name, report.note(plan))
 }
 
 fn add_copy(edit tree: file_trees.TreeWriter, plan: Plan, id: FileId) {
@@ -49,14 +68,75 @@ fn add_copy(edit tree: file_trees.TreeWriter, plan: Plan, id: FileId) {
     plan.places.get(id) is some(place) and path == place.path()
   }
 
+  claim if succeeds { file_trees.TreeWriter.add_file returned _ }
+
+  // A source is saved as it was rewritten. Any other file is read from the original itself.
+  claim before add_bytes(_, _, bytes) {
+    plan.project.files.get(id)?.content is some(:source(source))
+      and bytes == rewrite.copy_of(source, plan.places)
+  }
+
+  claim before add_whole_file(_, _, file) {
+    plan.project.files.get(id)?.content is not some(:source(_))
+      and any io.File.stat(examined) returned stat { examined.name == file.name and stat == id }
+  }
+
+  claim never uses files except [files.read, add_bytes, add_whole_file]
+
   original = plan.project.files[id]
-  originals.with_file(original.path, id, file => {
-    tree.add_file(plan.places[id].path(), add => {
-      if original.content is :source(source) {
-        add(rewrite.copy_of(source, plan.places))
-      } else {
-        file.read_with(piece => add(piece))
-      }
-    })
+  path = plan.places[id].path()
+  _ = originals.with_file(original.path, id, file => {
+    if original.content is :source(source) {
+      add_bytes(edit tree, path, rewrite.copy_of(source, plan.places))
+    } else {
+      add_whole_file(edit tree, path, file)
+    }
   })
+}
+
+// All that has gone into one new file. Only proofs keep it.
+type Saved = ProofOnly<List<u8>>
+
+fn add_bytes(edit tree: file_trees.TreeWriter, path: Str, bytes: [u8]) -> ignorable Saved {
+  claim if succeeds { result == bytes }
+
+  var saved: Saved = proof_only([])
+  tree.add_file(path, add => add_piece(add, bytes, edit saved))
+  saved
+}
+
+// A graphic may be too large to hold in memory, so it's copied a piece at a time.
+fn add_whole_file(edit tree: file_trees.TreeWriter, path: Str, file: io.File) -> ignorable Saved {
+  claim every contents: List<u8> {
+    if succeeds and io.holds(file.name, contents) { result == contents }
+  }
+
+  var saved: Saved = proof_only([])
+  tree.add_file(path, add => add_pieces(add, file, edit saved))
+  saved
+}
+
+fn add_pieces<E>(add: fn([u8]) fails E, file: io.File, edit saved: Saved) {
+  claim every contents: List<u8> {
+    if succeeds and io.holds(file.name, contents) { saved == old saved + contents }
+  }
+
+  var input = file.reader()
+  while input.fill(1) > 0 {
+    invariant input.name == file.name and input.end == system.no_limit
+    invariant every contents: List<u8> {
+      if io.holds(file.name, contents) {
+        input.position() <= contents.size and saved == old saved + contents[..input.position()]
+      }
+    }
+
+    add_piece(add, input.buffered(), edit saved)
+    input.skip(input.buffered().size)
+  }
+}
+
+// A claim can't name the calls of `add`, so this has to be its only caller.
+fn add_piece<E>(add: fn([u8]) fails E, piece: [u8], edit saved: Saved) {
+  add(piece)
+  saved = proof_only(saved + piece)
 }
