@@ -23,10 +23,8 @@ pub fn real_path(path: Str) -> Text { io.real_path(to_path(path)) }
 pub fn is_folder(path: Str) -> Bool { io.stat(to_path(path))?.kind == :folder }
 
 // Fails unless `path` is a folder.
-pub fn real_folder(path: Str) -> Text {
-  real = real_path(path)
-  if not is_folder(real) { fail io.error(to_path(path), :not_folder) }
-  real
+pub fn check_folder(path: Str) {
+  if not is_folder(real_path(path)) { fail io.error(to_path(path), :not_folder) }
 }
 
 // Fails unless the file is the one that `id` describes, from before `f` reads it until after.

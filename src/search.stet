@@ -11,8 +11,26 @@ pub data SearchOrder {
 // Where a reference stands. LilyPond is taken to run in the score's folder.
 pub data Origin { score_folder: Text, source_folder: Text, language: Language }
 
+// The search order: for some uses beside the source, then beside the score, then each folder.
+pub spec fn search_paths(
+  order: SearchOrder,
+  name: Str,
+  use: Use,
+  origin: Origin,
+) -> List<List<u8>> {
+  if name.bytes.first() == '/' { return [name.bytes] }
+
+  beside_source =
+    (use == :include and order.relative_includes) or (use == :load and origin.language == :scheme)
+  later = [joined(origin.score_folder, name)] + order.folders.map(folder => joined(folder, name))
+  if not beside_source or origin.source_folder == origin.score_folder { return later }
+  [joined(origin.source_folder, name)] + later
+}
+
 // Returns the paths that a reference's name may mean. It reaches the first one that's there.
 pub fn SearchOrder.candidates(self, name: Str, use: Use, origin: Origin) -> List<Text> {
+  claim result == search_paths(self, name, use, origin)
+
   if name.starts_with("/") { return [name] }
 
   looks_beside_source = match use {

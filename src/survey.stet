@@ -8,7 +8,7 @@ import ./references { FontRequest, Found, Reference, Use }
 import ./search { Origin, SearchOrder }
 import ./tokens { Language }
 
-part survey_fonts
+part survey_fonts, survey_claims
 
 // A source that can't be made sense of.
 pub data BadSource { path: Text, line: Int, message: Text }
@@ -32,10 +32,9 @@ data Walk { waiting: Deque<Visit> = Deque(), fonts: ScoreFonts = ScoreFonts {} }
 
 pub fn survey(scores: [Text], order: SearchOrder) -> Project {
   // If a drive isn't mounted, the search would quietly take a file from a later folder.
-  folders = order.folders.map(folder => originals.real_folder(folder))
-  font_folders = order.font_folders.map(folder => originals.real_folder(folder))
+  for folder in order.folders + order.font_folders { originals.check_folder(folder) }
 
-  var work = Survey { order: SearchOrder { ..order, folders, font_folders }, library: Library() }
+  var work = Survey { order, library: Library() }
   for score in scores { work.follow_score(score) }
   work.report_rival_fonts()
   work.project
@@ -165,7 +164,18 @@ fn line_at(line_starts: [Size], offset: Size) -> Int {
 }
 
 fn Survey.follow(edit self, reference: Reference, from: Visit, edit walk: Walk) -> Target {
-  for path in @order.candidates(reference.name, reference.use, from.origin) {
+  claim every drive: Drive {
+    if succeeds and is_seen(drive) { is_right(drive, @order, reference, from.origin, result) }
+  }
+
+  paths = @order.candidates(reference.name, reference.use, from.origin)
+  for index, path in paths {
+    invariant every drive: Drive {
+      if is_seen(drive) and reference.use != :font_folder {
+        every earlier in paths[..index] { not drive.files.has(earlier.bytes) }
+      }
+    }
+
     if @reach(path, reference.use, from.origin, edit walk) is some(target) { return target }
   }
 
@@ -176,6 +186,13 @@ fn Survey.follow(edit self, reference: Reference, from: Visit, edit walk: Walk) 
 
 // Takes in what's at `path`, or returns none if the search has to go on.
 fn Survey.reach(edit self, path: Str, use: Use, from: Origin, edit walk: Walk) -> Target? {
+  claim if succeeds and use == :font_folder { result is none or result == :font_folder }
+  claim every drive: Drive {
+    if succeeds and is_seen(drive) and use != :font_folder {
+      if drive.files.get(path.bytes) is some(id) { result == :file(id) } else { result is none }
+    }
+  }
+
   if use == :font_folder {
     if not originals.is_folder(path) { return none }
     walk.fonts.locations.push_unique(path)
