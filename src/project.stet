@@ -2,6 +2,7 @@
 import ./font_files { Font }
 import ./originals { FileId }
 import ./references { Reference }
+import ./search { Origin }
 import ./tokens { Language }
 
 pub data Project {
@@ -23,7 +24,8 @@ pub type Content = source(Source) | font(Font) | graphic | other
 pub data Source {
   bytes: List<u8>,
   language: Language,
-  links: List<Link>,
+  links: List<Link> = [],
+  origins: List<Origin> = [],       // each way in which its references have been followed
   needs_font_folder: Bool = false,  // It's a score that has to be told where its fonts now are.
 }
 

@@ -26,21 +26,46 @@ type Survey {
   scanned: Map<FileId, Scanned> = Map(),
   font_choices: List<FontChoice> = [],
 }
+  claim every id: FileId {
+    if source_of(@project, id) is some(source) {
+      @scanned.get(id) is some(scanned)
+        and references.find(source.bytes, source.language) returns found
+        and found == scanned.found
+    }
+  }
 
 // The state of the walk from one score.
 data Walk { waiting: Deque<Visit> = Deque(), fonts: ScoreFonts = ScoreFonts {} }
 
 pub fn survey(scores: [Text], order: SearchOrder) -> Project {
+  claim every drive: Drive {
+    if succeeds and is_seen(drive) { is_sound(drive, order, result) }
+  }
+
   // If a drive isn't mounted, the search would quietly take a file from a later folder.
   for folder in order.folders + order.font_folders { originals.check_folder(folder) }
 
   var work = Survey { order, library: Library() }
-  for score in scores { work.follow_score(score) }
+  for score in scores {
+    invariant work.order == order
+    invariant every drive: Drive {
+      if is_seen(drive) { is_sound(drive, order, work.project) }
+    }
+
+    work.follow_score(score)
+  }
+
   work.report_rival_fonts()
   work.project
 }
 
 fn Survey.follow_score(edit self, path: Str) {
+  claim every drive: Drive {
+    if succeeds and is_seen(drive) and is_sound(drive, @order, old @project) {
+      is_sound(drive, @order, @project)
+    }
+  }
+
   real = originals.real_path(path)
   if originals.is_folder(real) { fail io.Error { path, reason: :is_folder } }
   score = originals.identify(real) else fail io.Error { path, reason: :not_file }
@@ -52,6 +77,12 @@ fn Survey.follow_score(edit self, path: Str) {
   var walk = Walk {}, visited = Set<Visit>()
   walk.waiting.push_back(Visit { source: score, origin })
   while walk.waiting.pop_front() is some(visit) {
+    invariant every drive: Drive {
+      if is_seen(drive) and is_sound(drive, @order, old @project) {
+        is_sound(drive, @order, @project)
+      }
+    }
+
     if visited.add(visit) { @visit(visit, edit walk) }
   }
 
@@ -59,6 +90,8 @@ fn Survey.follow_score(edit self, path: Str) {
 }
 
 fn Survey.add(edit self, id: FileId, path: Str, use: Use) {
+  claim if succeeds { only_adds(old @project, @project) and @project.files.has(id) }
+
   name = search.name_of(path)
   if not @project.files.has(id) {
     real = originals.real_path(path)
@@ -91,14 +124,47 @@ fn content_of(path: Str, id: FileId, use: Use) -> Content {
 }
 
 fn Survey.visit(edit self, visit: Visit, edit walk: Walk) {
-  found = @scan(visit.source, visit.origin.language)
-  var links = List<Link>()
-  for reference in found.files {
-    links.push(Link { reference, target: @follow(reference, visit, edit walk) })
+  claim every drive: Drive {
+    if succeeds and is_seen(drive) and is_sound(drive, @order, old @project) {
+      is_sound(drive, @order, @project)
+    }
   }
 
-  @record_links(visit.source, links)
+  found = @scan(visit.source, visit.origin.language)
+  links = @follow_all(found.files, visit, edit walk)
+  @record_links(visit, links)
   for request in found.fonts { walk.fonts.requests.push((visit.source, request)) }
+  @report_unfollowed(found, visit)
+}
+
+fn Survey.follow_all(edit self, all: [Reference], from: Visit, edit walk: Walk) -> List<Link> {
+  claim if succeeds { only_adds(old @project, @project) }
+  claim if succeeds {
+    are_links_of(result, all) and are_accounted_for(result, from.source, @project)
+  }
+
+  claim every drive: Drive {
+    if succeeds and is_seen(drive) { are_right(drive, @order, result, from.origin) }
+  }
+
+  var links = List<Link>()
+  for index, reference in all {
+    invariant only_adds(old @project, @project)
+    invariant are_links_of(links, all[..index]) and are_accounted_for(links, from.source, @project)
+    invariant every drive: Drive {
+      if is_seen(drive) { are_right(drive, @order, links, from.origin) }
+    }
+
+    links.push(Link { reference, target: @follow(reference, from, edit walk) })
+  }
+
+  links
+}
+
+fn Survey.report_unfollowed(edit self, found: Found, visit: Visit) {
+  claim identical(@project.files, old @project.files) and only_adds(old @project, @project)
+  claim if succeeds and not found.computed.is_empty() { has_problem(@project, visit.source) }
+
   for switch in found.switches {
     if switch.relative_includes != @order.relative_includes {
       @report(visit.source, switch.offset, :other_search_order)
@@ -123,6 +189,19 @@ fn Survey.is_office_module(self, file: Str, origin: Origin) -> Bool {
 }
 
 fn Survey.scan(edit self, id: FileId, language: Language) -> Found {
+  claim if succeeds { keeps_others(old @project, @project, id) }
+  claim if succeeds {
+    source_of(@project, id) is some(source)
+      and source.language == language
+      and references.find(source.bytes, language) returns found
+      and found == result
+      and if source_of(old @project, id) is some(earlier) {
+        source == earlier
+      } else {
+        source.origins.is_empty()
+      }
+  }
+
   edit file = @project.files[id]
   if file.content is :source(source) {
     if source.language == language { return @scanned[id].found }
@@ -145,7 +224,7 @@ fn Survey.scan(edit self, id: FileId, language: Language) -> Found {
     fail BadSource { path: file.path, line, message: "a string, comment or expression never ends" }
   }
 
-  file.content = :source(Source { bytes, language, links: [] })
+  file.content = :source(Source { bytes, language })
   @scanned[id] = Scanned { found, line_starts }
   found
 }
@@ -164,12 +243,17 @@ fn line_at(line_starts: [Size], offset: Size) -> Int {
 }
 
 fn Survey.follow(edit self, reference: Reference, from: Visit, edit walk: Walk) -> Target {
+  claim if succeeds {
+    only_adds(old @project, @project) and is_accounted_for(result, from.source, @project)
+  }
+
   claim every drive: Drive {
     if succeeds and is_seen(drive) { is_right(drive, @order, reference, from.origin, result) }
   }
 
   paths = @order.candidates(reference.name, reference.use, from.origin)
   for index, path in paths {
+    invariant only_adds(old @project, @project)
     invariant every drive: Drive {
       if is_seen(drive) and reference.use != :font_folder {
         every earlier in paths[..index] { not drive.files.has(earlier.bytes) }
@@ -186,6 +270,11 @@ fn Survey.follow(edit self, reference: Reference, from: Visit, edit walk: Walk) 
 
 // Takes in what's at `path`, or returns none if the search has to go on.
 fn Survey.reach(edit self, path: Str, use: Use, from: Origin, edit walk: Walk) -> Target? {
+  claim if succeeds { only_adds(old @project, @project) }
+  claim if succeeds {
+    result != :unresolved and if result is some(:file(id)) { @project.files.has(id) }
+  }
+
   claim if succeeds and use == :font_folder { result is none or result == :font_folder }
   claim every drive: Drive {
     if succeeds and is_seen(drive) and use != :font_folder {
@@ -217,25 +306,61 @@ fn Survey.reach(edit self, path: Str, use: Use, from: Origin, edit walk: Walk) -
 }
 
 // A source has only one copy, so each of its references has to lead to the same file on each visit.
-fn Survey.record_links(edit self, id: FileId, take links: List<Link>) {
-  :source(source) = edit @project.files[id].content else panic("a source is scanned first")
-  if source.links.is_empty() {
+fn Survey.record_links(edit self, visit: Visit, take links: List<Link>) {
+  claim keeps_others(old @project, @project, visit.source)
+  claim source_of(old @project, visit.source) is some(earlier)
+    and source_of(@project, visit.source) is some(source)
+    and source.bytes == earlier.bytes
+    and source.language == earlier.language
+    and source.origins == earlier.origins + [visit.origin]
+    and if earlier.origins.is_empty() {
+      source.links == old links
+    } else {
+      are_merged(source.links, earlier.links, old links)
+        and every index in 0..min(earlier.links.size, (old links).size) {
+          if are_rivals(earlier.links[index].target, (old links)[index].target) {
+            has_problem(@project, visit.source)
+          }
+        }
+    }
+
+  :source(source) =
+    edit @project.files[visit.source].content else panic("a source is scanned first")
+  source.origins.push(visit.origin)
+  if source.origins.size == 1 {
     source.links = links
     return
   }
 
+  ambiguous = merge(edit source.links, links)
+  for reference in ambiguous {
+    @report(visit.source, reference.start, :ambiguous(reference.name))
+  }
+}
+
+// Leaves unresolved each link that now leads elsewhere, and returns those that were found both
+// times.
+fn merge(edit links: List<Link>, later: [Link]) -> List<Reference> {
+  claim are_merged(links, old links, later)
+  claim every index in 0..min(links.size, later.size) {
+    if are_rivals((old links)[index].target, later[index].target) { not result.is_empty() }
+  }
+
   var ambiguous = List<Reference>()
-  for index, edit earlier in source.links {
-    target = links[index].target
+  for index, edit earlier in links {
+    target = later[index].target
     if earlier.target == target { continue }
     if earlier.target != :unresolved and target != :unresolved { ambiguous.push(earlier.reference) }
     earlier.target = :unresolved
   }
 
-  for reference in ambiguous { @report(id, reference.start, :ambiguous(reference.name)) }
+  ambiguous
 }
 
 fn Survey.report(edit self, source: FileId, offset: Size, take trouble: Trouble) {
+  claim identical(@project.files, old @project.files) and only_adds(old @project, @project)
+  claim has_problem(@project, source)
+
   line = line_at(@scanned[source].line_starts, offset)
   @project.problems.add(Problem { source, line, trouble })
 }

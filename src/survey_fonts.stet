@@ -10,6 +10,8 @@ data ScoreFonts {
 data FontChoice { source: FileId, request: FontRequest, files: List<FileId> }
 
 fn Survey.add_fonts(edit self, score: FileId, fonts: ScoreFonts) {
+  claim if succeeds { only_adds(old @project, @project) }
+
   locations = fonts.locations + @order.font_folders
   var looked_up = Set<(Text, Bool)>()
   for (source, request) in fonts.requests {
@@ -31,6 +33,8 @@ fn Survey.add_fonts(edit self, score: FileId, fonts: ScoreFonts) {
 
 // All the fonts end up in one folder, where a name can't choose between two files of one face.
 fn Survey.report_rival_fonts(edit self) {
+  claim only_adds(old @project, @project)
+
   var files_by_face = Map<Text, List<FileId>>()
   for id, file in @project.files {
     for face in face_keys(file) { files_by_face.get_or_insert(face, []).push(id) }
