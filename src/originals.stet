@@ -36,6 +36,19 @@ pub fn with_file<T: Owned, E>(path: Str, id: FileId, f: fn(io.File) -> T fails E
   answer
 }
 
+pub fn read_all(path: Str, id: FileId) -> List<u8> {
+  claim if succeeds {
+    any io.File.read_all(file, _) returned bytes {
+      bytes == result
+        and last io.File.stat(examined) returned stat
+        and examined.name == file.name
+        and stat == id
+    }
+  }
+
+  with_file(path, id, file => file.read_all())
+}
+
 // Returns none unless the file's name or its first bytes say that it's a font.
 pub fn read_font(path: Str, id: FileId) -> Font? {
   with_file(path, id, file => {

@@ -77,7 +77,14 @@ pub fn join(folder: Str, name: Str) -> Text {
   if name.starts_with("/") { name } else { "{folder.trim_suffix("/")}/{name}" }
 }
 
+pub spec fn parent_of(path: [u8]) -> [u8] {
+  (folder, name) = path.cut_last('/')
+  if name is none { ".".bytes } else if folder.is_empty() { "/".bytes } else { folder }
+}
+
 pub fn folder_of(path: Str) -> Str {
+  claim result == parent_of(path)
+
   match path.cut_last('/') {
     (_, none) => "."
     ("", _) => "/"

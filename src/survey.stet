@@ -8,7 +8,7 @@ import ./references { FontRequest, Found, Reference, Use }
 import ./search { Origin, SearchOrder }
 import ./tokens { Language }
 
-part survey_fonts, survey_claims
+part survey_fonts, survey_claims, survey_proofs
 
 // A source that can't be made sense of.
 pub data BadSource { path: Text, line: Int, message: Text }
@@ -26,6 +26,7 @@ type Survey {
   scanned: Map<FileId, Scanned> = Map(),
   font_choices: List<FontChoice> = [],
 }
+  // What's remembered of a source is what a new scan would find.
   claim every id: FileId {
     if source_of(@project, id) is some(source) {
       @scanned.get(id) is some(scanned)
@@ -38,18 +39,27 @@ type Survey {
 data Walk { waiting: Deque<Visit> = Deque(), fonts: ScoreFonts = ScoreFonts {} }
 
 pub fn survey(scores: [Text], order: SearchOrder) -> Project {
+  // Each score is read, and all that it includes or loads. Every reference in those either leads to
+  // the first file in the search order, for each way that its source is reached, or is reported.
   claim every drive: Drive {
-    if succeeds and is_seen(drive) { is_sound(drive, order, result) }
+    if succeeds and is_seen(drive) {
+      (every path in scores { has_score(drive, result, path) })
+        and is_sound(drive, order, result)
+        and is_complete(drive, order, result, [])
+    }
   }
 
   // If a drive isn't mounted, the search would quietly take a file from a later folder.
   for folder in order.folders + order.font_folders { originals.check_folder(folder) }
 
   var work = Survey { order, library: Library() }
-  for score in scores {
+  for index, score in scores {
     invariant work.order == order
     invariant every drive: Drive {
-      if is_seen(drive) { is_sound(drive, order, work.project) }
+      if is_seen(drive) {
+        is_on_track(drive, order, work.project, [])
+          and every path in scores[..index] { has_score(drive, work.project, path) }
+      }
     }
 
     work.follow_score(score)
@@ -60,33 +70,70 @@ pub fn survey(scores: [Text], order: SearchOrder) -> Project {
 }
 
 fn Survey.follow_score(edit self, path: Str) {
+  claim if succeeds {
+    forgets_nothing(old @project, @project)
+      and every id in old @project.scores { @project.scores.has(id) }
+  }
+
   claim every drive: Drive {
-    if succeeds and is_seen(drive) and is_sound(drive, @order, old @project) {
-      is_sound(drive, @order, @project)
+    if succeeds and is_seen(drive) and is_on_track(drive, @order, old @project, []) {
+      is_on_track(drive, @order, @project, []) and has_score(drive, @project, path)
     }
+  }
+
+  first = first_visit_to(path)
+  @add(first.source, path, :include)
+  @project.scores.push_unique(first.source)
+  proof additions_keep_track(@order, old @project, @project)
+  fonts = @walk_from(first)
+  spec walked = @project
+  @add_fonts(first.source, fonts)
+  proof additions_keep_track(@order, walked, @project)
+}
+
+fn first_visit_to(path: Str) -> Visit {
+  claim every drive: Drive {
+    if succeeds and is_seen(drive) { first_visit(drive, path) == result }
   }
 
   real = originals.real_path(path)
   if originals.is_folder(real) { fail io.Error { path, reason: :is_folder } }
   score = originals.identify(real) else fail io.Error { path, reason: :not_file }
-  @add(score, path, :include)
-  @project.scores.push_unique(score)
-
   folder = originals.real_path(search.folder_of(path))
   origin = Origin { score_folder: folder, source_folder: folder, language: :lilypond }
+  Visit { source: score, origin }
+}
+
+fn Survey.walk_from(edit self, first: Visit) -> ScoreFonts {
+  claim if succeeds {
+    is_read(@project, first) and forgets_nothing(old @project, @project)
+  }
+
+  claim if succeeds { @project.scores == old @project.scores }
+  claim every drive: Drive {
+    if succeeds and is_seen(drive) and is_on_track(drive, @order, old @project, []) {
+      is_on_track(drive, @order, @project, [])
+    }
+  }
+
   var walk = Walk {}, visited = Set<Visit>()
-  walk.waiting.push_back(Visit { source: score, origin })
+  walk.waiting.push_back(first)
   while walk.waiting.pop_front() is some(visit) {
+    invariant forgets_nothing(old @project, @project) and @project.scores == old @project.scores
+    invariant every done in visited { is_read(@project, done) }
+    invariant is_read(@project, first) or walk.waiting.items().has(first)
     invariant every drive: Drive {
-      if is_seen(drive) and is_sound(drive, @order, old @project) {
-        is_sound(drive, @order, @project)
+      if is_seen(drive) and is_on_track(drive, @order, old @project, []) {
+        is_on_track(drive, @order, @project, walk.waiting.items())
       }
     }
 
+    proof read_needs_no_visit(@order, @project, visit, walk.waiting.items())
     if visited.add(visit) { @visit(visit, edit walk) }
   }
 
-  @add_fonts(score, walk.fonts)
+  prove walk.waiting.items() == []
+  walk.fonts
 }
 
 fn Survey.add(edit self, id: FileId, path: Str, use: Use) {
@@ -130,29 +177,61 @@ fn Survey.visit(edit self, visit: Visit, edit walk: Walk) {
     }
   }
 
+  claim if succeeds {
+    is_read(@project, visit) and forgets_nothing(old @project, @project)
+  }
+
+  claim if succeeds {
+    walk.keeps(old walk) and @project.scores == old @project.scores
+  }
+
+  claim every drive: Drive {
+    if succeeds
+        and is_seen(drive)
+        and is_on_track(drive, @order, old @project, [visit] + (old walk).waiting.items()) {
+      is_complete(drive, @order, @project, walk.waiting.items())
+    }
+  }
+
   found = @scan(visit.source, visit.origin.language)
   links = @follow_all(found.files, visit, edit walk)
+  spec followed = links
   @record_links(visit, links)
   for request in found.fonts { walk.fonts.requests.push((visit.source, request)) }
   @report_unfollowed(found, visit)
+  proof visit_completes(
+    @order,
+    old @project,
+    @project,
+    visit,
+    followed,
+    (old walk).waiting.items(),
+    walk.waiting.items(),
+  )
 }
 
 fn Survey.follow_all(edit self, all: [Reference], from: Visit, edit walk: Walk) -> List<Link> {
-  claim if succeeds { only_adds(old @project, @project) }
+  claim if succeeds { only_adds(old @project, @project) and walk.keeps(old walk) }
   claim if succeeds {
     are_links_of(result, all) and are_accounted_for(result, from.source, @project)
   }
 
   claim every drive: Drive {
-    if succeeds and is_seen(drive) { are_right(drive, @order, result, from.origin) }
+    if succeeds and is_seen(drive) {
+      are_right(drive, @order, result, from.origin)
+        and are_waiting(drive, @order, result, from.origin, walk.waiting.items())
+    }
   }
 
   var links = List<Link>()
   for index, reference in all {
-    invariant only_adds(old @project, @project)
+    invariant only_adds(old @project, @project) and walk.keeps(old walk)
     invariant are_links_of(links, all[..index]) and are_accounted_for(links, from.source, @project)
     invariant every drive: Drive {
-      if is_seen(drive) { are_right(drive, @order, links, from.origin) }
+      if is_seen(drive) {
+        are_right(drive, @order, links, from.origin)
+          and are_waiting(drive, @order, links, from.origin, walk.waiting.items())
+      }
     }
 
     links.push(Link { reference, target: @follow(reference, from, edit walk) })
@@ -190,6 +269,12 @@ fn Survey.is_office_module(self, file: Str, origin: Origin) -> Bool {
 
 fn Survey.scan(edit self, id: FileId, language: Language) -> Found {
   claim if succeeds { keeps_others(old @project, @project, id) }
+  claim every drive: Drive {
+    if succeeds and is_seen(drive) and source_of(old @project, id) is none {
+      source_of(@project, id) is some(source) and drive.contents.get(id) == source.bytes
+    }
+  }
+
   claim if succeeds {
     source_of(@project, id) is some(source)
       and source.language == language
@@ -210,7 +295,7 @@ fn Survey.scan(edit self, id: FileId, language: Language) -> Found {
 
   if file.content is :font(_) { fail font_as_source(file.path) }
 
-  bytes = originals.with_file(file.path, id, opened => opened.read_all())
+  bytes = originals.read_all(file.path, id)
   line_starts = find_line_starts(bytes)
 
   // No reference would be found in UTF-16, so it would seem to need nothing.
@@ -251,9 +336,18 @@ fn Survey.follow(edit self, reference: Reference, from: Visit, edit walk: Walk) 
     if succeeds and is_seen(drive) { is_right(drive, @order, reference, from.origin, result) }
   }
 
+  claim if succeeds { walk.keeps(old walk) }
+  claim every drive: Drive {
+    if succeeds
+        and is_seen(drive)
+        and next_visit(drive, @order, reference, from.origin) is some(next) {
+      walk.waiting.items().has(next)
+    }
+  }
+
   paths = @order.candidates(reference.name, reference.use, from.origin)
   for index, path in paths {
-    invariant only_adds(old @project, @project)
+    invariant only_adds(old @project, @project) and walk.keeps(old walk)
     invariant every drive: Drive {
       if is_seen(drive) and reference.use != :font_folder {
         every earlier in paths[..index] { not drive.files.has(earlier.bytes) }
@@ -279,6 +373,13 @@ fn Survey.reach(edit self, path: Str, use: Use, from: Origin, edit walk: Walk) -
   claim every drive: Drive {
     if succeeds and is_seen(drive) and use != :font_folder {
       if drive.files.get(path.bytes) is some(id) { result == :file(id) } else { result is none }
+    }
+  }
+
+  claim if succeeds { walk.keeps(old walk) }
+  claim every drive: Drive {
+    if succeeds and is_seen(drive) and visit_at(drive, path.bytes, use, from) is some(next) {
+      walk.waiting.items().has(next)
     }
   }
 

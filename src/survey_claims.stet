@@ -2,11 +2,17 @@
 part of survey
 
 // The office drive, if it doesn't change during the survey.
-spec data Drive { files: Map<List<u8>, FileId> }
+spec data Drive {
+  files: Map<List<u8>, FileId>,
+  real_paths: Map<List<u8>, Text>,
+  contents: Map<FileId, List<u8>>,
+}
 
 // Whether every look at the drive so far has agreed with `drive`.
 spec fn is_seen(drive: Drive) -> Bool {
-  every originals.identify(path) returned found { drive.files.get(path.bytes) == found }
+  (every originals.identify(path) returned found { drive.files.get(path.bytes) == found })
+    and (every originals.real_path(path) returned real { drive.real_paths.get(path.bytes) == real })
+    and every originals.read_all(_, id) returned bytes { drive.contents.get(id) == bytes }
 }
 
 // The first path in the search order at which there's a file.
@@ -85,7 +91,8 @@ spec fn is_sound_source(
   id: FileId,
   source: Source,
 ) -> Bool {
-  references.find(source.bytes, source.language) returns found
+  drive.contents.get(id) == source.bytes
+    and references.find(source.bytes, source.language) returns found
     and are_links_of(source.links, found.files)
     and (found.computed.is_empty() or has_problem(project, id))
     and are_accounted_for(source.links, id, project)
@@ -93,49 +100,55 @@ spec fn is_sound_source(
     and every origin in source.origins { are_right(drive, order, source.links, origin) }
 }
 
-// What follows is only needed by the proofs.
-
-spec fn is_same_source(earlier: Source?, later: Source?) -> Bool {
-  match (earlier, later) {
-    (some(a), some(b)) => a.bytes == b.bytes
-      and a.language == b.language
-      and a.links == b.links
-      and a.origins == b.origins
-    (none, none) => true
-    else => false
+// How a score is read.
+spec fn first_visit(drive: Drive, path: Str) -> Visit? {
+  source = try drive.files.get((try drive.real_paths.get(path.bytes)).bytes)
+  folder = try drive.real_paths.get(search.parent_of(path))
+  Visit {
+    source,
+    origin: Origin { score_folder: folder, source_folder: folder, language: :lilypond },
   }
 }
 
-spec fn loses_nothing(earlier: Project, later: Project) -> Bool {
+// How the file at `path` is read, if it's included or loaded.
+spec fn visit_at(drive: Drive, path: [u8], use: Use, from: Origin) -> Visit? {
+  if use is not :include | :load { return none }
+  origin = Origin {
+    score_folder: from.score_folder,
+    source_folder: try drive.real_paths.get(search.parent_of(path)),
+    language: if use == :load { :scheme } else { :lilypond },
+  }
+
+  Visit { source: try drive.files.get(path), origin }
+}
+
+spec fn next_visit(drive: Drive, order: SearchOrder, reference: Reference, from: Origin) -> Visit? {
+  visit_at(drive, try first_path(drive, order, reference, from), reference.use, from)
+}
+
+spec fn is_read(project: Project, visit: Visit) -> Bool {
+  source_of(project, visit.source) is some(source)
+    and source.language == visit.origin.language
+    and source.origins.has(visit.origin)
+}
+
+spec fn has_score(drive: Drive, project: Project, path: Str) -> Bool {
+  first_visit(drive, path) is some(visit)
+    and project.scores.has(visit.source)
+    and is_read(project, visit)
+}
+
+// Whatever a source includes or loads has been read too, unless it's waiting.
+spec fn is_complete(drive: Drive, order: SearchOrder, project: Project, waiting: [Visit]) -> Bool {
   every id: FileId {
-    (if earlier.files.has(id) { later.files.has(id) })
-      and if has_problem(earlier, id) { has_problem(later, id) }
-  }
-}
-
-spec fn only_adds(earlier: Project, later: Project) -> Bool {
-  loses_nothing(earlier, later)
-    and every id: FileId { is_same_source(source_of(earlier, id), source_of(later, id)) }
-}
-
-spec fn keeps_others(earlier: Project, later: Project, changed: FileId) -> Bool {
-  loses_nothing(earlier, later) and every id: FileId {
-    id == changed or is_same_source(source_of(earlier, id), source_of(later, id))
-  }
-}
-
-spec fn are_rivals(a: Target, b: Target) -> Bool {
-  a != b and a != :unresolved and b != :unresolved
-}
-
-spec fn are_merged(merged: [Link], earlier: [Link], later: [Link]) -> Bool {
-  merged.size == earlier.size and every index in 0..min(merged.size, later.size) {
-    merged[index].reference == earlier[index].reference
-      and merged[index].target
-        == if earlier[index].target == later[index].target {
-          later[index].target
-        } else {
-          Target.unresolved
+    if source_of(project, id) is some(source) {
+      every origin in source.origins {
+        every link in source.links {
+          if next_visit(drive, order, link.reference, origin) is some(next) {
+            is_read(project, next) or waiting.has(next)
+          }
         }
+      }
+    }
   }
 }
