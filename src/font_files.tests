@@ -17,6 +17,11 @@ test "a font's names are read" {
     == [Face { name: "Façade Bold", families: ["Façade"] }]
 }
 
+test "an old Macintosh font's names are read, so that it can be restricted by them" {
+  expect font_in(sample_font("House Serif", "Bold", is_macintosh: true)).faces
+    == [Face { name: "House Serif Bold", families: ["House Serif"] }]
+}
+
 test "a font's flags are read" {
   permissions = [0, 0x100, 4, 8, 0x200, 2, 14].map(
     flags => font_in(sample_font("A", flags: u16(flags))).permission

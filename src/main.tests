@@ -52,6 +52,36 @@ test "the preview shows what can't be followed" with scenarios {
   })
 }
 
+test "each kind of problem stops the copy, and is explained" with scenarios {
+  with_office(() => {
+    (source, message) = each(
+      (`\include \name`, `can't tell what \include uses without running it`),
+      (`\postscript #"(/art/x.eps) run"`, `can't tell what \postscript uses without running it`),
+      (`#(ly:font-config-add-directory "gone")`, `"gone" isn't anywhere in the search order`),
+      (
+        `\include "notes.ily"`,
+        `"notes.ily" leads to different files, depending on what includes this one`,
+      ),
+      (
+        "#(ly:set-option 'relative-includes #f)",
+        "relative-includes is set here, and disagrees with the search order",
+      ),
+    )
+    write_file("/house/style.ily", source)
+    write_file("/job/cello/notes.ily", `\include "style.ily"`)
+    outcome = run_command("/job/viola/notes.ily /job/cello/notes.ily -I /house --to sent --yes")
+    expect outcome.exit_code == 1 and read_file("sent/READ-ME.txt") is none
+    expect rows_under("References that", outcome.stdout) == ["/house/style.ily:1: {message}"]
+  })
+}
+
+test "a search or font folder has to be a folder" with scenarios {
+  with_office(() => {
+    outcome = run_command("{job} {each("-I", "--fonts")} {each("/gone", "/job/score.ly")} --yes")
+    expect outcome.exit_code == 2 and read_file("sent/score.ly") is none
+  })
+}
+
 test "a Scheme module stops the copy, unless it comes with LilyPond" with scenarios {
   with_office(() => {
     folder = each("house", "scm")

@@ -6,8 +6,9 @@ pub fn sample_font(
   style: Str = "Regular",
   flags: u16 = 0,
   offset: u32 = 0,
+  is_macintosh: Bool = false,
 ) -> List<u8> {
-  names = name_table([family, style])
+  names = name_table([family, style], is_macintosh)
   var font = copy "OTTO".bytes
   for field in [2, 0, 0, 0] { font.put_be16(u16(field)) }
   font.extend("OS/2")
@@ -20,15 +21,19 @@ pub fn sample_font(
 }
 
 // The names get the ids 1, 2 and so on.
-fn name_table(names: [Str]) -> List<u8> {
+fn name_table(names: [Str], is_macintosh: Bool) -> List<u8> {
+  (platform, encoding, language) = if is_macintosh { (1, 0, 0) } else { (3, 1, 0x409) }
   var records = List<u8>(), strings = List<u8>()
   for field in [0, names.size, 6 + 12 * names.size] { records.put_be16(u16(field)) }
   for index, name in names {
-    for field in [3, 1, 0x409, index + 1, 2 * name.char_count(), strings.size] {
-      records.put_be16(u16(field))
+    start = strings.size
+    for char in name.chars {
+      if is_macintosh { strings.push(u8(Int(char))) } else { strings.put_be16(u16(Int(char))) }
     }
 
-    for char in name.chars { strings.put_be16(u16(Int(char))) }
+    for field in [platform, encoding, language, index + 1, strings.size - start, start] {
+      records.put_be16(u16(field))
+    }
   }
 
   records + strings
