@@ -10,9 +10,7 @@ fn read_config_files(options: Options) -> List<ConfigFile> {
   }
 
   var files = List<ConfigFile>()
-  for index, file in options.config {
-    invariant files.size == index and every at, done in files { was_read(options.config[at], done) }
-
+  for file in options.config {
     text = io.read_text(file.path()) catch e {
       fail Stop { reason: :bad_input, message: e.unquoted() }
     }

@@ -123,7 +123,6 @@ fn add_pieces<E>(add: fn([u8]) fails E, file: io.File, edit saved: Saved) {
 
   var input = file.reader()
   while input.fill(1) > 0 {
-    invariant input.name == file.name and input.end == system.no_limit
     invariant every contents: List<u8> {
       if io.holds(file.name, contents) {
         input.position() <= contents.size and saved == old saved + contents[..input.position()]

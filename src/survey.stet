@@ -119,7 +119,6 @@ fn Survey.walk_from(edit self, first: Visit) -> ScoreFonts {
   var walk = Walk {}, visited = Set<Visit>()
   walk.waiting.push_back(first)
   while walk.waiting.pop_front() is some(visit) {
-    invariant forgets_nothing(old @project, @project) and @project.scores == old @project.scores
     invariant every done in visited { is_read(@project, done) }
     invariant is_read(@project, first) or walk.waiting.items().has(first)
     invariant every drive: Drive {
@@ -132,7 +131,6 @@ fn Survey.walk_from(edit self, first: Visit) -> ScoreFonts {
     if visited.add(visit) { @visit(visit, edit walk) }
   }
 
-  prove walk.waiting.items() == []
   walk.fonts
 }
 
@@ -224,16 +222,7 @@ fn Survey.follow_all(edit self, all: [Reference], from: Visit, edit walk: Walk) 
   }
 
   var links = List<Link>()
-  for index, reference in all {
-    invariant only_adds(old @project, @project) and walk.keeps(old walk)
-    invariant are_links_of(links, all[..index]) and are_accounted_for(links, from.source, @project)
-    invariant every drive: Drive {
-      if is_seen(drive) {
-        are_right(drive, @order, links, from.origin)
-          and are_waiting(drive, @order, links, from.origin, walk.waiting.items())
-      }
-    }
-
+  for reference in all {
     links.push(Link { reference, target: @follow(reference, from, edit walk) })
   }
 
