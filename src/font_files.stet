@@ -24,7 +24,7 @@ pub const signature_size = 32
 pub fn name_key(name: Str) -> Text { unicode.name_key(name).replace(" ", "") }
 
 pub fn has_font_extension(name: Str) -> Bool {
-  extensions.any(extension => name.lower_ascii().ends_with(extension))
+  extensions.any(extension => name.last_bytes(extension.size).equals_no_case_ascii(extension))
 }
 
 // Recognizes a font by its first bytes, even one whose flags can't be read.

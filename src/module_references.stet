@@ -5,12 +5,14 @@ part of references
 pub data ModuleUse { file: Text, offset: Size }
 
 fn Reader.find_modules_at(self, index: Size, edit found: Found) {
+  if not @is_scheme(index) { return }
+
   word = @text(index)
   if word is "use-modules" | "import" and @is_called(index) {
     for item in @items(index - 1) {
       if item != index { @use_module(index, item, edit found) }
     }
-  } else if word is "#:use-module" | ":use-module" | "#:autoload" and @is_scheme(index) {
+  } else if word is "#:use-module" | ":use-module" | "#:autoload" {
     @use_module(index, index + 1, edit found)
   } else if word is "@" | "@@" | "resolve-module" | "resolve-interface" and @is_called(index) {
     @use_module(index, index + 1, edit found)

@@ -97,6 +97,7 @@ pub fn find(source: [u8], language: Language) -> Found {
 }
 
 fn Reader.find_file_at(self, index: Size, edit found: Found) {
+  word = @text(index)
   if @file_command(index) is some(command) {
     argument = @argument(index, command.skips)
     if @string(argument) is some(name) {
@@ -105,21 +106,21 @@ fn Reader.find_file_at(self, index: Size, edit found: Found) {
     } else {
       found.computed.push(@computed(index))
     }
-  } else if @is_called(index) and is_not_followed(@text(index)) {
+  } else if @is_called(index) and is_not_followed(word) {
     found.computed.push(@computed(index))
-  } else if @is_scheme(index) and @text(index) == "%load-path" {
+  } else if @is_scheme(index) and word == "%load-path" {
     found.computed.push(@computed(index))
   } else if @is_applied(index) and @is_file_function(index) {
     found.computed.push(@computed(index))
-  } else if runs_a_string(@text(index)) and not @is_self_contained_code(index + 1) {
+  } else if runs_a_string(word) and not @is_self_contained_code(index + 1) {
     found.computed.push(@computed(index))
-  } else if runs_postscript(@text(index)) {
+  } else if runs_postscript(word) {
     is_self_contained = @string(index + 1) is some(code) and not postscript.opens_a_file(code)
     if not is_self_contained { found.computed.push(@computed(index)) }
-  } else if @text(index) == "ly:set-option" and @text(index + 1) == "relative-includes" {
+  } else if word == "ly:set-option" and @text(index + 1) == "relative-includes" {
     relative_includes = @text(index + 2) != "#f"
     found.switches.push(Switch { offset: @tokens[index].start, relative_includes })
-  } else if @is_scheme(index) and holds_file_command(@text(index)) {
+  } else if @is_scheme(index) and holds_file_command(word) {
     found.computed.push(Computed { offset: @tokens[index].start, command: "the code in a string" })
   }
 }
