@@ -98,7 +98,9 @@ fn add_copy(edit tree: file_trees.TreeWriter, plan: Plan, id: FileId) {
 type Saved = ProofOnly<List<u8>>
 
 fn add_bytes(edit tree: file_trees.TreeWriter, path: Str, bytes: [u8]) -> ignorable Saved {
-  claim if succeeds { result == bytes }
+  claim if succeeds {
+    result == bytes and file_trees.TreeWriter.add_file(name: path) returned _
+  }
 
   var saved: Saved = proof_only([])
   tree.add_file(path, add => add_piece(add, bytes, edit saved))
