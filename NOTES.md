@@ -10,6 +10,10 @@
 - **What becomes of a reference to a restricted font's file?** It has no copy to reach, and left
   alone it would lead out of the folder. It's rewritten to an empty place in fonts/, and the
   engraver is told to put their own licensed copy there.
+- **Should an office's Scheme modules, and files that PostScript runs, be gathered?** They're only
+  reported, so such a project needs `--incomplete` and the files sent by hand. A module's name is its
+  path, so it can't be renamed as other files are. PostScript that's computed is reported even if it
+  only draws, since only running it would tell.
 
 ## Rules that must always hold
 1. Each rewritten reference reaches the copy of the same file that it reached before.
@@ -19,6 +23,7 @@
 5. My originals are never touched.
 6. Nothing is written until I've seen the preview and agreed. Then I get the whole folder or none.
 7. The music isn't changed: a copy differs from its original only in how it finds other files.
+8. A reference that's noticed is either followed or reported, never passed over.
 
 ## Other rules
 - The folder named by `--to` mustn't exist, even empty, and the folder above it must.
@@ -29,6 +34,12 @@
 - Copies are plain, writable files, whatever the originals' modes and times.
 - A search folder that's missing, or a file there that can't be read, stops the run, since going on
   might take another file of the same name. So does a source in UTF-16, or with a string left open.
+- A file that's used as both a source and a font stops the run.
+- A configuration file whose lines end with CR alone is refused.
+- A module counts as LilyPond's if its name begins as a built-in one's does, as with `ice-9` or
+  `scm`, and its file isn't beside the score or in a search folder.
+- A font is restricted by any name that it's reached through, and by the name that a link leads to.
+  A file counts as a font if any name that it's reached through ends as a font's does.
 - A reference in a comment isn't followed. One in code that never runs is.
 - All of a family's faces are gathered, each from the first place that has it: the sources' own font
   files and folders, then the configured ones. The system's fonts aren't searched unless configured.

@@ -54,27 +54,55 @@ aren't a licence,** so `restrict` every font that you've bought, as in `restrict
 - Families named by `font-name`, `fonts.serif` and its kin, `set-global-fonts` and
   `make-pango-font-tree`.
 
-It doesn't run Scheme, or look inside graphics, which may have fonts embedded in them. If a
-reference is missing, is computed, or means different files to different scores, the preview gives
-its line and nothing is copied. With `--incomplete` it's left as written, and listed in READ-ME.txt.
+If a reference is missing, is computed, or means different files to different scores, the preview
+gives its line and nothing is copied. With `--incomplete` it's left as written, and listed in
+READ-ME.txt. The same goes for these, which are noticed but not followed:
+- A Scheme module that doesn't come with LilyPond or Guile, as in `(use-modules (house tools))`.
+- PostScript that opens a file, as in `\postscript #"(x.eps) run"`, or that's computed.
+- Scheme's `include`, `open-file` and their kin, changes to the load path, and code in a string that
+  names a file.
+
+It doesn't run Scheme or PostScript, and knows commands only by their names. So it **misses, with no
+warning,** a file function that's given another name or is put together at run time, a program
+that's run by `system`, and a font that PostScript asks for. It doesn't look inside graphics either,
+which may name other files or have fonts embedded in them.
 
 ## What's proved
 - The only thing that the program writes is one new folder, which replaces nothing.
-- That happens only after its plan was shown, and you agreed or passed `--yes`. It never happens with
-  `--preview`, or if the survey reported a problem and you didn't pass `--incomplete`.
+- That happens only after its plan was printed, and you agreed or passed `--yes`. It never happens
+  with `--preview`, or if the survey reported a problem and you didn't pass `--incomplete`.
+- The plan uses every `restrict` and `allow` pattern from the options and from each configuration
+  file, and no other. The search order has the options' folders, and then each file's.
+- If the drive doesn't change during the survey, each score is read, and all that it includes or
+  loads. Each reference to a file that's recognized in those leads to the first file in the search
+  order, however its source is reached. If not, either there's no such file and it's one of
+  LilyPond's own, or a problem is reported.
 - Each file that was found has exactly one place, inside the new folder, and no two have the same
   name, even ignoring case.
-- Rewriting gives each reference that was followed the place of the file that it was found to reach,
-  and keeps every other byte. All it may add is one command at the start, to say where the fonts are.
-- A file that's judged restricted is never copied, and every other is, to its place. A font is judged
-  restricted whenever a `restrict` pattern matches its family or file, or it was read as having a
-  restricted licence, whatever you `allow`.
+- Rewriting gives each reference that was followed the place of the file that it reached, and keeps
+  every other byte. All it may add is one command at the start, to say where the fonts are.
+- A file that's judged restricted is never copied. Once the folder is made, every other is at its
+  place: a source as it was rewritten, and any other file whole, if it didn't change meanwhile.
+- A font is judged restricted whenever a `restrict` pattern matches its family, face or file, or it
+  was read as having a restricted licence, whatever you `allow`. One in doubt is too, unless an
+  `allow` pattern matches. A free one that no `restrict` pattern matches isn't.
+- Each restricted font has a row, with its path and the reason, in the table that's printed in the
+  preview and in the one that's saved in READ-ME.txt.
+
+The proofs stop at the libraries that read and write files, match wildcards and lay out tables. The
+bytes of a copy are counted in `add_piece`, in src/saving.stet, and the proof takes it on trust that
+they're handed to the library there, and nowhere else.
 
 ## What's only tested
-- Finding the references, following the search order, and seeing that two paths are one file.
-  Generated office drives are gathered, and each copy is compared with a model's.
-- Recognizing fonts, reading their tables, matching their names, and listing the withheld ones.
-- What the preview says, how your answer is read, and that the right bytes reach each copy.
+- Recognizing the references in a source, including those that are only reported.
+- That a reference which can be followed isn't reported, that nothing unused is copied, and that two
+  paths are seen to be one file. Generated office drives, with several scores, any search order,
+  loads and links, are gathered, and each copy and reported line is compared with a model's.
+- Recognizing fonts, reading their tables, collecting their names, searching for font folders,
+  finding a family's files and noticing rivals. The whole command runs on generated fonts, rules and
+  configuration files, and what it copies and lists is compared with a model.
+- The rest of the preview and of READ-ME.txt, and how the options and your answer are read.
 - That the folder appears whole or not at all, through crashes, disk failures and a second run.
 
-That no original has changed since the preview is checked on every run, by its size and time.
+That no original has changed since the preview is checked on every run, by its size and time, as
+it's copied.
