@@ -1,7 +1,7 @@
 // These tests run the real main on a simulated machine.
 import tasks
 import ./font_office { FontOffice, all_font_files }
-import ./sample_fonts { sample_font }
+import ./sample_fonts { NameRecord, font_named, sample_font }
 import server/scenarios {
   CommandResult, check_all_or_nothing, check_concurrent, read_file, read_file_bytes, run_command,
   start_command, write_file,
@@ -201,6 +201,39 @@ test "restricted fonts are listed, and their places are left empty" with scenari
     expect read_file("sent/a.ly") == read_file("a.ly")?.replace("/art/", "fonts/")
     expect names.map(name => read_file_bytes("sent/fonts/{name}.otf"))
       == [sample_font("Free"), none, none]
+  })
+}
+
+// Gathers a.ly, and expects that the one font that it needs is listed and isn't copied.
+fn expect_withheld(options: Str) {
+  outcome = run_command("a.ly --to sent --yes {options}")
+  expect outcome.exit_code == 0 and outcome.stdout.starts_with("To copy into sent (1 file,")
+  expect rows_under("Fonts that can't", outcome.stdout) is [row]
+    and row.ends_with("restricted by the publisher")
+}
+
+test "a face is restricted by the name that a font menu or a PDF shows" with scenarios {
+  with_office(() => {
+    names: List<(u16, Str)> = [
+      (1, "Minion Pro SmBd"),
+      (2, "Italic"),
+      (6, "MinionPro-SemiboldIt"),
+      (16, "Minion Pro"),
+      (17, "Semibold Italic"),
+    ]
+
+    write_file("/art/m.otf", font_named(names.map(((id, text)) => NameRecord { id, text })))
+    write_file("a.ly", `fonts.serif = "Minion Pro"`)
+    name = each("Minion Pro Semibold Italic", "MinionPro-SemiboldIt")
+    expect_withheld("--fonts /art --restrict '{name}'")
+  })
+}
+
+test "an old Macintosh font is restricted by a name with an accent" with scenarios {
+  with_office(() => {
+    write_file("/art/f.ttf", sample_font("Façade", is_macintosh: true))
+    write_file("a.ly", `#(ly:font-config-add-font "/art/f.ttf")`)
+    expect_withheld("--restrict Façade")
   })
 }
 

@@ -1,5 +1,8 @@
 // Builds small OpenType fonts, which have only a name table and an OS/2 table.
 
+// One entry of the name table.
+pub data NameRecord { id: u16, text: Text, is_macintosh: Bool = false }
+
 // `offset` is where the font will begin, if it's part of a collection.
 pub fn sample_font(
   family: Str,
@@ -8,7 +11,16 @@ pub fn sample_font(
   offset: u32 = 0,
   is_macintosh: Bool = false,
 ) -> List<u8> {
-  names = name_table([family, style], is_macintosh)
+  names = [
+    NameRecord { id: 1, text: family, is_macintosh },
+    NameRecord { id: 2, text: style, is_macintosh },
+  ]
+
+  font_named(names, flags, offset)
+}
+
+pub fn font_named(records: [NameRecord], flags: u16 = 0, offset: u32 = 0) -> List<u8> {
+  names = name_table(records)
   var font = copy "OTTO".bytes
   for field in [2, 0, 0, 0] { font.put_be16(u16(field)) }
   font.extend("OS/2")
@@ -20,21 +32,35 @@ pub fn sample_font(
   font + names
 }
 
-// The names get the ids 1, 2 and so on.
-fn name_table(names: [Str], is_macintosh: Bool) -> List<u8> {
-  (platform, encoding, language) = if is_macintosh { (1, 0, 0) } else { (3, 1, 0x409) }
+fn name_table(names: [NameRecord]) -> List<u8> {
   var records = List<u8>(), strings = List<u8>()
   for field in [0, names.size, 6 + 12 * names.size] { records.put_be16(u16(field)) }
-  for index, name in names {
+  for name in names {
     start = strings.size
-    for char in name.chars {
-      if is_macintosh { strings.push(u8(Int(char))) } else { strings.put_be16(u16(Int(char))) }
+    for char in name.text.chars {
+      if name.is_macintosh {
+        strings.push(mac_byte(char))
+      } else {
+        strings.put_be16(u16(Int(char)))
+      }
     }
 
-    for field in [platform, encoding, language, index + 1, strings.size - start, start] {
+    (platform, encoding, language) = if name.is_macintosh { (1, 0, 0) } else { (3, 1, 0x409) }
+    for field in [platform, encoding, language, Int(name.id), strings.size - start, start] {
       records.put_be16(u16(field))
     }
   }
 
   records + strings
+}
+
+// Mac OS Roman, as far as the tests use it.
+fn mac_byte(char: Char) -> u8 {
+  match char {
+    'Ä' => 0x80
+    'ç' => 0x8d
+    '™' => 0xaa
+    'ˇ' => 0xff
+    else => u8(Int(char))
+  }
 }
