@@ -1,4 +1,5 @@
 import ./font_files { Face, Permission }
+import ./sample_fonts { NameRecord, font_named }
 
 fn font(permission: Permission, families: [Str] = ["House Serif"]) -> Font {
   Font {
@@ -29,4 +30,52 @@ test "allowing one family doesn't allow another in the same file, or a font with
   policy = Policy { allow: ["House*"] }
   expect policy.restriction(font(:embedding_only, ["House Serif", "Other"]), []) == :embedding_only
   expect policy.restriction(Font {}, ["other.pfb"]) == :unreadable
+}
+
+// The entries of OpenType's name table that say what a font is called, and one that doesn't.
+table Entry          | id: u16 | is_name: Bool {
+  family             | 1       | true
+  style              | 2       | false
+  full_name          | 4       | true
+  postscript_name    | 6       | true
+  maker              | 8       | false
+  typographic_family | 16      | true
+  typographic_style  | 17      | false
+  wws_family         | 21      | true
+  wws_style          | 22      | false
+}
+
+// Every entry has a text of its own, on each platform.
+fn Entry.text(self, is_macintosh: Bool) -> Text {
+  "{if is_macintosh { "Äç™ˇ" } else { "Žç" }} {@name}"
+}
+
+test "a font is restricted by each name that its file gives it, and by no other text" (
+  drawn: List<(Entry, Bool)>,
+  is_old: Bool,
+) {
+  entries = Set.of([(Entry.family, is_old)] + drawn).keys()
+  file = font_named(entries.map(((entry, is_macintosh)) => {
+    NameRecord { id: entry.id, text: entry.text(is_macintosh), is_macintosh }
+  }))
+
+  read = font_files.read((at, size) => file.slice(at, at + size).map(part => copy part))
+
+  for (entry, is_macintosh) in entries {
+    text = entry.text(is_macintosh)
+    expect (Policy { restrict: [text] }.restriction(read, []) == :by_publisher) == entry.is_name
+
+    // A face is also called by a family and the style that goes with it.
+    style: Entry = match entry {
+      :family => :style
+      :typographic_family => :typographic_style
+      :wws_family => :wws_style
+      else => continue
+    }
+
+    if entries.has((style, is_macintosh)) {
+      face = "{text} {style.text(is_macintosh)}"
+      expect Policy { restrict: [face] }.restriction(read, []) == :by_publisher
+    }
+  }
 }
