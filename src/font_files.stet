@@ -5,8 +5,11 @@ import unicode
 // What a font's own flags allow, from the most to the least.
 pub type Permission = installing | unknown | embedding_only | nothing
 
-// `name` is a family and a style, as in "Academico Bold". `families` has all that it goes by.
-pub data Face { name: Text, families: List<Text> }
+pub data Face {
+  name: Text,                    // a family and a style, as in "Academico Bold"
+  families: List<Text>,          // each family that it's said to belong to
+  other_names: List<Text> = [],  // what else the face is called, as in "Academico-Bold"
+}
 
 pub data Font { permission: Permission = :unknown, faces: List<Face> = [] }
 
@@ -90,21 +93,52 @@ fn permission_in(os2_table: [u8]) -> Permission {
   if flags == 0 or flags == no_subsetting { :installing } else { :embedding_only }
 }
 
-const family_id = 1
-const style_id = 2
-const typographic_family_id = 16
+// The entries of the name table that say what a face is called. A font has up to three ways to
+// split that into a family and a style.
+table NameId         | number: u16 | is_family: Bool {
+  family             | 1           | true
+  style              | 2           | false
+  full_name          | 4           | false
+  postscript_name    | 6           | false
+  typographic_family | 16          | true
+  typographic_style  | 17          | false
+  wws_family         | 21          | true
+  wws_style          | 22          | false
+}
+
+table style_beside(id: NameId) -> NameId? {
+  :family             => :style
+  :typographic_family => :typographic_style
+  :wws_family         => :wws_style
+  else                => none
+}
+
 const macintosh_platform = 1
 const windows_english = 0x409
 
-data Name { id: u16, is_english: Bool, text: Text }
+data Name { id: NameId, language: u16, text: Text }
 
 fn face_in(name_table: [u8]) -> Face? {
   var names = try names_in(name_table)
-  names.sort_by(name => not name.is_english)
-  family = try names.first_where(name => name.id == family_id)
-  style = names.first_where(name => name.id == style_id)?.text else "Regular"
-  families = Set.of(names.filter(name => name.id != style_id).map(name => name.text))
-  Face { name: "{family.text} {style}", families: families.keys() }
+  names.sort_by(name => name.language != windows_english)
+  family = try names.first_where(name => name.id == :family)
+  style = names.first_where(name => name.id == :style)?.text else "Regular"
+  title = "{family.text} {style}"
+  Face {
+    name: title,
+    families: Set.of(names.filter(name => name.id.is_family).map(name => name.text)).keys(),
+    other_names: face_names(names).filter(name => name != title).keys(),
+  }
+}
+
+// Returns each name of the whole face, in every language.
+fn face_names(names: [Name]) -> Set<Text> {
+  texts = Map.of(names, name => ((name.id, name.language), name.text))
+  Set.of(names.filter_map(name => {
+    if name.id is :full_name | :postscript_name { return some(name.text) }
+    style = try texts.get((try style_beside(name.id), name.language))
+    some("{name.text} {style}")
+  }))
 }
 
 fn names_in(name_table: [u8]) -> List<Name>? {
@@ -112,17 +146,32 @@ fn names_in(name_table: [u8]) -> List<Name>? {
   var names = List<Name>()
   for index in 0..Int(try name_table.be16(2)) {
     record = try name_table.slice(6 + 12 * index, 18 + 12 * index)
-    id = try record.be16(6)
-    if id != family_id and id != style_id and id != typographic_family_id { continue }
+    id = NameId.all.first_where(known => record.be16(6) == known.number) else continue
 
     start = strings + try record.be16(10)
     encoded = try name_table.slice(start, start + try record.be16(8))
     is_macintosh = record.be16(0) == macintosh_platform
-    text = if is_macintosh { encoded.utf8_lossy() } else { from_utf16(encoded) }
-    names.push(Name { id, is_english: record.be16(4) == windows_english, text })
+    text = if is_macintosh { from_mac_roman(encoded) } else { from_utf16(encoded) }
+    names.push(Name { id, language: try record.be16(4), text })
   }
 
   names
+}
+
+// What the bytes from 0x80 up stand for in Mac OS Roman.
+const mac_roman: List<Char> = [
+  "ÄÅÇÉÑÖÜáàâäãåçéèêëíìîïñóòôöõúùûü",
+  "†°¢£§•¶ß®©™´¨≠ÆØ∞±≤≥¥µ∂∑∏π∫ªºΩæø",
+  "¿¡¬√ƒ≈∆«»…\u{a0}ÀÃÕŒœ–—“”‘’÷◊ÿŸ\u{2044}€‹›ﬁﬂ",
+  "‡·‚„‰ÂÊÁËÈÍÎÏÌÓÔ\u{f8ff}ÒÚÛÙıˆ˜¯˘˙˚¸\u{02dd}˛ˇ",
+].join("").char_list()
+
+fn from_mac_roman(encoded: [u8]) -> Text {
+  Text.from_chars(encoded.map(byte => if byte < 0x80 {
+    Char(byte)
+  } else {
+    mac_roman[byte - 0x80]
+  }))
 }
 
 fn from_utf16(encoded: [u8]) -> Text {

@@ -25,7 +25,9 @@ pub table Restriction | reason: Str {
 // Whether the pattern matches a name of the font's file, of a face, or of a face's family.
 pub spec fn names_font(pattern: Str, font: Font, file_names: [Text]) -> Bool {
   (any name in file_names { fits(pattern, name) }) or any face in font.faces {
-    fits(pattern, face.name) or any family in face.families { fits(pattern, family) }
+    fits(pattern, face.name)
+      or (any name in face.other_names { fits(pattern, name) })
+      or any family in face.families { fits(pattern, family) }
   }
 }
 
@@ -55,10 +57,12 @@ pub fn Policy.restriction(self, font: Font, file_names: [Text]) -> Restriction? 
   // A free font is withheld only by the publisher.
   claim if font.permission == :installing { result is none or result == :by_publisher }
 
-  is_restricted = matches_any(@restrict, file_names)
-    or font.faces.any(
-      face => matches_any(@restrict, face.families) or matches(@restrict, face.name)
-    )
+  is_restricted = matches_any(@restrict, file_names) or font.faces.any(face => {
+    matches(@restrict, face.name)
+      or matches_any(@restrict, face.other_names)
+      or matches_any(@restrict, face.families)
+  })
+
   if is_restricted { return :by_publisher }
 
   // A collection is one file, so all of its faces go or none.
