@@ -237,6 +237,14 @@ test "an old Macintosh font is restricted by a name with an accent" with scenari
   })
 }
 
+test "a music font is restricted by the name that the score asks for" with scenarios {
+  with_office(() => {
+    write_file("/art/beethoven-20.otf", sample_font("Beethoven-20"))
+    write_file("a.ly", `fonts.music = "beethoven"`)
+    expect_withheld("--fonts /art --restrict Beethoven")
+  })
+}
+
 test "a restricted font can't travel as something else" with scenarios {
   with_office(() => {
     write_file("/art/x.eps", sample_font("Locked", flags: 2))
