@@ -1,5 +1,6 @@
 import system { FakeDisk }
 import ./drive { put, symlink }
+import ./licensing { Policy }
 import ./sample_fonts { sample_font }
 
 with Fs, Disk, FileInfo, FileControl = FakeDisk.new()
@@ -50,4 +51,36 @@ test "a music font is found by the names of its files" {
 test "LilyPond's own fonts are known" {
   expect is_built_in(request(each("sans-serif", "emmentaler", "TeX Gyre Schola Bold")))
   expect not is_built_in(request("Serif Deluxe"))
+}
+
+table Title | text: Str {
+  plain     | "Quill"
+  spaced    | "Old Quill"
+  dashed    | "LV-Goldenage"
+  numbered  | "Quill-20"
+}
+
+table Ending | text: Str {
+  bare       | ".otf"
+  sized      | "-20.otf"
+  capitals   | "-BRACE.OTF"
+}
+
+data Shelved { stem: Title, ending: Ending, family: Title }
+
+test "the name that finds a font also restricts it" (files: List<Shelved>) {
+  for file in files {
+    put("/first/{file.stem.text}{file.ending.text}", sample_font(file.family.text))
+  }
+
+  var library = Library()
+  for title in Title.all {
+    for is_music in [false, true] {
+      for offer in library.find(request(title.text, is_music), ["/first"]) {
+        font = originals.read_font(offer.path, offer.id) else panic("only fonts are offered")
+        expect Policy { restrict: [title.text] }.restriction(font, [search.name_of(offer.path)])
+          == :by_publisher
+      }
+    }
+  }
 }
