@@ -26,6 +26,14 @@ pub const signature_size = 32
 // Fonts' names are compared without their case or their spaces, as Fontconfig compares them.
 pub fn name_key(name: Str) -> Text { unicode.name_key(name).replace(" ", "") }
 
+// A music font is a set of files with names such as gonville-20.otf and gonville-brace.otf. This
+// returns the key of its name.
+pub fn music_family(file_name: Str) -> Text? {
+  key = name_key(file_name)
+  (family, some(size)) = (try key.strip_suffix(".otf")).cut_last('-') else return none
+  if size == "brace" or size.to_u64() is not none { family } else { none }
+}
+
 pub fn has_font_extension(name: Str) -> Bool {
   extensions.any(extension => name.last_bytes(extension.size).equals_no_case_ascii(extension))
 }

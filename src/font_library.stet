@@ -90,18 +90,12 @@ fn read_shelf(location: Str) -> Map<Family, List<Offer>> {
       }
     }
 
-    file_name = name_key(search.name_of(path))
-    if music_family(file_name) is some(key) {
+    file_name = search.name_of(path)
+    if font_files.music_family(file_name) is some(key) {
       shelf.get_or_insert(Family { key, is_music: true }, [])
-        .push(Offer { id, path, face: file_name })
+        .push(Offer { id, path, face: name_key(file_name) })
     }
   }
 
   shelf
-}
-
-// A music font is a set of files with names such as gonville-20.otf and gonville-brace.otf.
-fn music_family(file_name: Str) -> Str? {
-  (family, some(size)) = (try file_name.strip_suffix(".otf")).cut_last('-') else return none
-  if size == "brace" or size.to_u64() is not none { family } else { none }
 }

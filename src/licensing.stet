@@ -1,6 +1,6 @@
 // Decides which fonts may be passed on.
 import glob
-import ./font_files { Font }
+import ./font_files { Face, Font }
 
 // The name of a family, a face or a file, in which * and ? are wildcards. A path, quotes or a
 // comment would match nothing, and so restrict nothing.
@@ -22,13 +22,17 @@ pub table Restriction | reason: Str {
   unreadable          | "its licence flags can't be read"
 }
 
-// Whether the pattern matches a name of the font's file, of a face, or of a face's family.
+// Whether the pattern matches a name of the font's file, of the music font that the file is part
+// of, of a face, or of a face's family.
 pub spec fn names_font(pattern: Str, font: Font, file_names: [Text]) -> Bool {
-  (any name in file_names { fits(pattern, name) }) or any face in font.faces {
-    fits(pattern, face.name)
-      or (any name in face.other_names { fits(pattern, name) })
-      or any family in face.families { fits(pattern, family) }
-  }
+  (any name in file_names {
+    fits(pattern, name) or (font_files.music_family(name) is some(family) and fits(pattern, family))
+  })
+    or any face in font.faces {
+      fits(pattern, face.name)
+        or (any name in face.other_names { fits(pattern, name) })
+        or any family in face.families { fits(pattern, family) }
+    }
 }
 
 pub spec fn fits(pattern: Str, name: Str) -> Bool {
@@ -57,12 +61,8 @@ pub fn Policy.restriction(self, font: Font, file_names: [Text]) -> Restriction? 
   // A free font is withheld only by the publisher.
   claim if font.permission == :installing { result is none or result == :by_publisher }
 
-  is_restricted = matches_any(@restrict, file_names) or font.faces.any(face => {
-    matches(@restrict, face.name)
-      or matches_any(@restrict, face.other_names)
-      or matches_any(@restrict, face.families)
-  })
-
+  is_restricted = file_names.any(name => matches_file(@restrict, name))
+    or font.faces.any(face => matches_face(@restrict, face))
   if is_restricted { return :by_publisher }
 
   // A collection is one file, so all of its faces go or none.
@@ -75,6 +75,17 @@ pub fn Policy.restriction(self, font: Font, file_names: [Text]) -> Restriction? 
     :embedding_only => :embedding_only
     :unknown => :unreadable
   }
+}
+
+fn matches_file(patterns: [Pattern], name: Str) -> Bool {
+  matches(patterns, name)
+    or (font_files.music_family(name) is some(family) and matches(patterns, family))
+}
+
+fn matches_face(patterns: [Pattern], face: Face) -> Bool {
+  matches(patterns, face.name)
+    or matches_any(patterns, face.other_names)
+    or matches_any(patterns, face.families)
 }
 
 fn matches_any(patterns: [Pattern], names: [Text]) -> Bool {
