@@ -153,3 +153,22 @@ test "a file is a font if a link to it is named like one" {
   put("/job/score.ly", `\verbatim-file "bought.pfb"`)
   expect survey(["/job/score.ly"], SearchOrder {}).files.values()[1].content == :font(Font {})
 }
+
+fn names_of_font(order: SearchOrder = SearchOrder {}) -> List<Text> {
+  survey(["/job/score.ly"], order).files.values()[1].all_names.sorted()
+}
+
+test "a font has the name of a link in the middle of a chain" {
+  put("/type/v2.otf", sample_font("A"))
+  symlink("/type/bought.otf", "v2.otf")
+  symlink("/job/house.otf", "../type/bought.otf")
+  put("/job/score.ly", `#(ly:font-config-add-font "house.otf")`)
+  expect names_of_font() == ["bought.otf", "house.otf", "v2.otf"]
+}
+
+test "a font has the name of a link to it in a font folder" {
+  put("/type/a-v2.otf", sample_font("A"))
+  symlink("/type/bought.otf", "a-v2.otf")
+  put("/job/score.ly", `fonts.serif = "A"`)
+  expect names_of_font(SearchOrder { font_folders: ["/type"] }) == ["a-v2.otf", "bought.otf"]
+}
