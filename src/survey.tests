@@ -172,3 +172,37 @@ test "a font has the name of a link to it in a font folder" {
   put("/job/score.ly", `fonts.serif = "A"`)
   expect names_of_font(SearchOrder { font_folders: ["/type"] }) == ["a-v2.otf", "bought.otf"]
 }
+
+// A link leads to the file, or to one of the links before it.
+type Way = relative | absolute | hard
+data Alias { way: Way, steps_back: u8 }
+type Aliases = List<Alias> where it.size <= 8
+
+test "a font has every name that it's reached through" (aliases: Aliases, is_asked_for: Bool) {
+  put("/type/0/0.otf", sample_font("A"))
+
+  // For each name, the names on the way from it to the file.
+  var ways: List<List<Text>> = [["0.otf"]]
+  for alias in aliases {
+    (own, target) = (ways.size, ways.size - 1 - Int(alias.steps_back) % ways.size)
+    path = "/type/{own}/{own}.otf"
+    if alias.way == :hard {
+      put("/type/{own}/licence.txt", "")
+      file_details.make_hard_link("/type/0/0.otf", system.any_path(path))
+      ways.push(["{own}.otf"])
+    } else {
+      symlink(path, "{if alias.way == :absolute { "/type" } else { ".." }}/{target}/{target}.otf")
+      ways.push(ways[target] + ["{own}.otf"])
+    }
+  }
+
+  last = ways.size - 1
+  if is_asked_for {
+    put("/job/score.ly", `fonts.serif = "A"`)
+    expect names_of_font(SearchOrder { font_folders: ["/type"] })
+      == Set.of(ways.flat_map(way => way)).keys().sorted()
+  } else {
+    put("/job/score.ly", "#(ly:font-config-add-font \"/type/{last}/{last}.otf\")")
+    expect names_of_font() == ways[last].sorted()
+  }
+}
