@@ -15,7 +15,8 @@ pub type Library { shelves: Map<Text, Map<Family, List<Offer>>> = Map() }
 pub fn Library.new() -> Library { Library {} }
 
 // Returns every face of the family, since any text may be made bold or italic. Each comes from the
-// first of `locations` that has it. A location is a font file or a folder.
+// first of `locations` that has it. A location is a font file or a folder. A file is offered by
+// each of its paths, since any of their names may be restricted.
 pub fn Library.find(edit self, request: FontRequest, locations: [Text]) -> List<Offer> {
   for key in possible_families(request.name) {
     var offers = List<Offer>(), faces = Set<Text>()
@@ -23,7 +24,9 @@ pub fn Library.find(edit self, request: FontRequest, locations: [Text]) -> List<
       if not @shelves.has(location) { @shelves[location] = read_shelf(location) }
       shelved = @shelves[location].get(Family { key, is_music: request.is_music }) else continue
       for offer in shelved {
-        if faces.add(offer.face) { offers.push(offer) }
+        if faces.add(offer.face) or offers.any(other => other.id == offer.id) {
+          offers.push_unique(offer)
+        }
       }
     }
 

@@ -13,9 +13,9 @@ pub data Project {
 }
 
 pub data Original {
-  path: Text,             // absolute, with no links in it
-  name: Text,             // the name by which it was first reached, which may be a link's
-  all_names: List<Text>,  // its own name, and that of each link that led to it
+  path: Text,                  // absolute, with no links in it
+  name: Text,                  // the name by which it was first reached, which may be a link's
+  all_names: List<Text> = [],  // its own name, and that of each link that led to it
   content: Content,
 }
 

@@ -137,23 +137,18 @@ fn Survey.walk_from(edit self, first: Visit) -> ScoreFonts {
 fn Survey.add(edit self, id: FileId, path: Str, use: Use) {
   claim if succeeds { only_adds(old @project, @project) and @project.files.has(id) }
 
-  name = search.name_of(path)
   if not @project.files.has(id) {
     real = originals.real_path(path)
     content = content_of(real, id, use)
-    @project.files[id] = Original { path: real, name, all_names: [search.name_of(real)], content }
+    @project.files[id] = Original { path: real, name: search.name_of(path), content }
   }
 
   edit file = @project.files[id]
-  file.all_names.push_unique(name)
-  if use == :font_file or font_files.has_font_extension(name) {
+  names = originals.names_along(path)
+  for name in names { file.all_names.push_unique(name) }
+  if use == :font_file or names.any(name => font_files.has_font_extension(name)) {
     if file.content is :source(_) { fail font_as_source(file.path) }
     if file.content is not :font(_) { file.content = :font(Font {}) }
-  }
-
-  // This path may be a link to another of the font's hard links, whose name may be restricted.
-  if file.content is :font(_) {
-    file.all_names.push_unique(search.name_of(originals.real_path(path)))
   }
 }
 
