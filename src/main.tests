@@ -245,6 +245,18 @@ test "a music font is restricted by the name that the score asks for" with scena
   })
 }
 
+test "a restriction that's typed another way isn't quietly ignored" with scenarios {
+  with_office(() => {
+    write_file("/art/h.otf", sample_font("House Serif"))
+    write_file("a.ly", `#(ly:font-config-add-font "/art/h.otf")`)
+    write_file("ours.conf", "restrict {each("“House Serif”", "Minion*, House*", "= House Serif")}")
+    expect run_command("a.ly -c ours.conf --to sent --yes").exit_code == 2
+
+    write_file("ours.conf", "restrict {each("House\u{a0}Serif", "House?Serif")}")
+    expect_withheld("-c ours.conf")
+  })
+}
+
 test "a restricted font can't travel as something else" with scenarios {
   with_office(() => {
     write_file("/art/x.eps", sample_font("Locked", flags: 2))
