@@ -1,3 +1,5 @@
+import ./font_files { Face, Font }
+
 fn parsed(text: Str) -> Configuration {
   var configuration = Configuration {}
   configuration.add_file(text, "/office")
@@ -29,4 +31,38 @@ test "a line that would silently restrict nothing is refused" {
     "restrict A\rrestrict B\r",
   )
   expect parsed("search a\n{line}") fails BadLine { line: 2, .. }
+}
+
+// What someone who means to restrict House Serif might put between its words, and around them.
+const gaps: List<Text> = [" ", "", "  ", "\t", "\u{a0}", "\u{2009}", "\u{202f}", "?", "*"]
+
+const wrappings: List<(Text, Text)> = [
+  ("\"", "\""),
+  ("'", "'"),
+  ("“", "”"),
+  ("„", "“"),
+  ("‘", "’"),
+  ("«", "»"),
+  ("`", "`"),
+  ("= ", ""),
+  ("", ";"),
+  ("", ","),
+  ("Quill, ", ""),
+  ("", ";Quill"),
+  ("", " # ours"),
+  ("type/", ""),
+]
+
+test "a line that means to restrict a font does, or is refused" {
+  house = Font {
+    permission: :installing,
+    faces: [Face { name: "House Serif Bold", families: ["House Serif"] }],
+  }
+
+  name = "{each("House", "HOUSE")}{each(gaps)}Serif{each("", "\u{a0}")}"
+  expect parsed("restrict {name}").policy.restriction(house, []) == :by_publisher
+  for (left, right) in wrappings {
+    policy = parsed("restrict {left}{name}{right}").policy catch _ { continue }
+    expect policy.restriction(house, []) == :by_publisher
+  }
 }
