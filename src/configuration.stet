@@ -69,7 +69,7 @@ pub fn Configuration.add_file(edit self, text: Str, folder: Str) {
 fn pattern_on(line: Int, value: Str) -> licensing.Pattern {
   licensing.Pattern.of(value) else fail BadLine {
     line,
-    message: "give just a font's name, with no folder, quotes or comment",
+    message: "give just one font's name, with no folder, quotes or comment",
   }
 }
 

@@ -38,6 +38,7 @@ const gaps: List<Text> = [" ", "", "  ", "\t", "\u{a0}", "\u{2009}", "\u{202f}",
 
 const wrappings: List<(Text, Text)> = [
   ("\"", "\""),
+  (" ", "\t"),
   ("'", "'"),
   ("“", "”"),
   ("„", "“"),

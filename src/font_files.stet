@@ -24,7 +24,9 @@ const other_signatures: List<Text> = ["ttcf\0", "wOFF", "wOF2", "%!PS-AdobeFont"
 pub const signature_size = 32
 
 // Fonts' names are compared without their case or their spaces, as Fontconfig compares them.
-pub fn name_key(name: Str) -> Text { unicode.name_key(name).replace(" ", "") }
+pub fn name_key(name: Str) -> Text {
+  Text.from_chars(unicode.name_key(name).char_list().filter(char => not char.is_space()))
+}
 
 // A music font is a set of files with names such as gonville-20.otf and gonville-brace.otf. This
 // returns the key of its name.

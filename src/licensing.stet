@@ -1,15 +1,18 @@
 // Decides which fonts may be passed on.
 import glob
+import unicode
 import ./font_files { Face, Font }
 
-// The name of a family, a face or a file, in which * and ? are wildcards. A path, quotes or a
-// comment would match nothing, and so restrict nothing.
-pub type Pattern = Text where is_pattern(it), "takes just a font's name, with no folder or quotes"
+// The name of a family, a face or a file, in which * and ? are wildcards. A path, quotes, a list or
+// a comment would match nothing, and so restrict nothing.
+pub type Pattern = Text where is_pattern(it), "takes just one font's name, with no folder or quotes"
+
+const false_starts: List<Text> = ["'", "`", "“", "”", "„", "‘", "’", "«", "»", "="]
 
 fn is_pattern(text: Str) -> Bool {
   not text.is_blank()
-    and not text.starts_with("'")
-    and not text.bytes.any(byte => byte is '/' | '\\' | '"' | '#')
+    and not false_starts.any(sign => text.starts_with(sign))
+    and not text.bytes.any(byte => byte is '/' | '\\' | '"' | '#' | ',' | ';')
 }
 
 // The publisher's own rules.
@@ -35,8 +38,10 @@ pub spec fn names_font(pattern: Str, font: Font, file_names: [Text]) -> Bool {
     }
 }
 
+// Spaces are ignored, unless a ? stands for one.
 pub spec fn fits(pattern: Str, name: Str) -> Bool {
   glob.matches_wildcard(font_files.name_key(pattern), font_files.name_key(name))
+    or glob.matches_wildcard(unicode.name_key(pattern), unicode.name_key(name))
 }
 
 // Returns none if the font may be passed on. `file_names` are all the names that lead to its file.
@@ -95,5 +100,6 @@ fn matches_any(patterns: [Pattern], names: [Text]) -> Bool {
 fn matches(patterns: [Pattern], name: Str) -> Bool {
   patterns.any(
     pattern => glob.matches_wildcard(font_files.name_key(pattern), font_files.name_key(name))
+      or glob.matches_wildcard(unicode.name_key(pattern), unicode.name_key(name))
   )
 }
