@@ -294,6 +294,20 @@ test "fonts that are asked for by name are gathered, and the score is told where
   })
 }
 
+test "a music font's file that would lose its name stops the copy" with scenarios {
+  with_office(() => {
+    write_file("/art/quill-20.otf", sample_font("Quill-20"))
+    write_file("/old/quill-20.otf", sample_font("Quill Draft"))
+    write_file("a.ly", `fonts.music = "quill"`)
+    write_file("b.ly", `#(ly:font-config-add-directory "/old") fonts.music = "quill"`)
+    outcome = run_command("a.ly b.ly --fonts /art --to sent --yes")
+    expect outcome.exit_code == 1
+    expect outcome.stdout.contains(
+      "a.ly:1: the music font's file quill-20.otf is found by its name, which its copy can't keep"
+    )
+  })
+}
+
 test "a configuration file's folders start from it, and come after the command line's"
     with scenarios {
   with_office(() => {
