@@ -1,6 +1,8 @@
 import file_details
 import system { FakeDisk }
 import ./drive { put, symlink }
+import ./licensing { Policy }
+import ./plan { Plan }
 import ./sample_fonts { sample_font }
 
 with Fs, Disk, FileInfo, FileControl = FakeDisk.new()
@@ -205,4 +207,41 @@ test "a font has every name that it's reached through" (aliases: Aliases, is_ask
     put("/job/score.ly", "#(ly:font-config-add-font \"/type/{last}/{last}.otf\")")
     expect names_of_font() == ways[last].sorted()
   }
+}
+
+type Job = a | b
+type Cut = eleven | twenty
+data MusicFile { job: Job, cut: Cut }
+
+fn MusicFile.name(self) -> Text {
+  if @cut == :eleven { "quill-11.otf" } else { "quill-20.otf" }
+}
+
+fn MusicFile.path(self) -> Text { "/{@job.name}/type/{@name()}" }
+
+// Each score has a font folder of its own. A link leads to the file that it's paired with.
+test "a music font's files keep their names, or that's reported" (
+  files: List<MusicFile>,
+  links: List<(MusicFile, MusicFile)>,
+) {
+  for job in Job.all {
+    put("/{job.name}/score.ly", `#(ly:font-config-add-directory "type") fonts.music = "quill"`)
+    put("/{job.name}/type/licence.txt", "")
+  }
+
+  var real_files = Map.of(files, file => (file, file))
+  for file, _ in real_files { put(file.path(), sample_font(file.path())) }
+  for (link, file) in links {
+    if real_files.has(link) or not files.has(file) { continue }
+    symlink(link.path(), file.path())
+    real_files[link] = file
+  }
+
+  made = Plan(survey(["/a/score.ly", "/b/score.ly"], SearchOrder {}), Policy {})
+  keeps_names = real_files.all((file, _) => {
+    id = originals.identify(file.path()) else panic("it was just saved")
+    made.places[id].path() == "fonts/{file.name()}"
+  })
+
+  expect keeps_names == made.project.problems.is_empty()
 }
