@@ -44,6 +44,7 @@ pub type Trouble =
   | missing(name: Text)
   | ambiguous(name: Text)
   | rival_fonts(name: Text)
+  | renamed_font(file: Text)
   | scheme_module(file: Text)
   | other_search_order
   | computed(command: Text)
@@ -53,6 +54,8 @@ pub fn Trouble.message(self) -> Text {
     :missing(name) => "\"{name}\" isn't anywhere in the search order"
     :ambiguous(name) => "\"{name}\" leads to different files, depending on what includes this one"
     :rival_fonts(name) => "the font \"{name}\" comes from two files, which can't share a folder"
+    :renamed_font(file) =>
+      "the music font's file {file} is found by its name, which its copy can't keep"
     :scheme_module(file) => "{file} is used as a Scheme module, and modules aren't gathered"
     :other_search_order => "relative-includes is set here, and disagrees with the search order"
     :computed(command) => "can't tell what {command} uses without running it"

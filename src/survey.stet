@@ -1,7 +1,8 @@
 // Follows every reference from the scores, to find the files that they really use.
 import io
+import unicode
 import ./font_files { Font }
-import ./font_library { Library }
+import ./font_library { Library, Offer }
 import ./originals { FileId }
 import ./project { Content, Link, Original, Problem, Project, Source, Target, Trouble }
 import ./references { FontRequest, Found, Reference, Use }
@@ -66,6 +67,7 @@ pub fn survey(scores: [Text], order: SearchOrder) -> Project {
   }
 
   work.report_rival_fonts()
+  work.report_renamed_fonts()
   work.project
 }
 

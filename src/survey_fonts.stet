@@ -7,7 +7,7 @@ data ScoreFonts {
   requests: List<(FileId, FontRequest)> = [],
 }
 
-data FontChoice { source: FileId, request: FontRequest, files: List<FileId> }
+data FontChoice { source: FileId, request: FontRequest, offers: List<Offer> }
 
 fn Survey.add_fonts(edit self, score: FileId, fonts: ScoreFonts) {
   claim if succeeds { only_adds(old @project, @project) }
@@ -24,7 +24,7 @@ fn Survey.add_fonts(edit self, score: FileId, fonts: ScoreFonts) {
     }
 
     for offer in offers { @add(offer.id, offer.path, :font_file) }
-    @font_choices.push(FontChoice { source, request, files: offers.map(offer => offer.id) })
+    @font_choices.push(FontChoice { source, request, offers })
     if edit @project.files[score].content is :source(text) {
       text.needs_font_folder = not text.links.any(link => link.target == :font_folder)
     }
@@ -41,9 +41,29 @@ fn Survey.report_rival_fonts(edit self) {
   }
 
   for choice in copy @font_choices {
-    faces = choice.files.flat_map(id => face_keys(@project.files[id]))
-    if faces.any(face => files_by_face[face].any(id => not choice.files.has(id))) {
+    chosen = choice.offers.map(offer => offer.id)
+    faces = chosen.flat_map(id => face_keys(@project.files[id]))
+    if faces.any(face => files_by_face[face].any(id => not chosen.has(id))) {
       @report(choice.source, choice.request.offset, :rival_fonts(choice.request.name))
+    }
+  }
+}
+
+// LilyPond finds a music font by its files' names, so there's no reference to repair if one
+// changes. A copy has the name by which its file was first reached, unless another file has it too.
+fn Survey.report_renamed_fonts(edit self) {
+  claim only_adds(old @project, @project)
+
+  var namesakes = Map<Text, Int>()
+  for _, file in @project.files { namesakes.increment(unicode.name_key(file.name)) }
+
+  for choice in copy @font_choices {
+    if not choice.request.is_music { continue }
+    for offer in choice.offers {
+      name = search.name_of(offer.path)
+      if @project.files[offer.id].name != name or namesakes[unicode.name_key(name)] > 1 {
+        @report(choice.source, choice.request.offset, :renamed_font(name))
+      }
     }
   }
 }
