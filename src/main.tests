@@ -294,6 +294,18 @@ test "fonts that are asked for by name are gathered, and the score is told where
   })
 }
 
+test "a score is told where its fonts are, even if it adds a folder in code that never runs"
+    with scenarios {
+  with_office(() => {
+    write_file("/art/free.otf", sample_font("Free"))
+    source = `#(if draft (ly:font-config-add-directory "/house")) fonts.serif = "Free"`
+    write_file("a.ly", source)
+    expect run_command("a.ly --fonts /art --to sent --yes").exit_code == 0
+    expect read_file("sent/a.ly")
+      == `#(ly:font-config-add-directory "fonts") ` + source.replace("/house", "fonts")
+  })
+}
+
 test "a music font's file that would lose its name stops the copy" with scenarios {
   with_office(() => {
     write_file("/art/quill-20.otf", sample_font("Quill-20"))
