@@ -406,6 +406,10 @@ test "each font that's needed is either copied or listed, as the office's rules 
     ]) {
       expect read_file("sent/{name}.ly")?.contains(`add-directory "fonts"`)
         == (office.finds_a_font(lines) or lines.any(line => line is :add_folder(_)))
+
+      // Only its first command is sure to run, and before any font is looked up.
+      expect read_file("sent/{name}.ly")?.starts_with(`#(ly:font-config-add-directory "fonts")`)
+        == (office.finds_a_font(lines) or lines is [:add_folder(_), ..])
     }
   })
 }
