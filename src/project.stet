@@ -26,7 +26,7 @@ pub data Source {
   language: Language,
   links: List<Link> = [],
   origins: List<Origin> = [],       // each way in which its references have been followed
-  needs_font_folder: Bool = false,  // It's a score that has to be told where its fonts now are.
+  needs_font_folder: Bool = false,  // It's a score that asks for a font which was found.
 }
 
 pub data Link { reference: Reference, target: Target }

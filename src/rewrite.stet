@@ -4,23 +4,23 @@ import ./plan { Place }
 import ./project { Link, Source }
 import ./tokens
 
-// It has no line break, so that the publisher and the engraver see the same line numbers.
-const add_font_folder = `#(ly:font-config-add-directory "fonts") `
+const add_font_folder = `#(ly:font-config-add-directory "fonts")`
 
+// A score that needs fonts begins by adding their folder, since a later command might never run.
+// No line break is added, so that the publisher and the engraver see the same line numbers.
 pub fn copy_of(source: Source, places: Map<FileId, Place>) -> List<u8> {
   spec relinked = with_links_replaced(source.bytes, source.links, places)
-  claim if source.needs_font_folder {
-    any at in [0, 3] {
-      at <= relinked.size and result == relinked[..at] + add_font_folder.bytes + relinked[at..]
-    }
+  spec at = if relinked.starts_with([0xef, 0xbb, 0xbf]) { 3 } else { 0 }
+  claim if source.needs_font_folder and not relinked[at..].starts_with(add_font_folder) {
+    result == relinked[..at] + add_font_folder.bytes + [' '] + relinked[at..]
   } else {
     result == relinked
   }
 
   text = relink(source.bytes, source.links, places)
-  if not source.needs_font_folder { return text }
   start = tokens.text_start(text)
-  text[..start] + add_font_folder.bytes + text[start..]
+  if not source.needs_font_folder or text[start..].starts_with(add_font_folder) { return text }
+  text[..start] + add_font_folder.bytes + [' '] + text[start..]
 }
 
 // The source with each link's string replaced, and every other byte as it was.

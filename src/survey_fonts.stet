@@ -25,9 +25,7 @@ fn Survey.add_fonts(edit self, score: FileId, fonts: ScoreFonts) {
 
     for offer in offers { @add(offer.id, offer.path, :font_file) }
     @font_choices.push(FontChoice { source, request, offers })
-    if edit @project.files[score].content is :source(text) {
-      text.needs_font_folder = not text.links.any(link => link.target == :font_folder)
-    }
+    if edit @project.files[score].content is :source(text) { text.needs_font_folder = true }
   }
 }
 
