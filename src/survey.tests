@@ -43,6 +43,13 @@ test "a graphic isn't looked for beside its source, and Scheme loads Scheme from
   expect paths_used()[2..] == ["/job/logo.eps", "/job/code/a.scm", "/job/code/b.scm"]
 }
 
+test "primitive-load doesn't look beside its source" {
+  put("/job/score.ly", `#(load "code/a.scm")`)
+  put("/job/code/a.scm", `(primitive-load "b.scm")`)
+  for path in ["/job/code/b.scm", "/job/b.scm"] { put(path, "") }
+  expect paths_used()[2] == "/job/b.scm"
+}
+
 test "a file counts once, by whatever path or link, and a cycle ends" {
   put(
     "/job/score.ly",
