@@ -26,6 +26,7 @@ table Name | text: Str     | command: Str                | ending: Str {
   english  | "english.ly"  | `\include`                  | ""
   score    | "score.ly"    | `\include`                  | ""
   scheme   | "a.scm"       | "#(load"                    | ")"
+  raw      | "b.scm"       | "#(primitive-load"          | ")"
   logo     | "logo.eps"    | `\epsfile #X #9`            | ""
   free     | "free.otf"    | "#(ly:font-config-add-font" | ")"
   locked   | "locked.otf"  | "#(ly:font-config-add-font" | ")"
@@ -56,6 +57,8 @@ data Office {
 
 fn Spot.path(self) -> Text { "{@area.path}/{@name.text}" }
 
+fn Spot.is_scheme(self) -> Bool { @name is :scheme | :raw }
+
 fn Spot.is_source(self) -> Bool { @name is not :logo | :free | :locked }
 
 fn Mention.path(self) -> Text {
@@ -70,7 +73,7 @@ fn Mention.path(self) -> Text {
 
 fn Mention.line(self, path: Str, within: Spot) -> Text {
   line = "{@name.command} \"{path}\"{@name.ending}"
-  if within.name != :scheme { return line }
+  if not within.is_scheme() { return line }
   line.strip_prefix("#") else "#\{ {line} #}"
 }
 
@@ -97,7 +100,7 @@ fn Office.contents(self, spot: Spot, path_for: fn(Int, Mention) -> Text) -> List
   if spot.name == :free { return sample_font(spot.path()) }
   if spot.name == :locked { return sample_font(spot.path(), flags: 2) }
 
-  var text = "{if spot.name == :scheme { ";" } else { "%" }} {spot.path()}\n"
+  var text = "{if spot.is_scheme() { ";" } else { "%" }} {spot.path()}\n"
   for index, mention in @mentions_in(spot) {
     text.add("{mention.line(path_for(index, mention), spot)}\n")
   }
@@ -136,7 +139,7 @@ data Reading { spot: Spot, beside: Area, score: Area }
 
 fn Office.reaches(self, mention: Mention, from: Reading) -> Reading? {
   looks_beside = (mention.name.command == `\include` and @relative_includes)
-    or (mention.name == :scheme and from.spot.name == :scheme)
+    or (mention.name == :scheme and from.spot.is_scheme())
   areas: List<Area> = match mention.spelling {
     :absolute(area) | :through_link(area) => [area]
     :soft_link(link) | :hard_link(link) => [link.to]
