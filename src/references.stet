@@ -6,7 +6,7 @@ import ./tokens { Language, Token }
 part font_references, module_references
 
 // What a reference does with its file.
-pub type Use = include | load | graphic | data_file | font_file | font_folder
+pub type Use = include | load | primitive_load | graphic | data_file | font_file | font_folder
 
 // A file's name in a string. `start` and `end` are the string's offsets, with its quotes.
 pub data Reference { use: Use, name: Text, start: Size, end: Size }
@@ -39,7 +39,8 @@ fn lilypond_command(name: [u8]) -> FileCommand? {
 
 fn scheme_function(name: [u8]) -> FileCommand? {
   match name {
-    "load" | "primitive-load" => FileCommand { use: :load }
+    "load" => FileCommand { use: :load }
+    "primitive-load" => FileCommand { use: :primitive_load }
     "make-epsfile-markup" | "make-image-markup" | "eps-file->stencil" => {
       FileCommand { use: :graphic, skips: 2 }
     }

@@ -36,7 +36,7 @@ pub fn SearchOrder.candidates(self, name: Str, use: Use, origin: Origin) -> List
   looks_beside_source = match use {
     :include => @relative_includes
     :load => origin.language == :scheme
-    :graphic | :data_file | :font_file | :font_folder => false
+    :primitive_load | :graphic | :data_file | :font_file | :font_folder => false
   }
 
   var folders = List<Text>()

@@ -378,12 +378,12 @@ fn Survey.reach(edit self, path: Str, use: Use, from: Origin, edit walk: Walk) -
   id = try originals.identify(path)
   @add(id, path, use)
   if use == :font_file { walk.fonts.locations.push_unique(path) }
-  if use is :include | :load {
+  if use is :include | :load | :primitive_load {
     // If the file is a link, its own references start from beside the link.
     origin = Origin {
       score_folder: from.score_folder,
       source_folder: originals.real_path(search.folder_of(path)),
-      language: if use == :load { :scheme } else { :lilypond },
+      language: if use == :include { :lilypond } else { :scheme },
     }
 
     walk.waiting.push_back(Visit { source: id, origin })

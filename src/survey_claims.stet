@@ -112,11 +112,11 @@ spec fn first_visit(drive: Drive, path: Str) -> Visit? {
 
 // How the file at `path` is read, if it's included or loaded.
 spec fn visit_at(drive: Drive, path: [u8], use: Use, from: Origin) -> Visit? {
-  if use is not :include | :load { return none }
+  if use is not :include | :load | :primitive_load { return none }
   origin = Origin {
     score_folder: from.score_folder,
     source_folder: try drive.real_paths.get(search.parent_of(path)),
-    language: if use == :load { :scheme } else { :lilypond },
+    language: if use == :include { :lilypond } else { :scheme },
   }
 
   Visit { source: try drive.files.get(path), origin }
