@@ -131,6 +131,11 @@ test "a source that searches in another order is a problem, until the order agre
   expect paths_used(SearchOrder { relative_includes: false }) == ["/job/score.ly"]
 }
 
+test "#false turns relative-includes off, as #f does" {
+  put("/job/score.ly", "#(ly:set-option 'relative-includes #false)")
+  expect troubles(["/job/score.ly"]) == [(1, :other_search_order)]
+}
+
 test "a source that's also added as a font is refused, whichever comes first" {
   put("/job/a.ily", "")
   put("/job/b.ily", `#(ly:font-config-add-font "a.ily")`)
