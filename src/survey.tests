@@ -136,6 +136,26 @@ test "#false turns relative-includes off, as #f does" {
   expect troubles(["/job/score.ly"]) == [(1, :other_search_order)]
 }
 
+test "setting relative-includes is a problem, unless it's known to agree with the search order" {
+  is_negated = each(false, true)
+  values: List<(Str, Bool?)> = [
+    ("", true),
+    ("#t", true),
+    ("#true", true),
+    ("#f", false),
+    ("#false", false),
+    ("earlier", none),
+    ("(not earlier)", none),
+  ]
+
+  (value, means) = each(values)
+  option = if is_negated { "no-relative-includes" } else { "relative-includes" }
+  put("/job/score.ly", "#(ly:set-option '{option} {value})")
+  relative_includes = each(false, true)
+  expect survey(["/job/score.ly"], SearchOrder { relative_includes }).problems.is_empty()
+    == (means == (relative_includes != is_negated))
+}
+
 test "a source that's also added as a font is refused, whichever comes first" {
   put("/job/a.ily", "")
   put("/job/b.ily", `#(ly:font-config-add-font "a.ily")`)
