@@ -118,12 +118,23 @@ fn Reader.find_file_at(self, index: Size, edit found: Found) {
   } else if runs_postscript(word) {
     is_self_contained = @string(index + 1) is some(code) and not postscript.opens_a_file(code)
     if not is_self_contained { found.computed.push(@computed(index)) }
-  } else if word == "ly:set-option" and @text(index + 1) == "relative-includes" {
-    relative_includes = @text(index + 2) != "#f"
-    found.switches.push(Switch { offset: @tokens[index].start, relative_includes })
+  } else if word == "ly:set-option" and @text(index + 1).ends_with("relative-includes") {
+    @read_switch(index, edit found)
   } else if @is_scheme(index) and holds_file_command(word) {
     found.computed.push(Computed { offset: @tokens[index].start, command: "the code in a string" })
   }
+}
+
+// With no value, an option is turned on, and "no-" before its name reverses the value.
+fn Reader.read_switch(self, index: Size, edit found: Found) {
+  value = @text(index + 2)
+  if value is not "#t" | "#true" | ")" | "#f" | "#false" {
+    found.computed.push(@computed(index))
+    return
+  }
+
+  relative_includes = value.starts_with("#f") == @text(index + 1).starts_with("no-")
+  found.switches.push(Switch { offset: @tokens[index].start, relative_includes })
 }
 
 fn Reader.file_command(self, index: Size) -> FileCommand? {
