@@ -75,6 +75,17 @@ test "each kind of problem stops the copy, and is explained" with scenarios {
   })
 }
 
+test "a graphic that's only used if its old path exists stops the copy" with scenarios {
+  with_office(() => {
+    logo = `"/art/our logo.eps"`
+    write_file("/job/a.ly", "#(if (file-exists? {logo}) (markup #:epsfile X 20 {logo}))")
+    outcome = run_command("/job/a.ly --to sent --yes")
+    expect outcome.exit_code == 1
+    expect rows_under("References that", outcome.stdout)
+      == ["/job/a.ly:1: can't tell what file-exists? uses without running it"]
+  })
+}
+
 test "a search or font folder has to be a folder" with scenarios {
   with_office(() => {
     outcome = run_command("{job} {each("-I", "--fonts")} {each("/gone", "/job/score.ly")} --yes")

@@ -65,6 +65,11 @@ test "a file that's used indirectly is noticed" {
   expect computed_in(`#(eval-string "(+ 1 2)") #(map car loads) include open-file`) == ""
 }
 
+test "a file function with another name, and a program that's run, are noticed" {
+  expect computed_in(`#(define use load) #(use "a.scm")`) == "load"
+  expect computed_in(`#(system "cat a.ily")`) == "system"
+}
+
 test "PostScript is noticed if it opens a file, or is computed" {
   expect computed_in(`\markup \postscript #"(/office/art/x.eps) run"`) == `\postscript`
   expect computed_in(`\markup \postscript #(format #f "(~a) run" art)`) == `\postscript`
