@@ -23,7 +23,7 @@ test "what only looks like a reference" {
     `%{ \include "a" %}`,
     `title = "\\include \"a\""`,
     `\included "a" \include-all "a" load "a"`,
-    `#(list load "a") #(f #;(load "a"))`,
+    `#(list loads "a") #(f #;(load "a"))`,
     `\markup { \image a b "c" }`,
   )
   expect find(source, :lilypond) == Found {}
@@ -68,6 +68,39 @@ test "a file that's used indirectly is noticed" {
 test "a file function with another name, and a program that's run, are noticed" {
   expect computed_in(`#(define use load) #(use "a.scm")`) == "load"
   expect computed_in(`#(system "cat a.ily")`) == "system"
+}
+
+// Guile's and LilyPond's functions that read a file, look for one, or run a program.
+const drive_functions = """
+  load primitive-load load-from-path primitive-load-path load-compiled load-in-vicinity ly:load
+  load-extension dynamic-link ly:parse-file ly:parse-init ly:gulp-file ly:gulp-file-utf8
+  ly:find-file open-file open-input-file open-io-file call-with-input-file with-input-from-file
+  file-exists? file-is-directory? access? opendir scandir ftw nftw file-system-fold copy-file chdir
+  eps-file->stencil make-epsfile-markup make-image-markup make-verbatim-file-markup epsfile-markup
+  image-markup verbatim-file-markup ly:font-config-add-font ly:font-config-add-directory
+  system* ly:system ly:spawn open-pipe open-pipe* open-input-pipe
+  """
+
+test "no mention of a function that uses the drive is passed over" {
+  name = each(drive_functions.words().list())
+  source = each(
+    "#({name} \"a\" \"b\" \"c\")",
+    "#({name} path)",
+    "#(define use {name})",
+    "#(let ((use {name})) (use path))",
+    "#(filter-map {name} paths)",
+    "#((if draft {name} skip) path)",
+    "use = #{name}",
+  )
+  found = find(source, :lilypond)
+  expect found.files.size + found.computed.size == 1
+}
+
+test "a function that's named like a variable is noticed by its argument" {
+  name = each("system", "stat")
+  argument = each(`"a"`, `(string-append "a" b)`, `(format #f "~a" b)`)
+  expect computed_in("#({name} {argument})") == name
+  expect computed_in("#(lambda ({name}) (let (({name} (ly:grob-system grob))) (f {name} 1)))") == ""
 }
 
 test "PostScript is noticed if it opens a file, or is computed" {
