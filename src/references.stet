@@ -54,11 +54,16 @@ fn scheme_function(name: [u8]) -> FileCommand? {
   }
 }
 
-// These Scheme functions use files, or search for them, in ways that aren't followed.
+// These use files, look for them or run programs, in ways that aren't followed.
 fn is_not_followed(name: [u8]) -> Bool {
-  name is "add-to-load-path" | "load-from-path" | "primitive-load-path" | "load-compiled"
-    | "include" | "include-ci" | "include-from-path" | "%search-load-path" | "search-path"
-    | "open-file" | "ly:parse-file" | "chdir" | "ly:parser-append-to-include-path"
+  name is "add-to-load-path" | "%load-path" | "load-from-path" | "primitive-load-path"
+    | "load-compiled" | "load-in-vicinity" | "ly:load" | "load-extension" | "dynamic-link"
+    | "include-ci" | "include-from-path" | "%search-load-path" | "search-path" | "open-file"
+    | "open-io-file" | "ly:parse-file" | "ly:parse-init" | "chdir" | "copy-file" | "file-exists?"
+    | "file-is-directory?" | "access?" | "opendir" | "scandir" | "ftw" | "nftw" | "file-system-fold"
+    | "ly:parser-append-to-include-path" | "epsfile-markup" | "image-markup"
+    | "verbatim-file-markup" | "system*" | "ly:system" | "ly:spawn" | "open-pipe" | "open-pipe*"
+    | "open-input-pipe"
 }
 
 // These Scheme functions run a string as LilyPond or Scheme.
@@ -107,11 +112,7 @@ fn Reader.find_file_at(self, index: Size, edit found: Found) {
     } else {
       found.computed.push(@computed(index))
     }
-  } else if @is_called(index) and is_not_followed(word) {
-    found.computed.push(@computed(index))
-  } else if @is_scheme(index) and word == "%load-path" {
-    found.computed.push(@computed(index))
-  } else if @is_applied(index) and @is_file_function(index) {
+  } else if @may_use_drive(index) {
     found.computed.push(@computed(index))
   } else if runs_a_string(word) and not @is_self_contained_code(index + 1) {
     found.computed.push(@computed(index))
@@ -158,13 +159,20 @@ fn Reader.is_called(self, index: Size) -> Bool {
   @is_scheme(index) and @tokens.get(index - 1)?.kind == :open
 }
 
-// Whether a function is handed to one that calls it, as in (for-each load names).
-fn Reader.is_applied(self, index: Size) -> Bool {
-  index > 0 and @is_called(index - 1) and @text(index - 1) is "for-each" | "map" | "apply"
+// A function counts wherever it's named, since it may be handed on and called by another name.
+// Those whose names are common words in music count only where they look like a call.
+fn Reader.may_use_drive(self, index: Size) -> Bool {
+  if not @is_scheme(index) { return false }
+  match @text(index) {
+    "include" => @is_called(index)
+    "system" | "stat" => @is_called(index) and @makes_string(index + 1)
+    name => scheme_function(name) is not none or is_not_followed(name)
+  }
 }
 
-fn Reader.is_file_function(self, index: Size) -> Bool {
-  scheme_function(@text(index)) is not none or is_not_followed(@text(index))
+fn Reader.makes_string(self, index: Size) -> Bool {
+  @tokens.get(index)?.kind == :string
+    or (@is_called(index + 1) and @text(index + 1) is "string-append" | "string-join" | "format")
 }
 
 // Whether a token is a string of code that calls none of Scheme's file functions. LilyPond's own
@@ -172,7 +180,9 @@ fn Reader.is_file_function(self, index: Size) -> Bool {
 fn Reader.is_self_contained_code(self, index: Size) -> Bool {
   code = @string(index) else return false
   not code.split_in(ascii_set(" \t\r\n()\"")).any(
-    word => scheme_function(word) is not none or is_not_followed(word) or word == "use-modules"
+    word => scheme_function(word) is not none
+      or is_not_followed(word)
+      or word is "include" | "use-modules"
   )
 }
 
