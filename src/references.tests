@@ -70,6 +70,11 @@ test "a file function with another name, and a program that's run, are noticed" 
   expect computed_in(`#(system "cat a.ily")`) == "system"
 }
 
+test "an include in a string of code is noticed, however it's spaced" {
+  expect computed_in(`#(ly:parser-include-string "\\include #\"a.ily\"")`) != ""
+  expect computed_in(`#(ly:parser-include-string "\\include\n\"a.ily\"")`) != ""
+}
+
 // Guile's and LilyPond's functions that read a file, look for one, or run a program.
 const drive_functions = """
   load primitive-load load-from-path primitive-load-path load-compiled load-in-vicinity ly:load
