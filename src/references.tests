@@ -75,6 +75,32 @@ test "an include in a string of code is noticed, however it's spaced" {
   expect computed_in(`#(ly:parser-include-string "\\include\n\"a.ily\"")`) != ""
 }
 
+fn quoted(code: Str) -> Text { "\"{code.replace(`\`, `\\`).replace(`"`, `\"`)}\"" }
+
+test "code in a string is reported if it would be noticed outside one, and not otherwise" {
+  (code, uses_something) = each(
+    ("\\include\n\"a\"", true),
+    (`\include#"a"`, true),
+    (`#(markup #:epsfile X 2 "a")`, true),
+    (`\markup \postscript "(a) run"`, true),
+    (`\paper { fonts.serif = "A" }`, true),
+    ("#(import (house tools))", true),
+    ("#(ly:set-option 'relative-includes #f)", true),
+    (`\markup { a heavy load } % \include`, false),
+    ("#(+ 1 2)", false),
+  )
+
+  var source: Text = code
+  for _ in 0..each(1, 2) {
+    source = match each("ly:parser-include-string", "ly:parse-string-expression", "eval-string") {
+      "eval-string" => "#(eval-string {quoted("#\{ {source}\n#}")})"
+      runner => "#({runner} {quoted(source)})"
+    }
+  }
+
+  expect (computed_in(source) != "") == uses_something
+}
+
 // Guile's and LilyPond's functions that read a file, look for one, or run a program.
 const drive_functions = """
   load primitive-load load-from-path primitive-load-path load-compiled load-in-vicinity ly:load
