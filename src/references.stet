@@ -66,10 +66,14 @@ fn is_not_followed(name: [u8]) -> Bool {
     | "open-input-pipe"
 }
 
-// These Scheme functions run a string as LilyPond or Scheme.
-fn runs_a_string(name: [u8]) -> Bool {
-  name is "ly:parser-include-string" | "ly:parser-parse-string" | "ly:parse-string-expression"
-    | "eval-string"
+// Returns the language of the string that a Scheme function runs, if it runs one.
+fn language_run_by(name: [u8]) -> Language? {
+  match name {
+    "ly:parser-include-string" | "ly:parser-parse-string" | "ly:parse-string-expression" =>
+      :lilypond
+    "eval-string" => :scheme
+    else => none
+  }
 }
 
 // The string after one of these is PostScript.
@@ -77,7 +81,7 @@ fn runs_postscript(name: [u8]) -> Bool {
   name is `\postscript` | "#:postscript" | "make-postscript-markup" | "embedded-ps"
 }
 
-// A string that holds one of these commands is code, as for ly:parser-include-string.
+// A string that holds one of these commands is code, wherever it may be run.
 fn holds_file_command(string: [u8]) -> Bool {
   [`\\include`, `\\epsfile`, `\\image`, `\\verbatim-file`].any(
     command => string.contains("{command} ") or string.contains("{command}\\\"")
@@ -114,14 +118,16 @@ fn Reader.find_file_at(self, index: Size, edit found: Found) {
     }
   } else if @may_use_drive(index) {
     found.computed.push(@computed(index))
-  } else if runs_a_string(word) and not @is_self_contained_code(index + 1) {
-    found.computed.push(@computed(index))
+  } else if language_run_by(word) is some(language) {
+    if not @is_self_contained_code(index + 1, language) { found.computed.push(@computed(index)) }
   } else if runs_postscript(word) {
     is_self_contained = @string(index + 1) is some(code) and not postscript.opens_a_file(code)
     if not is_self_contained { found.computed.push(@computed(index)) }
   } else if word == "ly:set-option" and @text(index + 1).ends_with("relative-includes") {
     @read_switch(index, edit found)
-  } else if @is_scheme(index) and holds_file_command(word) {
+  } else if @is_scheme(index)
+      and holds_file_command(word)
+      and language_run_by(@text(index - 1)) is none {
     found.computed.push(Computed { offset: @tokens[index].start, command: "the code in a string" })
   }
 }
@@ -175,15 +181,12 @@ fn Reader.makes_string(self, index: Size) -> Bool {
     or (@is_called(index + 1) and @text(index + 1) is "string-append" | "string-join" | "format")
 }
 
-// Whether a token is a string of code that calls none of Scheme's file functions. LilyPond's own
-// commands are looked for in every string.
-fn Reader.is_self_contained_code(self, index: Size) -> Bool {
+// Whether a token is a string of code in which nothing is noticed. A string inside another needs
+// twice the backslashes, so they can't nest deeply.
+fn Reader.is_self_contained_code(self, index: Size, language: Language) -> Bool {
   code = @string(index) else return false
-  not code.split_in(ascii_set(" \t\r\n()\"")).any(
-    word => scheme_function(word) is not none
-      or is_not_followed(word)
-      or word is "include" | "use-modules"
-  )
+  found = find(code, language) catch _ { return false }
+  found == Found {}
 }
 
 // Returns the index of the argument that comes after `skips` others. If there are too few, that's

@@ -46,7 +46,7 @@ test "a name that's computed is noticed" {
   expect computed_in(`#(f (eps-file->stencil X) "a")`) == "eps-file->stencil"
   expect computed_in(`#(load "\x41")`) == "load"
   expect computed_in(`#(add-to-load-path "lib")`) == "add-to-load-path"
-  expect computed_in(`#(ly:parser-include-string "\\include \"a\"")`) == "the code in a string"
+  expect computed_in(`#(ly:parser-include-string "\\include \"a\"")`) == "ly:parser-include-string"
   expect computed_in(`#(ly:parser-include-string (ly:gulp-file "a"))`) == "ly:parser-include-string"
   expect computed_in(`#(ly:parser-include-string "c4")`) == ""
 }
