@@ -187,6 +187,12 @@ test "a font's name that's computed is noticed" {
   expect computed_in(`#(set-global-fonts #:roman house)`) == "#:roman"
 }
 
+test "a font that's set by a tweak or from Scheme is noticed" {
+  expect fonts_in(`\tweak fonts.serif "A" c4`) == "A"
+  expect computed_in(`\override LyricText.fonts = #house`) == "LyricText.fonts"
+  expect computed_in("#(ly:grob-set-property! grob 'font-name house)") == "font-name"
+}
+
 const vocabulary: List<Text> = [
   `\include`,
   `\epsfile`,
