@@ -193,6 +193,40 @@ test "a font that's set by a tweak or from Scheme is noticed" {
   expect computed_in("#(ly:grob-set-property! grob 'font-name house)") == "font-name"
 }
 
+test "however a font property is set, its font is found or it's reported" {
+  (property, literal) =
+    each(("font-name", `"A"`), ("fonts.serif", `"A"`), ("fonts", `'((serif . "A"))`))
+
+  value: Str = each(literal, "house", "(pick 'serif)", "(list (cons 'serif house))")
+  source = each(
+    "\\override LyricText.{property} = #{value}",
+    "\\tweak {property} #{value} c4",
+    "\\tweak TextScript.{property} #{value} c4",
+    "\\overrideProperty Score.LyricText.{property} #{value}",
+    "\\propertyTweak {property} #{value} TextScript",
+    "\\markup \\override #`({property} . ,{value}) a",
+    "#(markup #:override (cons '{property} {value}) a)",
+    "#(ly:grob-set-property! grob '{property} {value})",
+  )
+
+  found = find(source, :lilypond)
+  expect (found.fonts.map(font => font.name), found.computed.size)
+    == if value == literal { (["A"], 0) } else { ([], 1) }
+}
+
+test "a font property that's only read, or a variable with its name, asks for nothing" {
+  source = each(
+    "#(ly:grob-property grob 'font-name)",
+    "#(chain-assoc-get 'font-name props #f)",
+    "#(let ((font-name (pick grob))) (cons font-name rest))",
+    "#'(font-name font-size)",
+    `\revert LyricText #'font-name c4`,
+    `fonts = \markup Fonts`,
+    "fonts = #tree",
+  )
+  expect find(source, :lilypond) == Found {}
+}
+
 const vocabulary: List<Text> = [
   `\include`,
   `\epsfile`,
