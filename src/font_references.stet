@@ -23,17 +23,12 @@ fn Reader.find_fonts_at(self, index: Size, edit found: Found) {
   if @tokens[index].kind != :word { return }
 
   word = @text(index)
-  is_assigned = @text(index + 1) is "=" | "."
   if word == "font-name" or word.ends_with(".font-name") {
-    if is_assigned {
-      @request_font(index, index + 2, :roman, edit found)
-    } else if @text(index - 1) == `\tweak` or @string(index + 1) is not none {
-      @request_font(index, index + 1, :roman, edit found)
-    }
-  } else if is_assigned and role_after("fonts.", word) is some(role) {
-    @request_font(index, index + 2, role, edit found)
-  } else if is_assigned and (word == "fonts" or word.ends_with(".fonts")) {
-    @find_role_pairs(index + 2, edit found)
+    if @value_given_to(index) is some(value) { @request_font(index, value, :roman, edit found) }
+  } else if role_after("fonts.", word) is some(role) {
+    if @value_given_to(index) is some(value) { @request_font(index, value, role, edit found) }
+  } else if word == "fonts" or word.ends_with(".fonts") {
+    if @value_given_to(index) is some(value) { @find_role_pairs(index, value, edit found) }
   } else if word == "make-pango-font-tree" and @is_called(index) {
     for skips in 0..3 {
       @request_font(index, @argument(index, skips), :roman, edit found)
@@ -47,13 +42,41 @@ fn Reader.find_fonts_at(self, index: Size, edit found: Found) {
   }
 }
 
+// Returns the index of the value that a property is set to, or none if it's only mentioned.
+fn Reader.value_given_to(self, property: Size) -> Size? {
+  if @text(property + 1) is "=" | "." { return property + 2 }
+
+  previous = @text(property - 1)
+  if previous is `\tweak` | `\propertyTweak` | `\overrideProperty` { return property + 1 }
+
+  // In Scheme, a symbol is taken to be set to what follows it, as in (cons 'font-name house).
+  next = try @tokens.get(property + 1)
+  is_symbol = @is_scheme(property) and @source[..@tokens[property].start].ends_with("'")
+  is_looked_up = previous is "chain-assoc-get" | "assoc-get" | "assoc" | "assq" | "eq?" | "equal?"
+  if is_symbol and not is_looked_up and next.language == :scheme and next.kind != :close {
+    return property + 1
+  }
+
+  // A function of the source's own may take a property and its value.
+  if next.kind == :string and @text(property) != "fonts" { property + 1 } else { none }
+}
+
 // Reads a list such as ((serif . "Academico") (sans . "Lato")).
-fn Reader.find_role_pairs(self, list: Size, edit found: Found) {
-  for pair in @items(list) {
-    if Role.from_name(@text(pair + 1).utf8_lossy()) is some(role) and @text(pair + 2) == "." {
+fn Reader.find_role_pairs(self, setting: Size, list: Size, edit found: Found) {
+  items = @items(list)
+  pairs = items.filter(item => @tokens[item].kind == :open and @text(item + 2) == ".")
+  for pair in pairs {
+    if Role.from_name(@text(pair + 1).utf8_lossy()) is some(role) {
       @request_font(pair + 1, pair + 3, role, edit found)
     }
   }
+
+  // `fonts =` sets a variable. An older LilyPond keeps a tree there, whose names are found where
+  // it's made.
+  is_variable = @text(setting) == "fonts" and @text(setting + 1) == "="
+  is_tree = @text(list + 1) is "make-pango-font-tree" | "set-global-fonts"
+  is_written_out = @is_unset(list) or (not items.is_empty() and pairs.size == items.size)
+  if not (is_variable or is_tree or is_written_out) { found.computed.push(@computed(setting)) }
 }
 
 // Returns the index of each item's first token, or nothing if `list` doesn't open a list.
