@@ -277,3 +277,10 @@ test "a music font's files keep their names, or that's reported" (
 
   expect keeps_names == made.project.problems.is_empty()
 }
+
+test "a comma ends a family's name, and a style after it isn't a family" {
+  put("/job/score.ly", `\tweak font-name "Old Roman, Bold 12"`)
+  put("/type/old.otf", sample_font("Old"))
+  found = survey(["/job/score.ly"], SearchOrder { font_folders: ["/type"] })
+  expect found.absent_fonts.keys() == ["Old Roman"] and found.files.size == 1
+}
