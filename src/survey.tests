@@ -284,3 +284,31 @@ test "a comma ends a family's name, and a style after it isn't a family" {
   found = survey(["/job/score.ly"], SearchOrder { font_folders: ["/type"] })
   expect found.absent_fonts.keys() == ["Old Roman"] and found.files.size == 1
 }
+
+// Each family's name is another's, with a word after it that could be a style.
+table Family | title: Str {
+  short      | "Old"
+  middle     | "Old Roman"
+  long       | "Old Roman Black"
+}
+
+type Families = List<Family> where it.size > 0
+
+test "each family before a comma is gathered or listed, and nothing else is" (
+  asked_for: Families,
+  shelved: List<Family>,
+) {
+  style = each("", " Bold", " Oblique Bold 10.5", " 12")
+  put(
+    "/job/score.ly",
+    "\\tweak font-name \"{asked_for.map(family => family.title).join(", ")},{style}\"",
+  )
+  put("/type/licence.txt", "")
+  for family in shelved { put("/type/{family.title}", sample_font(family.title)) }
+
+  found = survey(["/job/score.ly"], SearchOrder { font_folders: ["/type"] })
+  expect Set.of(found.files.values()[1..].map(file => file.name))
+    == Set.of(asked_for.filter(family => shelved.has(family)).map(family => copy family.title))
+  expect found.absent_fonts
+    == Set.of(asked_for.filter(family => not shelved.has(family)).map(family => copy family.title))
+}
