@@ -1,7 +1,7 @@
 // Finds the files of a font that's asked for by name.
 import ./font_files { name_key }
 import ./originals { FileId }
-import ./references { FontRequest }
+import ./references { FontRequest, is_style_or_size }
 import ./search
 
 // A file that has one face of a family.
@@ -18,7 +18,7 @@ pub fn Library.new() -> Library { Library {} }
 // first of `locations` that has it. A location is a font file or a folder. A file is offered by
 // each of its paths, since any of their names may be restricted.
 pub fn Library.find(edit self, request: FontRequest, locations: [Text]) -> List<Offer> {
-  for key in possible_families(request.name) {
+  for key in possible_families(request) {
     var offers = List<Offer>(), faces = Set<Text>()
     for location in locations {
       if not @shelves.has(location) { @shelves[location] = read_shelf(location) }
@@ -55,31 +55,21 @@ const built_in_families: List<Text> = [
 
 // Whether every copy of LilyPond has the font.
 pub fn is_built_in(request: FontRequest) -> Bool {
-  keys = possible_families(request.name)
+  keys = possible_families(request)
   built_in_families.any(family => keys.has(name_key(family)))
 }
 
 // In "Times New Roman Bold 12", any of the last three words might be a style or a size. This
 // returns the key of each family that the name may mean, from the longest to the shortest.
-fn possible_families(name: Str) -> List<Text> {
-  var words = name.words().list(), keys: List<Text> = [name_key(name)]
+fn possible_families(request: FontRequest) -> List<Text> {
+  if not request.may_have_style { return [name_key(request.name)] }
+
+  var words = request.name.words().list(), keys: List<Text> = [name_key(request.name)]
   while words.size > 1 and words.pop() is some(word) and is_style_or_size(word) {
     keys.push(name_key(words.join("")))
   }
 
   keys
-}
-
-const style_words = """
-  normal regular roman italic oblique smallcaps thin ultralight extralight light semilight
-  demilight book medium semibold demibold bold ultrabold extrabold heavy black ultraheavy
-  ultrablack extrablack ultracondensed extracondensed condensed semicondensed semiexpanded expanded
-  extraexpanded ultraexpanded
-  """
-
-fn is_style_or_size(word: Str) -> Bool {
-  style_words.words().has(word.lower_ascii().replace("-", ""))
-    or word.trim_suffix("px").to_float() is not none
 }
 
 fn read_shelf(location: Str) -> Map<Family, List<Offer>> {

@@ -1,8 +1,8 @@
 // Finds the places where a source asks for a font by its name.
 part of references
 
-// `name` is a family, perhaps with a style and a size after it, as in "Academico Bold 12".
-pub data FontRequest { name: Text, is_music: Bool, offset: Size }
+// `name` is a family. Unless a comma ended it, a style and a size may follow, as in "Lato Bold 12".
+pub data FontRequest { name: Text, is_music: Bool, offset: Size, may_have_style: Bool = true }
 
 // The jobs that LilyPond gives a font.
 table Role   | is_music: Bool {
@@ -94,17 +94,33 @@ fn Reader.items(self, list: Size) -> List<Size> {
 fn Reader.request_font(self, setting: Size, value: Size, role: Role, edit found: Found) {
   if @string(value) is some(names) {
     // Later names in the list are for the characters that earlier ones lack.
-    for name in names.split(',') {
-      if name.is_blank() { continue }
+    parts = names.split(',').list()
+    for index, name in parts {
+      is_last = index == parts.size - 1
+      is_only_style = is_last and index > 0 and name.words().all(word => is_style_or_size(word))
+      if name.is_blank() or is_only_style { continue }
       found.fonts.push(FontRequest {
         name: name.trim(),
         is_music: role.is_music,
         offset: @tokens[value].start,
+        may_have_style: is_last,
       })
     }
   } else if not @is_unset(value) {
     found.computed.push(@computed(setting))
   }
+}
+
+const style_words = """
+  normal regular roman italic oblique smallcaps thin ultralight extralight light semilight
+  demilight book medium semibold demibold bold ultrabold extrabold heavy black ultraheavy
+  ultrablack extrablack ultracondensed extracondensed condensed semicondensed semiexpanded expanded
+  extraexpanded ultraexpanded
+  """
+
+pub fn is_style_or_size(word: Str) -> Bool {
+  style_words.words().has(word.lower_ascii().replace("-", ""))
+    or word.trim_suffix("px").to_float() is not none
 }
 
 fn Reader.is_unset(self, value: Size) -> Bool {

@@ -13,9 +13,9 @@ fn Survey.add_fonts(edit self, score: FileId, fonts: ScoreFonts) {
   claim if succeeds { only_adds(old @project, @project) }
 
   locations = fonts.locations + @order.font_folders
-  var looked_up = Set<(Text, Bool)>()
+  var looked_up = Set<FontRequest>()
   for (source, request) in fonts.requests {
-    if not looked_up.add((request.name, request.is_music)) { continue }
+    if not looked_up.add(FontRequest { ..request, offset: 0 }) { continue }
 
     offers = @library.find(request, locations)
     if offers.is_empty() {
