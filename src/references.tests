@@ -29,6 +29,12 @@ test "what only looks like a reference" {
   expect find(source, :lilypond) == Found {}
 }
 
+test "a percent sign in markup hides no reference, and a comment in music shows none" {
+  expect files_in("\\markup \\with-color \"red\" \{ 50% off \\epsfile #X #9 \"a\"\n}")
+    == "graphic a"
+  expect files_in("\\markup \\title \\score \{ c4% 12\"\n} \\include \"a\" % 7\"") == "include a"
+}
+
 test "a reference covers its string, and its name is unescaped" {
   expect find(`\include "a\"b\\c\d" x`, :lilypond).files
     == [Reference { use: :include, name: `a"b\c\d`, start: 9, end: 20 }]
