@@ -21,6 +21,37 @@ test "a percent sign inside a word of markup begins no comment" {
   expect spelled(`\markup "a" { c4% gone`) == `\markup|"a"|{|c4`
 }
 
+// Each of these opens braces. Whether they hold text doesn't depend on what's around them.
+table Opening | source: Str                     | holds_text: Bool {
+  markup      | `\markup \bold {`               | true
+  colored     | `\markup \with-color "red" {`   | true
+  linked      | `\markup \with-url "u" \line {` | true
+  lyricmode   | `\lyricmode {`                  | true
+  lyrics      | `\lyrics {`                     | true
+  lyricsto    | `\new Lyrics \lyricsto "a" {`   | true
+  to_a_word   | `\new Lyrics \lyricsto alto {`  | true
+  score       | `\score {`                      | false
+  inset       | `\markup \score {`              | false
+  after_title | `\markup \title \score {`       | false
+}
+
+test "a percent sign in a word begins a comment only in music" (openings: List<Opening>) {
+  var source = ""
+  for opening in openings { source.add("{opening.source} ") }
+  for depth in reverse 0..=openings.size {
+    source.add("\{ a% shown{depth}. \n} {if depth > 0 { "} " } else { "" }}")
+  }
+
+  words = spelled(source)
+  for depth in 0..=openings.size {
+    expect words.contains("shown{depth}.") == (depth > 0 and openings[depth - 1].holds_text)
+  }
+}
+
+test "in lyrics, a percent sign after a duration begins a comment" {
+  expect spelled("\\lyricmode \{ per% cent4.% gone\n}") == `\lyricmode|{|per%|cent4.|}`
+}
+
 test "a hash begins one Scheme expression" {
   expect spelled("#X ; #'(a % b) % c") == "X|;|(|a|%|b|)"
   expect spelled(`#"a" ##t $@(b) ;`) == `"a"|#t|(|b|)|;`
