@@ -28,11 +28,15 @@ const ends_scheme_word = ascii_set(" \t\r\n\u{c}\"()[];")
 // What the lexer is in the middle of.
 table Context    | language: Language {
   embedded_music | :lilypond  // #{ … #}
-  text_braces    | :lilypond  // the braces of markup or lyrics
-  expression     | :scheme    // the one expression after LilyPond's # or $
-  commented_out  | :scheme    // the one expression after #;
+  music_braces   | :lilypond  // the braces of a score that's inside text
+  markup_braces  | :lilypond
+  lyric_braces   | :lilypond
+  expression     | :scheme  // the one expression after LilyPond's # or $
+  commented_out  | :scheme  // the one expression after #;
   list           | :scheme
 }
+
+fn Context.is_braces(self) -> Bool { self is :music_braces | :markup_braces | :lyric_braces }
 
 type Frame { context: Context, offset: Size, first_token: Size }
 
@@ -42,7 +46,7 @@ type Lexer {
   at: Size,
   tokens: List<Token> = [],
   frames: List<Frame> = [],
-  expects_text: Bool = false,  // A command such as \markup has come, and its text hasn't yet.
+  announced: Context? = none,  // A command such as \markup has come, and its argument hasn't yet.
 }
 
 pub fn split(source: [u8], language: Language) -> List<Token> {
@@ -60,7 +64,7 @@ pub fn split(source: [u8], language: Language) -> List<Token> {
   }
 
   // LilyPond lets one file open a brace, and another close it.
-  if lexer.frames.first_where(frame => frame.context != :text_braces) is some(unfinished) {
+  if lexer.frames.first_where(frame => not frame.context.is_braces()) is some(unfinished) {
     fail Unclosed { offset: unfinished.offset }
   }
 
@@ -84,7 +88,7 @@ fn Lexer.read_lilypond(edit self) {
     '%' => @skip_line()
     '"' => {
       @read_string()
-      @expects_text = false
+      @end_argument()
     }
     '#' if @sees(`#}`) and @is_in(:embedded_music) => @close(2)
     '#' | '$' => {
@@ -93,13 +97,13 @@ fn Lexer.read_lilypond(edit self) {
       if @sees("@") { @at += 1 }
     }
     '{' => {
-      if @is_in_text() { @enter(:text_braces) }
-      @expects_text = false
+      if @mode() is some(braces) { @enter(braces) }
+      @announced = none
       @emit(:word, @at + 1)
     }
     '}' => {
-      if @is_in(:text_braces) { _ = @frames.pop() }
-      @expects_text = false
+      @announced = none
+      if @mode() is not none { _ = @frames.pop() }
       @emit(:word, @at + 1)
     }
     '=' => @emit(:word, @at + 1)
@@ -108,7 +112,22 @@ fn Lexer.read_lilypond(edit self) {
   }
 }
 
-fn Lexer.is_in_text(self) -> Bool { @expects_text or @is_in(:text_braces) }
+// Returns the kind of braces that the next word is read as if in, or none outside any text.
+fn Lexer.mode(self) -> Context? {
+  context = try (@announced else @frames.last()?.context)
+  if context.is_braces() { context } else { none }
+}
+
+// A word or a string has been read. That's the announced text, unless it only says how to set it.
+fn Lexer.end_argument(edit self) {
+  if @announced is none { return }
+
+  previous = @tokens.get(@tokens.size - 2) else return
+  takes_more = @source[previous.start..previous.end] is `\with-color` | `\with-url` | `\lyricsto`
+    | `\combine` | `\footnote` | `\auto-footnote` | `\fraction` | `\with-dimensions-from`
+    | `\with-outline`
+  if not takes_more { @announced = none }
+}
 
 fn Lexer.read_command(edit self) {
   var end = @at + 1
@@ -116,8 +135,14 @@ fn Lexer.read_command(edit self) {
 
   // A sign after the backslash belongs to the command, as in \\ and \%.
   if end == @at + 1 and @source.get(end) is some(sign) and sign != '"' { end += 1 }
-  if @source[@at..end] is `\markup` | `\markuplist` | `\lyricmode` | `\addlyrics` {
-    @expects_text = true
+  match @source[@at..end] {
+    `\markup` | `\markuplist` => @announced = :markup_braces
+    `\lyricmode` | `\lyrics` | `\addlyrics` | `\lyricsto` => @announced = :lyric_braces
+    `\score` | `\score-lines` | `\rhythm` | `\notemode` | `\relative` | `\book` | `\bookpart`
+        | `\header` | `\paper` | `\layout` => {
+      if @mode() is not none { @announced = :music_braces }
+    }
+    else => {}
   }
 
   @emit(:word, end)
@@ -130,15 +155,18 @@ fn is_in_name(source: [u8], at: Size) -> Bool {
 }
 
 fn Lexer.read_lilypond_word(edit self) {
-  var end = @at + 1
+  mode = @mode()
+  var end = @at + 1, has_digit = @source[@at].is_digit()
   while @source.get(end) is some(byte) and not ends_lilypond_word.has(byte) {
-    // Among notes, c4% begins a comment. In markup and lyrics, 50% is a word.
-    if byte == '%' and not @is_in_text() { break }
+    // Among notes, c4% begins a comment. In markup, 50% is a word. A syllable ends at its duration.
+    is_text = mode == :markup_braces or (mode == :lyric_braces and not has_digit)
+    if byte == '%' and not is_text { break }
+    if byte.is_digit() { has_digit = true }
     end += 1
   }
 
-  @expects_text = false
   @emit(:word, end)
+  @end_argument()
 }
 
 fn Lexer.read_scheme(edit self) {
