@@ -268,6 +268,18 @@ test "a restriction that's typed another way isn't quietly ignored" with scenari
   })
 }
 
+test "allowing every font doesn't let out a restricted one whose names can't be read"
+    with scenarios {
+  with_office(() => {
+    write_file("/art/mor.pfa", "%!PS-AdobeFont-1.0: Minion-Regular\n/FamilyName (Minion) def\n")
+    write_file("a.ly", `#(ly:font-config-add-font "/art/mor.pfa")`)
+    outcome = run_command("a.ly --to sent --yes --restrict 'Minion*' --allow '*'")
+    expect outcome.exit_code == 0 and read_file("sent/fonts/mor.pfa") is none
+    expect rows_under("Fonts that can't", outcome.stdout)
+      == ["mor.pfa /art/mor.pfa its names can't be read, and may be restricted"]
+  })
+}
+
 test "a restricted font can't travel as something else" with scenarios {
   with_office(() => {
     write_file("/art/x.eps", sample_font("Locked", flags: 2))
