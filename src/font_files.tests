@@ -1,15 +1,7 @@
-import ./sample_fonts { sample_font }
+import ./sample_fonts { collection, sample_font }
 
 fn font_in(file: [u8]) -> Font {
   read((at, size) => file.slice(at, at + size).map(part => copy part))
-}
-
-fn collection(first_flags: u16, second_flags: u16) -> List<u8> {
-  first = sample_font("One", flags: first_flags, offset: 20)
-  second_offset = u32(20 + first.size)
-  var header = copy "ttcf".bytes
-  for field in [0x10000, 2, 20, second_offset] { header.put_be32(field) }
-  header + first + sample_font("Two", flags: second_flags, offset: second_offset)
 }
 
 test "a font's names are read" {

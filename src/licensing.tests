@@ -1,5 +1,5 @@
 import ./font_files { Face, Permission }
-import ./sample_fonts { NameRecord, font_named }
+import ./sample_fonts { NameRecord, collection, font_named }
 
 fn font(permission: Permission, families: [Str] = ["House Serif"]) -> Font {
   Font {
@@ -78,4 +78,19 @@ test "a font is restricted by each name that its file gives it, and by no other 
       expect Policy { restrict: [face] }.restriction(read, []) == :by_publisher
     }
   }
+}
+
+// Cutting a collection short loses the names of its second face, and then of both.
+test "no wildcard or other family lets out a restricted face, however little can be read" {
+  whole = collection(0, each(0, 4))
+  policy = Policy { restrict: ["Two"], allow: [each("*", "*.ttc", "bot?.ttc", "One")] }
+  for kept in 0..=whole.size {
+    read = font_files.read((at, size) => whole[..kept].slice(at, at + size).map(part => copy part))
+    expect policy.restriction(read, ["both.ttc"]) is not none
+  }
+}
+
+test "a font with no names is allowed by its file's whole name, or if nothing is restricted" {
+  policy = each(Policy { restrict: ["Minion*"], allow: ["ours.pfb"] }, Policy { allow: ["*.pfb"] })
+  expect policy.restriction(Font {}, ["ours.pfb"]) is none
 }

@@ -19,6 +19,14 @@ pub fn sample_font(
   font_named(names, flags, offset)
 }
 
+pub fn collection(first_flags: u16, second_flags: u16) -> List<u8> {
+  first = sample_font("One", flags: first_flags, offset: 20)
+  second_offset = u32(20 + first.size)
+  var header = copy "ttcf".bytes
+  for field in [0x10000, 2, 20, second_offset] { header.put_be32(field) }
+  header + first + sample_font("Two", flags: second_flags, offset: second_offset)
+}
+
 pub fn font_named(records: [NameRecord], flags: u16 = 0, offset: u32 = 0) -> List<u8> {
   names = name_table(records)
   var font = copy "OTTO".bytes
