@@ -47,6 +47,9 @@ A font is withheld if you `restrict` it, or if its own flags mark its licence as
 also withheld if its flags only allow embedding, or can't be read, unless you `allow` it. **Flags
 aren't a licence,** so `restrict` every font that you've bought, as in `restrict Minion*`.
 
+Names are read only from OpenType and TrueType fonts. Any other font might be one that you've
+restricted, so if you restrict anything, `allow` has to give its file's name with no wildcard.
+
 ## What it follows
 - `\include`, `\epsfile`, `\image` and `\verbatim-file`, and their Scheme forms.
 - Scheme's `load`, and files that it reads, as with `ly:gulp-file`.

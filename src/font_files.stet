@@ -11,7 +11,14 @@ pub data Face {
   other_names: List<Text> = [],  // what else the face is called, as in "Academico-Bold"
 }
 
-pub data Font { permission: Permission = :unknown, faces: List<Face> = [] }
+pub data Font {
+  permission: Permission = :unknown,
+  faces: List<Face> = [],
+  has_nameless_face: Bool = false,  // It has a face that isn't in `faces`.
+}
+
+// Whether it may belong to a family that isn't known, as a Type 1 or a damaged font may.
+pub fn Font.lacks_names(self) -> Bool { @faces.is_empty() or @has_nameless_face }
 
 const extensions: List<Text> = [
   ".otf", ".ttf", ".otc", ".ttc", ".pfa", ".pfb", ".t1", ".cff", ".dfont", ".woff", ".woff2",
@@ -57,8 +64,11 @@ pub fn read<E>(read_at: fn(Int, Int) -> List<u8>? fails E) -> Font {
     if Int(permission) > Int(font.permission) { font.permission = permission }
     if face_in(read_table(offset, "name", read_at) else []) is some(face) {
       font.faces.push(face)
-    } else if font.permission == :installing {
-      font.permission = :unknown  // It may belong to a family that the publisher has restricted.
+    } else {
+      font.has_nameless_face = true
+
+      // It may belong to a family that the publisher has restricted.
+      if font.permission == :installing { font.permission = :unknown }
     }
   }
 

@@ -23,6 +23,7 @@ pub table Restriction | reason: Str {
   by_licence          | "marked as under a restricted licence"
   embedding_only      | "marked as only for embedding in documents"
   unreadable          | "its licence flags can't be read"
+  nameless            | "its names can't be read, and may be restricted"
 }
 
 // Whether the pattern matches a name of the font's file, of the music font that the file is part
@@ -63,6 +64,13 @@ pub fn Policy.restriction(self, font: Font, file_names: [Text]) -> Restriction? 
       })
   }
 
+  // If a restriction might apply to a name that wasn't read, only the file's whole name will do.
+  claim if result is none and font.permission != :installing and font.lacks_names() {
+    @restrict.is_empty() or any pattern in @allow {
+      any name in file_names { font_files.name_key(pattern) == font_files.name_key(name) }
+    }
+  }
+
   // A free font is withheld only by the publisher.
   claim if font.permission == :installing { result is none or result == :by_publisher }
 
@@ -73,13 +81,22 @@ pub fn Policy.restriction(self, font: Font, file_names: [Text]) -> Restriction? 
   // A collection is one file, so all of its faces go or none.
   is_allowed = matches_any(@allow, file_names)
     or (not font.faces.is_empty() and font.faces.all(face => matches_any(@allow, face.families)))
+  may_be_restricted =
+    font.lacks_names() and not @restrict.is_empty() and not spells_out(@allow, file_names)
   match font.permission {
     :installing => none
     :nothing => :by_licence
+    :embedding_only | :unknown if is_allowed and may_be_restricted => :nameless
     :embedding_only | :unknown if is_allowed => none
     :embedding_only => :embedding_only
     :unknown => :unreadable
   }
+}
+
+fn spells_out(patterns: [Pattern], names: [Text]) -> Bool {
+  patterns.any(
+    pattern => names.any(name => font_files.name_key(pattern) == font_files.name_key(name))
+  )
 }
 
 fn matches_file(patterns: [Pattern], name: Str) -> Bool {
