@@ -280,6 +280,14 @@ test "allowing every font doesn't let out a restricted one whose names can't be 
   })
 }
 
+test "a PostScript font that Scheme reads is restricted by its file's name" with scenarios {
+  with_office(() => {
+    write_file("/art/Bought.ps", "%!PS-Adobe-3.0 Resource-Font\n/FontName /Bought def\n")
+    write_file("a.ly", `#(ly:gulp-file "/art/Bought.ps")`)
+    expect_withheld("--restrict 'Bought*'")
+  })
+}
+
 test "a restricted font can't travel as something else" with scenarios {
   with_office(() => {
     write_file("/art/x.eps", sample_font("Locked", flags: 2))
