@@ -188,6 +188,36 @@ test "a file is a font if a link to it is named like one" {
   expect survey(["/job/score.ly"], SearchOrder {}).files.values()[1].content == :font(Font {})
 }
 
+const svg_start = """
+  <?xml version="1.0" standalone="no"?>
+  <svg version="1.1"><metadata>Created by FontForge</metadata><defs>
+  """
+
+test "a font is known by its contents, whatever its format, its name and its use" {
+  formats: List<(Text, Bool)> = [
+    ("OTTO\0", true),
+    ("wOF2", true),
+    ("%!PS-AdobeFont-1.0: A", true),
+    ("%!PS-TrueTypeFont-1.0-1.0", true),
+    ("%!PS-Adobe-3.0 Resource-Font", true),
+    ("%!PS-Adobe-3.0 Resource-FontSet", true),
+    ("%!PS-Adobe-3.0 Resource-CIDFont", true),
+    ("STARTFONT 2.1", true),
+    ("\u{1}fcp", true),
+    (svg_start + `<font id="A">`, true),
+    (svg_start + "<font\n", true),
+    (svg_start + `<text font-family="A">`, false),
+    ("%!PS-Adobe-3.0 EPSF-3.0", false),
+    (`<c e>4 % <svg><font id="A">`, false),
+  ]
+
+  (start, is_font) = each(formats)
+  put("/job/a.dat", start)
+  put("/job/score.ly", each(`#(ly:gulp-file "a.dat")`, `\epsfile #X #1 "a.dat"`))
+  made = Plan(survey(["/job/score.ly"], SearchOrder {}), Policy { restrict: ["a.*"] })
+  expect (made.restriction(made.project.files.keys()[1]) == :by_publisher) == is_font
+}
+
 fn names_of_font(order: SearchOrder = SearchOrder {}) -> List<Text> {
   survey(["/job/score.ly"], order).files.values()[1].all_names.sorted()
 }
