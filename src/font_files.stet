@@ -22,13 +22,26 @@ pub fn Font.lacks_names(self) -> Bool { @faces.is_empty() or @has_nameless_face 
 
 const extensions: List<Text> = [
   ".otf", ".ttf", ".otc", ".ttc", ".pfa", ".pfb", ".t1", ".cff", ".dfont", ".woff", ".woff2",
+  ".t42", ".eot",
 ]
 
 const opentype_signatures: List<Text> = ["\0\u{1}\0\0\0", "OTTO\0", "true\0"]
-const other_signatures: List<Text> = ["ttcf\0", "wOFF", "wOF2", "%!PS-AdobeFont", "%!FontType1"]
 
-// `has_font_signature` needs this many of a file's first bytes.
-pub const signature_size = 32
+const other_signatures: List<Text> = [
+  "ttcf\0",
+  "wOFF",
+  "wOF2",
+  "%!PS-AdobeFont",
+  "%!FontType1",
+  "%!PS-TrueTypeFont",
+  "%!PS-Adobe-3.0 Resource-Font",
+  "%!PS-Adobe-3.0 Resource-CIDFont",
+  "STARTFONT ",
+  "\u{1}fcp",
+]
+
+// `has_font_signature` needs this many of a file's first bytes. An SVG font's licence comes first.
+pub const signature_size = 16384
 
 // Fonts' names are compared without their case or their spaces, as Fontconfig compares them.
 pub fn name_key(name: Str) -> Text {
@@ -51,7 +64,13 @@ pub fn has_font_extension(name: Str) -> Bool {
 pub fn has_font_signature(start: [u8]) -> Bool {
   is_binary_type_1 = start.starts_with([0x80, 0x01])
   is_binary_type_1
+    or is_svg_font(start)
     or (opentype_signatures + other_signatures).any(signature => start.starts_with(signature))
+}
+
+fn is_svg_font(start: [u8]) -> Bool {
+  (start.starts_with("<?xml") or start.starts_with("<svg"))
+    and ["<font ", "<font>", "<font\n", "<font\r"].any(tag => start.contains(tag))
 }
 
 // `read_at` returns the bytes at an offset, or none if the file is too short. A damaged font, or
