@@ -17,6 +17,10 @@ test "each way to name a file" {
   expect files_in(`(load "a.scm") (ly:gulp-file "b")`, :scheme) == "load a.scm, data_file b"
 }
 
+test "an image's axis may be a variable" {
+  expect files_in(`\markup \image \axis #20 "a.png"`) == "graphic a.png"
+}
+
 test "what only looks like a reference" {
   source = each(
     `% \include "a"`,
