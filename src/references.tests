@@ -21,6 +21,14 @@ test "an image's axis may be a variable" {
   expect files_in(`\markup \image \axis #20 "a.png"`) == "graphic a.png"
 }
 
+test "a graphic is found or reported, however its arguments are written" {
+  command = each(`\epsfile`, `\image`)
+  axis = each("#X", "#0", "$axis", "#(pick)", `\axis`)
+  size = each("#20", "#(* 2 size)", `\size`)
+  expect files_in("\\markup {command} {axis} {size} {each(`"a"`, `#"a"`)}") == "graphic a"
+  expect computed_in("\\markup {command} {axis} {size} {each("#logo", `\logo`)}") == command
+}
+
 test "what only looks like a reference" {
   source = each(
     `% \include "a"`,
