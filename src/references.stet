@@ -88,11 +88,12 @@ fn holds_file_command(string: [u8]) -> Bool {
   )
 }
 
-type Reader { source: [u8], tokens: List<Token> }
+type Reader { source: [u8], tokens: List<Token>, defines_image: Bool = false }
 
 // The references come in the order of their offsets. Fails with `tokens.Unclosed`.
 pub fn find(source: [u8], language: Language) -> Found {
-  reader = Reader { source, tokens: tokens.split(source, language) }
+  var reader = Reader { source, tokens: tokens.split(source, language) }
+  reader.defines_image = reader.defines("image")
   var found = Found {}
   for index in 0..reader.tokens.size {
     reader.find_file_at(index, edit found)
@@ -146,11 +147,26 @@ fn Reader.read_switch(self, index: Size, edit found: Found) {
 
 fn Reader.file_command(self, index: Size) -> FileCommand? {
   name = @text(index)
-
-  // \image is new to LilyPond, so without an axis after it, it's a variable of the source's own.
-  if name == `\image` and not @is_scheme(index + 1) { return none }
+  if name == `\image` and not @is_image_command(index) { return none }
   if @is_called(index) and scheme_function(name) is some(function) { return function }
   lilypond_command(name)
+}
+
+// \image is new to LilyPond, so an older source may have a variable of that name. The command has
+// an axis and a size after it, in Scheme or as variables.
+fn Reader.is_image_command(self, index: Size) -> Bool {
+  if @is_scheme(index + 1) { return true }
+  not @defines_image
+    and @text(index + 1).starts_with(`\`)
+    and (@is_scheme(index + 2) or @text(index + 2).starts_with(`\`))
+}
+
+fn Reader.defines(self, variable: Str) -> Bool {
+  for index in 0..@tokens.size {
+    if @text(index) == variable and @text(index + 1) == "=" { return true }
+  }
+
+  false
 }
 
 // Returns a token's text, which is empty if there's no such token.

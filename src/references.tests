@@ -37,6 +37,7 @@ test "what only looks like a reference" {
     `\included "a" \include-all "a" load "a"`,
     `#(list loads "a") #(f #;(load "a"))`,
     `\markup { \image a b "c" }`,
+    `image = \markup a \markup { \image \hspace #2 "c" }`,
   )
   expect find(source, :lilypond) == Found {}
 }
