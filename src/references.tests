@@ -212,6 +212,10 @@ test "a font that's set by a tweak or from Scheme is noticed" {
   expect computed_in("#(ly:grob-set-property! grob 'font-name house)") == "font-name"
 }
 
+test "a font is found under a role that the house style made up" {
+  expect fonts_in(`\override #'(fonts . ((script . "A")))`) == "A"
+}
+
 test "however a font property is set, its font is found or it's reported" {
   (property, literal) =
     each(("font-name", `"A"`), ("fonts.serif", `"A"`), ("fonts", `'((serif . "A"))`))
