@@ -216,6 +216,18 @@ test "a font is found under a role that the house style made up" {
   expect fonts_in(`\override #'(fonts . ((script . "A")))`) == "A"
 }
 
+test "a font is found whatever its role, and however the role is given it" {
+  role = each("serif", "typewriter", "script", "title-face")
+  source = each(
+    "fonts.{role} = \"A\"",
+    "property-defaults.fonts.{role} = \"A\"",
+    "\\tweak fonts.{role} \"A\" c4",
+    "\\override #'(fonts . (({role} . \"A\")))",
+    "#(add-pango-fonts fonts '{role} \"A\" 1)",
+  )
+  expect fonts_in(source) == "A"
+}
+
 test "however a font property is set, its font is found or it's reported" {
   (property, literal) =
     each(("font-name", `"A"`), ("fonts.serif", `"A"`), ("fonts", `'((serif . "A"))`))
