@@ -19,13 +19,20 @@ fn role_after(prefix: Str, word: [u8]) -> Role? {
   Role.from_name(try (try word.cut_bytes(prefix).1).utf8())
 }
 
+// Returns the role in a property such as fonts.serif. One that a house style makes up is for text.
+fn role_of_property(word: [u8]) -> Role? {
+  (owner, some(key)) = word.cut_last('.') else return none
+  is_in_fonts = not key.is_empty() and (owner == "fonts" or owner.ends_with(".fonts"))
+  role_after("fonts.", word) else if is_in_fonts { some(Role.roman) } else { none }
+}
+
 fn Reader.find_fonts_at(self, index: Size, edit found: Found) {
   if @tokens[index].kind != :word { return }
 
   word = @text(index)
   if word == "font-name" or word.ends_with(".font-name") {
     if @value_given_to(index) is some(value) { @request_font(index, value, :roman, edit found) }
-  } else if role_after("fonts.", word) is some(role) {
+  } else if role_of_property(word) is some(role) {
     if @value_given_to(index) is some(value) { @request_font(index, value, role, edit found) }
   } else if word == "fonts" or word.ends_with(".fonts") {
     if @value_given_to(index) is some(value) { @find_role_pairs(index, value, edit found) }
@@ -33,6 +40,8 @@ fn Reader.find_fonts_at(self, index: Size, edit found: Found) {
     for skips in 0..3 {
       @request_font(index, @argument(index, skips), :roman, edit found)
     }
+  } else if word == "add-pango-fonts" and @is_called(index) {
+    @request_font(index, @argument(index, 2), :roman, edit found)
   } else if word == "set-global-fonts" and @is_called(index) {
     for item in @items(index - 1) {
       if role_after("#:", @text(item)) is some(role) {
@@ -66,9 +75,8 @@ fn Reader.find_role_pairs(self, setting: Size, list: Size, edit found: Found) {
   items = @items(list)
   pairs = items.filter(item => @tokens[item].kind == :open and @text(item + 2) == ".")
   for pair in pairs {
-    if Role.from_name(@text(pair + 1).utf8_lossy()) is some(role) {
-      @request_font(pair + 1, pair + 3, role, edit found)
-    }
+    role = Role.from_name(@text(pair + 1).utf8_lossy()) else Role.roman
+    @request_font(pair + 1, pair + 3, role, edit found)
   }
 
   // `fonts =` sets a variable. An older LilyPond keeps a tree there, whose names are found where
