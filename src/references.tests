@@ -162,6 +162,10 @@ test "PostScript is noticed if it opens a file, or is computed" {
   expect computed_in(`\markup { \postscript "0 0 moveto (run) show" "(let it) run" }`) == ""
 }
 
+test "PostScript that asks for an office's font is noticed" {
+  expect computed_in(`\markup \postscript "/Minion findfont 3 scalefont setfont"`) == `\postscript`
+}
+
 test "each way to use a module" {
   source = each(
     "#(use-modules (house tools))",
