@@ -166,6 +166,26 @@ test "PostScript that asks for an office's font is noticed" {
   expect computed_in(`\markup \postscript "/Minion findfont 3 scalefont setfont"`) == `\postscript`
 }
 
+test "PostScript that asks for a font is reported, unless every interpreter has that font" {
+  (name, is_standard) = each(
+    ("/Times-Roman", true),
+    ("/Helvetica-BoldOblique", true),
+    ("/Symbol", true),
+    ("/Minion", false),
+    ("/Helvetica-Light", false),
+    ("Courier", false),
+    ("(Minion) cvn", false),
+    ("/Courier (Minion)", false),
+    ("/Courier pop house", false),
+    ("/Courier findfont pop /Minion", false),
+  )
+
+  code =
+    "gsave {name} {each("findfont", "% why\nfindfont", "2.5 selectfont", "/Font findresource")}"
+  expect computed_in("\\postscript {quoted(code)}") == if is_standard { "" } else { `\postscript` }
+  expect computed_in("\\postscript {quoted("({code}) show")}") == ""
+}
+
 test "each way to use a module" {
   source = each(
     "#(use-modules (house tools))",
