@@ -122,7 +122,7 @@ fn Reader.find_file_at(self, index: Size, edit found: Found) {
   } else if language_run_by(word) is some(language) {
     if not @is_self_contained_code(index + 1, language) { found.computed.push(@computed(index)) }
   } else if runs_postscript(word) {
-    is_self_contained = @string(index + 1) is some(code) and not postscript.opens_a_file(code)
+    is_self_contained = @string(index + 1) is some(code) and postscript.is_self_contained(code)
     if not is_self_contained { found.computed.push(@computed(index)) }
   } else if word == "ly:set-option" and @text(index + 1).ends_with("relative-includes") {
     @read_switch(index, edit found)
