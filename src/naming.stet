@@ -25,6 +25,10 @@ pub fn choose(wishes: [Wish], reserved: [Text]) -> List<Text> {
     every j in 0..i { unicode.name_key(result[i]) != unicode.name_key(result[j]) }
   }
 
+  claim every name in result {
+    every other in reserved { unicode.name_key(name) != unicode.name_key(other) }
+  }
+
   var wish_counts = Map<Text, Int>()
   for wish in wishes { wish_counts.increment(unicode.name_key(portable(wish.name))) }
 
@@ -32,6 +36,10 @@ pub fn choose(wishes: [Wish], reserved: [Text]) -> List<Text> {
   var names = List<Text>(), numbers = Map<Text, Int>()
   for wish in wishes {
     invariant every name in names { taken.has(unicode.name_key(name)) }
+    invariant every other in reserved { taken.has(unicode.name_key(other)) }
+    invariant every name in names {
+      every other in reserved { unicode.name_key(name) != unicode.name_key(other) }
+    }
 
     name = free_name(wish, wish_counts, taken, edit numbers)
     taken.add(unicode.name_key(name))

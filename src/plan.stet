@@ -34,6 +34,8 @@ pub type Plan {
   claim @places.keys() == @project.files.keys()
   // No place is outside the new folder.
   claim every _, place in @places { naming.is_plain(place.name.bytes) }
+  // No copy takes the note's name.
+  claim every _, place in @places { unicode.name_key(place.name) != unicode.name_key(note_name) }
   // Different files have different names, even on a disk that ignores case.
   claim every id, place in @places {
     every other_id, other in @places {
@@ -43,6 +45,13 @@ pub type Plan {
 
 pub fn Plan.new(take found: Project, policy: Policy) -> Plan {
   claim identical(result.project, old found) and result.policy == policy
+
+  // A reference that's left as written doesn't come to name some other file's copy.
+  claim every name: Text {
+    if is_left_as_written(result.project, name) {
+      every _, place in result.places { unicode.name_key(place.name) != unicode.name_key(name) }
+    }
+  }
 
   ids = found.files.keys()
   names = naming.choose(ids.map(id => wish_of(found, id)), reserved_names(found))
@@ -85,9 +94,27 @@ fn wish_of(found: Project, id: FileId) -> Wish {
   Wish { name: file.name, folder, is_score: found.scores.has(id) }
 }
 
+// Whether a reference that couldn't be followed ends with this name.
+spec fn is_left_as_written(found: Project, name: Str) -> Bool {
+  any _, file in found.files {
+    file.content is :source(source) and any link in source.links {
+      link.target == :unresolved and search.name_of(link.reference.name) == name
+    }
+  }
+}
+
 // No copy may take the name in a reference that's left as written, or it would be reached by
 // mistake. LilyPond reads some of its own files without being asked, so they're all reserved.
 fn reserved_names(found: Project) -> List<Text> {
+  claim result.has(note_name)
+  claim every _, file in found.files {
+    if file.content is :source(source) {
+      every link in source.links {
+        if link.target == :unresolved { result.has(search.name_of(link.reference.name)) }
+      }
+    }
+  }
+
   var names = search.built_in_files + ["graphics", "fonts", note_name]
   for _, file in found.files {
     :source(source) = file.content else continue
