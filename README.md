@@ -35,7 +35,7 @@ folders start from the file's own, and are searched after those on the command l
 |-|-|-|
 | `search FOLDER` | `-I FOLDER` | Look here for includes and graphics. |
 | `fonts FOLDER` | `--fonts FOLDER` | Look here, and below, for fonts that are asked for by name. |
-| `restrict NAME` | `--restrict NAME` | Never copy this family, face or file. NAME may have `*` and `?`. |
+| `restrict NAME` | `--restrict NAME` | Never copy this family, face, music font or file. NAME may have `*` and `?`. |
 | `allow NAME` | `--allow NAME` | Copy this family or file though its licence flags leave doubt. |
 | `relative-includes no` | `--no-relative-includes` | Don't look beside the including file. |
 
@@ -54,21 +54,26 @@ restricted, so if you restrict anything, `allow` has to give its file's name wit
 - `\include`, `\epsfile`, `\image` and `\verbatim-file`, and their Scheme forms.
 - Scheme's `load`, and files that it reads, as with `ly:gulp-file`.
 - `ly:font-config-add-font` and `ly:font-config-add-directory`.
-- Families named by `font-name`, `fonts.serif` and its kin, `set-global-fonts` and
-  `make-pango-font-tree`.
+- Families named by `font-name`, `fonts.serif` and its kin, `set-global-fonts`,
+  `make-pango-font-tree` and `add-pango-fonts`.
 
 If a reference is missing, is computed, or means different files to different scores, the preview
 gives its line and nothing is copied. With `--incomplete` it's left as written, and listed in
 READ-ME.txt. The same goes for these, which are noticed but not followed:
 - A Scheme module that doesn't come with LilyPond or Guile, as in `(use-modules (house tools))`.
-- PostScript that opens a file, as in `\postscript #"(x.eps) run"`, or that's computed.
-- Scheme's `include`, `open-file` and their kin, changes to the load path, and code in a string that
-  names a file.
+- PostScript that opens a file, as in `\postscript #"(x.eps) run"`, that asks for a font outside the
+  standard fourteen, or that's computed.
+- Scheme's `include`, `open-file`, `file-exists?`, `system` and their kin, a file function that's
+  handed on or given another name, and changes to the load path.
+- Code in a string that names a file or a font.
 
-It doesn't run Scheme or PostScript, and knows commands only by their names. So it **misses, with no
-warning,** a file function that's given another name or is put together at run time, a program
-that's run by `system`, and a font that PostScript asks for. It doesn't look inside graphics either,
-which may name other files or have fonts embedded in them.
+It doesn't run Scheme or PostScript, and knows commands only by their usual spellings. So it
+**misses, with no warning:**
+- A command that's put together at run time, and `system` or `stat` with a variable as its argument.
+- Whatever is inside a graphic. **A restricted font that's embedded in an EPS file goes with it,**
+  and a file that the graphic names is left behind.
+- The rest of a line after a word such as `50%`, if it can't tell that the word is markup, as when
+  a command of your own takes a string before its braces. Put such a word in quotes.
 
 ## What's proved
 - The only thing that the program writes is one new folder, which replaces nothing.
@@ -79,16 +84,19 @@ which may name other files or have fonts embedded in them.
 - If the drive doesn't change during the survey, each score is read, and all that it includes or
   loads. Each reference to a file that's recognized in those leads to the first file in the search
   order, however its source is reached. If not, either there's no such file and it's one of
-  LilyPond's own, or a problem is reported.
+  LilyPond's own, or a problem is reported for that source.
 - Each file that was found has exactly one place, inside the new folder, and no two have the same
-  name, even ignoring case.
+  name, even ignoring case. None is called READ-ME.txt, or has the name of a file that's missing or
+  ambiguous.
 - Rewriting gives each reference that was followed the place of the file that it reached, and keeps
   every other byte. All it may add is one command at the start, to say where the fonts are.
 - A file that's judged restricted is never copied. Once the folder is made, every other is at its
   place: a source as it was rewritten, and any other file whole, if it didn't change meanwhile.
-- A font is judged restricted whenever a `restrict` pattern matches its family, face or file, or it
-  was read as having a restricted licence, whatever you `allow`. One in doubt is too, unless an
-  `allow` pattern matches. A free one that no `restrict` pattern matches isn't.
+- A file that's recognized as a font is judged restricted whenever a `restrict` pattern matches a
+  name that was found for its family, face or file, or it was read as having a restricted licence,
+  whatever you `allow`. One in doubt is too, unless an `allow` pattern matches. If its names weren't
+  all read and you restrict anything, that has to be its file's whole name. A free one that no
+  `restrict` pattern matches isn't.
 - Each restricted font has a row, with its path and the reason, in the table that's printed in the
   preview and in the one that's saved in READ-ME.txt.
 
@@ -102,8 +110,9 @@ they're handed to the library there, and nowhere else.
   paths are seen to be one file. Generated office drives, with several scores, any search order,
   loads and links, are gathered, and each copy and reported line is compared with a model's.
 - Recognizing fonts, reading their tables, collecting their names, searching for font folders,
-  finding a family's files and noticing rivals. The whole command runs on generated fonts, rules and
-  configuration files, and what it copies and lists is compared with a model.
+  finding a family's files and noticing rivals, and that a font that you `allow` does go. The whole
+  command runs on generated fonts, rules and configuration files, and what it copies and lists is
+  compared with a model.
 - The rest of the preview and of READ-ME.txt, and how the options and your answer are read.
 - That the folder appears whole or not at all, through crashes, disk failures and a second run.
 
