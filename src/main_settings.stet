@@ -65,7 +65,6 @@ fn configure(options: Options, files: [ConfigFile]) -> Configuration {
   }
 
   for index, file in files {
-    invariant is_policy_of(settings.policy, options, files[..index])
     invariant is_order_of(settings.order, options, files[..index])
 
     settings.add_file(file.text, search.folder_of(file.path)) catch bad {

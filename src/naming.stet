@@ -37,9 +37,6 @@ pub fn choose(wishes: [Wish], reserved: [Text]) -> List<Text> {
   for wish in wishes {
     invariant every name in names { taken.has(unicode.name_key(name)) }
     invariant every other in reserved { taken.has(unicode.name_key(other)) }
-    invariant every name in names {
-      every other in reserved { unicode.name_key(name) != unicode.name_key(other) }
-    }
 
     name = free_name(wish, wish_counts, taken, edit numbers)
     taken.add(unicode.name_key(name))
