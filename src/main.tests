@@ -75,6 +75,24 @@ test "each kind of problem stops the copy, and is explained" with scenarios {
   })
 }
 
+test "relative-includes is noticed when its quote is spelled out" with scenarios {
+  with_office(() => {
+    write_file(
+      "score.ly",
+      "#(ly:set-option (quote relative-includes) #f)\n\\include \"p/layout.ily\"\n",
+    )
+    write_file("p/layout.ily", `\include "notes.ily"`)
+    write_file("p/notes.ily", `{ c4 }`)
+    write_file("notes.ily", `{ d4 }`)
+    outcome = run_command("score.ly --to out --yes")
+    expect outcome.exit_code == 1 and outcome.stderr.contains("followed")
+    expect rows_under("References that", outcome.stdout) is [row]
+      and row.ends_with(
+        "/score.ly:1: relative-includes is set here, and disagrees with the search order"
+      )
+  })
+}
+
 test "a graphic that's only used if its old path exists stops the copy" with scenarios {
   with_office(() => {
     logo = `"/art/our logo.eps"`
