@@ -150,10 +150,30 @@ test "setting relative-includes is a problem, unless it's known to agree with th
 
   (value, means) = each(values)
   option = if is_negated { "no-relative-includes" } else { "relative-includes" }
-  put("/job/score.ly", "#(ly:set-option '{option} {value})")
+  put("/job/score.ly", "#(ly:set-option {each(ways_to_quote(option))} {value})")
   relative_includes = each(false, true)
-  expect survey(["/job/score.ly"], SearchOrder { relative_includes }).problems.is_empty()
-    == (means == (relative_includes != is_negated))
+  found = survey(["/job/score.ly"], SearchOrder { relative_includes })
+  expect found.problems.map(problem => problem.trouble) == match means {
+    none => [:computed("ly:set-option")]
+    some(is_on) if is_on == (relative_includes != is_negated) => []
+    some(_) => [:other_search_order]
+  }
+}
+
+test "setting another option is no problem" {
+  put("/job/score.ly", "#(ly:set-option {each(ways_to_quote("point-and-click"))} #f)")
+  expect troubles(["/job/score.ly"]) == []
+}
+
+fn ways_to_quote(name: Str) -> List<Text> {
+  [
+    "'{name}",
+    "`{name}",
+    "(quote {name})",
+    "(quasiquote {name})",
+    "[quote {name}]",
+    "( quote ; why\n {name} )",
+  ]
 }
 
 test "a source that's also added as a font is refused, whichever comes first" {
