@@ -124,7 +124,7 @@ fn Reader.find_file_at(self, index: Size, edit found: Found) {
   } else if runs_postscript(word) {
     is_self_contained = @string(index + 1) is some(code) and postscript.is_self_contained(code)
     if not is_self_contained { found.computed.push(@computed(index)) }
-  } else if word == "ly:set-option" and @text(index + 1).ends_with("relative-includes") {
+  } else if word == "ly:set-option" and @symbol(index + 1).ends_with("relative-includes") {
     @read_switch(index, edit found)
   } else if @is_scheme(index)
       and holds_file_command(word)
@@ -135,13 +135,13 @@ fn Reader.find_file_at(self, index: Size, edit found: Found) {
 
 // With no value, an option is turned on, and "no-" before its name reverses the value.
 fn Reader.read_switch(self, index: Size, edit found: Found) {
-  value = @text(index + 2)
+  value = @text(@argument(index, 1))
   if value is not "#t" | "#true" | ")" | "#f" | "#false" {
     found.computed.push(@computed(index))
     return
   }
 
-  relative_includes = value.starts_with("#f") == @text(index + 1).starts_with("no-")
+  relative_includes = value.starts_with("#f") == @symbol(index + 1).starts_with("no-")
   found.switches.push(Switch { offset: @tokens[index].start, relative_includes })
 }
 
@@ -173,6 +173,12 @@ fn Reader.defines(self, variable: Str) -> Bool {
 fn Reader.text(self, index: Int) -> [u8] {
   token = @tokens.get(index) else return []
   @source[token.start..token.end]
+}
+
+// Returns the name in (quote name), or else the token's text. The ' of 'name is no part of a token.
+fn Reader.symbol(self, index: Size) -> [u8] {
+  is_spelled_out = @is_called(index + 1) and @text(index + 1) is "quote" | "quasiquote"
+  @text(if is_spelled_out { index + 2 } else { index })
 }
 
 fn Reader.is_scheme(self, index: Size) -> Bool { @tokens.get(index)?.language == :scheme }
