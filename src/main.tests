@@ -355,6 +355,16 @@ test "a score is told where its fonts are, even if it adds a folder in code that
   })
 }
 
+test "a number that's set under fonts doesn't stop the copy" with scenarios {
+  with_office(() => {
+    source = "fonts.size = 12\nfonts.small = #9.5\n\{ c4 }\n"
+    write_file("score.ly", source)
+    outcome = run_command("score.ly --to out --yes")
+    expect outcome.exit_code == 0 and outcome.stderr == "Gathered into out.\n"
+    expect read_file("out/score.ly") == source
+  })
+}
+
 test "a music font's file that would lose its name stops the copy" with scenarios {
   with_office(() => {
     write_file("/art/quill-20.otf", sample_font("Quill-20"))
