@@ -273,6 +273,34 @@ test "however a font property is set, its font is found or it's reported" {
     == if value == literal { (["A"], 0) } else { ([], 1) }
 }
 
+test "a plain number names no font, though what only looks like one may" {
+  (value, is_number) = each(
+    ("12", true),
+    ("9.5", true),
+    ("-2", true),
+    ("+.5", true),
+    ("1e2", true),
+    ("-3/4", true),
+    (`"12"`, false),
+    ("12pt", false),
+    ("1+", false),
+    ("1/house", false),
+    ("inf", false),
+    ("(pick 12)", false),
+  )
+
+  property = each("fonts.size", "fonts.serif", "font-name", "LyricText.fonts")
+  source = each(
+    "\\override {property} = {value}",
+    "\\override {property} = #{value}",
+    "\\tweak {property} #{value} c4",
+    "\\markup \\override #`({property} . ,{value}) a",
+    "\\markup \\override #`(fonts . ((size . ,{value}))) a",
+  )
+
+  expect (find(source, :lilypond) == Found {}) == is_number
+}
+
 test "a font property that's only read, or a variable with its name, asks for nothing" {
   source = each(
     "#(ly:grob-property grob 'font-name)",
