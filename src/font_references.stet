@@ -83,7 +83,7 @@ fn Reader.find_role_pairs(self, setting: Size, list: Size, edit found: Found) {
   // it's made.
   is_variable = @text(setting) == "fonts" and @text(setting + 1) == "="
   is_tree = @text(list + 1) is "make-pango-font-tree" | "set-global-fonts"
-  is_written_out = @is_unset(list) or (not items.is_empty() and pairs.size == items.size)
+  is_written_out = @names_no_font(list) or (not items.is_empty() and pairs.size == items.size)
   if not (is_variable or is_tree or is_written_out) { found.computed.push(@computed(setting)) }
 }
 
@@ -114,7 +114,7 @@ fn Reader.request_font(self, setting: Size, value: Size, role: Role, edit found:
         may_have_style: is_last,
       })
     }
-  } else if not @is_unset(value) {
+  } else if not @names_no_font(value) {
     found.computed.push(@computed(setting))
   }
 }
@@ -131,6 +131,13 @@ pub fn is_style_or_size(word: Str) -> Bool {
     or word.trim_suffix("px").to_float() is not none
 }
 
-fn Reader.is_unset(self, value: Size) -> Bool {
-  @text(value) == "#f" or (@text(value) == "(" and @text(value + 1) == ")")
+fn Reader.names_no_font(self, value: Size) -> Bool {
+  word = @text(value)
+  word == "#f" or (word == "(" and @text(value + 1) == ")") or is_number(word)
+}
+
+// A decimal such as -9.5, or a fraction such as 3/4.
+fn is_number(word: [u8]) -> Bool {
+  (numerator, some(denominator)) = word.cut('/') else return word.to_float() is not none
+  numerator.to_int() is not none and denominator.to_u64() is not none
 }
