@@ -169,6 +169,17 @@ test "a destination that exists is left alone" with scenarios {
   })
 }
 
+test "a destination with no folder above it is refused after the preview, and before the question"
+    with scenarios {
+  with_office(() => {
+    write_file("score.ly", `{ c4 }`)
+    if each(false, true) { write_file("a/b", "not a folder\n") }
+    outcome = run_command("score.ly --to a/b/c {each("--preview", "")}", input: "n\n")
+    expect outcome.exit_code == 3 and outcome.stdout.starts_with("To copy into a/b/c")
+    expect outcome.stderr == "gather: can't make a/b/c: there's no folder a/b\n"
+  })
+}
+
 test "nothing is copied if a file changes after the preview" with scenarios {
   with_office(() => {
     process = start_command(job)
