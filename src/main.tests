@@ -180,6 +180,38 @@ test "a destination with no folder above it is refused after the preview, and be
   })
 }
 
+table Step | text: Str {
+  folder   | "job"
+  file     | "a.ly"
+  absent   | "new"
+  same     | "."
+  up       | ".."
+  empty    | ""
+}
+
+type Steps = List<Step> where it.size <= 4
+
+test "the preview approves a destination, and the question is asked, only if it can be made" (
+  steps: Steps,
+) with scenarios {
+  with_office(() => {
+    write_file("/a.ly", "c4")
+    command = "/a.ly --to /{steps.map(step => step.text).join("/")}"
+    preview = run_command("{command} --preview")
+    outcome = run_command(command, input: "y\n")
+    expect outcome.exit_code is 0 | 3 and preview.exit_code == outcome.exit_code
+    expect outcome.stderr.contains("[y/N]") == (outcome.exit_code == 0)
+  })
+}
+
+test "a destination that can be made is, however it's spelled" with scenarios {
+  with_office(() => {
+    destination = each("/art/sent/", "/art//sent//", "/job/../art/./sent", "../art/sent")
+    expect run_command("/job/cello/notes.ily --to {destination} --yes").exit_code == 0
+    expect read_file("/art/sent/notes.ily") == "d4"
+  })
+}
+
 test "nothing is copied if a file changes after the preview" with scenarios {
   with_office(() => {
     process = start_command(job)
