@@ -33,8 +33,8 @@
 8. A reference that's noticed is either followed or reported, never passed over.
 
 ## Other rules
-- The folder named by `--to` mustn't exist, even empty, and the folder above it must. The second
-  isn't checked until the copy begins.
+- The folder named by `--to` mustn't exist, even empty, and the folder above it must. Both are checked
+  after the preview and before the question, and with `--preview` too.
 - A run that's interrupted leaves a hidden `.partial-tree-of-NAME` beside that folder. The next copy
   to the same name removes it.
 - LilyPond is taken to run in each score's own folder.

@@ -130,6 +130,10 @@ fn check_destination(destination: cli.File) {
   }
 
   if existing is not none { fail cannot_make(destination, "it already exists") }
+
+  above = destination.setting().parent_folder()
+  found = io.stat("{above}") catch e { fail cannot_make(destination, e.unquoted()) }
+  if found?.kind != :folder { fail cannot_make(destination, "there's no folder {above}") }
 }
 
 fn cannot_make(destination: cli.File, why: Str) -> Stop {
