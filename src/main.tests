@@ -515,3 +515,64 @@ test "each font that's needed is either copied or listed, as the office's rules 
     }
   })
 }
+
+test "a graphic that holds a restricted font stops the copy" with scenarios {
+  with_office(() => {
+    write_file("/job/score.ly", `\markup \epsfile #X #20 "logo.eps"`)
+    write_file(
+      "/job/logo.eps",
+      "%!PS-Adobe-3.0 EPSF-3.0\n%%BeginResource: font MinionPro-Regular\n%%EndResource\n",
+    )
+    outcome = run_command("/job/score.ly --to out --yes --restrict 'Minion Pro'")
+    expect outcome.exit_code == 1 and outcome.stderr.contains("followed")
+    expect read_file("out/score.ly") is none
+    expect rows_under("References that", outcome.stdout)
+      == [`/job/score.ly:1: "logo.eps" holds the restricted font MinionPro-Regular`]
+  })
+}
+
+test "with --incomplete, each reference to such a graphic is listed and left as written"
+    with scenarios {
+  with_office(() => {
+    source = [
+      `\markup \epsfile #X #20 "art/logo.eps"`,
+      `#(define logo (ly:gulp-file "art/logo.eps"))`,
+      `\markup \epsfile #X #20 "art/free.eps"`,
+    ].join("\n")
+    write_file("score.ly", source)
+    write_file(
+      "art/logo.eps",
+      "%!PS-Adobe-3.0 EPSF-3.0\r%%BeginFont: ABCDEF+MinionPro-Bold\r%%EndFont\r",
+    )
+    write_file("art/free.eps", "%!PS-Adobe-3.0 EPSF-3.0\n%%BeginFont: Lato-Regular\n%%EndFont\n")
+
+    outcome = run_command("score.ly --to out --yes --restrict 'Minion*' --allow '*' --incomplete")
+    expect outcome.exit_code == 0 and outcome.stdout.starts_with("To copy into out (2 files,")
+    expect read_file("out/score.ly") == source.replace("art/free", "graphics/free")
+    expect read_file("out/graphics/free.eps") == read_file("art/free.eps")
+    expect read_file("out/graphics/logo.eps") is none
+    expect read_file("out/READ-ME.txt") == """
+      Run LilyPond from this folder, on:
+        score.ly
+
+      These references couldn't be followed, and are left as they were:
+        score.ly:1: "art/logo.eps" holds the restricted font MinionPro-Bold
+        score.ly:2: "art/logo.eps" holds the restricted font MinionPro-Bold
+
+      """
+  })
+}
+
+test "a graphic that only mentions a restricted font is copied" with scenarios {
+  with_office(() => {
+    logo = """
+      %!PS-Adobe-3.0 EPSF-3.0
+      %%Title: MinionPro-Regular as outlines
+      10 dict begin /FontName/Lato-Regular def end
+      """
+    write_file("score.ly", `\markup \epsfile #X #20 "logo.eps"`)
+    write_file("logo.eps", logo)
+    expect run_command("score.ly --to out --yes --restrict 'Minion*'").exit_code == 0
+    expect read_file("out/graphics/logo.eps") == logo
+  })
+}
