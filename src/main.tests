@@ -1,10 +1,11 @@
 // These tests run the real main on a simulated machine.
 import tasks
 import ./font_office { FontOffice, all_font_files }
+import ./graphic_office { GraphicOffice, all_spots }
 import ./sample_fonts { NameRecord, font_named, sample_font }
 import server/scenarios {
-  CommandResult, check_all_or_nothing, check_concurrent, read_file, read_file_bytes, run_command,
-  start_command, write_file,
+  CommandResult, check_all_or_nothing, check_concurrent, count_files_containing, read_file,
+  read_file_bytes, run_command, start_command, write_file,
 }
 
 fn with_office(scene: fn()) {
@@ -574,5 +575,40 @@ test "a graphic that only mentions a restricted font is copied" with scenarios {
     write_file("logo.eps", logo)
     expect run_command("score.ly --to out --yes --restrict 'Minion*'").exit_code == 0
     expect read_file("out/graphics/logo.eps") == logo
+  })
+}
+
+test "a file that holds a restricted font is listed and never copied, however it's reached" (
+  office: GraphicOffice,
+) with scenarios {
+  set_time_limit(120s)
+  scenarios.run(main, autostart: false, () => {
+    office.write((path, contents) => write_file(path, contents))
+    preview = run_command("{office.arguments()} --to sent --preview")
+    outcome = run_command("{office.arguments()} --to sent --yes --incomplete")
+    expect outcome.exit_code == 0 and outcome.stdout == preview.stdout
+
+    score = read_file("sent/score.ly") else panic("the score is always copied")
+    var problems = List<Text>(), copied = Set<Text>()
+    for index, mention in office.mentions {
+      line = score.lines()[index]
+      path = line.split('"').list()[1]
+      if office.objection(mention.spot) is some(font) {
+        problems.push("score.ly:{index + 1}: \"{path}\" holds the restricted font {font}")
+        expect line == mention.line() and read_file_bytes("sent/{path}") is none
+      } else {
+        copied.add(path)
+        expect read_file_bytes("sent/{path}") == office.contents(mention.spot)
+      }
+    }
+
+    note = read_file("sent/READ-ME.txt") else panic("there's always a note")
+    expect rows_under("These references", note) == problems
+    expect rows_under("References that", preview.stdout) == problems.map(row => "/job/{row}")
+    expect preview.exit_code == if problems.is_empty() { 0 } else { 1 }
+    expect rows_under("To copy", preview.stdout).size == 1 + copied.size
+    for spot in all_spots() {
+      if office.objection(spot) is not none { expect count_files_containing(spot.label()) == 1 }
+    }
   })
 }
