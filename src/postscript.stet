@@ -1,6 +1,6 @@
 // Reads just enough of the PostScript in a source to tell whether it uses a file or a font.
 
-const ends_word = ascii_set(" \t\r\n\u{c}\0()<>[]\{}/%")
+pub const ends_word = ascii_set(" \t\r\n\u{c}\0()<>[]\{}/%")
 
 // Every interpreter has these fonts.
 const standard_fonts = """
