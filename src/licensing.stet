@@ -39,6 +39,11 @@ pub spec fn names_font(pattern: Str, font: Font, file_names: [Text]) -> Bool {
     }
 }
 
+// Whether the pattern matches the name of a font in a graphic, or its part before the first hyphen.
+pub spec fn names_embedded(pattern: Str, name: Str) -> Bool {
+  fits(pattern, name) or fits(pattern, name.cut('-').0)
+}
+
 // Spaces are ignored, unless a ? stands for one.
 pub spec fn fits(pattern: Str, name: Str) -> Bool {
   glob.matches_wildcard(font_files.name_key(pattern), font_files.name_key(name))
@@ -91,6 +96,13 @@ pub fn Policy.restriction(self, font: Font, file_names: [Text]) -> Restriction? 
     :embedding_only => :embedding_only
     :unknown => :unreadable
   }
+}
+
+// Whether a font with this name keeps back the file that it's embedded in, whatever is allowed.
+pub fn Policy.restricts_embedded(self, name: Str) -> Bool {
+  claim result == any pattern in @restrict { names_embedded(pattern, name) }
+
+  matches(@restrict, name) or matches(@restrict, name.cut('-').0)
 }
 
 fn spells_out(patterns: [Pattern], names: [Text]) -> Bool {

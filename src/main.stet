@@ -147,10 +147,12 @@ fn make_plan(options: Options) -> Plan {
     }
   }
 
-  claim before survey.survey(scores, order) {
+  claim before survey.survey(scores, order, policy) {
     scores == options.scores.map(score => score.text())
       and any read_config_files(given) returned files {
-        given == options and is_order_of(order, options, files)
+        given == options
+          and is_order_of(order, options, files)
+          and is_policy_of(policy, options, files)
       }
   }
 
@@ -159,7 +161,7 @@ fn make_plan(options: Options) -> Plan {
   }
 
   Configuration { order, policy } = configure(options, read_config_files(options))
-  project = survey.survey(options.scores.map(score => copy score.text()), order) catch e {
+  project = survey.survey(options.scores.map(score => copy score.text()), order, policy) catch e {
     message = match e {
       survey.BadSource(bad) => "{bad.path}:{bad.line}: {bad.message}"
       io.Error(failure) => failure.unquoted()

@@ -2,6 +2,7 @@
 import file_details
 import io
 import system
+import ./embedded_fonts
 import ./font_files { Font }
 import ./search
 
@@ -81,6 +82,10 @@ pub fn read_font(path: Str, id: FileId) -> Font? {
       none
     }))
   })
+}
+
+pub fn read_embedded_fonts(path: Str, id: FileId) -> List<Text> {
+  with_file(path, id, file => embedded_fonts.names_in(file))
 }
 
 // Returns the file at `top`, or all the files below it if it's a folder. It follows links, as

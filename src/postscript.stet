@@ -9,6 +9,10 @@ const standard_fonts = """
   /Courier-BoldOblique /Symbol /ZapfDingbats
   """
 
+pub fn has_extension(file_name: Str) -> Bool {
+  file_name.lower_ascii().cut_last('.').1 is some("eps" | "ps")
+}
+
 pub fn is_self_contained(code: [u8]) -> Bool { not opens_a_file(code) and not needs_a_font(code) }
 
 fn opens_a_file(code: [u8]) -> Bool {

@@ -9,14 +9,19 @@ pub data Project {
   scores: List<FileId> = [],
   files: Map<FileId, Original> = Map(),
   absent_fonts: Set<Text> = Set(),  // asked for by name, but in no font folder
+  holders: Holders = Map(),         // left out of `files`
   problems: Set<Problem> = Set(),
 }
+
+// The files that hold restricted fonts, with those fonts' names in each file's order.
+pub type Holders = Map<FileId, List<Text>>
 
 pub data Original {
   path: Text,                  // absolute, with no links in it
   name: Text,                  // the name by which it was first reached, which may be a link's
   all_names: List<Text> = [],  // its own name, and that of each link that led to it
   content: Content,
+  is_graphic_or_data: Bool = false,  // by any of its uses or names, even if it's a source too
 }
 
 pub type Content = source(Source) | font(Font) | graphic | other
@@ -42,6 +47,7 @@ pub data Problem { source: FileId, line: Int, trouble: Trouble }
 
 pub type Trouble =
   | missing(name: Text)
+  | holds_font(name: Text, font: Text)
   | ambiguous(name: Text)
   | rival_fonts(name: Text)
   | renamed_font(file: Text)
@@ -52,6 +58,7 @@ pub type Trouble =
 pub fn Trouble.message(self) -> Text {
   match self {
     :missing(name) => "\"{name}\" isn't anywhere in the search order"
+    :holds_font(name, font) => "\"{name}\" holds the restricted font {font}"
     :ambiguous(name) => "\"{name}\" leads to different files, depending on what includes this one"
     :rival_fonts(name) => "the font \"{name}\" comes from two files, which can't share a folder"
     :renamed_font(file) =>

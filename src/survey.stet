@@ -3,13 +3,15 @@ import io
 import unicode
 import ./font_files { Font }
 import ./font_library { Library, Offer }
+import ./licensing { Policy }
 import ./originals { FileId }
-import ./project { Content, Link, Original, Problem, Project, Source, Target, Trouble }
+import ./postscript
+import ./project { Content, Holders, Link, Original, Problem, Project, Source, Target, Trouble }
 import ./references { FontRequest, Found, Reference, Use }
 import ./search { Origin, SearchOrder }
 import ./tokens { Language }
 
-part survey_fonts, survey_claims, survey_proofs
+part survey_fonts, survey_graphics, survey_claims, survey_proofs
 
 // A source that can't be made sense of.
 pub data BadSource { path: Text, line: Int, message: Text }
@@ -39,21 +41,44 @@ type Survey {
 // The state of the walk from one score.
 data Walk { waiting: Deque<Visit> = Deque(), fonts: ScoreFonts = ScoreFonts {} }
 
-pub fn survey(scores: [Text], order: SearchOrder) -> Project {
-  // Each score is read, and all that it includes or loads. Every reference in those either leads to
-  // the first file in the search order, for each way that its source is reached, or is reported.
+pub fn survey(scores: [Text], order: SearchOrder, policy: Policy = Policy {}) -> Project {
   claim every drive: Drive {
-    if succeeds and is_seen(drive) {
-      (every path in scores { has_score(drive, result, path) })
-        and is_sound(drive, order, result)
-        and is_complete(drive, order, result, [])
+    if succeeds and is_seen(drive) { is_survey_of(drive, order, scores, result) }
+  }
+
+  // No graphic or data file in the project holds a restricted font, so none can be copied.
+  claim if succeeds {
+    every id, file in result.files {
+      if may_hold_fonts(file) { was_cleared(id, policy) }
     }
+  }
+
+  // A file is left out only for a restricted font that was found in it.
+  claim if succeeds { are_holders(result.holders, policy) }
+
+  // A later reference may show that a file is a font, or that a source is a graphic too. So files
+  // are judged once all are known, and the scores are followed again without those that can't go.
+  var holders = Holders()
+  loop {
+    invariant are_holders(holders, policy)
+
+    found = follow_scores(scores, order, holders)
+    more = find_holders(found, policy)
+    if more.is_empty() { return found }
+    for id, fonts in more { holders[id] = fonts }
+  }
+}
+
+fn follow_scores(scores: [Text], order: SearchOrder, holders: Holders) -> Project {
+  claim if succeeds { identical(result.holders, holders) }
+  claim every drive: Drive {
+    if succeeds and is_seen(drive) { is_survey_of(drive, order, scores, result) }
   }
 
   // If a drive isn't mounted, the search would quietly take a file from a later folder.
   for folder in order.folders + order.font_folders { originals.check_folder(folder) }
 
-  var work = Survey { order, library: Library() }
+  var work = Survey { order, library: Library(), project: Project { holders } }
   for index, score in scores {
     invariant work.order == order
     invariant every drive: Drive {
@@ -148,6 +173,10 @@ fn Survey.add(edit self, id: FileId, path: Str, use: Use) {
   edit file = @project.files[id]
   names = originals.names_along(path)
   for name in names { file.all_names.push_unique(name) }
+  if use is :graphic | :data_file or names.any(name => postscript.has_extension(name)) {
+    file.is_graphic_or_data = true
+  }
+
   if use == :font_file or names.any(name => font_files.has_font_extension(name)) {
     if file.content is :source(_) { fail font_as_source(file.path) }
     if file.content is not :font(_) { file.content = :font(Font {}) }
@@ -214,7 +243,7 @@ fn Survey.follow_all(edit self, all: [Reference], from: Visit, edit walk: Walk) 
   claim every drive: Drive {
     if succeeds and is_seen(drive) {
       are_right(drive, @order, result, from.origin)
-        and are_waiting(drive, @order, result, from.origin, walk.waiting.items())
+        and are_waiting(drive, @order, result, from.origin, walk.waiting.items(), @project.holders)
     }
   }
 
@@ -327,7 +356,7 @@ fn Survey.follow(edit self, reference: Reference, from: Visit, edit walk: Walk) 
     if succeeds
         and is_seen(drive)
         and next_visit(drive, @order, reference, from.origin) is some(next) {
-      walk.waiting.items().has(next)
+      walk.waiting.items().has(next) or @project.holders.has(next.source)
     }
   }
 
@@ -340,7 +369,7 @@ fn Survey.follow(edit self, reference: Reference, from: Visit, edit walk: Walk) 
       }
     }
 
-    if @reach(path, reference.use, from.origin, edit walk) is some(target) { return target }
+    if @reach(path, reference, from, edit walk) is some(target) { return target }
   }
 
   if reference.use == :include and search.built_in_files.has(reference.name) { return :built_in }
@@ -349,26 +378,36 @@ fn Survey.follow(edit self, reference: Reference, from: Visit, edit walk: Walk) 
 }
 
 // Takes in what's at `path`, or returns none if the search has to go on.
-fn Survey.reach(edit self, path: Str, use: Use, from: Origin, edit walk: Walk) -> Target? {
+fn Survey.reach(
+  edit self,
+  path: Str,
+  reference: Reference,
+  from: Visit,
+  edit walk: Walk,
+) -> Target? {
   claim if succeeds { only_adds(old @project, @project) }
-  claim if succeeds {
-    result != :unresolved and if result is some(:file(id)) { @project.files.has(id) }
-  }
-
-  claim if succeeds and use == :font_folder { result is none or result == :font_folder }
+  claim if succeeds and result is some(target) { is_accounted_for(target, from.source, @project) }
+  claim if succeeds and reference.use == :font_folder { result is none or result == :font_folder }
   claim every drive: Drive {
-    if succeeds and is_seen(drive) and use != :font_folder {
-      if drive.files.get(path.bytes) is some(id) { result == :file(id) } else { result is none }
+    if succeeds and is_seen(drive) and reference.use != :font_folder {
+      if drive.files.get(path.bytes) is some(id) {
+        result == if @project.holders.has(id) { Target.unresolved } else { Target.file(id) }
+      } else {
+        result is none
+      }
     }
   }
 
   claim if succeeds { walk.keeps(old walk) }
   claim every drive: Drive {
-    if succeeds and is_seen(drive) and visit_at(drive, path.bytes, use, from) is some(next) {
-      walk.waiting.items().has(next)
+    if succeeds
+        and is_seen(drive)
+        and visit_at(drive, path.bytes, reference.use, from.origin) is some(next) {
+      walk.waiting.items().has(next) or @project.holders.has(next.source)
     }
   }
 
+  use = reference.use
   if use == :font_folder {
     if not originals.is_folder(path) { return none }
     walk.fonts.locations.push_unique(path)
@@ -376,12 +415,17 @@ fn Survey.reach(edit self, path: Str, use: Use, from: Origin, edit walk: Walk) -
   }
 
   id = try originals.identify(path)
+  if @project.holders.get(id) is some(fonts) {
+    @report(from.source, reference.start, :holds_font(reference.name, fonts[0]))
+    return :unresolved
+  }
+
   @add(id, path, use)
   if use == :font_file { walk.fonts.locations.push_unique(path) }
   if use is :include | :load | :primitive_load {
     // If the file is a link, its own references start from beside the link.
     origin = Origin {
-      score_folder: from.score_folder,
+      score_folder: from.origin.score_folder,
       source_folder: originals.real_path(search.folder_of(path)),
       language: if use == :include { :lilypond } else { :scheme },
     }

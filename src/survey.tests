@@ -362,3 +362,51 @@ test "each family before a comma is gathered or listed, and nothing else is" (
   expect found.absent_fonts
     == Set.of(asked_for.filter(family => not shelved.has(family)).map(family => copy family.title))
 }
+
+const holds_minion = "%!PS\n%%BeginFont: Minion-Bold\n"
+
+fn without_minion(order: SearchOrder = SearchOrder {}) -> Project {
+  survey(["/job/score.ly"], order, Policy { restrict: ["Minion"] })
+}
+
+test "the search ends at a file that holds a restricted font, by whatever link" {
+  put("/art/logo.eps", holds_minion)
+  symlink("/job/soft.eps", "/art/logo.eps")
+  file_details.make_hard_link("/art/logo.eps", "/job/hard.png")
+  for name in ["soft.eps", "hard.png"] { put("/house/{name}", "%!PS") }
+  put("/job/score.ly", `\epsfile #X #9 "soft.eps" \image #X #9 "hard.png"`)
+
+  found = without_minion(SearchOrder { folders: ["/house"] })
+  expect found.files.size == 1
+  expect found.problems.map(problem => problem.trouble)
+    == [:holds_font("soft.eps", "Minion-Bold"), :holds_font("hard.png", "Minion-Bold")]
+}
+
+test "a source that's data too is kept back, and so is what only it includes" {
+  put("/job/a.ily", holds_minion + `\include "b.ily" \include "gone.ily"`)
+  put("/job/b.ily", "")
+  put("/job/score.ly", `\include "a.ily" \verbatim-file "a.ily"`)
+  found = without_minion()
+  expect found.files.size == 1
+  expect found.problems.map(problem => problem.trouble) == [:holds_font("a.ily", "Minion-Bold")]
+}
+
+test "a score that's data too, and holds a restricted font, is refused" {
+  put("/job/score.ly", holds_minion)
+  expect without_minion().problems.is_empty()
+  put("/job/score.ly", holds_minion + `\verbatim-file "score.ly"`)
+  expect without_minion() fails BadSource {
+    message: "it holds the restricted font Minion-Bold",
+    ..,
+  }
+}
+
+test "a graphic that also counts as a font is judged as one, whichever use comes first" {
+  put("/job/a.eps", holds_minion)
+  symlink("/job/a.pfa", "a.eps")
+  as_graphic = `\epsfile #X #9 "a.eps"`
+  as_font = each(`#(ly:font-config-add-font "a.eps")`, `\verbatim-file "a.pfa"`)
+  put("/job/score.ly", each("{as_graphic} {as_font}", "{as_font} {as_graphic}"))
+  found = without_minion()
+  expect found.problems.is_empty() and found.files.values()[1].content == :font(Font {})
+}

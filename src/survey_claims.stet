@@ -138,17 +138,26 @@ spec fn has_score(drive: Drive, project: Project, path: Str) -> Bool {
     and is_read(project, visit)
 }
 
-// Whatever a source includes or loads has been read too, unless it's waiting.
+// Whatever a source includes or loads has been read too, unless it's waiting or is left out.
 spec fn is_complete(drive: Drive, order: SearchOrder, project: Project, waiting: [Visit]) -> Bool {
   every id: FileId {
     if source_of(project, id) is some(source) {
       every origin in source.origins {
         every link in source.links {
           if next_visit(drive, order, link.reference, origin) is some(next) {
-            is_read(project, next) or waiting.has(next)
+            is_read(project, next) or waiting.has(next) or project.holders.has(next.source)
           }
         }
       }
     }
   }
+}
+
+// Each score is read, and all that it includes or loads, but for the holders of restricted fonts.
+// Every reference in those either leads to the first file in the search order, for each way that
+// its source is reached, or is reported.
+spec fn is_survey_of(drive: Drive, order: SearchOrder, scores: [Text], project: Project) -> Bool {
+  (every path in scores { has_score(drive, project, path) })
+    and is_sound(drive, order, project)
+    and is_complete(drive, order, project, [])
 }

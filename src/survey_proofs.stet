@@ -13,10 +13,12 @@ spec fn is_same_source(earlier: Source?, later: Source?) -> Bool {
 }
 
 spec fn loses_nothing(earlier: Project, later: Project) -> Bool {
-  later.scores == earlier.scores and every id: FileId {
-    (if earlier.files.has(id) { later.files.has(id) })
-      and if has_problem(earlier, id) { has_problem(later, id) }
-  }
+  later.scores == earlier.scores
+    and identical(later.holders, earlier.holders)
+    and every id: FileId {
+      (if earlier.files.has(id) { later.files.has(id) })
+        and if has_problem(earlier, id) { has_problem(later, id) }
+    }
 }
 
 spec fn only_adds(earlier: Project, later: Project) -> Bool {
@@ -58,9 +60,12 @@ spec fn are_waiting(
   links: [Link],
   from: Origin,
   waiting: [Visit],
+  holders: Holders,
 ) -> Bool {
   every link in links {
-    if next_visit(drive, order, link.reference, from) is some(next) { waiting.has(next) }
+    if next_visit(drive, order, link.reference, from) is some(next) {
+      waiting.has(next) or holders.has(next.source)
+    }
   }
 }
 
@@ -114,7 +119,7 @@ proof fn visit_completes(
   claim every drive: Drive {
     if is_on_track(drive, order, earlier, [visit] + waited)
         and is_sound(drive, order, later)
-        and are_waiting(drive, order, links, visit.origin, waiting) {
+        and are_waiting(drive, order, links, visit.origin, waiting, later.holders) {
       is_complete(drive, order, later, waiting)
     }
   }

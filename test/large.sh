@@ -19,3 +19,10 @@ test "$(ls sent | grep -c '^parts-notes')" = $depth
 test "$(cat sent/parts-notes-$depth.ily)" = c4
 test "$(grep -c '"graphics/scan.eps"' sent/score.ly)" = 200000
 cmp office/scan.eps sent/graphics/scan.eps
+
+# The graphic is read to its end for fonts.
+{ printf '%%!'; cat office/scan.eps; printf '/FontName/Minion-Bold'; } > scan.eps
+mv scan.eps office/scan.eps
+"$PROGRAM" office/score.ly --to held --yes --incomplete --restrict Minion > preview
+test "$(grep -c 'holds the restricted font Minion-Bold' held/READ-ME.txt)" = 200000
+test ! -e held/graphics
