@@ -612,3 +612,16 @@ test "a file that holds a restricted font is listed and never copied, however it
     }
   })
 }
+
+test "a restriction that matches no font is pointed out, once" with scenarios {
+  with_office(() => {
+    write_file("score.ly", `\paper { fonts.serif = "Minion Pro" }`)
+    write_file("gather.conf", "restrict Sabon*\nrestrict Minion\n")
+    write_file("fonts/MinionPro-Regular.otf", sample_font("Minion Pro"))
+    write_file("fonts/Sabon-Regular.otf", sample_font("Sabon"))
+    outcome = run_command("score.ly --to out --yes --fonts fonts --restrict Minion -c gather.conf")
+    expect outcome.exit_code == 0
+    expect outcome.stderr == "gather: restrict \"Minion\" matches no font\nGathered into out.\n"
+    expect read_file_bytes("out/fonts/MinionPro-Regular.otf") == sample_font("Minion Pro")
+  })
+}
