@@ -13,7 +13,7 @@ pub type Shelf = new | old | own
 pub data FontFile { shelf: Shelf, family: Family, style: Style }
 
 pub type Line = ask_for(Family) | add_font(FontFile) | add_folder(Shelf)
-pub type Subject = family(Family) | prefix(Family) | face(Family, Style) | file(Family, Style)
+pub type Subject = family(Family) | prefix(Family) | face(Family, Style) | file(Family, Style) | cut_short(Family)
 pub type Giver = option | first_file | second_file
 pub data Rule { restricts: Bool, subject: Subject, giver: Giver }
 
@@ -58,8 +58,17 @@ fn Subject.pattern(self) -> Text {
   match self {
     :family(family) => family.title.upper_ascii()
     :prefix(family) => "{family.title.first_bytes(3)}*"
+    :cut_short(family) => family.title.first_bytes(4)
     :face(family, style) => "{family.title} {style.name}"
     :file(family, style) => "{family.name}?{style.name}.otf"
+  }
+}
+
+fn Subject.means(self, file: FontFile) -> Bool {
+  match self {
+    :family(family) | :prefix(family) => family == file.family
+    :face(family, style) | :file(family, style) => family == file.family and style == file.style
+    :cut_short(_) => false
   }
 }
 
@@ -144,14 +153,31 @@ pub fn FontOffice.needs(self) -> Needs {
 
 // Why a font mustn't be copied, in the words of the preview.
 pub fn FontOffice.objection(self, file: FontFile) -> Str? {
-  rules = @rules.filter(rule => match rule.subject {
-    :family(family) | :prefix(family) => family == file.family
-    :face(family, style) | :file(family, style) => family == file.family and style == file.style
-  })
-
+  rules = @rules.filter(rule => rule.subject.means(file))
   if rules.any(rule => rule.restricts) { return "restricted by the publisher" }
   if file.family == :locked { return "marked as under a restricted licence" }
   is_allowed = rules.any(rule => rule.subject is not :face(_, _))
   if file.family == :quill and not is_allowed { return "marked as only for embedding in documents" }
   none
+}
+
+// What the publisher is told about the restrictions that match no font.
+pub fn FontOffice.warnings(self) -> Text {
+  needed = @needs().files
+  if needed.all(file => @objection(file) is not none) { return "" }
+
+  lines = @first_score + @second_score + @house_style
+  known = all_font_files().filter(file => {
+    is_shelved = lines.has(:add_folder(file.shelf)) or @shelves.any(pair => pair.0 == file.shelf)
+    needed.has(file) or (is_shelved and not @gaps.has(file))
+  })
+
+  var warnings = List<Text>()
+  for rule in @rules.sorted_by(given => Int(given.giver)) {
+    if rule.restricts and not known.any(file => rule.subject.means(file)) {
+      warnings.push_unique("gather: restrict \"{rule.subject.pattern()}\" matches no font\n")
+    }
+  }
+
+  warnings.join("")
 }

@@ -4,8 +4,8 @@ import ./font_office { FontOffice, all_font_files }
 import ./graphic_office { GraphicOffice, all_spots }
 import ./sample_fonts { NameRecord, font_named, sample_font }
 import server/scenarios {
-  CommandResult, check_all_or_nothing, check_concurrent, count_files_containing, read_file,
-  read_file_bytes, run_command, start_command, write_file,
+  CommandResult, check_all_or_nothing, check_concurrent, count_files_containing, main_host,
+  read_file, read_file_bytes, run_command, start_command, write_file,
 }
 
 fn with_office(scene: fn()) {
@@ -476,6 +476,8 @@ test "each font that's needed is either copied or listed, as the office's rules 
     expect preview.exit_code == if needs.has_problem { 1 } else { 0 }
     outcome = run_command("{office.arguments()} --to sent --yes --incomplete")
     expect outcome.exit_code == 0 and outcome.stdout == preview.stdout
+    expect preview.stderr.starts_with(office.warnings())
+    expect outcome.stderr == "{office.warnings()}Gathered into sent.\n"
 
     note = read_file("sent/READ-ME.txt") else panic("there's always a note")
     noted = rows_under("These fonts can't be passed on", note)
@@ -623,5 +625,39 @@ test "a restriction that matches no font is pointed out, once" with scenarios {
     expect outcome.exit_code == 0
     expect outcome.stderr == "gather: restrict \"Minion\" matches no font\nGathered into out.\n"
     expect read_file_bytes("out/fonts/MinionPro-Regular.otf") == sample_font("Minion Pro")
+  })
+}
+
+test "any font in a graphic or a font folder counts as a match, and the rest come before the question"
+    with scenarios {
+  with_office(() => {
+    write_file("a.ly", `#(ly:font-config-add-font "free.otf") \epsfile #X #9 "a.eps"`)
+    write_file("free.otf", sample_font("Free"))
+    write_file("a.eps", "%!/FontName/Minion-Bold/FontName/Sabon")
+    write_file("/type/old/bembo.pfb", "in no known format")
+    write_file("/type/licence.txt", "")
+    rules = ["licence*", "Sabon", "Bembo*", "a.eps", "Minion"].map(name => " --restrict '{name}'")
+    expect run_command("a.ly --fonts /type --to sent --incomplete{rules.join("")}").stderr == """
+      gather: restrict "licence*" matches no font
+      gather: restrict "a.eps" matches no font
+
+      Copy these files? [y/N]
+      gather: nothing was copied
+
+      """
+  })
+}
+
+test "looking for a restriction's font goes on past what can't be read" with scenarios {
+  with_office(() => {
+    write_file("a.ly", `#(ly:font-config-add-font "free.otf")`)
+    write_file("free.otf", sample_font("Free"))
+    write_file("/type/a/1.otf", sample_font("Hidden"))
+    write_file("/type/b/2.otf", sample_font("Sabon"))
+    denied: Text = each("/type/a", "/type/a/1.otf")
+    main_host().edit_disk(disk => { disk.denied = [denied] })
+    outcome = run_command("a.ly --fonts /type --restrict Sabon --restrict Hidden --to sent -n")
+    expect outcome.exit_code == 0
+    expect outcome.stderr == "gather: restrict \"Hidden\" matches no font\n"
   })
 }
