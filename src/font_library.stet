@@ -74,7 +74,7 @@ fn possible_families(request: FontRequest) -> List<Text> {
 
 fn read_shelf(location: Str) -> Map<Family, List<Offer>> {
   var shelf = Map<Family, List<Offer>>()
-  for (path, id) in originals.files_at(location) {
+  for (path, id) in originals.files_at(location, on_failure: e => fail e) {
     font = originals.read_font(path, id) else continue
     for face in font.faces {
       for family in face.families {

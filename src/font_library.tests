@@ -1,3 +1,4 @@
+import io
 import system { FakeDisk }
 import ./drive { put, symlink }
 import ./licensing { Policy }
@@ -37,6 +38,12 @@ test "links are followed, even round a loop or to nothing" {
   symlink("/first/again", "/first")
   symlink("/first/gone.otf", "/nowhere")
   expect paths_for(request("A")) == ["/first/more/1.otf"]
+}
+
+test "a folder that can't be read isn't passed over, since a later one may have the face" {
+  put("/first/deep/1.otf", sample_font("A"))
+  Fs.denied = ["/first/deep"]
+  expect paths_for(request("A")) fails io.Error { reason: :denied, .. }
 }
 
 test "a music font is found by the names of its files" {

@@ -13,7 +13,14 @@ pub type Shelf = new | old | own
 pub data FontFile { shelf: Shelf, family: Family, style: Style }
 
 pub type Line = ask_for(Family) | add_font(FontFile) | add_folder(Shelf)
-pub type Subject = family(Family) | prefix(Family) | face(Family, Style) | file(Family, Style) | cut_short(Family)
+
+pub type Subject =
+  | family(Family)
+  | prefix(Family)
+  | face(Family, Style)
+  | file(Family, Style)
+  | cut_short(Family)
+
 pub type Giver = option | first_file | second_file
 pub data Rule { restricts: Bool, subject: Subject, giver: Giver }
 

@@ -14,6 +14,7 @@ import ./report
 import ./saving
 import ./search { SearchOrder }
 import ./survey
+import ./unmatched
 
 part main_settings
 
@@ -97,6 +98,7 @@ fn run(options: Options) {
 
   plan = make_plan(options)
   show_preview(plan, options.to.text())
+  warn_of_unmatched_restrictions(plan)
   if not plan.project.problems.is_empty() and not options.incomplete {
     fail Stop {
       reason: :refused,
@@ -178,6 +180,13 @@ fn show_preview(plan: Plan, destination: Str) {
 
   io.write_stdout(report.preview(plan, destination)) catch e {
     fail Stop { reason: :not_written, message: "the preview was lost: {e.unquoted()}" }
+  }
+}
+
+fn warn_of_unmatched_restrictions(plan: Plan) {
+  if not plan.copies_a_font() { return }
+  for pattern in unmatched.restrictions(plan.policy, plan.project) {
+    io.print_error("gather: restrict \"{pattern}\" matches no font")
   }
 }
 

@@ -89,15 +89,19 @@ pub fn read_embedded_fonts(path: Str, id: FileId) -> List<Text> {
 }
 
 // Returns the file at `top`, or all the files below it if it's a folder. It follows links, as
-// Fontconfig does.
-pub fn files_at(top: Str) -> List<(Text, FileId)> {
+// Fontconfig does. It goes on past what can't be read, unless `on_failure` fails.
+pub fn files_at<E>(top: Str, on_failure: fn(io.Error) fails E) -> List<(Text, FileId)> {
   var files = List<(Text, FileId)>(), entered = Set<Text>(), waiting = Deque<Text>()
   waiting.push_back(top)
   while waiting.pop_front() is some(path) {
-    stat = io.stat(to_path(path)) else continue  // This is a link that leads nowhere.
-    if stat.kind == :file { files.push((path, stat)) }
-    if stat.kind == :folder and entered.add(real_path(path)) {
-      for name in io.list_names(to_path(path)) { waiting.push_back("{path}/{name}") }
+    {
+      stat = io.stat(to_path(path)) else continue  // This is a link that leads nowhere.
+      if stat.kind == :file { files.push((path, stat)) }
+      if stat.kind == :folder and entered.add(real_path(path)) {
+        for name in io.list_names(to_path(path)) { waiting.push_back("{path}/{name}") }
+      }
+    } catch e {
+      on_failure(e)
     }
   }
 

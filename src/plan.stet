@@ -79,6 +79,10 @@ pub fn Plan.restriction(self, id: FileId) -> Restriction? {
   if file.content is :font(font) { @policy.restriction(font, file.all_names) } else { none }
 }
 
+pub fn Plan.copies_a_font(self) -> Bool {
+  @project.files.any((id, file) => file.content is :font(_) and @restriction(id) is none)
+}
+
 // Whether a copy may refer to fonts/, even if no font is copied into it.
 pub fn Plan.has_font_folder(self) -> Bool {
   @project.files.any((_, file) => match file.content {

@@ -8,6 +8,7 @@ import ./tokens { Language }
 pub data Project {
   scores: List<FileId> = [],
   files: Map<FileId, Original> = Map(),
+  font_folders: Set<Text> = Set(),  // those that are configured, and those that sources add
   absent_fonts: Set<Text> = Set(),  // asked for by name, but in no font folder
   holders: Holders = Map(),         // left out of `files`
   problems: Set<Problem> = Set(),

@@ -78,7 +78,8 @@ fn follow_scores(scores: [Text], order: SearchOrder, holders: Holders) -> Projec
   // If a drive isn't mounted, the search would quietly take a file from a later folder.
   for folder in order.folders + order.font_folders { originals.check_folder(folder) }
 
-  var work = Survey { order, library: Library(), project: Project { holders } }
+  font_folders = Set.of(order.font_folders)
+  var work = Survey { order, library: Library(), project: Project { font_folders, holders } }
   for index, score in scores {
     invariant work.order == order
     invariant every drive: Drive {
@@ -411,6 +412,7 @@ fn Survey.reach(
   if use == :font_folder {
     if not originals.is_folder(path) { return none }
     walk.fonts.locations.push_unique(path)
+    @project.font_folders.add(path)
     return :font_folder
   }
 
