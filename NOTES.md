@@ -1,26 +1,9 @@
 # Notes
 
 ## Open questions
-- **Which language are the sources in?** SPEC.md says only "text sources". The program reads
-  LilyPond, and the Scheme inside it. No LilyPond was at hand, so nobody has yet typeset a gathered
-  folder.
-- **What makes a font restricted?** A font's file doesn't hold its licence, only flags about
-  embedding. A font is passed on if its flags let others install it, and the publisher hasn't
-  restricted it by name. A commercial font with open flags has to be restricted by name.
-- **What becomes of a reference to a restricted font's file?** It has no copy to reach, and left
-  alone it would lead out of the folder. It's rewritten to an empty place in fonts/, and the
-  engraver is told to put their own licensed copy there.
-- **Should an office's Scheme modules, and files that PostScript runs, be gathered?** They're only
-  reported, so such a project needs `--incomplete` and the files sent by hand. A module's name is its
-  path, so it can't be renamed as other files are. PostScript that's computed is reported even if it
-  only draws, since only running it would tell.
-- **Does a restricted font count as copied if it's embedded in a graphic?** Graphics are copied
-  unread, since licences often allow embedding. The alternative is to report an EPS file that has a
-  restricted font in it, or that names another file.
-- **Should a `restrict` pattern that matches no font be pointed out?** It isn't, since an office's
-  list has many fonts that one project doesn't use. So a misspelled name restricts nothing.
-- **What should a source print of itself?** One that's also shown by `\verbatim-file`, or read as
-  data, is gathered once, so it shows its rewritten references. The alternative is a second copy.
+- **Is a source a "graphic or data file", if it begins with `%!` and holds a restricted font?** It's
+  taken to be one if some reference also uses it as a graphic or as data, or if a name that it's
+  reached through ends in .eps or .ps. Any other source is copied, since `%!` also begins a comment.
 
 ## Rules that must always hold
 1. Each rewritten reference reaches the copy of the same file that it reached before.
@@ -31,6 +14,9 @@
 6. Nothing is written until I've seen the preview and agreed. Then I get the whole folder or none.
 7. The music isn't changed: a copy differs from its original only in how it finds other files.
 8. A reference that's noticed is either followed or reported, never passed over.
+9. A graphic or data file that holds a restricted font is listed and never copied, however it's
+   reached and whatever else I pass.
+10. A reference to such a file never reaches another file's copy.
 
 ## Other rules
 - The folder named by `--to` mustn't exist, even empty, and the folder above it must. Both are checked
@@ -51,6 +37,15 @@
 - A font is restricted by any name that it's reached through, including each link on the way, and by
   its family, full and PostScript names in every language. A file counts as a font if it begins as
   one does, or if any name that it's reached through ends as a font's does.
+- A file that's added with `ly:font-config-add-font` counts as a font too, even if it's also used as
+  a graphic. It's judged by its own names, and not by the fonts inside it.
+- Any white space may follow `/FontName`, and any spaces or tabs the colon of a font's comment. NAME
+  ends at white space, a bracket of any kind, `/` or `%`.
+- The search ends at a file that holds a restricted font, and doesn't go on to a namesake. If that
+  file is one of the scores, the run stops with 2, as it does for a missing score.
+- For the warning about a `restrict`, the font folders are the configured ones and those that the
+  sources add. Whatever can't be read there is passed over.
+- A decimal or a fraction names no font, whichever font property it's given to.
 - A reference in a comment isn't followed. One in code that never runs is.
 - All of a family's faces are gathered, each from the first place that has it: the sources' own font
   files and folders, then the configured ones. The system's fonts aren't searched unless configured.

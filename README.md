@@ -50,6 +50,17 @@ aren't a licence,** so `restrict` every font that you've bought, as in `restrict
 Names are read only from OpenType and TrueType fonts. Any other font might be one that you've
 restricted, so if you restrict anything, `allow` has to give its file's name with no wildcard.
 
+A PostScript graphic or data file that holds a font which you `restrict` is never copied, whatever you
+`allow`. Each reference to it is treated as a missing file's is.
+- A file is PostScript if it begins with `%!` or a binary EPS header, and doesn't count as a font.
+- It holds the font NAME if it has `/FontName /NAME`, or a line that begins `%%BeginFont: NAME` or
+  `%%BeginResource: font NAME`. A subset's prefix, such as `ABCDEF+`, is dropped.
+- The pattern has to match NAME, or its part before the first hyphen.
+
+If the plan copies a font file, a warning follows the preview for each `restrict` pattern that
+matches no font in the project, its graphics or the font folders. `Minion` doesn't match Minion Pro,
+so it gets `gather: restrict "Minion" matches no font`. The plan and the exit code stay the same.
+
 ## What it follows
 - `\include`, `\epsfile`, `\image` and `\verbatim-file`, and their Scheme forms.
 - Scheme's `load`, and files that it reads, as with `ly:gulp-file`.
@@ -70,8 +81,12 @@ READ-ME.txt. The same goes for these, which are noticed but not followed:
 It doesn't run Scheme or PostScript, and knows commands only by their usual spellings. So it
 **misses, with no warning:**
 - A command that's put together at run time, and `system` or `stat` with a variable as its argument.
-- Whatever is inside a graphic. **A restricted font that's embedded in an EPS file goes with it,**
-  and a file that the graphic names is left behind.
+- An option or a font property whose name is computed, as in `(ly:set-option name #f)`, and a font
+  property that's written as `(quote font-name)`.
+- **A restricted font inside a graphic in any other format,** such as PDF or SVG. It goes with it.
+- An embedded font's licence flags. Only `restrict` keeps its graphic back.
+- A file or a font that a graphic only names, which is left behind.
+- A path that a source writes to, which isn't repaired.
 - The rest of a line after a word such as `50%`, if it can't tell that the word is markup, as when
   a command of your own takes a string before its braces. Put such a word in quotes.
 
@@ -82,12 +97,16 @@ It doesn't run Scheme or PostScript, and knows commands only by their usual spel
 - The plan uses every `restrict` and `allow` pattern from the options and from each configuration
   file, and no other. The search order has the options' folders, and then each file's.
 - If the drive doesn't change during the survey, each score is read, and all that it includes or
-  loads. Each reference to a file that's recognized in those leads to the first file in the search
-  order, however its source is reached. If not, either there's no such file and it's one of
-  LilyPond's own, or a problem is reported for that source.
+  loads, but for files in which a restricted font was found. Each reference to a file that's
+  recognized in those leads to the first file in the search order, however its source is reached. If
+  not, either there's no such file and it's one of LilyPond's own, or a problem is reported for that
+  source.
+- If you restrict anything, each file in the plan that's neither a source nor a font was searched
+  for fonts, and no `restrict` pattern matches a name that was found in it, or that name's part
+  before the first hyphen. The same goes for a source that was noticed to be a graphic or data too.
 - Each file that was found has exactly one place, inside the new folder, and no two have the same
-  name, even ignoring case. None is called READ-ME.txt, or has the name of a file that's missing or
-  ambiguous.
+  name, even ignoring case. None is called READ-ME.txt, or has the name in a reference that's reported
+  and left as written.
 - Rewriting gives each reference that was followed the place of the file that it reached, and keeps
   every other byte. All it may add is one command at the start, to say where the fonts are.
 - A file that's judged restricted is never copied. Once the folder is made, every other is at its
@@ -113,6 +132,11 @@ they're handed to the library there, and nowhere else.
   finding a family's files and noticing rivals, and that a font that you `allow` does go. The whole
   command runs on generated fonts, rules and configuration files, and what it copies and lists is
   compared with a model.
+- Finding the fonts inside PostScript, noticing that a source is a graphic or data too, and that each
+  reference to such a file is listed with the first restricted font. Generated graphics are gathered
+  and compared with a model.
+- The warnings about `restrict`, and that the preview refuses a destination with no folder above it.
+  It doesn't check that you may write in that folder.
 - The rest of the preview and of READ-ME.txt, and how the options and your answer are read.
 - That the folder appears whole or not at all, through crashes, disk failures and a second run.
 
