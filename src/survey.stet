@@ -81,7 +81,6 @@ fn follow_scores(scores: [Text], order: SearchOrder, holders: Holders) -> Projec
   font_folders = Set.of(order.font_folders)
   var work = Survey { order, library: Library(), project: Project { font_folders, holders } }
   for index, score in scores {
-    invariant work.order == order
     invariant every drive: Drive {
       if is_seen(drive) {
         is_on_track(drive, order, work.project, [])
