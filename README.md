@@ -105,8 +105,8 @@ It doesn't run Scheme or PostScript, and knows commands only by their usual spel
   for fonts, and no `restrict` pattern matches a name that was found in it, or that name's part
   before the first hyphen. The same goes for a source that was noticed to be a graphic or data too.
 - Each file that was found has exactly one place, inside the new folder, and no two have the same
-  name, even ignoring case. None is called READ-ME.txt, or has the name in a reference that's reported
-  and left as written.
+  name, even ignoring case. None is called READ-ME.txt, or has the name of a file that's missing,
+  ambiguous or kept back for a font inside it.
 - Rewriting gives each reference that was followed the place of the file that it reached, and keeps
   every other byte. All it may add is one command at the start, to say where the fonts are.
 - A file that's judged restricted is never copied. Once the folder is made, every other is at its
