@@ -1,9 +1,13 @@
 # Notes
 
 ## Open questions
-- **Is a source a "graphic or data file", if it begins with `%!` and holds a restricted font?** It's
-  taken to be one if some reference also uses it as a graphic or as data, or if a name that it's
-  reached through ends in .eps or .ps. Any other source is copied, since `%!` also begins a comment.
+- **Does a reference stop a return if its source wasn't corrected?** It does if it can't be followed,
+  leads out or leads to a new font, so a job that was gathered with `--incomplete` needs that again.
+  It doesn't if its file merely has no original now, since that's a change in the office alone.
+- **Does a new file clash, if the reference that it would catch is in a source that comes back?** It's
+  taken not to, since that reference gets the next spelling that reaches its own file.
+- **May a new file supply a reference that reaches nothing in the office?** It's taken that it may,
+  since that reference isn't meant for another file.
 
 ## Rules that must always hold
 1. Each rewritten reference reaches the copy of the same file that it reached before.
@@ -17,6 +21,11 @@
 9. A graphic or data file that holds a restricted font is listed and never copied, however it's
    reached and whatever else I pass.
 10. A reference to such a file never reaches another file's copy.
+11. Once I copy FOLDER over BASE, each reference in a source that came back reaches the office's
+    counterpart of the file that it reached for the engraver, unless it or that file was listed. The
+    project's other references reach what they did before.
+12. No change to a file, the engraver's or the office's, is lost without being listed.
+13. SENT and BACK are never touched.
 
 ## Other rules
 - The folder named by `--to` mustn't exist, even empty, and the folder above it must. Both are checked
@@ -39,6 +48,8 @@
   one does, or if any name that it's reached through ends as a font's does.
 - A file that's added with `ly:font-config-add-font` counts as a font too, even if it's also used as
   a graphic. It's judged by its own names, and not by the fonts inside it.
+- A source that begins with `%!` counts as a graphic or data file only if some reference also uses it
+  as one, or if a name that it's reached through ends in .eps or .ps.
 - Any white space may follow `/FontName`, and any spaces or tabs the colon of a font's comment. NAME
   ends at white space, a bracket of any kind, `/` or `%`.
 - The search ends at a file that holds a restricted font, and doesn't go on to a namesake. If that
@@ -58,3 +69,28 @@
 - Fonts' names and patterns are compared without case or spaces. A pattern has to match a whole name.
   One with a folder, quotes, `#`, a comma or a semicolon, or that begins with `=`, is refused. Write
   `?` for such a sign.
+
+## Other rules for bringing corrections back
+- A score whose copy is in neither SENT nor BACK, or is a link that leads out, stops the run with 2.
+  So does a folder in either that can't be read, or a returned source that can't be made sense of.
+- A link inside BACK counts as the file that it leads to, unless it has a sent file's name. Hard
+  links there are separate files. A path that ends inside BACK doesn't lead out, but one into SENT does.
+- Families aren't looked up in the returned project, so a new font that's only asked for by name is
+  left behind, and doesn't stop the run.
+- The font command is removed with the space after it. If it's no longer at the start, it's removed
+  only if it's the first to add fonts/, and the source adds fonts/ more often than its original did.
+- Where a source's original adds no font folder, fonts/ stands for the one folder that the project's
+  sources add, or else for one that holds all its fonts. If there's none, the reference is listed, as
+  is one to any other folder in BACK.
+- If the first score is a link from outside BASE, new files are bound for its real folder.
+- A new file's place is taken past any link to a folder, since copying a folder over a link may
+  replace the link. If that leads out of BASE, the file clashes with the link.
+- Of two new files whose places differ only in case, the one that's reached later clashes.
+- A reference to a new file that's left out stays as written. One to a corrected file that's left out
+  reaches its original. A file still comes back if the only source that uses it is left out.
+- For rule 11, these are listed under "Can't be brought back:" too:
+  - An include of one of LilyPond's own files that would reach a file in the office.
+  - A reference in a source that stays, if it would lead elsewhere from where that's now included.
+  - A corrected source that gathering rewrote, and that's now only used as data or a graphic.
+- The preview always has its first line, and its size is that of the files as they'll be written.
+- With nothing to bring back, it doesn't matter whether FOLDER could be made.
