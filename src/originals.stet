@@ -5,6 +5,7 @@ import system
 import ./embedded_fonts
 import ./font_files { Font }
 import ./search
+import ./trail { Entry, max_links }
 
 // Tells one file from another, whatever path, symbolic link or hard link leads to it. Its size and
 // time are part of it, so a file that has been edited is no longer the same one.
@@ -22,15 +23,22 @@ pub fn identify(path: Str) -> FileId? {
 // Returns the absolute path, with no links in it.
 pub fn real_path(path: Str) -> Text { io.real_path(to_path(path)) }
 
-const max_links = 64  // No system follows a longer chain.
+// Returns what's at `path`, without following a link there.
+pub fn entry_at(path: Str) -> Entry? {
+  match (try file_details.metadata(to_path(path), follow: false)).kind {
+    :file => :file
+    :folder => :folder
+    :link => :link(system.decode_file_name(file_details.link_target(to_path(path))))
+    else => :special
+  }
+}
 
 // Returns the last name in a file's path, and if that's a link, each name that it leads on to.
 pub fn names_along(path: Str) -> List<Text> {
   var names = List<Text>(), step: Text = path
   for _ in 0..=max_links {
     names.push(search.name_of(step))
-    if file_details.metadata(to_path(step), follow: false)?.kind != :link { return names }
-    target = system.decode_file_name(file_details.link_target(to_path(step)))
+    some(:link(target)) = entry_at(step) else return names
     step = search.join(search.folder_of(step), target)
   }
 
