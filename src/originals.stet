@@ -115,3 +115,12 @@ pub fn files_at<E>(top: Str, on_failure: fn(io.Error) fails E) -> List<(Text, Fi
 
   files
 }
+
+// Returns all that's below a folder, by its path from there. Links below it aren't followed.
+pub fn entries_below(folder: Str) -> Map<Text, Entry> {
+  check_folder(folder)
+  Map.of(io.walk(to_path(folder), _ => true), found => {
+    path = search.join(folder, found.name)
+    (found.name, entry_at(path) else fail io.error(to_path(path), :changed))
+  })
+}

@@ -55,6 +55,7 @@ pub type Trouble =
   | scheme_module(file: Text)
   | other_search_order
   | computed(command: Text)
+  | leads_out(name: Text)
 
 pub fn Trouble.message(self) -> Text {
   match self {
@@ -67,5 +68,6 @@ pub fn Trouble.message(self) -> Text {
     :scheme_module(file) => "{file} is used as a Scheme module, and modules aren't gathered"
     :other_search_order => "relative-includes is set here, and disagrees with the search order"
     :computed(command) => "can't tell what {command} uses without running it"
+    :leads_out(name) => "\"{name}\" leads out of the returned project"
   }
 }

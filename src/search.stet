@@ -1,23 +1,31 @@
 // Where a reference is looked for, and in what order.
 import ./references { Use }
+import ./returned { Returned, Spot }
 import ./tokens { Language }
+import ./trail { Entry }
 
 pub data SearchOrder {
   folders: List<Text> = [],
   font_folders: List<Text> = [],
   relative_includes: Bool = true,  // as LilyPond's option of that name
+  within: Returned? = none,        // the returned project, if the search is kept inside one
 }
 
 // Where a reference stands. LilyPond is taken to run in the score's folder.
 pub data Origin { score_folder: Text, source_folder: Text, language: Language }
 
-// The search order: for some uses beside the source, then beside the score, then each folder.
 pub spec fn search_paths(
   order: SearchOrder,
   name: Str,
   use: Use,
   origin: Origin,
 ) -> List<List<u8>> {
+  if order.within is none { return paths_in_order(order, name, use, origin) }
+  if order.spot(name, use, origin)?.path is some(path) { [path.bytes] } else { [] }
+}
+
+// The search order: for some uses beside the source, then beside the score, then each folder.
+spec fn paths_in_order(order: SearchOrder, name: Str, use: Use, origin: Origin) -> List<List<u8>> {
   if name.bytes.first() == '/' { return [name.bytes] }
 
   beside_source =
@@ -30,6 +38,24 @@ pub spec fn search_paths(
 // Returns the paths that a reference's name may mean. It reaches the first one that's there.
 pub fn SearchOrder.candidates(self, name: Str, use: Use, origin: Origin) -> List<Text> {
   claim result == search_paths(self, name, use, origin)
+
+  if @within is none { return @paths(name, use, origin) }
+  if @spot(name, use, origin)?.path is some(path) { [path] } else { [] }
+}
+
+// Returns where a reference leads in the returned project.
+pub fn SearchOrder.spot(self, name: Str, use: Use, origin: Origin) -> Spot? {
+  returned = try @within
+  wanted: Entry = if use == :font_folder { :folder } else { :file }
+  for path in @paths(name, use, returned.as_in_back(origin)) {
+    if returned.find(path, wanted) is some(spot) { return spot }
+  }
+
+  none
+}
+
+fn SearchOrder.paths(self, name: Str, use: Use, origin: Origin) -> List<Text> {
+  claim result == paths_in_order(self, name, use, origin)
 
   if name.starts_with("/") { return [name] }
 

@@ -372,6 +372,11 @@ fn Survey.follow(edit self, reference: Reference, from: Visit, edit walk: Walk) 
     if @reach(path, reference, from, edit walk) is some(target) { return target }
   }
 
+  if @order.spot(reference.name, reference.use, from.origin) is some(spot) and spot.path is none {
+    @report(from.source, reference.start, :leads_out(reference.name))
+    return :unresolved
+  }
+
   if reference.use == :include and search.built_in_files.has(reference.name) { return :built_in }
   @report(from.source, reference.start, :missing(reference.name))
   :unresolved

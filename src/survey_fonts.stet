@@ -12,6 +12,9 @@ data FontChoice { source: FileId, request: FontRequest, offers: List<Offer> }
 fn Survey.add_fonts(edit self, score: FileId, fonts: ScoreFonts) {
   claim if succeeds { only_adds(old @project, @project) }
 
+  // No font comes back, and a returned font folder may have links that lead out.
+  if @order.within is not none { return }
+
   locations = fonts.locations + @order.font_folders
   var looked_up = Set<FontRequest>()
   for (source, request) in fonts.requests {
