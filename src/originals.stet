@@ -74,6 +74,25 @@ pub fn read_all(path: Str, id: FileId) -> List<u8> {
   with_file(path, id, file => file.read_all())
 }
 
+const piece_size = 65536
+
+// Whether both are files, with the same bytes. They may be too large to hold in memory.
+pub fn are_equal(path: Str, other_path: Str) -> Bool {
+  id = identify(path) else return false
+  other_id = identify(other_path) else return false
+  if id == other_id { return true }
+  if id.size != other_id.size { return false }
+
+  with_file(path, id, file => with_file(other_path, other_id, other => {
+    for at in 0..id.size by piece_size {
+      size = min(piece_size, id.size - at)
+      if file.read_exact(at, size) != other.read_exact(at, size) { return false }
+    }
+
+    true
+  }))
+}
+
 // Returns none unless the file's name or its first bytes say that it's a font.
 pub fn read_font(path: Str, id: FileId) -> Font? {
   with_file(path, id, file => {

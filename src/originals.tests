@@ -11,3 +11,13 @@ test "a file that changes while it's being read is refused" {
     file.read_all()
   }) fails io.Error { reason: :changed, .. }
 }
+
+test "files differ if any byte does" {
+  var bytes = List.filled(2 * piece_size + 1, u8(0))
+  for path in ["/a.eps", "/b.eps"] { put(path, bytes) }
+  expect are_equal("/a.eps", "/b.eps")
+
+  bytes[each(0, piece_size - 1, piece_size, 2 * piece_size)] = 1
+  put("/b.eps", bytes)
+  expect not are_equal("/a.eps", "/b.eps")
+}

@@ -1,7 +1,7 @@
 // What a survey finds: the files that the scores use, and where each reference leads.
 import ./font_files { Font }
 import ./originals { FileId }
-import ./references { Reference }
+import ./references { Reference, Use }
 import ./search { Origin }
 import ./tokens { Language }
 
@@ -35,6 +35,11 @@ pub data Source {
   needs_font_folder: Bool = false,  // It's a score that asks for a font which was found.
 }
 
+// Returns each name that it refers to, once for each use.
+pub fn Source.distinct_references(self) -> Set<(Text, Use)> {
+  Set.of(@links.map(link => (link.reference.name, link.reference.use)))
+}
+
 pub data Link { reference: Reference, target: Target }
 
 pub type Target =
@@ -56,6 +61,9 @@ pub type Trouble =
   | other_search_order
   | computed(command: Text)
   | leads_out(name: Text)
+  | new_font(name: Text)
+  | no_original(name: Text)
+  | no_font_folder(name: Text)
 
 pub fn Trouble.message(self) -> Text {
   match self {
@@ -69,5 +77,8 @@ pub fn Trouble.message(self) -> Text {
     :other_search_order => "relative-includes is set here, and disagrees with the search order"
     :computed(command) => "can't tell what {command} uses without running it"
     :leads_out(name) => "\"{name}\" leads out of the returned project"
+    :new_font(name) => "\"{name}\" is a new font, and fonts aren't brought back"
+    :no_original(name) => "\"{name}\" has no original in the office now"
+    :no_font_folder(name) => "\"{name}\" doesn't stand for any one font folder in the office"
   }
 }

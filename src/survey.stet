@@ -329,7 +329,7 @@ fn Survey.scan(edit self, id: FileId, language: Language) -> Found {
   found
 }
 
-fn find_line_starts(bytes: [u8]) -> List<Size> {
+pub fn find_line_starts(bytes: [u8]) -> List<Size> {
   var starts: List<Size> = [0]
   for offset, byte in bytes {
     if byte == '\n' { starts.push(offset + 1) }
@@ -338,7 +338,7 @@ fn find_line_starts(bytes: [u8]) -> List<Size> {
   starts
 }
 
-fn line_at(line_starts: [Size], offset: Size) -> Int {
+pub fn line_at(line_starts: [Size], offset: Size) -> Int {
   line_starts.partition_point(start => start <= offset)
 }
 

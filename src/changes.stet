@@ -1,0 +1,219 @@
+// Compares a returned project with what was sent, and with what gathering would send today.
+import io
+import ./originals { FileId }
+import ./plan { Plan }
+import ./project { Project, Source, Target, Trouble }
+import ./references { Reference, Use }
+import ./returned { Returned, Spot }
+import ./rewrite
+import ./search { SearchOrder }
+import ./survey { BadSource }
+
+pub data Changes {
+  files: Map<Text, ReturnedFile>,  // all that the scores reach, but for holders of restricted fonts
+  left_behind: List<Text>,
+  refusals: Map<Text, Refusal>,
+  snags: List<Snag> = [],
+}
+
+pub data ReturnedFile {
+  path: Text,
+  id: FileId,
+  state: State,
+  original: FileId?,
+  is_font: Bool,
+  text: List<u8>? = none,  // if it's a source
+  mentions: List<Mention> = [],
+  reaches: Set<Text> = Set(),  // by any reference, even an ambiguous one
+}
+
+pub type State = unchanged | corrected | new
+
+// A reference, and the name of what it reached for the engraver.
+pub data Mention { reference: Reference, line: Int, aim: Aim }
+
+pub type Aim =
+  | file(name: Text)
+  | font_folder(name: Text)
+  | built_in
+  | unresolved  // A Snag says why.
+
+// Why a corrected or new file can't be brought back.
+pub type Refusal = changed_in_office | no_longer_a_source
+
+// A reference that can't be brought back.
+pub data Snag { source: Text, line: Int, trouble: Trouble }
+
+// Whether it's to be brought back, unless it's refused.
+pub fn ReturnedFile.is_offered(self) -> Bool { @state != :unchanged and not @is_font }
+
+pub fn find(plan: Plan, returned: Returned, relative_includes: Bool) -> Changes {
+  scores = plan.project.scores.map(id => score_named(plan.places[id].path(), returned))
+  order = SearchOrder { relative_includes, within: returned }
+  found = survey.survey(scores.filter_map(score => score.path), order, plan.policy)
+
+  var walk = Walk { waiting: Deque.of(scores) }
+  walk.name_files(plan, returned, order, found)
+  var changes = Changes {
+    left_behind: left_behind(returned, walk.passed),
+    refusals: refusals(walk.files, plan, returned.sent),
+    files: walk.files,
+  }
+
+  changes.find_snags(found)
+  changes
+}
+
+// A score has no reference to list, so it stops the run, as it does in gathering.
+fn score_named(name: Str, returned: Returned) -> Spot {
+  path = search.join(returned.back, name)
+  spot = returned.file_named(name) else fail io.Error { path, reason: :missing }
+  if spot.path is none {
+    fail BadSource { path, line: 1, message: "it leads out of the returned project" }
+  }
+
+  spot
+}
+
+data Walk {
+  waiting: Deque<Spot>,
+  files: Map<Text, ReturnedFile> = Map(),
+  passed: Set<Text> = Set(),  // the files and links on the way to anything but a font
+}
+
+// The survey takes linked files to be one. Here each sent name counts, since each has its original.
+fn Walk.name_files(edit self, plan: Plan, returned: Returned, order: SearchOrder, found: Project) {
+  gathered = Map.of(plan.places.keys(), id => (plan.places[id].path(), id))
+  while @waiting.pop_front() is some(spot) {
+    if spot.path is some(path) and not @files.has(spot.name) {
+      id = originals.identify(path) else fail io.Error { path, reason: :changed }
+      if not found.holders.has(id) {
+        surveyed = found.files.get(id) else fail io.Error { path, reason: :changed }
+        state = state_of(spot.name, path, returned)
+        original = if state == :new { none } else { gathered.get(spot.name) }
+        is_font = surveyed.content is :font(_)
+          or (original is some(own) and plan.project.files[own].content is :font(_))
+
+        var file = ReturnedFile { path: surveyed.path, id, state, original, is_font }
+        if surveyed.content is :source(source) { @read(source, order, edit file) }
+        @files[spot.name] = file
+      }
+    }
+
+    if @files.get(spot.name)?.is_font != true { @passed.extend(spot.way) }
+  }
+}
+
+fn Walk.read(edit self, source: Source, order: SearchOrder, edit file: ReturnedFile) {
+  var names = Map<(Text, Use), Text>()
+  for (written, use) in source.distinct_references() {
+    for origin in source.origins {
+      spot = order.spot(written, use, origin) else continue
+      names[(written, use)] = spot.name
+      if use == :font_folder {
+        @passed.extend(spot.way)
+      } else {
+        file.reaches.add(spot.name)
+        @waiting.push_back(spot)
+      }
+    }
+  }
+
+  line_starts = survey.find_line_starts(source.bytes)
+  file.text = source.bytes
+  file.mentions = source.links.map(link => {
+    reference = link.reference
+    aim: Aim = match link.target {
+      :file(_) => :file(names[(reference.name, reference.use)])
+      :font_folder => :font_folder(names[(reference.name, reference.use)])
+      :built_in => :built_in
+      :unresolved => :unresolved
+    }
+
+    Mention { reference, line: survey.line_at(line_starts, reference.start), aim }
+  })
+}
+
+fn state_of(name: Str, path: Str, returned: Returned) -> State {
+  if returned.withheld.has(name) { return :unchanged }
+  if not returned.was_sent(name) { return :new }
+  if originals.are_equal(path, search.join(returned.sent, name)) { :unchanged } else { :corrected }
+}
+
+fn left_behind(returned: Returned, passed: Set<Text>) -> List<Text> {
+  var names = List<Text>()
+  for name, entry in returned.in_back {
+    if entry == :folder or passed.has(name) { continue }
+    is_as_sent = returned.in_sent.get(name) == entry
+      and (entry != :file
+        or originals.are_equal(search.join(returned.back, name), search.join(returned.sent, name)))
+    if not is_as_sent { names.push(name) }
+  }
+
+  names
+}
+
+fn refusals(files: Map<Text, ReturnedFile>, plan: Plan, sent: Str) -> Map<Text, Refusal> {
+  var refused = Map<Text, Refusal>()
+  for name, file in files {
+    if file.state != :corrected or file.is_font { continue }
+    if refusal(file, plan, search.join(sent, name)) is some(why) { refused[name] = why }
+  }
+
+  refused
+}
+
+fn refusal(corrected: ReturnedFile, plan: Plan, sent_path: Str) -> Refusal? {
+  id = corrected.original else return :changed_in_office
+  if not gathers_into(plan, id, sent_path) { return :changed_in_office }
+
+  // If its references aren't read, the ones that gathering rewrote can't be restored.
+  if corrected.text is none
+      and plan.project.files[id].content is :source(source)
+      and rewrite.copy_of(source, plan.places) != source.bytes {
+    return :no_longer_a_source
+  }
+
+  none
+}
+
+// Whether gathering would give this original's copy the bytes that are at `path`.
+fn gathers_into(plan: Plan, id: FileId, path: Str) -> Bool {
+  original = plan.project.files[id]
+  :source(source) = original.content else return originals.are_equal(original.path, path)
+  originals.identify(path) is some(sent)
+    and originals.read_all(path, sent) == rewrite.copy_of(source, plan.places)
+}
+
+// Lists the survey's problems, and leaves unresolved each reference that has no counterpart.
+fn Changes.find_snags(edit self, found: Project) {
+  problems = found.problems.keys().group_by(problem => problem.source)
+  for name in @files.keys() {
+    var snags = List<Snag>()
+    for problem in problems.get(@files[name].id) else [] {
+      snags.push(Snag { source: name, line: problem.line, trouble: problem.trouble })
+    }
+
+    for index in 0..@files[name].mentions.size {
+      trouble = @trouble(@files[name].mentions[index], @files[name].state) else continue
+      edit mention = @files[name].mentions[index]
+      snags.push(Snag { source: name, line: mention.line, trouble })
+      mention.aim = :unresolved
+    }
+
+    @snags.append(snags.sorted_by(snag => snag.line))
+  }
+}
+
+fn Changes.trouble(self, mention: Mention, source: State) -> Trouble? {
+  written = mention.reference.name
+  match mention.aim {
+    :font_folder(name) if name != "fonts" => :no_font_folder(written)
+    :file(name) if @files[name].state == :new => {
+      if @files[name].is_font { :new_font(written) } else { none }
+    }
+    // If the source is as it was sent, that's a change in the office alone.
+    :file(name) if @files[name].original is none and source != :unchanged => :no_original(written)
+    else => none
+  }
+}

@@ -1,0 +1,39 @@
+// Helpers that send a job from a test's fake disk to /sent, and read what's come back to /back.
+import io
+import ./changes { Changes }
+import ./drive { put }
+import ./licensing { Policy }
+import ./plan { Plan }
+import ./returned { Returned }
+import ./saving
+import ./search { SearchOrder }
+import ./survey
+
+pub data Job {
+  scores: List<Text> = ["/office/job/score.ly"],
+  order: SearchOrder = SearchOrder { folders: ["/office/house"], font_folders: ["/type"] },
+  policy: Policy = Policy { restrict: ["Minion"] },
+}
+
+pub fn Job.plan(self) -> Plan { Plan(survey.survey(@scores, @order, @policy), @policy) }
+
+pub fn Job.send(self) {
+  for folder in ["/office/house", "/type"] { put("{folder}/unused.txt", "") }
+  saving.save(@plan(), "/sent")
+  io.make_folders("/back")
+}
+
+pub fn Job.changes(self) -> Changes {
+  plan = @plan()
+  var returned = Returned.read("/back", "/sent")
+  returned.add_font_places(plan)
+  changes.find(plan, returned, @order.relative_includes)
+}
+
+// Sends a job that has one score.
+pub fn send(score: Str) -> Job {
+  put("/office/job/score.ly", score)
+  job = Job {}
+  job.send()
+  job
+}
