@@ -135,6 +135,8 @@ pub fn files_at<E>(top: Str, on_failure: fn(io.Error) fails E) -> List<(Text, Fi
   files
 }
 
+pub fn names_in(folder: Str) -> List<Text> { io.list_names(to_path(folder)) }
+
 // Returns all that's below a folder, by its path from there. Links below it aren't followed.
 pub fn entries_below(folder: Str) -> Map<Text, Entry> {
   check_folder(folder)

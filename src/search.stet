@@ -46,12 +46,15 @@ pub fn SearchOrder.candidates(self, name: Str, use: Use, origin: Origin) -> List
 // Returns where a reference leads in the returned project.
 pub fn SearchOrder.spot(self, name: Str, use: Use, origin: Origin) -> Spot? {
   returned = try @within
-  wanted: Entry = if use == :font_folder { :folder } else { :file }
   for path in @paths(name, use, returned.as_in_back(origin)) {
-    if returned.find(path, wanted) is some(spot) { return spot }
+    if returned.find(path, wanted_by(use)) is some(spot) { return spot }
   }
 
   none
+}
+
+pub fn wanted_by(use: Use) -> Entry {
+  if use == :font_folder { :folder } else { :file }
 }
 
 fn SearchOrder.paths(self, name: Str, use: Use, origin: Origin) -> List<Text> {
