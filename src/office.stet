@@ -64,6 +64,11 @@ pub fn Office.reach(self, name: Str, use: Use, origin: Origin) -> Reached? {
   none
 }
 
+// Returns each path that a reference reaches from any of the origins, once.
+pub fn Office.reach_all(self, name: Str, use: Use, origins: [Origin]) -> List<Text> {
+  Set.of(origins.filter_map(origin => @reach(name, use, origin)?.path)).keys()
+}
+
 fn Office.follow(self, path: Str) -> Trail {
   trail.follow(path, step => @added.get(step) else originals.entry_at(step))
 }

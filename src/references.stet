@@ -9,7 +9,7 @@ part font_references, module_references
 pub type Use = include | load | primitive_load | graphic | data_file | font_file | font_folder
 
 // A file's name in a string. `start` and `end` are the string's offsets, with its quotes.
-pub data Reference { use: Use, name: Text, start: Size, end: Size }
+pub data Reference { use: Use, name: Text, start: Size, end: Size, language: Language = :lilypond }
 
 // Something that may use a file, though only running the source would tell which.
 pub data Computed { offset: Size, command: Text }
@@ -112,8 +112,8 @@ fn Reader.find_file_at(self, index: Size, edit found: Found) {
   if @file_command(index) is some(command) {
     argument = @argument(index, command.skips)
     if @string(argument) is some(name) {
-      token = @tokens[argument]
-      found.files.push(Reference { use: command.use, name, start: token.start, end: token.end })
+      Token { start, end, language, .. } = @tokens[argument]
+      found.files.push(Reference { use: command.use, name, start, end, language })
     } else {
       found.computed.push(@computed(index))
     }

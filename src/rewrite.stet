@@ -4,7 +4,7 @@ import ./plan { Place }
 import ./project { Link, Source }
 import ./tokens
 
-const add_font_folder = `#(ly:font-config-add-directory "fonts")`
+pub const add_font_folder = `#(ly:font-config-add-directory "fonts")`
 
 // A score that needs fonts begins by adding their folder, since a later command might never run.
 // No line break is added, so that the publisher and the engraver see the same line numbers.
@@ -21,6 +21,10 @@ pub fn copy_of(source: Source, places: Map<FileId, Place>) -> List<u8> {
   start = tokens.text_start(text)
   if not source.needs_font_folder or text[start..].starts_with(add_font_folder) { return text }
   text[..start] + add_font_folder.bytes + [' '] + text[start..]
+}
+
+pub fn adds_font_command(source: Source, places: Map<FileId, Place>) -> Bool {
+  source.needs_font_folder and copy_of(source, places) != relink(source.bytes, source.links, places)
 }
 
 // The source with each link's string replaced, and every other byte as it was.
