@@ -8,6 +8,7 @@ import ./returned { Returned, Spot }
 import ./rewrite
 import ./search { SearchOrder }
 import ./survey { BadSource }
+import ./tokens { Language }
 
 pub data Changes {
   files: Map<Text, ReturnedFile>,  // all that the scores reach, but for holders of restricted fonts
@@ -23,6 +24,7 @@ pub data ReturnedFile {
   original: FileId?,
   is_font: Bool,
   text: List<u8>? = none,  // if it's a source
+  language: Language = :lilypond,
   mentions: List<Mention> = [],
   reaches: Set<Text> = Set(),  // by any reference, even an ambiguous one
 }
@@ -39,13 +41,30 @@ pub type Aim =
   | unresolved  // A Snag says why.
 
 // Why a corrected or new file can't be brought back.
-pub type Refusal = changed_in_office | no_longer_a_source
+pub type Refusal = changed_in_office | no_longer_a_source | clash(other: Text)
 
 // A reference that can't be brought back.
 pub data Snag { source: Text, line: Int, trouble: Trouble }
 
 // Whether it's to be brought back, unless it's refused.
 pub fn ReturnedFile.is_offered(self) -> Bool { @state != :unchanged and not @is_font }
+
+pub fn Changes.comes_back(self, name: Str) -> Bool {
+  @files.get(name) is some(file) and file.is_offered() and not @refusals.has(name)
+}
+
+// Returns the names that a score reaches, from the nearest to the farthest.
+pub fn Changes.used_by(self, score: Str) -> Set<Text> {
+  var names = Set<Text>(), waiting = Deque<Text>()
+  waiting.push_back(score)
+  while waiting.pop_front() is some(name) {
+    if names.add(name) and @files.get(name) is some(file) {
+      for next in file.reaches { waiting.push_back(next) }
+    }
+  }
+
+  names
+}
 
 pub fn find(plan: Plan, returned: Returned, relative_includes: Bool) -> Changes {
   scores = plan.project.scores.map(id => score_named(plan.places[id].path(), returned))
@@ -121,6 +140,7 @@ fn Walk.read(edit self, source: Source, order: SearchOrder, edit file: ReturnedF
 
   line_starts = survey.find_line_starts(source.bytes)
   file.text = source.bytes
+  file.language = source.language
   file.mentions = source.links.map(link => {
     reference = link.reference
     aim: Aim = match link.target {

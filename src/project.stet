@@ -64,6 +64,7 @@ pub type Trouble =
   | new_font(name: Text)
   | no_original(name: Text)
   | no_font_folder(name: Text)
+  | hidden(name: Text)
 
 pub fn Trouble.message(self) -> Text {
   match self {
@@ -80,5 +81,6 @@ pub fn Trouble.message(self) -> Text {
     :new_font(name) => "\"{name}\" is a new font, and fonts aren't brought back"
     :no_original(name) => "\"{name}\" has no original in the office now"
     :no_font_folder(name) => "\"{name}\" doesn't stand for any one font folder in the office"
+    :hidden(name) => "\"{name}\" is LilyPond's own file, but the office has one of that name"
   }
 }

@@ -17,7 +17,7 @@ part survey_fonts, survey_graphics, survey_claims, survey_proofs
 pub data BadSource { path: Text, line: Int, message: Text }
 
 // One source may be reached in several ways, and its references are followed for each of them.
-data Visit { source: FileId, origin: Origin }
+pub data Visit { source: FileId, origin: Origin }
 
 // A source is only read once.
 data Scanned { found: Found, line_starts: List<Size> }
@@ -118,7 +118,7 @@ fn Survey.follow_score(edit self, path: Str) {
   proof additions_keep_track(@order, walked, @project)
 }
 
-fn first_visit_to(path: Str) -> Visit {
+pub fn first_visit_to(path: Str) -> Visit {
   claim every drive: Drive {
     if succeeds and is_seen(drive) { first_visit(drive, path) == result }
   }

@@ -1,0 +1,120 @@
+import system { FakeDisk }
+import unix { FakeProcess }
+import ./drive { put, symlink }
+import ./engraving { Job, send }
+import ./sample_fonts { sample_font }
+
+with Fs, Disk, FileInfo, FileControl = FakeDisk.new(), Process = FakeProcess {}
+
+fn plan_return(job: Job) -> ReturnPlan {
+  ReturnPlan(job.plan(), job.changes(), job.scores, job.order)
+}
+
+// Returns where each source will be in the office, and its text.
+fn ReturnPlan.sources(self) -> List<(Text, Text)> {
+  @arrivals.filter_map((_, arrival) => {
+    some((search.join(@base, arrival.place), (try arrival.text).utf8_lossy()))
+  })
+}
+
+fn send_two(first: Str, second: Str) -> Job {
+  put("/office/job/score.ly", first)
+  put("/office/parts/viola.ly", second)
+  job = Job { scores: ["/office/job/score.ly", "/office/parts/viola.ly"] }
+  job.send()
+  job
+}
+
+test "a corrected file is bound for its real path, and is read from beside its link" {
+  put("/office/house/v2.ily", "")
+  put("/office/job/styles/local.ily", "")
+  symlink("/office/job/styles/style.ily", "../../house/v2.ily")
+  job = send(`\include "styles/style.ily" \include "styles/local.ily"`)
+  put("/back/style.ily", `\include "local.ily"`)
+  expect plan_return(job).sources() == [("/office/house/v2.ily", `\include "local.ily"`)]
+}
+
+test "a spelling has to do for every score that uses the source, even one that only now does" {
+  put("/office/house/style.ily", `\epsfile #X #9 "logo.eps"`)
+  put("/office/job/logo.eps", "")
+  job = send_two(`\include "style.ily"`, "")
+  put("/back/style.ily", `\epsfile #X #5 "graphics/logo.eps" \include "new.ily"`)
+  put("/back/new.ily", "")
+  expect plan_return(job).sources()[0].1 == `\epsfile #X #5 "logo.eps" \include "new.ily"`
+
+  put("/back/viola.ly", `\include "style.ily"`)
+  expect plan_return(job).sources() == [
+    ("/office/parts/viola.ly", `\include "style.ily"`),
+    (
+      "/office/house/style.ily",
+      `\epsfile #X #5 "/office/job/logo.eps" \include "/office/job/new.ily"`,
+    ),
+    ("/office/job/new.ily", ""),
+  ]
+}
+
+test "a source is restored for its score, though the one that includes it is left out" {
+  put("/office/job/viola/notes.ily", "")
+  put("/office/job/a.ily", "")
+  job = send_two(`\include "viola/notes.ily" \include "a.ily"`, "")
+  put("/office/job/a.ily", "% changed")
+  put("/back/a.ily", `\include "new.ily"`)
+  put("/back/new.ily", `\verbatim-file "notes.ily" \verbatim-file "a.ily"`)
+  expect plan_return(job).sources() == [
+    ("/office/job/new.ily", `\verbatim-file "/office/job/viola/notes.ily" \verbatim-file "a.ily"`),
+  ]
+}
+
+test "a new file whose place is taken is refused, and references to it stay as written" {
+  put("/office/job/Coda.ily", "")
+  job = send("")
+  put("/back/score.ly", `\include "./coda.ily"`)
+  put("/back/coda.ily", "")
+  made = plan_return(job)
+  expect made.changes.refusals.get("coda.ily") == :clash("/office/job/Coda.ily")
+  expect made.sources() == [("/office/job/score.ly", `\include "./coda.ily"`)]
+}
+
+test "new files go beside a score's link, unless that's outside BASE" {
+  put("/office/house/style.ily", "")
+  put("/office/job/real.ly", `\include "style.ily"`)
+  (link, home) = each(("/office/current", "/office/current"), ("/desk", "/office/job"))
+  symlink("{link}/score.ly", "/office/job/real.ly")
+  job = Job { scores: ["{link}/score.ly"] }
+  job.send()
+  put("/back/style.ily", `\include "new.ily"`)
+  put("/back/new.ily", "")
+  expect plan_return(job).sources()[1].0 == "{home}/new.ily"
+}
+
+test "an include of LilyPond's own file is listed if the office has one of that name" {
+  job = send("")
+  put("/back/score.ly", `\include "english.ly"`)
+  expect not plan_return(job).is_stopped()
+
+  put("/office/house/english.ly", "")
+  expect plan_return(job).changes.snags
+    == [Snag { source: "score.ly", line: 1, trouble: :hidden("english.ly") }]
+}
+
+fn adding(folder: Str) -> Text { "#(ly:font-config-add-directory \"{folder}\")" }
+
+test "a new reference to fonts/ gets the project's one font folder, or is listed" {
+  put("/type/free.otf", sample_font("Free"))
+  put("/office/job/own/own.otf", sample_font("Own"))
+  put("/office/job/a.ily", "")
+  cases: List<(Text, Text?)> = [
+    (`fonts.serif = "Free"`, "/type"),
+    (adding("own") + ` fonts.serif = "Free"`, "/office/job/own"),
+    (`#(ly:font-config-add-font "own/own.otf")`, "/office/job/own"),
+    (`#(ly:font-config-add-font "own/own.otf") fonts.serif = "Free"`, none),
+  ]
+
+  (fonts, folder) = each(cases)
+  job = send("{fonts} \\include \"a.ily\"")
+  put("/back/a.ily", adding("fonts"))
+  made = plan_return(job)
+  expect made.sources() == [("/office/job/a.ily", adding(folder else "fonts"))]
+  expect made.changes.snags.map(snag => snag.trouble)
+    == if folder is none { [:no_font_folder("fonts")] } else { [] }
+}
