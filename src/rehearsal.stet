@@ -1,9 +1,11 @@
 // Follows the scores through the office as it will be, once the corrections are copied over it.
-import ./draft { Draft }
+import ./changes { Snag }
+import ./draft { Draft, Goal }
 import ./office { Office }
-import ./project { Project }
-import ./references { Use }
+import ./project { Project, Source }
+import ./references { Reference, Use }
 import ./search { Origin }
+import ./survey
 
 // Files are known by their real paths in the office.
 pub type Rehearsal {
@@ -62,4 +64,56 @@ fn Rehearsal.references_in(self, path: Str) -> Set<(Text, Use)> {
   Set.of(source.needs.map(need => {
     ((need.choose(@office, @origins[path]) else need.engraver).name, need.use)
   }))
+}
+
+// What the corrections would do to the references in the sources that stay.
+pub data Harm {
+  caught: Map<Text, Text> = Map(),  // by each new file or folder, what a reference is meant for
+  snags: List<Snag> = [],
+}
+
+pub fn Rehearsal.harm(self, found: Project, today: Office) -> Harm {
+  var harm = Harm {}
+  for _, file in found.files {
+    if file.content is :source(source) and @staying.has(file.path) {
+      @check(file.path, source, today, edit harm)
+    }
+  }
+
+  harm
+}
+
+fn Rehearsal.check(self, path: Str, source: Source, today: Office, edit harm: Harm) {
+  var strays = Set<(Text, Use)>()
+  for (name, use) in @staying[path] {
+    for origin in @origins_of(path) {
+      // If the source is read in a new way, any of the old ways says what's meant.
+      old_ways: List<Origin> = if source.origins.has(origin) { [origin] } else { source.origins }
+      goal = goal_of(name, use, today.reach_all(name, use, old_ways))
+      reached = @office.reach(name, use, origin)?.path
+      if goal.accepts(reached) { continue }
+
+      if reached is some(catcher) and @office.is_new(catcher) {
+        harm.caught[catcher] = if goal is :one_of(meant) { meant[0] } else { "LilyPond's {name}" }
+      } else {
+        strays.add((name, use))
+      }
+    }
+  }
+
+  if strays.is_empty() { return }
+  line_starts = survey.find_line_starts(source.bytes)
+  for link in source.links {
+    Reference { name, use, start, .. } = link.reference
+    if strays.has((name, use)) {
+      line = survey.line_at(line_starts, start)
+      harm.snags.push(Snag { source: path, line, trouble: :ambiguous(name) })
+    }
+  }
+}
+
+// A reference that reaches nothing isn't meant for any file, so a new one may supply it.
+fn goal_of(name: Str, use: Use, take reached_today: List<Text>) -> Goal {
+  if not reached_today.is_empty() { return :one_of(reached_today) }
+  if use == :include and search.built_in_files.has(name) { :built_in } else { :anything }
 }

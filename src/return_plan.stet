@@ -33,11 +33,29 @@ pub fn ReturnPlan.new(
   home = folder_for_new_files(starts[0], plan.project, today.base)
   font_folder = only_font_folder(plan.project, today)
 
-  var later = today
-  counterparts = Counterparts { files: place(edit found, plan, home, edit later), font_folder }
-  var trial = Rehearsal(later, drafts(found, plan, today, counterparts), plan.project)
-  rehearse(edit trial, starts, plan, found, counterparts)
-  lay_out(found, counterparts, trial)
+  // Without a file that's refused, other spellings may do, so it's all worked out again.
+  loop {
+    var later = today
+    counterparts = Counterparts { files: place(edit found, plan, home, edit later), font_folder }
+    var trial = Rehearsal(later, drafts(found, plan, today, counterparts), plan.project)
+    rehearse(edit trial, starts, plan, found, counterparts)
+    harm = trial.harm(plan.project, today)
+    if harm.caught.is_empty() {
+      found.snags.extend(harm.snags)
+      return lay_out(found, counterparts, trial)
+    }
+
+    refuse_catchers(edit found, counterparts.files, harm.caught)
+  }
+}
+
+// A new folder may catch a reference to a font folder, and then all that's in it is refused.
+fn refuse_catchers(edit found: Changes, paths: Map<Text, Text>, caught: Map<Text, Text>) {
+  for name, path in paths {
+    var step: Str = path
+    while step != "/" and not caught.has(step) { step = search.folder_of(step) }
+    if caught.get(step) is some(meant) { found.refusals[name] = :clash(meant) }
+  }
 }
 
 pub fn ReturnPlan.is_stopped(self) -> Bool {

@@ -118,3 +118,41 @@ test "a new reference to fonts/ gets the project's one font folder, or is listed
   expect made.changes.snags.map(snag => snag.trouble)
     == if folder is none { [:no_font_folder("fonts")] } else { [] }
 }
+
+test "a new file that would catch a reference clashes, unless that one can be spelled another way" {
+  for folder in ["house", "old"] { put("/office/{folder}/style.ily", "") }
+  put("/office/job/a.ily", "")
+  job = send(`\include "style.ily" \include "../old/style.ily" \include "a.ily"`)
+  put("/back/a.ily", `\include "style.ily"`)
+  put("/back/style.ily", "")
+  expect plan_return(job).changes.refusals.get("style.ily") == :clash("/office/house/style.ily")
+  expect plan_return(job).sources() == [("/office/job/a.ily", `\include "style.ily"`)]
+
+  put("/back/score.ly", `\include "house-style.ily" \include "a.ily"`)
+  expect not plan_return(job).is_stopped()
+  expect plan_return(job).sources()[0].1 == `\include "/office/house/style.ily" \include "a.ily"`
+}
+
+test "a new file may not hide one of LilyPond's, or a font folder, but may be one that's missing" {
+  put("/office/house/type/free.otf", sample_font("Free"))
+  put("/office/job/a.ily", "")
+  job = send(adding("type") + ` \include "english.ly" \include "gone.ily" \include "a.ily"`)
+  put("/back/a.ily", `\include "type/b.ily"`)
+  for name in ["english.ly", "gone.ily", "type/b.ily"] { put("/back/{name}", "") }
+  made = plan_return(job)
+  expect made.changes.refusals.map((name, why) => (name, why)) == [
+    ("english.ly", :clash("LilyPond's english.ly")),
+    ("type/b.ily", :clash("/office/house/type")),
+  ]
+  expect made.arrivals.keys() == ["gone.ily", "a.ily"] and made.changes.snags.is_empty()
+}
+
+test "a reference in a source that stays is listed if it would lead elsewhere for another score" {
+  put("/office/house/style.ily", "c4\n" + `\epsfile #X #9 "logo.eps"`)
+  put("/office/job/logo.eps", "")
+  if each(false, true) { put("/office/parts/logo.eps", "") }
+  job = send_two(`\include "style.ily"`, "")
+  put("/back/viola.ly", `\include "style.ily"`)
+  expect plan_return(job).changes.snags
+    == [Snag { source: "/office/house/style.ily", line: 2, trouble: :ambiguous("logo.eps") }]
+}
