@@ -43,8 +43,19 @@ pub type Aim =
 // Why a corrected or new file can't be brought back.
 pub type Refusal = changed_in_office | no_longer_a_source | clash(other: Text)
 
+pub fn Refusal.message(self, name: Str) -> Text {
+  match self {
+    :changed_in_office => "{name} has changed in the office"
+    :no_longer_a_source =>
+      "{name} is no longer used as a source, so its references can't be restored"
+    :clash(other) => "{name} clashes with {other}"
+  }
+}
+
 // A reference that can't be brought back.
 pub data Snag { source: Text, line: Int, trouble: Trouble }
+
+pub fn Snag.message(self) -> Text { "{@source}:{@line}: {@trouble.message()}" }
 
 // Whether it's to be brought back, unless it's refused.
 pub fn ReturnedFile.is_offered(self) -> Bool { @state != :unchanged and not @is_font }

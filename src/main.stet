@@ -1,4 +1,5 @@
 // gather SCORE... --to FOLDER
+// gather SCORE... --sent SENT --returned BACK --to FOLDER
 //
 // Surveys the scores, prints the plan, and makes the folder once the user agrees.
 import cli
@@ -7,16 +8,20 @@ import file_details
 import file_trees
 import io
 import system
+import ./changes
 import ./configuration { Configuration, folders_of, lines_of, values_of }
 import ./licensing { Pattern, Policy }
+import ./originals
 import ./plan { Plan }
 import ./report
+import ./return_plan { ReturnPlan }
+import ./returned { Returned }
 import ./saving
 import ./search { SearchOrder }
 import ./survey
 import ./unmatched
 
-part main_settings
+part main_settings, main_return
 
 // The originals are never touched: the only write makes a new folder, and replaces nothing.
 claim never uses files except [
@@ -36,23 +41,29 @@ claim before file_trees.TreeWriter.add_file(_, _, _, _) inside saving.fill { tru
 // Gathers LilyPond scores, and the includes, graphics and fonts that they use, into one new folder.
 data Options {
   scores: Scores,
-  to: cli.File,                // the folder to make, which mustn't exist yet
-  config: List<cli.File>,      // read more folders and font rules from this file
-  search: List<cli.File>,      // look here for includes and graphics, in the order given
-  fonts: List<cli.File>,       // look here for fonts, in the order given
+  to: cli.File,  // the folder to make, which mustn't exist yet
+  sent: cli.File?,  // to bring corrections back: your copy of the folder that you sent
+  returned: cli.File?,  // to bring corrections back: the folder that came back
+  config: List<cli.File>,  // read more folders and font rules from this file
+  search: List<cli.File>,  // look here for includes and graphics, in the order given
+  fonts: List<cli.File>,  // look here for fonts, in the order given
   no_relative_includes: Bool,  // don't look beside the including file first
-  restrict: List<Pattern>,     // never copy the fonts with this name, which may have * and ?
-  allow: List<Pattern>,        // copy these fonts, unless they're restricted outright
-  incomplete: Bool,            // copy even if some references can't be followed
-  preview: Bool,               // only show the plan
-  yes: Bool,                   // copy without asking
-} where not (preview and yes), "--preview and --yes can't both be given"
+  restrict: List<Pattern>,  // never copy the fonts with this name, which may have * and ?
+  allow: List<Pattern>,  // copy these fonts, unless they're restricted outright
+  incomplete: Bool,  // copy even if some references can't be followed, or changes brought back
+  preview: Bool,  // only show the plan
+  yes: Bool,  // copy without asking
+}
+  where not (preview and yes), "--preview and --yes can't both be given",
+    (sent is none) == (returned is none), "--sent and --returned go together"
 
 type Scores = List<cli.File> where it.size > 0
 
 Options is cli.Cli {
   scores as "SCORE",
   to as "--to FOLDER",
+  sent as "--sent SENT",
+  returned as "--returned BACK",
   config as "-c --config FILE",
   search as "-I --search FOLDER",
   fonts as "--fonts FOLDER",
@@ -61,6 +72,8 @@ Options is cli.Cli {
   preview as "-n --preview",
   yes as "-y --yes"
 }
+
+fn Options.score_paths(self) -> List<Text> { @scores.map(score => copy score.text()) }
 
 // Why a run ended without making the folder.
 table Reason  | exit_code: u8 {
@@ -73,7 +86,13 @@ data Stop { reason: Reason, message: Text }
 
 fn main() -> u8 {
   options = cli.read<Options>("gather") catch e { return cli.report(e) }
-  run(options) catch stop {
+  {
+    if options.sent is some(sent) and options.returned is some(back) {
+      bring_back(options, sent, back)
+    } else {
+      run(options)
+    }
+  } catch stop {
     return io.report(stop.reason.exit_code, "gather: {system.unquoted_line(stop.message)}")
   }
 
@@ -85,7 +104,7 @@ fn run(options: Options) {
   claim if options.preview { file_trees.save_tree_with never called }
   claim before file_trees.save_tree_with(_, _, _) { options.yes or user_agrees returned true }
   claim before saving.save(saved, _) {
-    last make_plan(given) returned made and given == options and identical(made, saved)
+    last make_plan(given) returned made and given == options and identical(made.plan, saved)
   }
 
   claim before saving.save(saved, _) { show_preview(plan: saved) returned _ }
@@ -96,7 +115,7 @@ fn run(options: Options) {
 
   claim never uses files except [files.read, saving.save]
 
-  plan = make_plan(options)
+  plan = make_plan(options).plan
   show_preview(plan, options.to.text())
   warn_of_unmatched_restrictions(plan)
   if not plan.project.problems.is_empty() and not options.incomplete {
@@ -106,23 +125,20 @@ fn run(options: Options) {
     }
   }
 
+  if not may_copy(options) { return }
+  save_or_stop(options.to, () => saving.save(plan, options.to.path()))
+  io.print_error("Gathered into {options.to.text()}.")
+}
+
+// Returns false for a preview, and fails if the folder can't be made or the user declines.
+fn may_copy(options: Options) -> Bool {
   check_destination(options.to)
-  if options.preview { return }
+  if options.preview { return false }
   if not options.yes and not user_agrees() {
     fail Stop { reason: :refused, message: "nothing was copied" }
   }
 
-  saving.save(plan, options.to.path()) catch e {
-    message = match e {
-      io.Error(failure) => failure.unquoted()
-      error.Error { code: "exists", .. } => "it already exists"
-      error.Error(failure) => "{failure}"
-    }
-
-    fail cannot_make(options.to, message)
-  }
-
-  io.print_error("Gathered into {options.to.text()}.")
+  true
 }
 
 // Saving checks this too, but only after the user has answered.
@@ -142,10 +158,35 @@ fn cannot_make(destination: cli.File, why: Str) -> Stop {
   Stop { reason: :not_written, message: "can't make {destination.text()}: {why}" }
 }
 
-fn make_plan(options: Options) -> Plan {
+fn save_or_stop(destination: cli.File, save: fn() fails io.Error | error.Error) {
+  save() catch e {
+    message = match e {
+      io.Error(failure) => failure.unquoted()
+      error.Error { code: "exists", .. } => "it already exists"
+      error.Error(failure) => "{failure}"
+    }
+
+    fail cannot_make(destination, message)
+  }
+}
+
+fn read_or_stop<T: Owned>(work: fn() -> T fails survey.BadSource | io.Error) -> T {
+  work() catch e {
+    message = match e {
+      survey.BadSource(bad) => "{bad.path}:{bad.line}: {bad.message}"
+      io.Error(failure) => failure.unquoted()
+    }
+
+    fail Stop { reason: :bad_input, message }
+  }
+}
+
+data Gathering { plan: Plan, order: SearchOrder }
+
+fn make_plan(options: Options) -> Gathering {
   claim if succeeds {
     any read_config_files(given) returned files {
-      given == options and is_policy_of(result.policy, options, files)
+      given == options and is_policy_of(result.plan.policy, options, files)
     }
   }
 
@@ -159,26 +200,22 @@ fn make_plan(options: Options) -> Plan {
   }
 
   claim if succeeds {
-    last survey.survey returned found and identical(found, result.project)
+    last survey.survey returned found and identical(found, result.plan.project)
   }
 
   Configuration { order, policy } = configure(options, read_config_files(options))
-  project = survey.survey(options.scores.map(score => copy score.text()), order, policy) catch e {
-    message = match e {
-      survey.BadSource(bad) => "{bad.path}:{bad.line}: {bad.message}"
-      io.Error(failure) => failure.unquoted()
-    }
-
-    fail Stop { reason: :bad_input, message }
-  }
-
-  Plan(project, policy)
+  project = read_or_stop(() => survey.survey(options.score_paths(), order, policy))
+  Gathering { plan: Plan(project, policy), order }
 }
 
 fn show_preview(plan: Plan, destination: Str) {
   claim if succeeds { io.printed() == report.preview(plan, destination).bytes }
 
-  io.write_stdout(report.preview(plan, destination)) catch e {
+  print_preview(report.preview(plan, destination))
+}
+
+fn print_preview(preview: Str) {
+  io.write_stdout(preview) catch e {
     fail Stop { reason: :not_written, message: "the preview was lost: {e.unquoted()}" }
   }
 }

@@ -3,6 +3,7 @@ import printf
 import unicode
 import ./plan { Plan }
 import ./project { Original, Problem }
+import ./return_plan { ReturnPlan }
 
 const withheld_in_preview = "Fonts that can't be passed on:"
 const withheld_in_note = "These fonts can't be passed on. Put your own licensed copies where shown:"
@@ -19,17 +20,51 @@ pub fn preview(plan: Plan, destination: Str) -> Text {
     }
   }
 
-  total = "{copies.size.with_noun("file", "files")}, {printf.format_size(bytes, :decimal)}"
   problems = plan.project.problems.map(problem => {
     problem_row(plan.project.files[problem.source].path, problem)
   })
 
   join_sections([
-    section("To copy into {destination} ({total}):", copies),
+    section("To copy into {destination} ({total(copies.size, bytes)}):", copies),
     section(withheld_in_preview, withheld_fonts(plan, :publisher)),
     section("Fonts that aren't in any font folder:", absent_fonts(plan)),
     section("References that can't be followed:", problems),
   ])
+}
+
+// What the publisher sees before any corrections are written.
+pub fn return_preview(plan: ReturnPlan, destination: Str) -> Text {
+  var copies = List<List<Text>>(), bytes = 0
+  for name, arrival in plan.arrivals {
+    copies.push([arrival.place, "from {name}"])
+    bytes += (arrival.text?.size else plan.changes.files[name].id.size)
+  }
+
+  heading = "To copy into {destination}, to go over {plan.base} ({total(copies.size, bytes)}):"
+  join_sections([
+    if copies.is_empty() {
+      "{printf.replace_control_chars(heading)}\n"
+    } else {
+      section(heading, copies)
+    },
+    section("Left behind:", left_behind(plan)),
+    section("Can't be brought back:", obstacles(plan)),
+  ])
+}
+
+fn total(files: Size, bytes: Int) -> Text {
+  "{files.with_noun("file", "files")}, {printf.format_size(bytes, :decimal)}"
+}
+
+fn left_behind(plan: ReturnPlan) -> List<List<Text>> {
+  plan.changes.left_behind.map(name => row([name]))
+}
+
+fn obstacles(plan: ReturnPlan) -> List<List<Text>> {
+  var rows = List<List<Text>>()
+  for name, refusal in plan.changes.refusals { rows.push([refusal.message(name)]) }
+  for snag in plan.changes.snags { rows.push([snag.message()]) }
+  rows
 }
 
 // What the engraver finds in the folder. It has none of the office's paths.

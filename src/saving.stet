@@ -2,10 +2,15 @@
 import file_trees
 import io
 import system
+import ./changes { ReturnedFile }
 import ./originals { FileId }
 import ./plan { Plan, note_name }
 import ./report
+import ./return_plan { Arrival, ReturnPlan }
 import ./rewrite
+import ./search
+
+part saving_return
 
 // The folder appears whole or not at all. It fails if something is already at `destination`, or if
 // an original has changed since the plan was made.
@@ -16,13 +21,11 @@ pub fn save(plan: Plan, destination: Path) {
 
   claim before file_trees.save_tree_with(path, _, _) { path == destination }
 
-  options = system.TreeOptions {
-    max_total_bytes: Size.largest(),
-    max_entries: Size.largest(),
-    mode: 0o666,
-  }
+  file_trees.save_tree_with(destination, tree_options(), tree => fill(edit tree, plan))
+}
 
-  file_trees.save_tree_with(destination, options, tree => fill(edit tree, plan))
+fn tree_options() -> system.TreeOptions {
+  system.TreeOptions { max_total_bytes: Size.largest(), max_entries: Size.largest(), mode: 0o666 }
 }
 
 fn fill(edit tree: file_trees.TreeWriter, plan: Plan) {
