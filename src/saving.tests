@@ -4,9 +4,11 @@ import io
 import system { FakeDisk }
 import unix { FakeProcess }
 import ./drive { put, symlink }
+import ./engraving { Job }
 import ./licensing { Policy }
+import ./references
 import ./sample_fonts { sample_font }
-import ./search { SearchOrder }
+import ./search { Origin, SearchOrder }
 import ./survey
 
 with Fs, Disk, FileInfo, FileControl = FakeDisk.new(), Process = FakeProcess {}
@@ -176,22 +178,28 @@ fn files_below(folder: Path) -> List<(Text, List<u8>)> {
   entries.map(entry => (entry.name, io.read(entry.path)))
 }
 
-fn Office.check(self) {
-  @write()
-  drive_before = files_below("/drive")
-  order = SearchOrder {
+fn Office.order(self) -> SearchOrder {
+  SearchOrder {
     folders: @folders.map(area => copy area.path),
     relative_includes: @relative_includes,
   }
+}
 
-  plan = Plan(survey.survey(@scores().map(spot => spot.path()), order), Policy {})
-  save(plan, "sent")
-
-  readings = @readings()
-  places = Map.of(readings, reading => {
+fn Office.places(self, plan: Plan) -> Map<Spot, Text> {
+  Map.of(@readings(), reading => {
     id = originals.identify(reading.spot.path()) else panic("only what's there is read")
     (reading.spot, plan.places[id].path())
   })
+}
+
+fn Office.check(self) {
+  @write()
+  drive_before = files_below("/drive")
+  plan = Plan(survey.survey(@scores().map(spot => spot.path()), @order()), Policy {})
+  save(plan, "sent")
+
+  readings = @readings()
+  places = @places(plan)
 
   sent = io.Folder.open_to_read("sent")  // No path can lead out of a Folder.
   note = sent.read_text("READ-ME.txt")
@@ -233,4 +241,186 @@ test "each reference reaches the one copy of its file, and nothing else is copie
 ) {
   set_time_limit(120s)
   office.check()
+}
+
+// The engraver adds a line to a source. Files are picked by their numbers among those so far.
+data Correction { source: u8, addition: Addition }
+type Addition = comment | known(file: u8) | new(NewFile)
+data NewFile { folder: Subfolder, name: Name, is_taken: Bool }
+
+table Subfolder | prefix: Str {
+  top           | ""
+  parts         | "parts/"
+}
+
+type Corrections = List<Correction> where 1 <= it.size <= 10
+data Trip { corrections: Corrections, changed_in_office: u8? }
+
+// A file's first line tells it from every other, wherever it's copied to.
+type Mark = List<u8>
+
+fn mark_of(path: Str) -> Mark {
+  bytes = io.read(system.any_path(path))
+  if bytes.starts_with("OTTO") { bytes } else { bytes.cut('\n').0 }
+}
+
+fn add_line(path: Str, line: Str) { io.open_to_write(system.any_path(path)).add("{line}\n") }
+
+fn Spot.comment(self, text: Str) -> Text { "{if @is_scheme() { ";" } else { "%" }} {text}" }
+
+// Reads the scores from the disk, and returns all that the reference on each line reaches.
+fn read_through(job: Job, skipped: Set<(Mark, Int)> = Set()) -> Map<(Mark, Int), Set<Mark>> {
+  var reached = Map<(Mark, Int), Set<Mark>>(), done = 0
+  var visits = job.scores.map(path => (path, survey.first_visit_to(path).origin))
+  while done < visits.size {
+    (path, origin) = copy visits[done]
+    done += 1
+    text = io.read(system.any_path(path))
+    for reference in references.find(text, origin.language).files {
+      line = (mark_of(path), text[..reference.start].count(byte => byte == '\n') + 1)
+      if skipped.has(line) { continue }
+
+      edit marks = reached.get_or_insert(line, Set())
+      candidates = job.order.candidates(reference.name, reference.use, origin)
+      target = candidates.first_where(one => originals.identify(one) is not none) else {
+        marks.add(if reference.name == "english.ly" { "built in".bytes } else { "missing".bytes })
+        continue
+      }
+
+      marks.add(mark_of(target))
+      if reference.use is :graphic | :font_file { continue }
+      next = Origin {
+        ..origin,
+        source_folder: originals.real_path(search.folder_of(target)),
+        language: if reference.use == :include { :lilypond } else { :scheme },
+      }
+
+      visits.push_unique((originals.real_path(target), next))
+    }
+  }
+
+  reached
+}
+
+// Works in /desk, which has all the `files`, and returns the names of those that are changed.
+fn Trip.engrave(self, take files: Map<Text, Spot>) -> Set<Text> {
+  var changed = Set<Text>()
+  for correction in @corrections {
+    sources = files.keys().filter(name => files[name].is_source())
+    source = sources[Int(correction.source) % sources.size]
+    changed.add(source)
+    add_line("/desk/{source}", files[source].comment("proofed"))
+    target: Text = match correction.addition {
+      :comment => continue
+      :known(number) => files.keys()[Int(number) % files.size]
+      :new(file) => file.folder.prefix + file.name.text
+    }
+
+    if correction.addition is :new(file) and not files.has(target) {
+      files[target] = Spot { area: :job, name: file.name }
+      put("/desk/{target}", files[target].comment("new and proofed: {target}\n"))
+      changed.add(target)
+    }
+
+    mention = Mention { name: files[target].name, spelling: :bare }
+    add_line("/desk/{source}", mention.line(target, files[source]))
+  }
+
+  changed
+}
+
+// Writes in place, as cp does, so that hard links stay one file.
+fn copy_over(base: Str) {
+  for (name, bytes) in files_below("/out") {
+    path = search.join(base, name)
+    if originals.identify(path) is none { put(path, bytes) }
+    expect mark_of(path) == mark_of("/out/{name}")
+    file = io.open_to_write(system.any_path(path))
+    file.resize(0)
+    file.write_at(0, bytes)
+  }
+}
+
+fn Trip.check(self, job: Job, sent: Map<Text, Spot>) {
+  for (name, bytes) in files_below("/sent") { put("/desk/{name}", bytes) }
+  for name, spot in sent {
+    if spot.name == :locked { put("/desk/{name}", mark_of(spot.path())) }
+  }
+
+  changed = @engrave(sent)
+  for name in changed {
+    put("/back/{name}", io.read(system.any_path("/desk/{name}")))
+  }
+
+  sources = sent.values().filter(spot => spot.is_source())
+  ours = @changed_in_office.map(number => sources[Int(number) % sources.size])
+  if ours is some(spot) { add_line(spot.path(), spot.comment("ours")) }
+
+  in_office = read_through(job)
+  at_desk = read_through(Job {
+    scores: sent.keys()
+      .filter(name => job.scores.has(sent[name].path()))
+      .map(name => "/desk/{name}"),
+    order: SearchOrder { relative_includes: job.order.relative_includes },
+  })
+
+  untouched = [files_below("/drive"), files_below("/sent"), files_below("/back")]
+  plan = ReturnPlan(job.plan(), job.changes(), job.scores, job.order)
+  save_return(plan, "/out")
+  expect [files_below("/drive"), files_below("/sent"), files_below("/back")] == untouched
+  copy_over(plan.base)
+
+  // No change is lost without being listed.
+  drive = Map.of(files_below("/drive"), file => (mark_of("/drive/{file.0}"), file.0))
+  if ours is some(spot) {
+    expect io.read(system.any_path(spot.path())).contains("ours")
+  }
+
+  listed = plan.changes.refusals.keys() + plan.changes.left_behind
+  came_back = changed.filter(name => not listed.has(name)).map(name => mark_of("/desk/{name}"))
+  for mark in came_back { expect drive.has(mark) }
+  for name, spot in sent {
+    if changed.has(name) {
+      expect io.read(system.any_path(spot.path())).contains("proofed") == not listed.has(name)
+
+      // A file that was sent for an ambiguous reference may be one that no score reaches.
+      is_used =
+        job.scores.has(spot.path()) or at_desk.any((_, marks) => marks.has(mark_of(spot.path())))
+      expect plan.changes.left_behind.has(name) == not is_used
+      expect plan.changes.refusals.has(name) == (is_used and ours == spot)
+    }
+  }
+
+  // Each reference reaches what it should, unless it or its file was listed, or it reached nothing.
+  var skipped =
+    Set.of(plan.changes.snags.map(snag => (mark_of(search.join("/desk", snag.source)), snag.line)))
+  var meant = in_office.filter((line, _) => not came_back.has(line.0))
+  skipped.extend(meant.filter((_, marks) => marks.has("missing".bytes)).keys())
+  for line, marks in at_desk {
+    if not came_back.has(line.0) { continue }
+    meant[line] = marks
+    if listed.any(name => not sent.has(name) and marks.has(mark_of("/desk/{name}"))) {
+      skipped.add(line)
+    }
+  }
+
+  for line, marks in read_through(job, skipped) { expect meant[line].has_all(marks) }
+}
+
+test "after a return, references reach what they should, and no change is lost" (
+  drawn: Office,
+  trip: Trip,
+) {
+  set_time_limit(120s)
+  var office = drawn
+  for correction in trip.corrections {
+    if correction.addition is :new(file) and not file.is_taken {
+      office.gaps.push(Spot { area: office.score, name: file.name })
+    }
+  }
+
+  office.write()
+  job = Job { scores: office.scores().map(spot => spot.path()), order: office.order() }
+  job.send()
+  trip.check(job, Map.of_pairs(office.places(job.plan()).map((spot, place) => (place, spot))))
 }
