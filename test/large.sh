@@ -20,6 +20,18 @@ test "$(cat sent/parts-notes-$depth.ily)" = c4
 test "$(grep -c '"graphics/scan.eps"' sent/score.ly)" = 200000
 cmp office/scan.eps sent/graphics/scan.eps
 
+# Every source comes back corrected, and so does the graphic, in its last bytes alone.
+cp -r sent back
+for source in back/*.ly back/*.ily; do echo '% proofed' >> "$source"; done
+{ head -c 99999990 office/scan.eps; echo corrected; } > back/graphics/scan.eps
+"$PROGRAM" office/score.ly --sent sent --returned back --to corrections --yes > preview
+test "$(grep -c " from " preview)" = $((depth + 2))
+for source in score.ly 1/parts/notes.ily $depth/parts/notes.ily; do
+  { cat "office/$source"; echo '% proofed'; } | cmp - "corrections/$source"
+done
+cmp back/graphics/scan.eps corrections/scan.eps
+rm -r back corrections
+
 # The graphic is read to its end for fonts.
 { printf '%%!'; cat office/scan.eps; printf '/FontName/Minion-Bold'; } > scan.eps
 mv scan.eps office/scan.eps
