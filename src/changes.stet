@@ -13,7 +13,7 @@ import ./tokens { Language }
 pub data Changes {
   files: Map<Text, ReturnedFile>,  // all that the scores reach, but for holders of restricted fonts
   left_behind: List<Text>,
-  refusals: Map<Text, Refusal>,
+  refusals: Map<Text, Refusal> = Map(),
   snags: List<Snag> = [],
 }
 
@@ -78,19 +78,19 @@ pub fn Changes.used_by(self, score: Str) -> Set<Text> {
 }
 
 pub fn find(plan: Plan, returned: Returned, relative_includes: Bool) -> Changes {
+  // The office's work isn't overwritten: a corrected file's original is as it was when it was sent.
+  claim if succeeds { are_in_step(result.files, result.refusals, returned.sent) }
+
   scores = plan.project.scores.map(id => score_named(plan.places[id].path(), returned))
   order = SearchOrder { relative_includes, within: returned }
   found = survey.survey(scores.filter_map(score => score.path), order, plan.policy)
 
   var walk = Walk { waiting: Deque.of(scores) }
   walk.name_files(plan, returned, order, found)
-  var changes = Changes {
-    left_behind: left_behind(returned, walk.passed),
-    refusals: refusals(walk.files, plan, returned.sent),
-    files: walk.files,
-  }
+  var changes = Changes { left_behind: left_behind(returned, walk.passed), files: walk.files }
 
   changes.find_snags(found)
+  changes.refusals = refusals(changes.files, plan, returned.sent)
   changes
 }
 
@@ -184,7 +184,23 @@ fn left_behind(returned: Returned, passed: Set<Text>) -> List<Text> {
   names
 }
 
+spec fn are_in_step(
+  files: Map<Text, ReturnedFile>,
+  refused: Map<Text, Refusal>,
+  sent: Str,
+) -> Bool {
+  every name, file in files {
+    if file.state == :corrected and not file.is_font and not refused.has(name) {
+      any gathers_into(_, id, path) returned answer {
+        answer and file.original == id and path.bytes == search.joined(sent, name)
+      }
+    }
+  }
+}
+
 fn refusals(files: Map<Text, ReturnedFile>, plan: Plan, sent: Str) -> Map<Text, Refusal> {
+  claim if succeeds { are_in_step(files, result, sent) }
+
   var refused = Map<Text, Refusal>()
   for name, file in files {
     if file.state != :corrected or file.is_font { continue }

@@ -5,7 +5,7 @@ import ./office { Office }
 import ./plan { Plan }
 import ./project { Source }
 import ./references { Reference, Use }
-import ./rewrite { add_font_folder }
+import ./rewrite { add_font_folder, between }
 import ./search { Origin }
 import ./tokens
 
@@ -170,8 +170,14 @@ pub fn Goal.accepts(self, reached: Text?) -> Bool {
 
 // `chosen` has a spelling for each need.
 pub fn Draft.fill(self, chosen: [Spelling]) -> List<u8> {
+  claim result
+    == through_last_slot(@text, @slots, chosen) + between(@text, end_of(@slots), @text.size)
+
   var text = List<u8>(), copied: Size = 0
-  for slot in @slots {
+  for index, slot in @slots {
+    invariant copied == end_of(@slots[..index])
+    invariant text == through_last_slot(@text, @slots[..index], chosen)
+
     text.extend(@text[copied..slot.start])
     if slot.need is some(need) { text.extend(chosen[need].string) }
     copied = slot.end
@@ -180,3 +186,18 @@ pub fn Draft.fill(self, chosen: [Spelling]) -> List<u8> {
   text.extend(@text[copied..])
   text
 }
+
+// The text with each slot replaced, and every other byte as the engraver left it.
+spec fn through_last_slot(text: [u8], slots: [Slot], chosen: [Spelling]) -> [u8] {
+  slot = slots.last() else return []
+  earlier = slots[..slots.size - 1]
+  through_last_slot(text, earlier, chosen)
+    + between(text, end_of(earlier), slot.start)
+    + if slot.need is some(need) and chosen.get(need) is some(spelling) {
+      spelling.string
+    } else {
+      []
+    }
+}
+
+spec fn end_of(slots: [Slot]) -> Int { slots.last()?.end else 0 }

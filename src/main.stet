@@ -35,8 +35,8 @@ claim before file_trees.save_tree_with(_, tree, _) {
   not tree.replace_target and not tree.allow_empty_target
 }
 
-// No file gets into the folder except through the function that leaves restricted fonts out.
-claim before file_trees.TreeWriter.add_file(_, _, _, _) inside saving.fill { true }
+// No file gets into the folder except through the functions that leave restricted fonts out.
+claim never uses file_trees.TreeWriter.add_file except [saving.fill, saving.fill_return]
 
 // Gathers LilyPond scores, and the includes, graphics and fonts that they use, into one new folder.
 data Options {

@@ -2,10 +2,32 @@
 part of main
 
 fn bring_back(options: Options, sent: cli.File, back: cli.File) {
+  claim file_trees.save_tree_with.calls.size <= 1
+  claim if options.preview { file_trees.save_tree_with never called }
+  claim before file_trees.save_tree_with(_, _, _) { options.yes or user_agrees returned true }
+  claim before saving.save_return(saved, _) {
+    last plan_return(given, _, _) returned made and given == options and identical(made, saved)
+  }
+
+  claim before saving.save_return(saved, _) { show_return_preview(plan: saved) returned _ }
+  claim before saving.save_return(saved, _) {
+    not saved.arrivals.is_empty()
+      and (options.incomplete
+        or (saved.changes.refusals.is_empty() and saved.changes.snags.is_empty()))
+  }
+
+  // SENT and BACK are never touched.
+  claim before saving.save_return(_, destination) {
+    io.is_within(destination, sent.path()) returned false
+      and io.is_within(destination, back.path()) returned false
+  }
+
+  claim never uses files except [files.read, saving.save_return]
+
   check_apart(options.to, sent)
   check_apart(options.to, back)
   plan = plan_return(options, sent.text(), back.text())
-  print_preview(report.return_preview(plan, options.to.text()))
+  show_return_preview(plan, options.to.text())
   if plan.is_stopped() and not options.incomplete {
     fail Stop {
       reason: :refused,
@@ -46,4 +68,12 @@ fn plan_return(options: Options, sent: Str, back: Str) -> ReturnPlan {
     found = changes.find(plan, returned, order.relative_includes)
     ReturnPlan(plan, found, options.score_paths(), order)
   })
+}
+
+fn show_return_preview(plan: ReturnPlan, destination: Str) {
+  claim if succeeds {
+    io.printed() == report.return_preview(plan, destination).bytes
+  }
+
+  print_preview(report.return_preview(plan, destination))
 }

@@ -34,6 +34,9 @@ pub fn preview(plan: Plan, destination: Str) -> Text {
 
 // What the publisher sees before any corrections are written.
 pub fn return_preview(plan: ReturnPlan, destination: Str) -> Text {
+  claim result.contains(section("Left behind:", left_behind(plan)))
+  claim result.contains(section("Can't be brought back:", obstacles(plan)))
+
   var copies = List<List<Text>>(), bytes = 0
   for name, arrival in plan.arrivals {
     copies.push([arrival.place, "from {name}"])
@@ -61,6 +64,14 @@ fn left_behind(plan: ReturnPlan) -> List<List<Text>> {
 }
 
 fn obstacles(plan: ReturnPlan) -> List<List<Text>> {
+  claim every name, refusal in plan.changes.refusals {
+    any cells in result { cells.first() == refusal.message(name) }
+  }
+
+  claim every snag in plan.changes.snags {
+    any cells in result { cells.first() == snag.message() }
+  }
+
   var rows = List<List<Text>>()
   for name, refusal in plan.changes.refusals { rows.push([refusal.message(name)]) }
   for snag in plan.changes.snags { rows.push([snag.message()]) }

@@ -15,6 +15,17 @@ pub type ReturnPlan {
   pub readonly changes: Changes,
   pub readonly arrivals: Map<Text, Arrival>,  // by their names in BACK
 }
+  // Only corrected and new files come back, and never a font or one that's refused.
+  claim every name, _ in @arrivals {
+    @changes.files.get(name) is some(file)
+      and file.state != :unchanged
+      and not file.is_font
+      and not @changes.refusals.has(name)
+  }
+  // None of the engraver's other work is dropped without a reason.
+  claim every name, file in @changes.files {
+    file.state == :unchanged or file.is_font or @arrivals.has(name) or @changes.refusals.has(name)
+  }
 
 pub data Arrival {
   place: Text,      // its path from the top of BASE
@@ -28,6 +39,8 @@ pub fn ReturnPlan.new(
   scores: [Text],
   order: SearchOrder,
 ) -> ReturnPlan {
+  claim if succeeds { keeps(old found, result.changes) }
+
   today = Office(plan.project, order)
   starts = scores.map(score => survey.first_visit_to(score))
   home = folder_for_new_files(starts[0], plan.project, today.base)
@@ -35,6 +48,8 @@ pub fn ReturnPlan.new(
 
   // Without a file that's refused, other spellings may do, so it's all worked out again.
   loop {
+    invariant keeps(old found, found)
+
     var later = today
     counterparts = Counterparts { files: place(edit found, plan, home, edit later), font_folder }
     var trial = Rehearsal(later, drafts(found, plan, today, counterparts), plan.project)
@@ -49,8 +64,18 @@ pub fn ReturnPlan.new(
   }
 }
 
+// Whether the files are as they were found, and all that was listed still is.
+spec fn keeps(earlier: Changes, later: Changes) -> Bool {
+  identical(later.files, earlier.files)
+    and later.left_behind == earlier.left_behind
+    and (every name, _ in earlier.refusals { later.refusals.has(name) })
+    and every snag in earlier.snags { later.snags.has(snag) }
+}
+
 // A new folder may catch a reference to a font folder, and then all that's in it is refused.
 fn refuse_catchers(edit found: Changes, paths: Map<Text, Text>, caught: Map<Text, Text>) {
+  claim keeps(old found, found)
+
   for name, path in paths {
     var step: Str = path
     while step != "/" and not caught.has(step) { step = search.folder_of(step) }
@@ -89,6 +114,8 @@ fn only_font_folder(found: Project, today: Office) -> Text? {
 
 // Returns each file's path in the office, and refuses each new one whose place is taken.
 fn place(edit found: Changes, plan: Plan, home: Str, edit later: Office) -> Map<Text, Text> {
+  claim keeps(old found, found)
+
   var paths = Map<Text, Text>()
   for name, file in found.files {
     if file.original is some(id) {
@@ -151,6 +178,8 @@ fn rehearse(
 }
 
 fn lay_out(take found: Changes, counterparts: Counterparts, trial: Rehearsal) -> ReturnPlan {
+  claim if succeeds { keeps(old found, result.changes) }
+
   base = trial.office.base
   var arrivals = Map<Text, Arrival>(), snags = List<Snag>()
   for name, file in found.files {

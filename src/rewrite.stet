@@ -51,7 +51,7 @@ spec fn new_string(source: [u8], link: Link, places: Map<FileId, Place>) -> [u8]
 
 spec fn end_of(links: [Link]) -> Int { links.last()?.reference.end else 0 }
 
-spec fn between(source: [u8], start: Int, end: Int) -> [u8] {
+pub spec fn between(source: [u8], start: Int, end: Int) -> [u8] {
   if 0 <= start <= end <= source.size { source[start..end] } else { [] }
 }
 

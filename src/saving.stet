@@ -2,11 +2,10 @@
 import file_trees
 import io
 import system
-import ./changes { ReturnedFile }
 import ./originals { FileId }
 import ./plan { Plan, note_name }
 import ./report
-import ./return_plan { Arrival, ReturnPlan }
+import ./return_plan { ReturnPlan }
 import ./rewrite
 import ./search
 

@@ -107,8 +107,8 @@ pub fn join(folder: Str, name: Str) -> Text {
 }
 
 pub spec fn parent_of(path: [u8]) -> [u8] {
-  (folder, name) = path.cut_last('/')
-  if name is none { ".".bytes } else if folder.is_empty() { "/".bytes } else { folder }
+  slash = path.find_last_where(byte => byte == '/') else return ".".bytes
+  if slash == 0 { "/".bytes } else { path[..slash] }
 }
 
 pub fn folder_of(path: Str) -> Str {
