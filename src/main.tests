@@ -891,3 +891,15 @@ test "whatever fails, there's the whole folder of corrections or none" with scen
     check_all_or_nothing("{bring_duet} --yes")
   })
 }
+
+test "a file comes back though its path is very deep, or has a control character" with scenarios {
+  with_office(() => {
+    path = each("a\tb/", "d/".repeat(130)) + "a.ily"
+    write_file("/job/{path}", "c4")
+    write_file("/job/a.ly", "\\include \"{path}\"")
+    expect run_command("/job/a.ly --to /sent --yes").exit_code == 0
+    write_file("/back/a.ily", "d4")
+    expect run_command("/job/a.ly {and_back} --yes").exit_code == 0
+    expect read_file("/out/{path}") == "d4"
+  })
+}

@@ -23,8 +23,15 @@ pub fn save(plan: Plan, destination: Path) {
   file_trees.save_tree_with(destination, tree_options(), tree => fill(edit tree, plan))
 }
 
+// A corrected file has its original's path, whatever that is.
 fn tree_options() -> system.TreeOptions {
-  system.TreeOptions { max_total_bytes: Size.largest(), max_entries: Size.largest(), mode: 0o666 }
+  system.TreeOptions {
+    max_total_bytes: Size.largest(),
+    max_entries: Size.largest(),
+    max_depth: Size.largest(),
+    allow_control_chars: true,
+    mode: 0o666,
+  }
 }
 
 fn fill(edit tree: file_trees.TreeWriter, plan: Plan) {
