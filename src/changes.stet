@@ -130,7 +130,12 @@ fn Walk.name_files(edit self, plan: Plan, returned: Returned, order: SearchOrder
       }
     }
 
-    if @files.get(spot.name)?.is_font != true { @passed.extend(spot.way) }
+    if @files.get(spot.name)?.is_font == true { continue }
+
+    // A sent file that's only reached under another's name doesn't come back to its own original.
+    @passed.extend(spot.way.filter(name => {
+      name == spot.name or spot.path is none or not returned.was_sent(name)
+    }))
   }
 }
 

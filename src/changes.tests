@@ -107,3 +107,12 @@ test "two sent files stay two, even if they come back linked" {
   expect found.files["score.ly"].mentions.map(mention => mention.aim)
     == [:file("a.ily"), :file("b.ily")]
 }
+
+test "a corrected file that's only reached under another sent name is left behind" {
+  for name in ["a.ily", "b.ily"] { put("/office/job/{name}", name) }
+  job = send(`\include "a.ily" \include "b.ily"`)
+  put("/back/score.ly", `\include "b.ily"`)
+  put("/back/a.ily", "edited")
+  symlink("/back/b.ily", "a.ily")
+  expect job.changes().left_behind == ["a.ily"]
+}
