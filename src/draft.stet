@@ -122,7 +122,13 @@ fn Need.adopt(edit self, habits: [Habit], earlier: Size, reference: Reference) {
 // The engraver may have written above the command, or removed it and kept one of the original's.
 fn added_font_command(text: [u8], mentions: [Mention], habits: Habits) -> Slot? {
   if not habits.got_font_command { return none }
-  adding = mentions.filter(mention => mention.aim is :font_folder(_))
+
+  // If fonts/ has been made a link that leads out, the command is there though it wasn't followed.
+  adding = mentions.filter(mention => {
+    Reference { use, name, .. } = mention.reference
+    mention.aim is :font_folder(_) or (use == :font_folder and name == "fonts")
+  })
+
   first = try adding.first()
   end = first.reference.end + ")".size
   start = try Size.of(end - add_font_folder.size)

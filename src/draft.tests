@@ -1,6 +1,6 @@
 import system { FakeDisk }
 import unix { FakeProcess }
-import ./drive { put }
+import ./drive { put, symlink }
 import ./engraving { Job, send }
 import ./sample_fonts { sample_font }
 
@@ -73,4 +73,11 @@ test "the font command is removed only if gathering added it" {
   put("/type/free.otf", sample_font("Free"))
   expect restored(send(with_commands(original)), with_commands(corrected))
     == with_commands(expected)
+}
+
+test "the font command is removed even if fonts/ leads out" {
+  put("/type/free.otf", sample_font("Free"))
+  job = send(with_commands("c"))
+  symlink("/back/fonts", "/engraver/fonts")
+  expect restored(job, with_commands("+ d")) == with_commands("d")
 }
