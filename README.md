@@ -3,6 +3,7 @@
 Collects a LilyPond project's scattered includes, graphics and fonts into one folder that can be
 sent to an engraver. It follows each reference by your search order, shows you its plan, and once
 you agree, copies the files and rewrites their references. Restricted fonts are listed, not copied.
+When the job comes back, it brings the engraver's corrections back to their places.
 
 ## Running it
 Build it with `stet release -o out/gather`. Then, with the sample office in example/:
@@ -26,6 +27,48 @@ graphics/, fonts/, and a READ-ME.txt that tells the engraver what's been left ou
 
 It exits with 0 when it's done, 1 if you declined or a reference can't be followed, 2 for a wrong
 option or input that can't be read, and 3 if the folder or the preview couldn't be written.
+
+## Bringing corrections back
+Give the scores and settings that you gathered with, your copy of what you sent, and what came back:
+
+    $ cp -r out/duet out/back
+    $ echo '% proofed' >> out/back/viola-notes.ily
+    $ touch out/back/duet.pdf
+    $ out/gather example/job/duet.ly --config example/gather.conf \
+        --sent out/duet --returned out/back --to out/fixes
+    To copy into out/fixes, to go over …/example (1 file, 21 B):
+      job/viola/notes.ily  from viola-notes.ily
+
+    Left behind:
+      duet.pdf
+
+    Copy these files? [y/N]
+
+The new folder has only the corrected and new files. Copy it over the folder that the preview names,
+which is the deepest that holds all the originals but the fonts: `cp -r out/fixes/. example`.
+
+The scores' copies are followed through what came back, with no search folders, and any file that it
+lacks is taken from what you sent. A corrected file is bound for its original's real path, and a new
+one for the first score's folder. Changed fonts, and changed files that no score reaches, are left
+behind. If there's nothing to copy, no folder is made, and it exits with 0.
+
+A source loses the font command that gathering added. Each of its references gets the first of these
+that will reach the right file from every score that uses it: its original's spelling, the engraver's,
+or the full path. A withheld font's place stands for that font.
+
+These are listed under "Can't be brought back:", and it exits with 1. With `--incomplete`, the files
+are left out and the references stay as written.
+- A corrected file whose original has changed or gone. A change in the office alone is fine.
+- A new file whose place is taken, ignoring case, or that would catch another file's reference.
+- A reference that can't be followed, or that leads out of the returned project, to a new font or to
+  a file that has no original now. NOTES.md has a few rarer cases.
+
+It doesn't notice:
+- What a change does to other jobs that share a file, or an edit in the office after the run.
+- That a new Style.ily would catch a reference to another folder's style.ily, on a disk that ignores
+  case.
+- An original's other hard links. Copy with a tool that writes in place, as `cp` does, or they keep
+  the old text.
 
 ## Configuration
 A configuration file has one setting on each line, and lines that begin with # are comments. Its
@@ -93,7 +136,8 @@ It doesn't run Scheme or PostScript, and knows commands only by their usual spel
 ## What's proved
 - The only thing that the program writes is one new folder, which replaces nothing.
 - That happens only after its plan was printed, and you agreed or passed `--yes`. It never happens
-  with `--preview`, or if the survey reported a problem and you didn't pass `--incomplete`.
+  with `--preview`, or if a problem was reported and you didn't pass `--incomplete`. In a return,
+  the problems are those under "Can't be brought back:".
 - The plan uses every `restrict` and `allow` pattern from the options and from each configuration
   file, and no other. The search order has the options' folders, and then each file's.
 - If the drive doesn't change during the survey, each score is read, and all that it includes or
@@ -119,6 +163,16 @@ It doesn't run Scheme or PostScript, and knows commands only by their usual spel
 - Each restricted font has a row, with its path and the reason, in the table that's printed in the
   preview and in the one that's saved in READ-ME.txt.
 
+Those rules about a plan, a place or a copy are for gathering. In a return:
+- The folder is made only if it was found to be outside SENT and BACK, and has something to hold.
+- Of the files that were found to be reached, each corrected or new one that isn't a font is either
+  saved at its planned place or refused. No other file is saved.
+- A corrected file is saved only if the check that its original still gathers into what was sent
+  has passed.
+- Each file or reference that's refused has a row in the preview.
+- Restoring a source keeps every byte outside the spans that were marked as its references and the
+  font command.
+
 The proofs stop at the libraries that read and write files, match wildcards and lay out tables. The
 bytes of a copy are counted in `add_piece`, in src/saving.stet, and the proof takes it on trust that
 they're handed to the library there, and nowhere else.
@@ -138,7 +192,11 @@ they're handed to the library there, and nowhere else.
 - The warnings about `restrict`, and that the preview refuses a destination with no folder above it.
   It doesn't check that you may write in that folder.
 - The rest of the preview and of READ-ME.txt, and how the options and your answer are read.
+- In a return: following the returned project, comparing files, finding what's left behind, choosing
+  places and spellings, marking the font command, and noticing clashes. So it's **only tested** that
+  each reference reaches the right file afterward, and that every change is found. Generated offices
+  are gathered, corrected on both sides, brought back and copied over, and then read again.
 - That the folder appears whole or not at all, through crashes, disk failures and a second run.
 
 That no original has changed since the preview is checked on every run, by its size and time, as
-it's copied.
+it's copied. A return checks each file that it copies, and what's at its place in the office.
