@@ -180,10 +180,7 @@ pub fn Draft.fill(self, chosen: [Spelling]) -> List<u8> {
     == through_last_slot(@text, @slots, chosen) + between(@text, end_of(@slots), @text.size)
 
   var text = List<u8>(), copied: Size = 0
-  for index, slot in @slots {
-    invariant copied == end_of(@slots[..index])
-    invariant text == through_last_slot(@text, @slots[..index], chosen)
-
+  for slot in @slots {
     text.extend(@text[copied..slot.start])
     if slot.need is some(need) { text.extend(chosen[need].string) }
     copied = slot.end

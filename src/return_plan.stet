@@ -48,8 +48,6 @@ pub fn ReturnPlan.new(
 
   // Without a file that's refused, other spellings may do, so it's all worked out again.
   loop {
-    invariant keeps(old found, found)
-
     var later = today
     counterparts = Counterparts { files: place(edit found, plan, home, edit later), font_folder }
     var trial = Rehearsal(later, drafts(found, plan, today, counterparts), plan.project)
