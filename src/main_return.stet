@@ -61,6 +61,14 @@ fn check_apart(destination: cli.File, folder: cli.File) {
 }
 
 fn plan_return(options: Options, sent: Str, back: Str) -> ReturnPlan {
+  claim before return_plan.ReturnPlan.new(_, given, _, _) {
+    last changes.find returned compared and identical(compared, given)
+  }
+
+  claim if succeeds {
+    last return_plan.ReturnPlan.new returned made and identical(made, result)
+  }
+
   Gathering { plan, order } = make_plan(options)
   read_or_stop(() => {
     var returned = Returned.read(back, sent)
