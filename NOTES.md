@@ -1,11 +1,12 @@
 # Notes
 
 ## Open questions
-- **Does a reference stop a return if its source wasn't corrected?** It does if it can't be followed,
-  leads out or leads to a new font, so a job that was gathered with `--incomplete` needs that again.
-  It doesn't if its file merely has no original now, since that's a change in the office alone.
-- **Does a new file clash, if the reference that it would catch is in a source that comes back?** It's
-  taken not to, since that reference gets the next spelling that reaches its own file.
+- **Does a reference stop a return if its source wasn't corrected?** It does if it can't be
+  followed, leads out or leads to a new font, so a job that was gathered with `--incomplete` needs
+  that again. It doesn't if its file merely has no original now, since that's a change in the office
+  alone.
+- **Does a new file clash, if the reference that it would catch is in a source that comes back?**
+  It's taken not to, since that reference gets the next spelling that reaches its own file.
 - **May a new file supply a reference that reaches nothing in the office?** It's taken that it may,
   since that reference isn't meant for another file.
 
@@ -48,8 +49,8 @@
   one does, or if any name that it's reached through ends as a font's does.
 - A file that's added with `ly:font-config-add-font` counts as a font too, even if it's also used as
   a graphic. It's judged by its own names, and not by the fonts inside it.
-- A source that begins with `%!` counts as a graphic or data file only if some reference also uses it
-  as one, or if a name that it's reached through ends in .eps or .ps.
+- A source that begins with `%!` counts as a graphic or data file only if some reference also uses
+  it as one, or if a name that it's reached through ends in .eps or .ps.
 - Any white space may follow `/FontName`, and any spaces or tabs the colon of a font's comment. NAME
   ends at white space, a bracket of any kind, `/` or `%`.
 - The search ends at a file that holds a restricted font, and doesn't go on to a namesake. If that
@@ -66,28 +67,29 @@
   keep its name, that's reported as a reference that can't be followed.
 - A score that needs a gathered font begins by adding fonts/, unless it already begins that way.
 - In a list of families, a style or a size is read only after the last comma.
-- Fonts' names and patterns are compared without case or spaces. A pattern has to match a whole name.
-  One with a folder, quotes, `#`, a comma or a semicolon, or that begins with `=`, is refused. Write
-  `?` for such a sign.
+- Fonts' names and patterns are compared without case or spaces. A pattern has to match a whole
+  name. One with a folder, quotes, `#`, a comma or a semicolon, or that begins with `=`, is refused.
+  Write `?` for such a sign.
 
 ## Other rules for bringing corrections back
 - A score whose copy is in neither SENT nor BACK, or is a link that leads out, stops the run with 2.
   So does a folder in either that can't be read, or a returned source that can't be made sense of.
 - A link inside BACK counts as the file that it leads to, unless it has a sent file's name. Hard
-  links there are separate files. A path that ends inside BACK doesn't lead out, but one into SENT does.
+  links there are separate files. A path that ends inside BACK doesn't lead out, but one into SENT
+  does.
 - Families aren't looked up in the returned project, so a new font that's only asked for by name is
   left behind, and doesn't stop the run.
 - The font command is removed with the space after it. If it's no longer at the start, it's removed
   only if it's the first to add fonts/, and the source adds fonts/ more often than its original did.
 - Where a source's original adds no font folder, fonts/ stands for the one folder that the project's
-  sources add, or else for one that holds all its fonts. If there's none, the reference is listed, as
-  is one to any other folder in BACK.
+  sources add, or else for one that holds all its fonts. If there's none, the reference is listed,
+  as is one to any other folder in BACK.
 - If the first score is a link from outside BASE, new files are bound for its real folder.
 - A new file's place is taken past any link to a folder, since copying a folder over a link may
   replace the link. If that leads out of BASE, the file clashes with the link.
 - Of two new files whose places differ only in case, the one that's reached later clashes.
-- A reference to a new file that's left out stays as written. One to a corrected file that's left out
-  reaches its original. A file still comes back if the only source that uses it is left out.
+- A reference to a new file that's left out stays as written. One to a corrected file that's left
+  out reaches its original. A file still comes back if the only source that uses it is left out.
 - For rule 11, these are listed under "Can't be brought back:" too:
   - An include of one of LilyPond's own files that would reach a file in the office.
   - A reference in a source that stays, if it would lead elsewhere from where that's now included.

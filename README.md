@@ -53,8 +53,8 @@ one for the first score's folder. Changed fonts, and changed files that no score
 behind. If there's nothing to copy, no folder is made, and it exits with 0.
 
 A source loses the font command that gathering added. Each of its references gets the first of these
-that will reach the right file from every score that uses it: its original's spelling, the engraver's,
-or the full path. A withheld font's place stands for that font.
+that will reach the right file from every score that uses it: its original's spelling, the
+engraver's, or the full path. A withheld font's place stands for that font.
 
 These are listed under "Can't be brought back:", and it exits with 1. With `--incomplete`, the files
 are left out and the references stay as written.
@@ -186,9 +186,9 @@ they're handed to the library there, and nowhere else.
   finding a family's files and noticing rivals, and that a font that you `allow` does go. The whole
   command runs on generated fonts, rules and configuration files, and what it copies and lists is
   compared with a model.
-- Finding the fonts inside PostScript, noticing that a source is a graphic or data too, and that each
-  reference to such a file is listed with the first restricted font. Generated graphics are gathered
-  and compared with a model.
+- Finding the fonts inside PostScript, noticing that a source is a graphic or data too, and that
+  each reference to such a file is listed with the first restricted font. Generated graphics are
+  gathered and compared with a model.
 - The warnings about `restrict`, and that the preview refuses a destination with no folder above it.
   It doesn't check that you may write in that folder.
 - The rest of the preview and of READ-ME.txt, and how the options and your answer are read.

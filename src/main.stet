@@ -41,18 +41,18 @@ claim never uses file_trees.TreeWriter.add_file except [saving.fill, saving.fill
 // Gathers LilyPond scores, and the includes, graphics and fonts that they use, into one new folder.
 data Options {
   scores: Scores,
-  to: cli.File,  // the folder to make, which mustn't exist yet
-  sent: cli.File?,  // to bring corrections back: your copy of the folder that you sent
-  returned: cli.File?,  // to bring corrections back: the folder that came back
-  config: List<cli.File>,  // read more folders and font rules from this file
-  search: List<cli.File>,  // look here for includes and graphics, in the order given
-  fonts: List<cli.File>,  // look here for fonts, in the order given
+  to: cli.File,                // the folder to make, which mustn't exist yet
+  sent: cli.File?,             // your copy of the folder that you sent
+  returned: cli.File?,         // bring back the corrections in this folder
+  config: List<cli.File>,      // read more folders and font rules from this file
+  search: List<cli.File>,      // look here for includes and graphics, in the order given
+  fonts: List<cli.File>,       // look here for fonts, in the order given
   no_relative_includes: Bool,  // don't look beside the including file first
-  restrict: List<Pattern>,  // never copy the fonts with this name, which may have * and ?
-  allow: List<Pattern>,  // copy these fonts, unless they're restricted outright
-  incomplete: Bool,  // copy even if some references can't be followed, or changes brought back
-  preview: Bool,  // only show the plan
-  yes: Bool,  // copy without asking
+  restrict: List<Pattern>,     // never copy the fonts with this name, which may have * and ?
+  allow: List<Pattern>,        // copy these fonts, unless they're restricted outright
+  incomplete: Bool,            // copy even if something can't be followed or brought back
+  preview: Bool,               // only show the plan
+  yes: Bool,                   // copy without asking
 }
   where not (preview and yes), "--preview and --yes can't both be given",
     (sent is none) == (returned is none), "--sent and --returned go together"
