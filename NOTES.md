@@ -1,14 +1,12 @@
 # Notes
 
 ## Open questions
-- **Does a reference stop a return if its source wasn't corrected?** It does if it can't be
-  followed, leads out or leads to a new font, so a job that was gathered with `--incomplete` needs
-  that again. It doesn't if its file merely has no original now, since that's a change in the office
-  alone.
-- **Does a new file clash, if the reference that it would catch is in a source that comes back?**
-  It's taken not to, since that reference gets the next spelling that reaches its own file.
-- **May a new file supply a reference that reaches nothing in the office?** It's taken that it may,
-  since that reference isn't meant for another file.
+- **Does a file that the scores use go in attachments/ too, if it's attached?** It doesn't, by rule
+  4. It keeps its one place, is rewritten as usual, and isn't listed under "Also enclosed:".
+- **Does an attachment that can't be passed on stop the run?** It's taken not to, since no score
+  needs it. By rules 3 and 9, a restricted font or a file that holds one is listed and left out.
+- **What if the scores use a file whose place is `attachments`?** That place mustn't change, and the
+  folder can't share it, so attaching another file stops the run with 2.
 
 ## Rules that must always hold
 1. Each rewritten reference reaches the copy of the same file that it reached before.
@@ -27,6 +25,8 @@
     project's other references reach what they did before.
 12. No change to a file, the engraver's or the office's, is lost without being listed.
 13. SENT and BACK are never touched.
+14. Each file in attachments/ has exactly its original's bytes.
+15. Attaching never changes the place of a file that the scores use.
 
 ## Other rules
 - The folder named by `--to` mustn't exist, even empty, and the folder above it must. Both are checked
@@ -71,7 +71,27 @@
   name. One with a folder, quotes, `#`, a comma or a semicolon, or that begins with `=`, is refused.
   Write `?` for such a sign.
 
+## Other rules for attachments
+- A file that's attached twice is listed where it first comes, and named as it was reached there.
+- An attachment is named as any copy is, but gives way to every file that the scores use. So beside
+  the score song.ly, old/song.ly becomes attachments/old-song.ly.
+- In an attached folder, a link to a file counts as that file, and one that leads nowhere stops the
+  run with 2. Folders, pipes and devices there are passed over. A PATH that's a pipe or a device
+  stops the run with 2, and one whose own name begins with a dot is attached.
+- Each attachment is read to its end before the preview. One that changes or fails after that stops
+  the copy with 3, as any original does.
+- An attachment is judged as a data file is, and its names count among those that it's reached
+  through. If the scores would copy it as something other than a font, and attaching shows that it's
+  a font or holds a restricted one, the run stops with 2.
+
 ## Other rules for bringing corrections back
+- A reference in a source that wasn't corrected stops a return if it can't be followed, leads out or
+  leads to a new font, so a job that was gathered with `--incomplete` needs that again. It doesn't
+  if its file merely has no original now.
+- A new file doesn't clash if the reference that it would catch is in a source that comes back. That
+  reference gets the next spelling that reaches its own file.
+- A new file may supply a reference that reaches nothing in the office.
+- A sent attachment has no original, so a reference that the engraver adds to one is listed.
 - A score whose copy is in neither SENT nor BACK, or is a link that leads out, stops the run with 2.
   So does a folder in either that can't be read, or a returned source that can't be made sense of.
 - A link inside BACK counts as the file that it leads to, unless it has a sent file's name. Hard
