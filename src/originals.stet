@@ -74,6 +74,11 @@ pub fn read_all(path: Str, id: FileId) -> List<u8> {
   with_file(path, id, file => file.read_all())
 }
 
+// Fails unless the file can be read to its end.
+pub fn check_readable(path: Str, id: FileId) {
+  _ = with_file(path, id, file => file.read_with(_ => {}))
+}
+
 const piece_size = 65536
 
 // Whether both are files, with the same bytes. They may be too large to hold in memory.
@@ -136,6 +141,28 @@ pub fn files_at<E>(top: Str, on_failure: fn(io.Error) fails E) -> List<(Text, Fi
 }
 
 pub fn names_in(folder: Str) -> List<Text> { io.list_names(to_path(folder)) }
+
+// Returns the file at `top`, or if it's a folder, the files directly in it that aren't hidden. A
+// link that leads nowhere fails, since its file may be on a drive that isn't mounted.
+pub fn attached_files(top: Str) -> List<(Text, FileId)> {
+  found = stat_of(top)
+  if found.kind == :file { return [(top, found)] }
+  if found.kind != :folder { fail io.error(to_path(top), :not_file) }
+
+  var files = List<(Text, FileId)>()
+  for name in names_in(top).sorted_by(name => system.raw_name_bytes(name)) {
+    if name.starts_with(".") { continue }
+    path = search.join(top, name)
+    stat = stat_of(path)
+    if stat.kind == :file { files.push((path, stat)) }
+  }
+
+  files
+}
+
+fn stat_of(path: Str) -> system.Stat {
+  io.stat(to_path(path)) else fail io.error(to_path(path), :missing)
+}
 
 // Returns all that's below a folder, by its path from there. Links below it aren't followed.
 pub fn entries_below(folder: Str) -> Map<Text, Entry> {

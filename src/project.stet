@@ -17,6 +17,9 @@ pub data Project {
 // The files that hold restricted fonts, with those fonts' names in each file's order.
 pub type Holders = Map<FileId, List<Text>>
 
+// The files that the publisher attached, in order. Here the holders are among `files`.
+pub data Attachments { files: Map<FileId, Original>, holders: Holders }
+
 pub data Original {
   path: Text,                  // absolute, with no links in it
   name: Text,                  // the name by which it was first reached, which may be a link's

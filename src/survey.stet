@@ -6,12 +6,14 @@ import ./font_library { Library, Offer }
 import ./licensing { Policy }
 import ./originals { FileId }
 import ./postscript
-import ./project { Content, Holders, Link, Original, Problem, Project, Source, Target, Trouble }
+import ./project {
+  Attachments, Content, Holders, Link, Original, Problem, Project, Source, Target, Trouble,
+}
 import ./references { FontRequest, Found, Reference, Use }
 import ./search { Origin, SearchOrder }
 import ./tokens { Language }
 
-part survey_fonts, survey_graphics, survey_claims, survey_proofs
+part survey_fonts, survey_graphics, survey_attachments, survey_claims, survey_proofs
 
 // A source that can't be made sense of.
 pub data BadSource { path: Text, line: Int, message: Text }

@@ -410,3 +410,38 @@ test "a graphic that also counts as a font is judged as one, whichever use comes
   found = without_minion()
   expect found.problems.is_empty() and found.files.values()[1].content == :font(Font {})
 }
+
+fn attached_names(paths: [Text]) -> List<Text> {
+  find_attachments(paths, Policy {}).files.map((_, file) => file.name)
+}
+
+test "an attached folder stands for the files directly in it, in the byte order of their names" {
+  // The fifth is the single byte 0x80, which isn't UTF-8.
+  names: List<Text> = ["10.pdf", "2.pdf", "Z.pdf", "a.pdf", "\u{10fe80}", "é.pdf"]
+  for name in names + [".DS_Store", "old/draft.pdf"] { put("/scans/{name}", "") }
+  symlink("/scans/older", "old")
+  symlink("/scans/.lock", "gone")
+  listed = originals.attached_files(each("/scans", "/scans/", "/scans/older/.."))
+  expect listed.map(((path, _)) => copy search.name_of(path)) == names
+  expect attached_names(["/scans/.DS_Store"]) == [".DS_Store"]
+}
+
+test "a file that's attached twice counts where it first comes, by whatever path or link" {
+  for name in ["a.pdf", "b.pdf"] { put("/scans/{name}", "") }
+  put("/desk/letter.txt", "")
+  symlink("/scans/c.pdf", "a.pdf")
+  symlink("/scans/d.txt", "/desk/letter.txt")
+  file_details.make_hard_link("/scans/a.pdf", "/scans/e.pdf")
+  expect attached_names(["/scans/b.pdf", "/scans", "/desk"]) == ["b.pdf", "a.pdf", "d.txt"]
+}
+
+test "an attachment that's missing, or a link that leads nowhere, stops the search" {
+  symlink("/scans/a.pdf", "/unmounted/a.pdf")
+  expect attached_names([each("/scans", "/scans/a.pdf")]) fails io.Error {
+    path: "/scans/a.pdf",
+    reason: :missing,
+    ..,
+  }
+
+  expect attached_names(["/gone"]) fails io.Error { path: "/gone", reason: :missing, .. }
+}
