@@ -50,6 +50,7 @@ data Options {
   no_relative_includes: Bool,  // don't look beside the including file first
   restrict: List<Pattern>,     // never copy the fonts with this name, which may have * and ?
   allow: List<Pattern>,        // copy these fonts, unless they're restricted outright
+  attach: List<cli.File>,      // send this file, or this folder's files, in attachments/
   incomplete: Bool,            // copy even if something can't be followed or brought back
   preview: Bool,               // only show the plan
   yes: Bool,                   // copy without asking
@@ -69,6 +70,7 @@ Options is cli.Cli {
   fonts as "--fonts FOLDER",
   restrict as "--restrict NAME",
   allow as "--allow NAME",
+  attach as "--attach PATH",
   preview as "-n --preview",
   yes as "-y --yes"
 }
@@ -104,7 +106,7 @@ fn run(options: Options) {
   claim if options.preview { file_trees.save_tree_with never called }
   claim before file_trees.save_tree_with(_, _, _) { options.yes or user_agrees returned true }
   claim before saving.save(saved, _) {
-    last make_plan(given) returned made and given == options and identical(made.plan, saved)
+    last plan_with_attachments(given) returned made and given == options and identical(made, saved)
   }
 
   claim before saving.save(saved, _) { show_preview(plan: saved) returned _ }
@@ -115,7 +117,7 @@ fn run(options: Options) {
 
   claim never uses files except [files.read, saving.save]
 
-  plan = make_plan(options).plan
+  plan = plan_with_attachments(options)
   show_preview(plan, options.to.text())
   warn_of_unmatched_restrictions(plan)
   if not plan.project.problems.is_empty() and not options.incomplete {
@@ -206,6 +208,17 @@ fn make_plan(options: Options) -> Gathering {
   Configuration { order, policy } = configure(options, read_config_files(options))
   project = read_or_stop(() => survey.survey(options.score_paths(), order, policy))
   Gathering { plan: Plan(project, policy), order }
+}
+
+fn plan_with_attachments(options: Options) -> Plan {
+  var plan = make_plan(options).plan
+  paths = options.attach.map(path => copy path.text())
+  attached = read_or_stop(() => survey.find_attachments(paths, plan.policy))
+  plan.attach(attached) catch bad {
+    fail Stop { reason: :bad_input, message: "can't attach {bad.path}: {bad.message}" }
+  }
+
+  plan
 }
 
 fn show_preview(plan: Plan, destination: Str) {

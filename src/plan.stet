@@ -4,8 +4,10 @@ import unicode
 import ./licensing { Policy, Restriction }
 import ./naming { Wish }
 import ./originals { FileId }
-import ./project { Content, Project }
+import ./project { Attachments, Content, Original, Project }
 import ./search
+
+part plan_attachments
 
 // The note to the engraver.
 pub const note_name = "READ-ME.txt"
@@ -14,13 +16,16 @@ pub table Folder | prefix: Str {
   top            | ""
   graphics       | "graphics/"
   fonts          | "fonts/"
+  attachments    | "attachments/"
 }
 
 pub data Place { folder: Folder, name: Text }
 
 // The path from the top of the new folder. Copies are saved by it, and references use it.
 pub fn Place.path(self) -> Text {
-  claim any prefix in ["", "graphics/", "fonts/"] { result.bytes == prefix.bytes + @name.bytes }
+  claim any prefix in ["", "graphics/", "fonts/", "attachments/"] {
+    result.bytes == prefix.bytes + @name.bytes
+  }
 
   @folder.prefix + @name
 }
@@ -29,6 +34,7 @@ pub type Plan {
   pub readonly project: Project,
   pub readonly policy: Policy,
   pub readonly places: Map<FileId, Place>,
+  pub readonly kept_back: List<KeptBack> = [],
 }
   // Each file has exactly one place.
   claim @places.keys() == @project.files.keys()
@@ -54,7 +60,8 @@ pub fn Plan.new(take found: Project, policy: Policy) -> Plan {
   }
 
   ids = found.files.keys()
-  names = naming.choose(ids.map(id => wish_of(found, id)), reserved_names(found))
+  wishes = ids.map(id => wish_of(found.files[id], found.scores.has(id)))
+  names = naming.choose(wishes, reserved_names(found))
   var places = Map<FileId, Place>()
   for index, id in ids {
     invariant places.keys() == ids[..index]
@@ -85,17 +92,16 @@ pub fn Plan.copies_a_font(self) -> Bool {
 
 // Whether a copy may refer to fonts/, even if no font is copied into it.
 pub fn Plan.has_font_folder(self) -> Bool {
-  @project.files.any((_, file) => match file.content {
-    :font(_) => true
+  @project.files.any((id, file) => match file.content {
+    :font(_) => @places[id].folder == :fonts
     :source(source) => source.links.any(link => link.target == :font_folder)
     :graphic | :other => false
   })
 }
 
-fn wish_of(found: Project, id: FileId) -> Wish {
-  file = found.files[id]
+fn wish_of(file: Original, is_score: Bool = false) -> Wish {
   folder = search.name_of(search.folder_of(file.path))
-  Wish { name: file.name, folder, is_score: found.scores.has(id) }
+  Wish { name: file.name, folder, is_score }
 }
 
 // Whether a reference that couldn't be followed ends with this name.

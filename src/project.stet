@@ -1,4 +1,5 @@
-// What a survey finds: the files that the scores use, and where each reference leads.
+// What a survey finds: the files that the scores use, and where each reference leads. A plan
+// adds the attachments after those.
 import ./font_files { Font }
 import ./originals { FileId }
 import ./references { Reference, Use }

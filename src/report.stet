@@ -27,6 +27,7 @@ pub fn preview(plan: Plan, destination: Str) -> Text {
   join_sections([
     section("To copy into {destination} ({total(copies.size, bytes)}):", copies),
     section(withheld_in_preview, withheld_fonts(plan, :publisher)),
+    section("Attachments that can't be passed on:", kept_back(plan, :publisher)),
     section("Fonts that aren't in any font folder:", absent_fonts(plan)),
     section("References that can't be followed:", problems),
   ])
@@ -88,7 +89,9 @@ pub fn note(plan: Plan) -> Text {
 
   join_sections([
     section("Run LilyPond from this folder, on:", scores),
+    section("Also enclosed:", enclosed(plan)),
     section(withheld_in_note, withheld_fonts(plan, :engraver)),
+    section("These attachments can't be passed on:", kept_back(plan, :engraver)),
     section("These fonts are used too, but weren't found:", absent_fonts(plan)),
     section("These references couldn't be followed, and are left as they were:", problems),
   ])
@@ -117,6 +120,22 @@ fn withheld_fonts(plan: Plan, audience: Audience) -> List<List<Text>> {
   }
 
   rows
+}
+
+fn enclosed(plan: Plan) -> List<List<Text>> {
+  var rows = List<List<Text>>()
+  for id, place in plan.places {
+    if place.folder == :attachments and plan.restriction(id) is none { rows.push([place.path()]) }
+  }
+
+  rows
+}
+
+fn kept_back(plan: Plan, audience: Audience) -> List<List<Text>> {
+  plan.kept_back.map(kept => {
+    name = if audience == :publisher { kept.file.path } else { kept.file.name }
+    row([name, "holds the restricted font {kept.font}"])
+  })
 }
 
 fn problem_row(path: Str, problem: Problem) -> List<Text> {
