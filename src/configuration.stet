@@ -1,8 +1,12 @@
-// The office's search order and font rules, from the command line and a configuration file.
+// The office's search order, font rules and attachments, from the options and a configuration file.
 import ./licensing { Policy }
 import ./search { SearchOrder }
 
-pub data Configuration { order: SearchOrder = SearchOrder {}, policy: Policy = Policy {} }
+pub data Configuration {
+  order: SearchOrder = SearchOrder {},
+  policy: Policy = Policy {},
+  to_attach: List<Text> = [],
+}
 
 pub data BadLine { line: Int, message: Text }
 
@@ -16,8 +20,8 @@ pub spec fn values_of(keyword: Str, lines: [Str]) -> List<List<u8>> {
     .map(line => line.trim().trim_prefix(keyword).trim())
 }
 
-// The folders that a file's lines name, starting from the file's own.
-pub spec fn folders_of(keyword: Str, lines: [Str], folder: Str) -> List<List<u8>> {
+// The paths that a file's lines name, starting from the file's own.
+pub spec fn paths_of(keyword: Str, lines: [Str], folder: Str) -> List<List<u8>> {
   values_of(keyword, lines).map(value => search.joined(folder, value))
 }
 
@@ -25,8 +29,9 @@ pub spec fn folders_of(keyword: Str, lines: [Str], folder: Str) -> List<List<u8>
 spec fn extends(later: Configuration, earlier: Configuration, lines: [Str], folder: Str) -> Bool {
   later.policy.restrict == earlier.policy.restrict + values_of("restrict", lines)
     and later.policy.allow == earlier.policy.allow + values_of("allow", lines)
-    and later.order.folders == earlier.order.folders + folders_of("search", lines, folder)
-    and later.order.font_folders == earlier.order.font_folders + folders_of("fonts", lines, folder)
+    and later.order.folders == earlier.order.folders + paths_of("search", lines, folder)
+    and later.order.font_folders == earlier.order.font_folders + paths_of("fonts", lines, folder)
+    and later.to_attach == earlier.to_attach + paths_of("attach", lines, folder)
     and later.order.relative_includes
       == (earlier.order.relative_includes and not values_of("relative-includes", lines).has("no"))
 }
@@ -54,6 +59,7 @@ pub fn Configuration.add_file(edit self, text: Str, folder: Str) {
     match keyword {
       "search" => @order.folders.push(search.join(folder, value))
       "fonts" => @order.font_folders.push(search.join(folder, value))
+      "attach" => @to_attach.push(search.join(folder, value))
       "restrict" => @policy.restrict.push(pattern_on(line, value))
       "allow" => @policy.allow.push(pattern_on(line, value))
       "relative-includes" => match value {
@@ -75,7 +81,7 @@ fn pattern_on(line: Int, value: Str) -> licensing.Pattern {
 
 proof fn values_after(lines: [Str], index: Size) {
   require index < lines.size
-  claim every keyword in ["search", "fonts", "restrict", "allow", "relative-includes"] {
+  claim every keyword in ["search", "fonts", "attach", "restrict", "allow", "relative-includes"] {
     values_of(keyword, lines[..index + 1])
       == values_of(keyword, lines[..index])
         + if lines[index].word_list().first() == keyword.bytes {

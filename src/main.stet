@@ -9,7 +9,7 @@ import file_trees
 import io
 import system
 import ./changes
-import ./configuration { Configuration, folders_of, lines_of, values_of }
+import ./configuration { Configuration, paths_of, lines_of, values_of }
 import ./licensing { Pattern, Policy }
 import ./originals
 import ./plan { Plan }
@@ -44,7 +44,7 @@ data Options {
   to: cli.File,                // the folder to make, which mustn't exist yet
   sent: cli.File?,             // your copy of the folder that you sent
   returned: cli.File?,         // bring back the corrections in this folder
-  config: List<cli.File>,      // read more folders and font rules from this file
+  config: List<cli.File>,      // read more folders, font rules and attachments from this file
   search: List<cli.File>,      // look here for includes and graphics, in the order given
   fonts: List<cli.File>,       // look here for fonts, in the order given
   no_relative_includes: Bool,  // don't look beside the including file first
@@ -183,7 +183,7 @@ fn read_or_stop<T: Owned>(work: fn() -> T fails survey.BadSource | io.Error) -> 
   }
 }
 
-data Gathering { plan: Plan, order: SearchOrder }
+data Gathering { plan: Plan, order: SearchOrder, to_attach: List<Text> }
 
 fn make_plan(options: Options) -> Gathering {
   claim if succeeds {
@@ -205,15 +205,15 @@ fn make_plan(options: Options) -> Gathering {
     last survey.survey returned found and identical(found, result.plan.project)
   }
 
-  Configuration { order, policy } = configure(options, read_config_files(options))
+  Configuration { order, policy, to_attach } = configure(options, read_config_files(options))
   project = read_or_stop(() => survey.survey(options.score_paths(), order, policy))
-  Gathering { plan: Plan(project, policy), order }
+  Gathering { plan: Plan(project, policy), order, to_attach }
 }
 
 fn plan_with_attachments(options: Options) -> Plan {
-  var plan = make_plan(options).plan
-  paths = options.attach.map(path => copy path.text())
-  attached = read_or_stop(() => survey.find_attachments(paths, plan.policy))
+  gathering = make_plan(options)
+  var plan = take gathering.plan
+  attached = read_or_stop(() => survey.find_attachments(gathering.to_attach, plan.policy))
   plan.attach(attached) catch bad {
     fail Stop { reason: :bad_input, message: "can't attach {bad.path}: {bad.message}" }
   }

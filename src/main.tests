@@ -1073,3 +1073,36 @@ test "nothing is copied if an attachment changes after the preview" with scenari
     expect process.wait_for_exit(1m) == 3 and is_free("out")
   })
 }
+
+test "a configuration file's attachments start from it, and come after the command line's"
+    with scenarios {
+  with_song(() => {
+    write_file("house/gather.conf", "attach docs/guide.pdf\n")
+    write_file("house/docs/guide.pdf", "%PDF guide\n")
+    write_file("job/letter.txt", "Proofs by March.\n")
+    expect gather_song("--config house/gather.conf --attach job/letter.txt").exit_code == 0
+    expect noted_under("Also enclosed:") == ["attachments/letter.txt", "attachments/guide.pdf"]
+  })
+}
+
+test "a return ignores attachments, and leaves a marked-up one behind" with scenarios {
+  with_song(() => {
+    write_file("/scans/letter.txt", "Proofs by March.\n")
+    expect run_command("/job/song.ly --attach /scans --to /sent --yes").exit_code == 0
+    write_file("/back/song.ly", "\{ c4 d ees }\n")
+    send_back("attachments/manuscript.pdf", "marked")
+    write_file("gather.conf", "attach gone.pdf\n")
+    settings = "--attach /scans/manuscript.pdf --attach /job/letter.txt -c gather.conf"
+    expect run_command("/job/song.ly {settings} {and_back} --yes") == CommandResult {
+      stdout: """
+        To copy into /out, to go over /job (1 file, 13 B):
+          song.ly  from song.ly
+
+        Left behind:
+          attachments/manuscript.pdf
+
+        """,
+      stderr: "Brought back into /out.\n",
+    }
+  })
+}

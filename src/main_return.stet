@@ -69,7 +69,7 @@ fn plan_return(options: Options, sent: Str, back: Str) -> ReturnPlan {
     last return_plan.ReturnPlan.new returned made and identical(made, result)
   }
 
-  Gathering { plan, order } = make_plan(options)
+  Gathering { plan, order, to_attach: _ } = make_plan(options)
   read_or_stop(() => {
     var returned = Returned.read(back, sent)
     returned.add_font_places(plan)

@@ -38,9 +38,9 @@ spec fn is_policy_of(policy: Policy, options: Options, files: [ConfigFile]) -> B
 
 // Whether the order has the options' folders, and then each file's.
 spec fn is_order_of(order: SearchOrder, options: Options, files: [ConfigFile]) -> Bool {
-  order.folders == options.search.map(folder => folder.text().bytes) + folders_in("search", files)
+  order.folders == options.search.map(folder => folder.text().bytes) + paths_in("search", files)
     and order.font_folders
-      == options.fonts.map(folder => folder.text().bytes) + folders_in("fonts", files)
+      == options.fonts.map(folder => folder.text().bytes) + paths_in("fonts", files)
     and order.within is none
     and order.relative_includes
       == (not options.no_relative_includes and every file in files {
@@ -48,13 +48,19 @@ spec fn is_order_of(order: SearchOrder, options: Options, files: [ConfigFile]) -
       })
 }
 
-spec fn folders_in(keyword: Str, files: [ConfigFile]) -> List<List<u8>> {
-  files.flat_map(file => folders_of(keyword, lines_of(file.text), search.folder_of(file.path)))
+// The options' paths to attach, and then each file's.
+spec fn paths_to_attach(options: Options, files: [ConfigFile]) -> List<List<u8>> {
+  options.attach.map(path => path.text().bytes) + paths_in("attach", files)
+}
+
+spec fn paths_in(keyword: Str, files: [ConfigFile]) -> List<List<u8>> {
+  files.flat_map(file => paths_of(keyword, lines_of(file.text), search.folder_of(file.path)))
 }
 
 fn configure(options: Options, files: [ConfigFile]) -> Configuration {
   claim if succeeds { is_policy_of(result.policy, options, files) }
   claim if succeeds { is_order_of(result.order, options, files) }
+  claim if succeeds { result.to_attach == paths_to_attach(options, files) }
 
   var settings = Configuration {
     order: SearchOrder {
@@ -63,6 +69,7 @@ fn configure(options: Options, files: [ConfigFile]) -> Configuration {
       relative_includes: not options.no_relative_includes,
     },
     policy: Policy { restrict: options.restrict, allow: options.allow },
+    to_attach: options.attach.map(path => path.text()),
   }
 
   for index, file in files {
