@@ -1106,3 +1106,39 @@ test "a return ignores attachments, and leaves a marked-up one behind" with scen
     }
   })
 }
+
+test "an attached file that holds a restricted font is named and never copied, whatever else uses it" (
+  office: GraphicOffice,
+  attached: List<graphic_office.Spot>,
+) with scenarios {
+  set_time_limit(120s)
+  scenarios.run(main, autostart: false, () => {
+    office.write((path, contents) => write_file(path, contents))
+    as_data =
+      attached.map(spot => graphic_office.Mention { command: :data_file, spot, is_absolute: true })
+    options = as_data.map(mention => " --attach {mention.path()}").join("")
+    outcome = run_command("{office.arguments()}{options} --to sent --yes --incomplete")
+
+    judge = GraphicOffice { ..office, mentions: as_data }
+    holders = as_data.filter(mention => judge.objection(mention.spot) is not none)
+    is_needed = holders.any(holder => {
+      office.mentions.any(mention => mention.spot == holder.spot)
+        and office.objection(holder.spot) is none
+    })
+
+    expect outcome.exit_code == if is_needed { 2 } else { 0 }
+    for holder in holders { expect count_files_containing(holder.spot.label()) == 1 }
+    if is_needed { return }
+
+    var rows = List<Text>()
+    for mention in as_data {
+      if judge.objection(mention.spot) is some(font) {
+        rows.push_unique("{mention.path()} holds the restricted font {font}")
+      } else {
+        expect count_files_containing(mention.spot.label()) == 2
+      }
+    }
+
+    expect rows_under("Attachments that can't", outcome.stdout) == rows
+  })
+}

@@ -243,6 +243,35 @@ test "each reference reaches the one copy of its file, and nothing else is copie
   office.check()
 }
 
+test "attaching adds one exact copy of each other file, and leaves the scores' copies alone" (
+  office: Office,
+  chosen: List<Spot>,
+) {
+  set_time_limit(120s)
+  office.write()
+  var plan =
+    Plan(survey.survey(office.scores().map(spot => spot.path()), office.order()), Policy {})
+  save(plan, "plain")
+  attached = chosen.filter(spot => office.has(spot))
+  plan.attach(survey.find_attachments(attached.map(spot => spot.path()), Policy {}))
+  save(plan, "sent")
+
+  used = office.readings().map(reading => reading.spot)
+  enclosed = Set.of(attached).keys().filter(spot => not used.has(spot) and spot.name != :locked)
+  note = io.read_text("sent/READ-ME.txt")
+  places = note.lines().filter(line => line.starts_with("  attachments/"))
+  expect places.size == enclosed.size
+
+  var expected = Map.of_pairs(files_below("plain"))
+  expected["READ-ME.txt"] = note.bytes
+  for index, spot in enclosed {
+    expected[places[index].trim()] = office.contents(spot, (_, mention) => mention.path())
+  }
+
+  expect Map.of_pairs(files_below("sent")) == expected
+  expect Set.of(expected.map((path, _) => search.name_of(path).lower_ascii())).size == expected.size
+}
+
 // The engraver adds a line to a source. Files are picked by their numbers among those so far.
 data Correction { source: u8, addition: Addition }
 type Addition = comment | known(file: u8) | new(NewFile)

@@ -32,6 +32,17 @@ done
 cmp back/graphics/scan.eps corrections/scan.eps
 rm -r back corrections
 
+# The whole office goes along with another score, as do 2,000 pages in one folder.
+mkdir pages
+for page in $(seq 1 $depth); do echo "$page" > "pages/$page.pdf"; done
+echo c4 > song.ly
+seq 1 $depth | sed 's|.*|attach office/&/parts|' > gather.conf
+"$PROGRAM" song.ly --attach office --attach pages -c gather.conf --to enclosed --yes > preview
+test "$(grep -c attachments/ enclosed/READ-ME.txt)" = $((2 * depth + 2))
+test "$(cat enclosed/attachments/parts-notes-$depth.ily)" = c4
+for name in score.ly scan.eps; do cmp "office/$name" "enclosed/attachments/$name"; done
+rm -r enclosed
+
 # The graphic is read to its end for fonts.
 { printf '%%!'; cat office/scan.eps; printf '/FontName/Minion-Bold'; } > scan.eps
 mv scan.eps office/scan.eps

@@ -57,5 +57,17 @@ printf '%s\n' '\include "pipe.ily"' > piped.ly
 expect_exit 1 "$PROGRAM" piped.ly --to piped --yes
 expect_text out "isn't anywhere in the search order"
 
+# Nor is it one to attach. A name needn't be UTF-8.
+mkdir scans
+mkfifo scans/pipe
+echo one > "$(printf 'scans/\200.pdf')"
+echo two > scans/é.pdf
+expect_exit 2 "$PROGRAM" moved/score.ly --attach scans/pipe --to enclosed --yes
+expect_text err scans/pipe
+expect_exit 0 "$PROGRAM" moved/score.ly --attach scans --to enclosed --yes
+test "$(grep attachments/ enclosed/READ-ME.txt | xargs)" = 'attachments/_.pdf attachments/é.pdf'
+test "$(cat enclosed/attachments/_.pdf)" = one
+
 expect_exit 0 "$PROGRAM" --help
 expect_text out usage
+expect_text out '--attach PATH'
