@@ -205,12 +205,41 @@ fn make_plan(options: Options) -> Gathering {
     last survey.survey returned found and identical(found, result.plan.project)
   }
 
+  claim if succeeds {
+    every _, place in result.plan.places { place.folder != :attachments }
+  }
+
   Configuration { order, policy, to_attach } = configure(options, read_config_files(options))
   project = read_or_stop(() => survey.survey(options.score_paths(), order, policy))
   Gathering { plan: Plan(project, policy), order, to_attach }
 }
 
 fn plan_with_attachments(options: Options) -> Plan {
+  // Attaching never changes the place of a file that the scores use, and adds none outside
+  // attachments/.
+  claim if succeeds {
+    last make_plan(given) returned made
+      and given == options
+      and result.keeps(made.plan)
+      and every id, place in result.places {
+        made.plan.places.has(id) or place.folder == :attachments
+      }
+  }
+
+  claim if succeeds {
+    every id, place in result.places {
+      if place.folder == :attachments {
+        result.project.files.get(id) is some(file)
+          and survey.is_fit_to_attach(id, file, result.policy)
+      }
+    }
+  }
+
+  claim if succeeds {
+    last survey.find_attachments returned found
+      and every id, file in found.files { result.accounts_for(id, file) }
+  }
+
   gathering = make_plan(options)
   var plan = take gathering.plan
   attached = read_or_stop(() => survey.find_attachments(gathering.to_attach, plan.policy))

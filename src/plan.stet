@@ -4,7 +4,7 @@ import unicode
 import ./licensing { Policy, Restriction }
 import ./naming { Wish }
 import ./originals { FileId }
-import ./project { Attachments, Content, Original, Project }
+import ./project { Attachments, Content, Holders, Original, Project }
 import ./search
 
 part plan_attachments
@@ -51,6 +51,7 @@ pub type Plan {
 
 pub fn Plan.new(take found: Project, policy: Policy) -> Plan {
   claim identical(result.project, old found) and result.policy == policy
+  claim every _, place in result.places { place.folder != :attachments }
 
   // A reference that's left as written doesn't come to name some other file's copy.
   claim every name: Text {

@@ -133,7 +133,7 @@ fn enclosed(plan: Plan) -> List<List<Text>> {
 
 fn kept_back(plan: Plan, audience: Audience) -> List<List<Text>> {
   plan.kept_back.map(kept => {
-    name = if audience == :publisher { kept.file.path } else { kept.file.name }
+    name = if audience == :publisher { kept.path } else { kept.name }
     row([name, "holds the restricted font {kept.font}"])
   })
 }
