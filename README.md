@@ -23,10 +23,29 @@ Build it with `stet release -o out/gather`. Then, with the sample office in exam
 
 Name several scores, such as a full score and its parts, to gather them together. `--preview` only
 shows the plan, and `--yes` copies without asking. The new folder has the sources at its top,
-graphics/, fonts/, and a READ-ME.txt that tells the engraver what's been left out.
+graphics/, fonts/, attachments/, and a READ-ME.txt that tells the engraver what's been left out.
 
 It exits with 0 when it's done, 1 if you declined or a reference can't be followed, 2 for a wrong
 option or input that can't be read, and 3 if the folder or the preview couldn't be written.
+
+## Sending other files along
+`--attach PATH` encloses what no score refers to, such as scans of the manuscript or your letter:
+
+    $ out/gather job/song.ly --attach scans --attach job/letter.txt --to out/song
+
+For what goes with every job, put `attach PATH` in a configuration file. PATH is a file or a folder.
+A folder stands for the files directly in it, in the byte order of their names, apart from names
+that begin with a dot. It may be empty.
+
+Attachments go in attachments/, byte for byte, so a sample's references are neither followed nor
+rewritten. The preview lists them after the other files, and READ-ME.txt under "Also enclosed:". If
+a PATH is missing or an attachment can't be read, it exits with 2, even with `--incomplete`.
+
+- A file goes once. If the scores use it too, it stays at their place for it.
+- An attachment has its original's name. If another file has that name too, it's named after its
+  folder as well, as in attachments/old-song.ly.
+- **The font rules apply to attachments.** A withheld font, or PostScript that holds a font which
+  you `restrict`, is listed in the preview and READ-ME.txt, and the rest is copied without it.
 
 ## Bringing corrections back
 Give the scores and settings that you gathered with, your copy of what you sent, and what came back:
@@ -52,6 +71,8 @@ lacks is taken from what you sent. A corrected file is bound for its original's 
 one for the first score's folder. Changed fonts, and changed files that no score reaches, are left
 behind. If there's nothing to copy, no folder is made, and it exits with 0.
 
+`--attach` and `attach` are ignored, even if PATH has gone, so a marked-up scan is left behind.
+
 A source loses the font command that gathering added. Each of its references gets the first of these
 that will reach the right file from every score that uses it: its original's spelling, the
 engraver's, or the full path. A withheld font's place stands for that font.
@@ -72,12 +93,13 @@ It doesn't notice:
 
 ## Configuration
 A configuration file has one setting on each line, and lines that begin with # are comments. Its
-folders start from the file's own, and are searched after those on the command line.
+paths start from the file's own folder, and come after those on the command line.
 
 | In the file | As an option | Meaning |
 |-|-|-|
 | `search FOLDER` | `-I FOLDER` | Look here for includes and graphics. |
 | `fonts FOLDER` | `--fonts FOLDER` | Look here, and below, for fonts that are asked for by name. |
+| `attach PATH` | `--attach PATH` | Send this file, or this folder's files, in attachments/. |
 | `restrict NAME` | `--restrict NAME` | Never copy this family, face, music font or file. NAME may have `*` and `?`. |
 | `allow NAME` | `--allow NAME` | Copy this family or file though its licence flags leave doubt. |
 | `relative-includes no` | `--no-relative-includes` | Don't look beside the including file. |
@@ -149,8 +171,11 @@ It doesn't run Scheme or PostScript, and knows commands only by their usual spel
   for fonts, and no `restrict` pattern matches a name that was found in it, or that name's part
   before the first hyphen. The same goes for a source that was noticed to be a graphic or data too.
 - Each file that was found has exactly one place, inside the new folder, and no two have the same
-  name, even ignoring case. None is called READ-ME.txt, or has the name of a file that's missing,
-  ambiguous or kept back for a font inside it.
+  name, even ignoring case. None is called READ-ME.txt, or has the name in a reference whose file is
+  missing, ambiguous or kept back for a font inside it.
+- Attaching never changes the place of a file that the scores use, and adds places only in
+  attachments/. No file there is rewritten. Each attachment that was found either has a place or is
+  recorded as kept back.
 - Rewriting gives each reference that was followed the place of the file that it reached, and keeps
   every other byte. All it may add is one command at the start, to say where the fonts are.
 - A file that's judged restricted is never copied. Once the folder is made, every other is at its
@@ -189,6 +214,8 @@ they're handed to the library there, and nowhere else.
 - Finding the fonts inside PostScript, noticing that a source is a graphic or data too, and that
   each reference to such a file is listed with the first restricted font. Generated graphics are
   gathered and compared with a model.
+- Finding the files to attach, their order, and their rows under "Also enclosed:" and among the
+  attachments that can't be passed on. Generated offices are gathered with and without attachments.
 - The warnings about `restrict`, and that the preview refuses a destination with no folder above it.
   It doesn't check that you may write in that folder.
 - The rest of the preview and of READ-ME.txt, and how the options and your answer are read.
