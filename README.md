@@ -156,61 +156,68 @@ It doesn't run Scheme or PostScript, and knows commands only by their usual spel
   a command of your own takes a string before its braces. Put such a word in quotes.
 
 ## What's proved
+On every run:
 - The only thing that the program writes is one new folder, which replaces nothing.
 - That happens only after its plan was printed, and you agreed or passed `--yes`. It never happens
   with `--preview`, or if a problem was reported and you didn't pass `--incomplete`. In a return,
   the problems are those under "Can't be brought back:".
+
+The other rules are about the references, files and fonts that the program has found. Finding them
+is only tested.
+
+When you gather:
 - The plan uses every `restrict` and `allow` pattern from the options and from each configuration
   file, and no other. The search order has the options' folders, and then each file's.
-- If the drive doesn't change during the survey, each score is read, and all that it includes or
-  loads, but for files in which a restricted font was found. Each reference to a file that's
-  recognized in those leads to the first file in the search order, however its source is reached. If
-  not, either there's no such file and it's one of LilyPond's own, or a problem is reported for that
-  source.
-- If you restrict anything, each file in the plan that's neither a source nor a font was searched
-  for fonts, and no `restrict` pattern matches a name that was found in it, or that name's part
-  before the first hyphen. The same goes for a source that was noticed to be a graphic or data too.
-- Each file that was found has exactly one place, inside the new folder, and no two have the same
-  name, even ignoring case. None is called READ-ME.txt, or has the name in a reference whose file is
-  missing, ambiguous or kept back for a font inside it.
-- Attaching never changes the place of a file that the scores use, and adds places only in
-  attachments/. No file there is rewritten. Each attachment that was found either has a place or is
-  recorded as kept back.
+- Each score is read, and all that it includes or loads, but for a file that holds a restricted font.
+  Each reference to a file leads to the first match in the search order, however its source is
+  reached. Otherwise it names one of LilyPond's own files that the office lacks, or a problem is
+  reported for its source. This assumes that the drive doesn't change while it's being read.
+- Each file has exactly one place, inside the new folder, and no two have the same name, even
+  ignoring case. None is called READ-ME.txt, or takes the name in a reference whose file is missing,
+  ambiguous or kept back for a font inside it.
 - Rewriting gives each reference that was followed the place of the file that it reached, and keeps
   every other byte. All it may add is one command at the start, to say where the fonts are.
-- A file that's judged restricted is never copied. Once the folder is made, every other is at its
-  place: a source as it was rewritten, and any other file whole, if it didn't change meanwhile.
-- A file that's recognized as a font is judged restricted whenever a `restrict` pattern matches a
-  name that was found for its family, face or file, or it was read as having a restricted licence,
-  whatever you `allow`. One in doubt is too, unless an `allow` pattern matches. If its names weren't
-  all read and you restrict anything, that has to be its file's whole name. A free one that no
-  `restrict` pattern matches isn't.
-- Each restricted font has a row, with its path and the reason, in the table that's printed in the
-  preview and in the one that's saved in READ-ME.txt.
+- Once the folder is made, every file but a withheld font is at its place. A source is there as it
+  was rewritten. Any other file is there byte for byte, if it didn't change meanwhile.
+- Attaching never changes the place of a file that the scores use, and adds places only in
+  attachments/. No file there is rewritten.
+- Each attachment has a place, or is recorded as kept back. That it's kept back only for a
+  restricted font inside it is only tested.
 
-Those rules about a plan, a place or a copy are for gathering. In a return:
-- The folder is made only if it was found to be outside SENT and BACK, and has something to hold.
-- Of the files that were found to be reached, each corrected or new one that isn't a font is either
-  saved at its planned place or refused. No other file is saved.
-- A corrected file is saved only if the check that its original still gathers into what was sent
-  has passed.
+For the fonts in a gathered folder:
+- A withheld font's file is never copied. The preview and READ-ME.txt list it, with the reason.
+- A font is withheld, whatever you `allow`, if a `restrict` pattern matches its family, face or file,
+  or if its flags mark its licence as restricted. A free font is withheld only if you restrict it.
+- A font whose flags leave doubt is withheld unless you `allow` it. If some of its names can't be
+  read and you restrict anything, `allow` has to give its file's whole name.
+- A graphic, data file or attachment isn't copied if a font that you `restrict` was found inside it.
+  **Only PostScript is looked into,** so this says nothing about a PDF or an archive. A file that
+  counts as a font is judged by the rules above instead.
+
+When you bring corrections back:
+- The folder is made only if it's outside SENT and BACK, and has something to hold.
+- Each corrected or new file that the scores reach is either saved at its planned place or refused,
+  unless it's a font. No other file is saved.
+- A corrected file is saved only after a check that its original still gathers into what was sent.
+  The check itself is only tested, and so is **which office file is taken for its original.**
 - Each file or reference that's refused has a row in the preview.
-- Restoring a source keeps every byte outside the spans that were marked as its references and the
-  font command.
+- The step that restores a source changes only the parts that were marked as its references and the
+  font command. That it's given the engraver's text, and that its result is what's saved, is only
+  tested.
 
-The proofs stop at the libraries that read and write files, match wildcards and lay out tables. The
-bytes of a copy are counted in `add_piece`, in src/saving.stet, and the proof takes it on trust that
-they're handed to the library there, and nowhere else.
+The proofs stop at the libraries that read and write files, match wildcards and lay out tables. They
+also trust that `add_piece`, in src/saving.stet, is the only code that hands the library a copy's
+bytes, and that it hands them over unchanged.
 
 ## What's only tested
 - Recognizing the references in a source, including those that are only reported.
 - That a reference which can be followed isn't reported, that nothing unused is copied, and that two
   paths are seen to be one file. Generated office drives, with several scores, any search order,
   loads and links, are gathered, and each copy and reported line is compared with a model's.
-- Recognizing fonts, reading their tables, collecting their names, searching for font folders,
-  finding a family's files and noticing rivals, and that a font that you `allow` does go. The whole
-  command runs on generated fonts, rules and configuration files, and what it copies and lists is
-  compared with a model.
+- Recognizing fonts, reading their names and flags, comparing names without case or spaces, finding
+  a family's files and noticing rivals, which scores get the font command, and that a font that you
+  `allow` does go. The whole command runs on generated fonts, rules and configuration files, and what
+  it copies and lists is compared with a model.
 - Finding the fonts inside PostScript, noticing that a source is a graphic or data too, and that
   each reference to such a file is listed with the first restricted font. Generated graphics are
   gathered and compared with a model.
@@ -223,6 +230,7 @@ they're handed to the library there, and nowhere else.
   places and spellings, marking the font command, and noticing clashes. So it's **only tested** that
   each reference reaches the right file afterward, and that every change is found. Generated offices
   are gathered, corrected on both sides, brought back and copied over, and then read again.
+  REVIEWS.md has cases that these tests miss, where a return goes wrong with no warning.
 - That the folder appears whole or not at all, through crashes, disk failures and a second run.
 
 That no original has changed since the preview is checked on every run, by its size and time, as
