@@ -1,12 +1,7 @@
 # Notes
 
 ## Open questions
-- **Does a file that the scores use go in attachments/ too, if it's attached?** It doesn't, by rule
-  4. It keeps its one place, is rewritten as usual, and isn't listed under "Also enclosed:".
-- **Does an attachment that can't be passed on stop the run?** It's taken not to, since no score
-  needs it. By rules 3 and 9, a restricted font or a file that holds one is listed and left out.
-- **What if the scores use a file whose place is `attachments`?** That place mustn't change, and the
-  folder can't share it, so attaching another file stops the run with 2.
+None.
 
 ## Rules that must always hold
 1. Each rewritten reference reaches the copy of the same file that it reached before.
@@ -72,6 +67,8 @@
   Write `?` for such a sign.
 
 ## Other rules for attachments
+- A file that the scores use isn't listed under "Also enclosed:", even if it's attached.
+- If the scores use a file whose place is `attachments`, attaching another file stops the run with 2.
 - A file that's attached twice is listed where it first comes, and named as it was reached there.
 - An attachment is named as any copy is, but gives way to every file that the scores use. So beside
   the score song.ly, old/song.ly becomes attachments/old-song.ly.
