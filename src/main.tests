@@ -1142,3 +1142,31 @@ test "an attached file that holds a restricted font is named and never copied, w
     expect rows_under("Attachments that can't", outcome.stdout) == rows
   })
 }
+
+test "a correction comes back to its own movement, though the office reorders them" with scenarios {
+  with_song(() => {
+    stub = "% to be engraved\n"
+    lines = ["allegro", "adagio"].map(movement => "\\include \"{movement}/violin/notes.ily\"\n")
+    for movement in ["allegro", "adagio"] { write_file("/job/{movement}/violin/notes.ily", stub) }
+    write_file("/job/sonata.ly", lines[0] + lines[1])
+    write_file("/job/a.ly", lines[0])
+    write_file("/job/b.ly", lines[1])
+    (scores, reordered) =
+      each(("/job/sonata.ly", "/job/sonata.ly"), ("/job/a.ly /job/b.ly", "/job/b.ly /job/a.ly"))
+    sent = rows_under("To copy", run_command("{scores} --to /sent --yes").stdout)
+    allegro = sent.first_where(row => row.contains("/allegro/")) else panic("it wasn't sent")
+    write_file("/back/{allegro.cut(' ').0}", "c16\n")
+    write_file("/job/sonata.ly", lines[1] + lines[0])
+
+    expect run_command("{reordered} {and_back} --yes") == CommandResult {
+      stdout: """
+        To copy into /out, to go over /job (1 file, 4 B):
+          allegro/violin/notes.ily  from allegro-violin-notes.ily
+
+        """,
+      stderr: "Brought back into /out.\n",
+    }
+
+    expect read_file("/out/allegro/violin/notes.ily") == "c16\n"
+  })
+}
