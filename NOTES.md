@@ -22,6 +22,7 @@ None.
 13. SENT and BACK are never touched.
 14. Each file in attachments/ has exactly its original's bytes.
 15. Attaching never changes the place of a file that the scores use.
+16. Reordering my includes or scores never sends a correction or a reference to another file.
 
 ## Other rules
 - The folder named by `--to` mustn't exist, even empty, and the folder above it must. Both are checked
@@ -30,7 +31,11 @@ None.
   to the same name removes it.
 - LilyPond is taken to run in each score's own folder.
 - Paths and links that lead to one file count as that file. Two files with equal contents stay two.
-- Namesakes are named after their folders, and then numbered. A score keeps its name if it can.
+- A namesake's folders are those of its real path, and it takes at least one. Of several hard links
+  with one name, the least path counts. Folders' names are compared without case, and long ones are
+  cut short. Files that no folder tells apart take only those that tell them from the rest.
+- A file that's reached by several names is sent under the first. That makes it a namesake of any
+  other file that's reached by that name, first or not.
 - Names are changed where Windows or macOS couldn't hold them, or LilyPond has a file of that name.
 - Copies are plain, writable files, whatever the originals' modes and times.
 - A search folder that's missing, or a file there that can't be read, stops the run, since going on

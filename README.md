@@ -25,6 +25,10 @@ Name several scores, such as a full score and its parts, to gather them together
 shows the plan, and `--yes` copies without asking. The new folder has the sources at its top,
 graphics/, fonts/, attachments/, and a READ-ME.txt that tells the engraver what's been left out.
 
+Files that share a name each take the fewest folders' names that tell them apart, as in
+viola-notes.ily, or allegro-violin-notes.ily and adagio-violin-notes.ily. Any ties are numbered in
+the byte order of their real paths. A score keeps its name, unless another score has it too.
+
 It exits with 0 when it's done, 1 if you declined or a reference can't be followed, 2 for a wrong
 option or input that can't be read, and 3 if the folder or the preview couldn't be written.
 
@@ -84,7 +88,14 @@ are left out and the references stay as written.
 - A reference that can't be followed, or that leads out of the returned project, to a new font or to
   a file that has no original now. NOTES.md has a few rarer cases.
 
+A sent file's original is the file that would be sent under its name today. Reordering your includes
+or scores never gives that name to another file. A folder that an older gather sent, with its
+namesakes numbered in the order they were reached, may be refused.
+
 It doesn't notice:
+- **That the office has replaced a file by an equal namesake.** If the score now includes another
+  notes.ily with the same bytes, the correction goes to that one. Likewise for equal files in an
+  older gather's folder, if they're still numbered today, but in another order.
 - What a change does to other jobs that share a file, or an edit in the office after the run.
 - That a new Style.ily would catch a reference to another folder's style.ily, on a disk that ignores
   case.

@@ -1,8 +1,14 @@
 // Gives each file a name of its own, which works on Windows, macOS and Linux.
+import system
 import unicode
+import ./search
 
-// The name that a file would like, and the name of its folder, to tell it from its namesakes.
-pub data Wish { name: Text, folder: Text, is_score: Bool = false }
+// The name that a file would like, and its real path, to tell it from its namesakes.
+pub data Wish { name: Text, path: Text, is_score: Bool = false, standing: Standing = :only }
+
+// Through links, a file may be reached by several names, and has a wish for each. Its copy takes
+// the first, but any of the spare ones might be first once the references are reordered.
+pub type Standing = only | first | spare
 
 const max_name_bytes = 255  // Common file systems allow no more.
 
@@ -15,9 +21,14 @@ spec fn has_no_separator(name: [u8]) -> Bool {
   every byte in name { byte is not '/' | '\\' | ':' | '"' }
 }
 
-// Returns a name for each wish. A score keeps its name if it can, and so does any file that has no
-// namesake. The others are named after their folders too, as in viola-notes.ily, and numbered if
-// that's not enough. Names that differ only in case count as the same.
+// Names that differ only in case, or in signs that have to be replaced, count as the same.
+pub fn key_of(name: Str) -> Text { unicode.name_key(portable(name)) }
+
+// Returns a name for each wish. A file keeps its name if it has no namesake, or is the only score
+// among them. The others are named after their folders too, as in viola-notes.ily, and numbered if
+// that's not enough.
+//
+// A return knows a file only by its name, so in no order of the wishes does one get another's.
 pub fn choose(wishes: [Wish], reserved: [Text]) -> List<Text> {
   claim result.size == wishes.size
   claim every name in result { is_plain(name.bytes) }
@@ -29,49 +40,145 @@ pub fn choose(wishes: [Wish], reserved: [Text]) -> List<Text> {
     every other in reserved { unicode.name_key(name) != unicode.name_key(other) }
   }
 
-  var wish_counts = Map<Text, Int>()
-  for wish in wishes { wish_counts.increment(unicode.name_key(portable(wish.name))) }
-
   var taken = Set.of(reserved.map(name => unicode.name_key(name)))
-  var names = List<Text>(), numbers = Map<Text, Int>()
-  for wish in wishes {
-    invariant every name in names { taken.has(unicode.name_key(name)) }
-    invariant every other in reserved { taken.has(unicode.name_key(other)) }
+  rivals = Rivals(wishes, taken)
+  in_order = List
+    .filled_by(wishes.size, index => index)
+    .sorted_by(index => (system.raw_name_bytes(wishes[index].path), key_of(wishes[index].name)))
 
-    name = free_name(wish, wish_counts, taken, edit numbers)
+  var names = Map<Int, Text>(), numbers = Map<Text, Int>()
+  for index in in_order {
+    invariant every _, name in names { is_plain(name.bytes) and taken.has(unicode.name_key(name)) }
+    invariant every other in reserved { taken.has(unicode.name_key(other)) }
+    invariant every i, name in names {
+      every j, other in names { i == j or unicode.name_key(name) != unicode.name_key(other) }
+    }
+
+    invariant every _, name in names {
+      every other in reserved { unicode.name_key(name) != unicode.name_key(other) }
+    }
+
+    name = free_name(wishes[index], rivals, edit taken, edit numbers)
     taken.add(unicode.name_key(name))
-    names.push(name)
+    names[index] = name
   }
 
-  names
+  var chosen = List<Text>()
+  for index in 0..wishes.size {
+    invariant chosen.size == index and every i in 0..index { names.get(i) == chosen[i] }
+
+    chosen.push(names[index])
+  }
+
+  chosen
+}
+
+// How many wishes there are for one name.
+data Demand { all: Int = 0, scores: Int = 0, spares: Int = 0 }
+
+// A name's key, and then those of its folders, from the nearest outward.
+type Route = List<Text>
+
+type Rivals {
+  demands: Map<Text, Demand> = Map(),
+  folder_counts: Map<Route, Size> = Map(),  // the fewest that tell each route from the others
+}
+
+fn Rivals.new(wishes: [Wish], reserved: Set<Text>) -> Rivals {
+  var rivals = Rivals {}
+  for wish in wishes {
+    edit demand = rivals.demands.get_or_insert(key_of(wish.name), Demand {})
+    demand.all += 1
+    if wish.is_score { demand.scores += 1 }
+    if wish.standing == :spare { demand.spares += 1 }
+  }
+
+  renamed = wishes.filter(wish => not (is_free(wish, reserved) and rivals.always_yield_to(wish)))
+
+  // Once they're sorted, the routes that share the most with one are beside it.
+  routes = Set.of(renamed.map(wish => route_of(wish))).keys().sorted()
+  for index, route in routes {
+    before = shared_steps(route, routes.get(index - 1) else [])
+    after = shared_steps(route, routes.get(index + 1) else [])
+    rivals.folder_counts[route] = max(1, max(before, after))
+  }
+
+  rivals
+}
+
+fn Rivals.always_yield_to(self, wish: Wish) -> Bool {
+  demand = @demands[key_of(wish.name)]
+  demand.all == 1 or (wish.is_score and demand.scores == 1)
+}
+
+// Whether the other wishes for its name are all spare, and none of them could ever be granted.
+fn Rivals.now_yield_to(self, wish: Wish) -> Bool {
+  demand = @demands[key_of(wish.name)]
+  wish.standing == :only
+    and demand.spares == demand.all - 1
+    and (wish.is_score or demand.scores == 0)
+}
+
+fn route_of(wish: Wish) -> Route {
+  [key_of(wish.name)] + folders_of(wish).reversed().map(folder => unicode.name_key(folder))
+}
+
+fn folders_of(wish: Wish) -> List<Text> {
+  steps = search.folder_of(wish.path).split('/').filter(step => not step.is_empty())
+  steps.map(step => copy portable(step).first_bytes(60))
+}
+
+fn shared_steps(route: [Text], other: [Text]) -> Size {
+  var count: Size = 0
+  while route.get(count) is some(step) and other.get(count) == step { count += 1 }
+  count
+}
+
+fn is_free(wish: Wish, taken: Set<Text>) -> Bool {
+  portable(wish.name).size <= max_name_bytes and not taken.has(key_of(wish.name))
+}
+
+fn free_name(
+  wish: Wish,
+  rivals: Rivals,
+  edit taken: Set<Text>,
+  edit numbers: Map<Text, Int>,
+) -> Text {
+  claim is_plain(result.bytes) and not (old taken).has(unicode.name_key(result))
+  claim every key in old taken { taken.has(key) }
+
+  may_keep = is_free(wish, taken)
+  if may_keep and rivals.always_yield_to(wish) { return portable(wish.name) }
+
+  // This is set aside even if it isn't used, since in another order the file may need it.
+  name = made_up_name(wish, rivals, taken, edit numbers)
+  taken.add(unicode.name_key(name))
+  if may_keep and rivals.now_yield_to(wish) { portable(wish.name) } else { name }
 }
 
 // `numbers` has the last number that was tried for each name, so that none is tried twice.
-fn free_name(
+fn made_up_name(
   wish: Wish,
-  wish_counts: Map<Text, Int>,
+  rivals: Rivals,
   taken: Set<Text>,
   edit numbers: Map<Text, Int>,
 ) -> Text {
   claim is_plain(result.bytes) and not taken.has(unicode.name_key(result))
 
-  own = portable(wish.name)
-  own_key = unicode.name_key(own)
-  may_keep = wish.is_score or wish_counts[own_key] == 1
-  if may_keep and not taken.has(own_key) and own.size <= max_name_bytes { return own }
-
   // These sizes leave room for any number within max_name_bytes.
-  (stem, ending) = own.cut_last('.')
-  prefix = if wish.folder.is_empty() { "" } else { "{portable(wish.folder).first_bytes(60)}-" }
-  long_stem = "{prefix}{stem.first_bytes(140)}"
+  own = portable(wish.name)
+  (whole_stem, ending) = own.cut_last('.')
+  stem = whole_stem.first_bytes(140)
+  folders = folders_of(wish).last_items(rivals.folder_counts[route_of(wish)]).join("-")
+  prefix = if folders.is_empty() { "" } else { "{folders.first_bytes(200 - stem.size)}-" }
   extension = if ending is some(letters) { ".{letters.first_bytes(20)}" } else { "" }
-  edit number = numbers.get_or_insert(unicode.name_key("{long_stem}{extension}"), 0)
+  edit number = numbers.get_or_insert(unicode.name_key("{prefix}{stem}{extension}"), 0)
   loop {
     number += 1
     suffix = if number == 1 { "" } else { "-{number}" }
-    name = portable("{long_stem}{suffix}{extension}")
+    name = portable("{prefix}{stem}{suffix}{extension}")
     key = unicode.name_key(name)
-    if not taken.has(key) and not wish_counts.has(key) { return name }
+    if not taken.has(key) and not rivals.demands.has(key) { return name }
   }
 }
 

@@ -1,8 +1,7 @@
-// Each path is a folder and a name. Those that end in .ly are scores.
+// The paths that end in .ly are scores.
 fn names_for(paths: [Str], reserved: [Text] = []) -> List<Text> {
   wishes = paths.map(path => {
-    (folder, name) = path.cut('/')
-    Wish { name: name else panic("a path has a folder"), folder, is_score: path.ends_with(".ly") }
+    Wish { name: search.name_of(path), path: "/{path}", is_score: path.ends_with(".ly") }
   })
 
   choose(wishes, reserved)
@@ -11,7 +10,20 @@ fn names_for(paths: [Str], reserved: [Text] = []) -> List<Text> {
 test "namesakes are told apart by their folders, and then by numbers" {
   expect names_for(["viola/notes.ily", "cello/notes.ily", "house/style.ily", "viola/notes.ily"])
     == ["viola-notes.ily", "cello-notes.ily", "style.ily", "viola-notes-2.ily"]
-  expect names_for(["a/score.ly", "b/score.ly"]) == ["score.ly", "b-score.ly"]
+  expect names_for(["a/score.ly", "b/score.ly"]) == ["a-score.ly", "b-score.ly"]
+  expect names_for(["job/b/violin/x", "job/a/violin/x", "job/a/cello/x", "violin/x", "x"])
+    == ["b-violin-x", "a-violin-x", "cello-x", "violin-x", "x-2"]
+}
+
+test "the only score with a name keeps it, so its namesake needs just one folder" {
+  score = Wish { name: "a.ly", path: "/job/parts/a.ly", is_score: true }
+  expect choose([Wish { name: "a.ly", path: "/old/parts/a.ly" }, score], [])
+    == ["parts-a.ly", "a.ly"]
+}
+
+test "ties are numbered by their paths' bytes, even those that aren't UTF-8" {
+  expect names_for(["a/\u{e9}/x", "a/\u{10fe80}/x", "a/?/x", "\u{e9}/y", "\u{c9}/y"])
+    == ["\u{e9}-x", "_-x-2", "_-x", "\u{e9}-y-2", "\u{c9}-y"]
 }
 
 test "a made-up name doesn't push out a real one" {
@@ -42,6 +54,7 @@ test "awkward names are made portable" {
 
 test "the longest names still fit once they're told apart" {
   path = "{"é".repeat(127)}/{"n".repeat(251)}.ily"
-  names = names_for([path, path])
+  names =
+    names_for(each([path, path], ["a/{path.cut('/').0}/{path}", "b/{path.cut('/').0}/{path}"]))
   expect names[0] != names[1] and names.all(name => name.size <= 255 and name.ends_with(".ily"))
 }

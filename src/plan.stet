@@ -61,8 +61,9 @@ pub fn Plan.new(take found: Project, policy: Policy) -> Plan {
   }
 
   ids = found.files.keys()
-  wishes = ids.map(id => wish_of(found.files[id], found.scores.has(id)))
-  names = naming.choose(wishes, reserved_names(found))
+  wishes = ids.map(id => wishes_of(found.files[id], found.scores.has(id)))
+  spares = wishes.flat_map(own => copy own[1..])
+  names = naming.choose(wishes.map(own => own[0]) + spares, reserved_names(found))
   var places = Map<FileId, Place>()
   for index, id in ids {
     invariant places.keys() == ids[..index]
@@ -100,9 +101,13 @@ pub fn Plan.has_font_folder(self) -> Bool {
   })
 }
 
-fn wish_of(file: Original, is_score: Bool = false) -> Wish {
-  folder = search.name_of(search.folder_of(file.path))
-  Wish { name: file.name, folder, is_score }
+fn wishes_of(file: Original, is_score: Bool) -> List<Wish> {
+  var wishes = file.aliases.map((_, alias) => {
+    Wish { name: alias.name, path: alias.path, is_score, standing: :spare }
+  })
+
+  wishes[0].standing = if wishes.size == 1 { :only } else { :first }
+  wishes
 }
 
 // Whether a reference that couldn't be followed ends with this name.

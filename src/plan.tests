@@ -128,3 +128,26 @@ test "each namesake takes the fewest folders' names that tell it from the others
 
   expect files_by_place(uses, spots) == expected
 }
+
+fn places_of(includes: [Str]) -> List<Text> {
+  put("/job/score.ly", includes.map(name => "\\include \"{name}\"\n").join(""))
+  plan = Plan(survey.survey(["/job/score.ly"], SearchOrder {}), Policy {})
+  plan.places.values()[1..].map(place => place.path())
+}
+
+test "a file keeps its name, though another is later reached by it through a link" {
+  for name in ["a.ily", "old/b.ily"] { put("/job/{name}", "") }
+  symlink("/job/b.ily", "a.ily")
+  expect places_of(["a.ily", "b.ily", "old/b.ily"]) == ["a.ily", "b.ily"]
+  expect places_of(["b.ily", "a.ily", "old/b.ily"]) == ["job-b.ily", "old-b.ily"]
+}
+
+test "two files that are each reached by the same two names don't swap them" {
+  for (file, link) in [("x/a.ily", "x/b.ily"), ("y/b.ily", "y/a.ily")] {
+    put("/job/{file}", "")
+    symlink("/job/{link}", "/job/{file}")
+  }
+
+  expect places_of(["x/a.ily", "x/b.ily", "y/b.ily", "y/a.ily"]) == ["x-a.ily", "y-b.ily"]
+  expect places_of(["x/b.ily", "x/a.ily", "y/a.ily", "y/b.ily"]) == ["x-b.ily", "y-a.ily"]
+}

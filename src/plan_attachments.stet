@@ -124,7 +124,7 @@ fn Plan.enclose(edit self, ids: [FileId], files: Map<FileId, Original>) {
   }
 
   taken = reserved_names(@project) + @places.map((_, place) => place.name)
-  names = naming.choose(ids.map(id => wish_of(files[id])), taken)
+  names = naming.choose(ids.map(id => Wish { name: files[id].name, path: files[id].path }), taken)
   prove every name in names { is_out_of_reach(name, @project) }
   prove every _, place in @places { taken.has(place.name) }
   for index, id in ids {

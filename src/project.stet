@@ -22,12 +22,16 @@ pub type Holders = Map<FileId, List<Text>>
 pub data Attachments { files: Map<FileId, Original>, holders: Holders }
 
 pub data Original {
-  path: Text,                  // absolute, with no links in it
-  name: Text,                  // the name by which it was first reached, which may be a link's
+  path: Text,  // absolute, with no links in it
+  name: Text,  // the name by which it was first reached, which may be a link's
   all_names: List<Text> = [],  // its own name, and that of each link that led to it
+  aliases: Map<Text, FileAlias> = Map(),  // each name that it was reached by, under that name's key
   content: Content,
   is_graphic_or_data: Bool = false,  // by any of its uses or names, even if it's a source too
 }
+
+// If hard links give one name several real paths, this has the least.
+pub data FileAlias { name: Text, path: Text }
 
 pub type Content = source(Source) | font(Font) | graphic | other
 

@@ -1,13 +1,14 @@
 // Follows every reference from the scores, to find the files that they really use.
 import io
-import unicode
 import ./font_files { Font }
 import ./font_library { Library, Offer }
 import ./licensing { Policy }
+import ./naming
 import ./originals { FileId }
 import ./postscript
 import ./project {
-  Attachments, Content, Holders, Link, Original, Problem, Project, Source, Target, Trouble,
+  Attachments, Content, FileAlias, Holders, Link, Original, Problem, Project, Source, Target,
+  Trouble,
 }
 import ./references { FontRequest, Found, Reference, Use }
 import ./search { Origin, SearchOrder }
@@ -166,13 +167,16 @@ fn Survey.walk_from(edit self, first: Visit) -> ScoreFonts {
 fn Survey.add(edit self, id: FileId, path: Str, use: Use) {
   claim if succeeds { only_adds(old @project, @project) and @project.files.has(id) }
 
+  reached = FileAlias { name: search.name_of(path), path: originals.real_path(path) }
   if not @project.files.has(id) {
-    real = originals.real_path(path)
-    content = content_of(real, id, use)
-    @project.files[id] = Original { path: real, name: search.name_of(path), content }
+    content = content_of(reached.path, id, use)
+    @project.files[id] = Original { path: reached.path, name: reached.name, content }
   }
 
   edit file = @project.files[id]
+  edit alias = file.aliases.get_or_insert(naming.key_of(reached.name), reached)
+  if reached.path < alias.path { alias.path = reached.path }
+
   names = originals.names_along(path)
   for name in names { file.all_names.push_unique(name) }
   if use is :graphic | :data_file or names.any(name => postscript.has_extension(name)) {

@@ -56,13 +56,15 @@ fn Survey.report_renamed_fonts(edit self) {
   claim only_adds(old @project, @project)
 
   var namesakes = Map<Text, Int>()
-  for _, file in @project.files { namesakes.increment(unicode.name_key(file.name)) }
+  for _, file in @project.files {
+    for key, _ in file.aliases { namesakes.increment(key) }
+  }
 
   for choice in copy @font_choices {
     if not choice.request.is_music { continue }
     for offer in choice.offers {
       name = search.name_of(offer.path)
-      if @project.files[offer.id].name != name or namesakes[unicode.name_key(name)] > 1 {
+      if @project.files[offer.id].name != name or namesakes[naming.key_of(name)] > 1 {
         @report(choice.source, choice.request.offset, :renamed_font(name))
       }
     }

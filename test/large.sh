@@ -15,8 +15,8 @@ printf '%s\n' '\include "1/parts/notes.ily"' > office/score.ly
 yes 'c4 d e f^\markup \epsfile #X #20 "scan.eps"' | head -n 200000 >> office/score.ly
 
 "$PROGRAM" office/score.ly --to sent --yes > preview
-test "$(ls sent | grep -c '^parts-notes')" = $depth
-test "$(cat sent/parts-notes-$depth.ily)" = c4
+test "$(ls sent | grep -c '^[0-9]*-parts-notes.ily$')" = $depth
+test "$(cat sent/$depth-parts-notes.ily)" = c4
 test "$(grep -c '"graphics/scan.eps"' sent/score.ly)" = 200000
 cmp office/scan.eps sent/graphics/scan.eps
 
@@ -39,7 +39,7 @@ echo c4 > song.ly
 seq 1 $depth | sed 's|.*|attach office/&/parts|' > gather.conf
 "$PROGRAM" song.ly --attach office --attach pages -c gather.conf --to enclosed --yes > preview
 test "$(grep -c attachments/ enclosed/READ-ME.txt)" = $((2 * depth + 2))
-test "$(cat enclosed/attachments/parts-notes-$depth.ily)" = c4
+test "$(cat enclosed/attachments/$depth-parts-notes.ily)" = c4
 for name in score.ly scan.eps; do cmp "office/$name" "enclosed/attachments/$name"; done
 rm -r enclosed
 
