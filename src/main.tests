@@ -2,7 +2,7 @@
 import tasks
 import ./font_office { FontOffice, all_font_files }
 import ./graphic_office { GraphicOffice, all_spots }
-import ./sample_fonts { NameRecord, font_named, sample_font }
+import ./sample_fonts { Cut, NameRecord, collection_of, font_named, sample_font }
 import server/scenarios {
   CommandResult, check_all_or_nothing, check_concurrent, count_files_containing, main_host,
   read_file, read_file_bytes, run_command, start_command, write_file,
@@ -1168,5 +1168,56 @@ test "a correction comes back to its own movement, though the office reorders th
     }
 
     expect read_file("/out/allegro/violin/notes.ily") == "c16\n"
+  })
+}
+
+fn asking_for(name: Str) -> Text { "\\markup \\override #'(font-name . \"{name}\") x\n" }
+
+const adding_faces = "#(ly:font-config-add-directory \"../faces\")\n"
+
+// The song adds the folder /faces, and asks for Alpha.
+fn with_alpha(scene: fn()) {
+  with_song(() => {
+    write_file("/job/song.ly", adding_faces + asking_for("Alpha"))
+    scene()
+  })
+}
+
+// Returns where each font that's to be copied comes from.
+fn copied_fonts(preview: Str) -> List<Text> {
+  rows = rows_under("To copy", preview).filter(row => row.starts_with("fonts/"))
+  rows.filter_map(row => row.cut_text(" from ").1.map(path => copy path))
+}
+
+test "the newest file of each face is sent, and none from a hidden folder" with scenarios {
+  with_alpha(() => {
+    write_file("/faces/.Trash/Alpha.ttf", Cut { revision: 0x30000 }.file())
+    write_file("/faces/alpha-1.0/Alpha.ttf", Cut {}.file())
+    write_file("/faces/alpha-2.0/Alpha.ttf", Cut { revision: 0x20000 }.file())
+    write_file("/faces/Alpha-Light.ttf", Cut { weight: 300 }.file())
+    outcome = gather_song("")
+    expect outcome.exit_code == 0
+    expect copied_fonts(outcome.stdout) == ["/faces/Alpha-Light.ttf", "/faces/alpha-2.0/Alpha.ttf"]
+  })
+}
+
+test "a font that's restricted by its file's name doesn't leave as its duplicate" with scenarios {
+  with_alpha(() => {
+    for name in ["Alpha.ttf", "Alpha copy.ttf"] { write_file("/faces/{name}", Cut {}.file()) }
+    outcome = gather_song("--restrict Alpha.ttf")
+    expect outcome.exit_code == 0 and outcome.stdout.starts_with("To copy into out (1 file,")
+    expect rows_under("Fonts that can't", outcome.stdout)
+      == ["Alpha Regular /faces/Alpha copy.ttf restricted by the publisher"]
+  })
+}
+
+test "a collection that also holds a face from another file stops the copy" with scenarios {
+  with_alpha(() => {
+    write_file("/faces/House.ttf", Cut {}.file())
+    write_file("/lib/Alpha.ttc", collection_of([Cut {}, Cut { style: "Bold", weight: 636 }]))
+    outcome = gather_song("--fonts /lib")
+    expect outcome.exit_code == 1 and read_file("out/song.ly") is none
+    expect rows_under("References that", outcome.stdout)
+      == [`/job/song.ly:2: the font "Alpha" comes from two files, which can't share a folder`]
   })
 }
