@@ -2,7 +2,10 @@ import io
 import system { FakeDisk }
 import ./drive { put, symlink }
 import ./licensing { Policy }
-import ./sample_fonts { sample_font }
+import ./plan { Plan }
+import ./sample_fonts { Cut, NameRecord, collection_of, sample_font }
+import ./search { SearchOrder }
+import ./survey
 
 with Fs, Disk, FileInfo, FileControl = FakeDisk.new()
 
@@ -90,4 +93,108 @@ test "the name that finds a font also restricts it" (files: List<Shelved>) {
       }
     }
   }
+}
+
+// All of these are called Regular. The score asks for Alpha.
+table Design | family: Str | weight: u16 | width: u16 {
+  plain      | "Alpha"     | 400         | 5
+  light      | "Alpha"     | 300         | 5
+  narrow     | "Alpha"     | 400         | 3
+  other      | "Beta"      | 400         | 5
+}
+
+table Nook | prefix: Str | is_hidden: Bool {
+  top      | ""          | false
+  below    | "v2/"       | false
+  dotted   | "."         | true
+  trash    | ".Trash/"   | true
+}
+
+table Revision | number: u32 {
+  one          | 0x10000
+  later        | 0x18000
+  two          | 0x20000
+}
+
+type Place = first | second
+type Ban = free | also_free | by_file | by_postscript_name
+type Designs = List<(Design, Revision)> where 1 <= it.size <= 2
+data Stored { place: Place, nook: Nook, designs: Designs, ban: Ban, is_attached: Bool }
+type Stock = List<Stored> where it.size <= 6
+
+fn Stored.path(self, number: Size) -> Text { "/{@place.name}/{@nook.prefix}{number}.otf" }
+
+fn Stored.has(self, design: Design) -> Bool { @designs.any(pair => pair.0 == design) }
+
+fn Stored.is_restricted(self) -> Bool { @ban is :by_file | :by_postscript_name }
+
+fn plan_for(stock: [Stored]) -> Plan {
+  var policy = Policy {}, attached = List<Text>()
+  for place in Place.all { put("/{place.name}/licence.txt", "") }
+  for number, file in stock {
+    cuts = file.designs.map(((design, revision)) => Cut {
+      family: design.family,
+      weight: design.weight,
+      width: design.width,
+      revision: revision.number,
+      more_names: [NameRecord { id: 6, text: "Cut{number}" }],
+    })
+
+    put(file.path(number), if cuts is [cut] { cut.file() } else { collection_of(cuts) })
+    if file.ban == :by_file { policy.restrict.push("*{number}.otf") }
+    if file.ban == :by_postscript_name { policy.restrict.push("Cut{number}") }
+    if file.is_attached { attached.push(file.path(number)) }
+  }
+
+  put("/score.ly", `#(ly:font-config-add-directory "first") fonts.serif = "Alpha"`)
+  order = SearchOrder { font_folders: ["/second"] }
+  var plan = Plan(survey.survey(["/score.ly"], order, policy), policy)
+  plan.attach(survey.find_attachments(attached, policy))
+  plan
+}
+
+// The number of the file that the score gets this face from.
+fn file_used(stock: [Stored], design: Design) -> Size? {
+  var ranks = List<(Int, Int, Int, Size)>()
+  for number, file in stock {
+    for (own, revision) in file.designs {
+      if own == design and not file.nook.is_hidden {
+        ranks.push((Int(file.place), -Int(revision), Int(file.nook), number))
+      }
+    }
+  }
+
+  ranks.min_by(rank => rank)?.3
+}
+
+test "each face's newest file in the first place goes, unless one of its files is restricted" (
+  stock: Stock,
+) {
+  used = Set.of([Design.plain, :light, :narrow].filter_map(design => file_used(stock, design)))
+  var banned = Set<(Place, Design)>()
+  for file in stock {
+    if file.nook.is_hidden or not file.is_restricted() { continue }
+    for (design, _) in file.designs {
+      if used.any(number => stock[number].place == file.place and stock[number].has(design)) {
+        banned.add((file.place, design))
+      }
+    }
+  }
+
+  plan = plan_for(stock)
+  var sent = List<Stored>()
+  for number, file in stock {
+    id = originals.identify(file.path(number)) else panic("it was just saved")
+    expect (plan.places.get(id)?.folder == :fonts) == used.has(number)
+    if not plan.places.has(id) { continue }
+
+    is_banned = file.is_restricted()
+      or (not file.nook.is_hidden and file.designs.any(pair => banned.has((file.place, pair.0))))
+    expect plan.restriction(id) == if is_banned { :by_publisher } else { none }
+    if used.has(number) and not is_banned { sent.push(file) }
+  }
+
+  has_rivals = Design.all.any(design => sent.count(file => file.has(design)) > 1)
+  expect plan.project.problems.map(problem => problem.trouble)
+    == if has_rivals { [:rival_fonts("Alpha")] } else { [] }
 }
