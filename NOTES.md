@@ -1,7 +1,9 @@
 # Notes
 
 ## Open questions
-None.
+- **Is a withheld collection a rival of another file that's chosen for the same name?** It's taken
+  not to be, since the ticket speaks of "two files that would go". The engraver's own copy of it may
+  then displace the other file's face.
 
 ## Rules that must always hold
 1. Each rewritten reference reaches the copy of the same file that it reached before.
@@ -23,6 +25,8 @@ None.
 14. Each file in attachments/ has exactly its original's bytes.
 15. Attaching never changes the place of a file that the scores use.
 16. Reordering my includes or scores never sends a correction or a reference to another file.
+17. A font that I restrict never leaves as another file of the same face in the place that the face
+    is gathered from.
 
 ## Other rules
 - The folder named by `--to` mustn't exist, even empty, and the folder above it must. Both are checked
@@ -59,8 +63,9 @@ None.
   sources add. Whatever can't be read there is passed over.
 - A decimal or a fraction names no font, whichever font property it's given to.
 - A reference in a comment isn't followed. One in code that never runs is.
-- All of a family's faces are gathered, each from the first place that has it: the sources' own font
-  files and folders, then the configured ones. The system's fonts aren't searched unless configured.
+- The system's fonts aren't searched unless configured. Each file of a music font counts as a face.
+- A restricted file keeps back its face's other files in that place even if they're attached, or are
+  collections that were chosen for another face. Its licence flags, or an `allow`, affect only it.
 - A family that isn't found is listed and doesn't stop the run, as LilyPond would use another font.
 - Only OpenType and TrueType fonts are found by family. A music font is found by its files' names,
   and goes in fonts/, from where an older LilyPond may need it installed. If one of its files can't

@@ -119,6 +119,16 @@ An include is looked for beside the file that includes it, then beside the score
 search folder. A graphic skips the first step. LilyPond's own files, such as english.ly, stay as
 they are.
 
+All of a family's faces are gathered, each from the first place that has it: the font files and
+folders that the sources add, and then the configured folders. Inside a folder, names that begin with
+a dot are passed over. Files are one face if they agree in family, style, weight and width.
+- Of a face's files in that place, the one with the highest revision in its header is sent. **If
+  they tie, it's the least deep and then the first by name,** which may not be the one LilyPond uses.
+- If you `restrict` any of them, the face is withheld. A duplicate in another place isn't compared,
+  nor one that's only added or attached by its path, so restrict a bought font by its family.
+- If two files that would go hold one face, as a collection may, the font is listed as one that
+  "comes from two files", and nothing is copied without `--incomplete`.
+
 A font is withheld if you `restrict` it, or if its own flags mark its licence as restricted. It's
 also withheld if its flags only allow embedding, or can't be read, unless you `allow` it. **Flags
 aren't a licence,** so `restrict` every font that you've bought, as in `restrict Minion*`.

@@ -1,5 +1,5 @@
-// Reads the names and licence flags of OpenType and TrueType fonts and collections. Only two small
-// tables are read from each, since an office's font folders can hold gigabytes.
+// Reads the names and licence flags of OpenType and TrueType fonts and collections. Only three
+// small tables are read from each, since an office's font folders can hold gigabytes.
 import unicode
 
 // What a font's own flags allow, from the most to the least.
@@ -9,6 +9,16 @@ pub data Face {
   name: Text,                    // a family and a style, as in "Academico Bold"
   families: List<Text>,          // each family that it's said to belong to
   other_names: List<Text> = [],  // what else the face is called, as in "Academico-Bold"
+  weight: u16 = 0,               // These three are 0 if the font doesn't give them.
+  width: u16 = 0,
+  revision: i32 = 0,
+}
+
+// What all the files of one face have in common.
+pub data FaceKey { name: Text, weight: u16 = 0, width: u16 = 0 }
+
+pub fn Face.key(self) -> FaceKey {
+  FaceKey { name: name_key(@name), weight: @weight, width: @width }
 }
 
 pub data Font {
@@ -79,10 +89,17 @@ pub fn read<E>(read_at: fn(Int, Int) -> List<u8>? fails E) -> Font {
   offsets = face_offsets(read_at) else return Font {}
   var font = Font { permission: :installing }
   for offset in offsets {
-    permission = permission_in(read_table(offset, "OS/2", read_at) else [])
+    os2_table = read_table(offset, "OS/2", read_at) else []
+    permission = permission_in(os2_table)
     if Int(permission) > Int(font.permission) { font.permission = permission }
     if face_in(read_table(offset, "name", read_at) else []) is some(face) {
-      font.faces.push(face)
+      header = read_table(offset, "head", read_at) else []
+      font.faces.push(Face {
+        ..face,
+        weight: os2_table.be16(4) else 0,
+        width: os2_table.be16(6) else 0,
+        revision: i32.wrap(header.be32(4) else 0),
+      })
     } else {
       font.has_nameless_face = true
 

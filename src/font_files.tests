@@ -5,13 +5,21 @@ fn font_in(file: [u8]) -> Font {
 }
 
 test "a font's names are read" {
-  expect font_in(sample_font("Façade", "Bold")).faces
-    == [Face { name: "Façade Bold", families: ["Façade"] }]
+  expect font_in(sample_font("Façade", "Bold")).faces == [
+    Face { name: "Façade Bold", families: ["Façade"], weight: 380, width: 5, revision: 0x10000 },
+  ]
 }
 
 test "an old Macintosh font's names are read, so that it can be restricted by them" {
-  expect font_in(sample_font("House Serif", "Bold", is_macintosh: true)).faces
-    == [Face { name: "House Serif Bold", families: ["House Serif"] }]
+  expect font_in(sample_font("House Serif", "Bold", is_macintosh: true)).faces == [
+    Face {
+      name: "House Serif Bold",
+      families: ["House Serif"],
+      weight: 380,
+      width: 5,
+      revision: 0x10000,
+    },
+  ]
 }
 
 test "a font's flags are read" {

@@ -1,39 +1,58 @@
 // Finds the files of a font that's asked for by name.
-import ./font_files { name_key }
+import ./font_files { FaceKey, name_key }
 import ./originals { FileId }
 import ./references { FontRequest, is_style_or_size }
 import ./search
 
-// A file that has one face of a family.
-pub data Offer { id: FileId, path: Text, face: Text }
+// A file that has one face of a family. Each file of a music font counts as a face.
+pub data Offer { id: FileId, path: Text, face: FaceKey, revision: i32 }
+
+pub data Choice {
+  offers: List<Offer> = [],
+  twins: List<List<Offer>> = [],  // for each face in those files, all its files in that location
+}
 
 data Family { key: Text, is_music: Bool }
 
-// For each font file or folder that has been read, what it offers of each family.
-pub type Library { shelves: Map<Text, Map<Family, List<Offer>>> = Map() }
+// What one font file or folder offers.
+data Shelf {
+  families: Map<Family, List<Offer>> = Map(),
+  faces: Map<FaceKey, List<Offer>> = Map(),
+  faces_in: Map<(FileId, Bool), Set<FaceKey>> = Map(),  // by file, and whether it's used for music
+}
+
+pub type Library { shelves: Map<Text, Shelf> = Map() }
 
 pub fn Library.new() -> Library { Library {} }
 
 // Returns every face of the family, since any text may be made bold or italic. Each comes from the
-// first of `locations` that has it. A location is a font file or a folder. A file is offered by
-// each of its paths, since any of their names may be restricted.
-pub fn Library.find(edit self, request: FontRequest, locations: [Text]) -> List<Offer> {
+// newest of its files in the first of `locations` that has it. A location is a font file or a
+// folder. A file is offered by each of its paths, since any of their names may be restricted.
+pub fn Library.find(edit self, request: FontRequest, locations: [Text]) -> Choice {
   for key in possible_families(request) {
-    var offers = List<Offer>(), faces = Set<Text>()
+    var choice = Choice {}, faces = Set<FaceKey>(), files = Set<FileId>()
     for location in locations {
       if not @shelves.has(location) { @shelves[location] = read_shelf(location) }
-      shelved = @shelves[location].get(Family { key, is_music: request.is_music }) else continue
-      for offer in shelved {
-        if faces.add(offer.face) or offers.any(other => other.id == offer.id) {
-          offers.push_unique(offer)
+      shelf = @shelves[location]
+      shelved = shelf.families.get(Family { key, is_music: request.is_music }) else continue
+
+      // The sort is stable, so of equal revisions the one that was found first is taken.
+      for offer in shelved.sorted_by(one => -Int(one.revision)) {
+        if not faces.add(offer.face) or not files.add(offer.id) { continue }
+        for face in shelf.faces_in[(offer.id, request.is_music)] {
+          if shelf.faces[face].size > 1 { choice.twins.push(shelf.faces[face]) }
         }
+      }
+
+      for offer in shelved {
+        if files.has(offer.id) { choice.offers.push_unique(offer) }
       }
     }
 
-    if not offers.is_empty() { return offers }
+    if not choice.offers.is_empty() { return choice }
   }
 
-  []
+  Choice {}
 }
 
 const built_in_families: List<Text> = [
@@ -72,23 +91,31 @@ fn possible_families(request: FontRequest) -> List<Text> {
   keys
 }
 
-fn read_shelf(location: Str) -> Map<Family, List<Offer>> {
-  var shelf = Map<Family, List<Offer>>()
+fn read_shelf(location: Str) -> Shelf {
+  var shelf = Shelf {}
   for (path, id) in originals.files_at(location, on_failure: e => fail e) {
     font = originals.read_font(path, id) else continue
     for face in font.faces {
-      for family in face.families {
-        offer = Offer { id, path, face: name_key(face.name) }
-        shelf.get_or_insert(Family { key: name_key(family), is_music: false }, []).push(offer)
-      }
+      offer = Offer { id, path, face: face.key(), revision: face.revision }
+      shelf.add(offer, face.families.map(family => name_key(family)), is_music: false)
     }
 
     file_name = search.name_of(path)
     if font_files.music_family(file_name) is some(key) {
-      shelf.get_or_insert(Family { key, is_music: true }, [])
-        .push(Offer { id, path, face: name_key(file_name) })
+      face = FaceKey { name: name_key(file_name) }
+      revision = font.faces.first()?.revision else 0
+      shelf.add(Offer { id, path, face, revision }, [key], is_music: true)
     }
   }
 
   shelf
+}
+
+fn Shelf.add(edit self, offer: Offer, family_keys: [Text], is_music: Bool) {
+  for key in family_keys {
+    @families.get_or_insert(Family { key, is_music }, []).push(offer)
+  }
+
+  @faces.get_or_insert(offer.face, []).push(offer)
+  @faces_in.get_or_insert((offer.id, is_music), Set()).add(offer.face)
 }

@@ -15,7 +15,7 @@ fn request(name: Str, is_music: Bool = false) -> FontRequest {
 
 fn paths_for(wanted: FontRequest) -> List<Text> {
   var library = Library()
-  library.find(wanted, ["/first", "/second"]).map(offer => offer.path)
+  library.find(wanted, ["/first", "/second"]).offers.map(offer => offer.path)
 }
 
 test "each face comes from the first folder that has it" {
@@ -58,6 +58,22 @@ test "a music font is found by the names of its files" {
     == ["/first/quill-11.otf", "/first/quill-20.otf", "/first/quill-brace.otf"]
 }
 
+test "a music font's newest files are taken, and their faces may share a name" {
+  for name in ["1/quill-11", "1/quill-20"] { put("/first/{name}.otf", Cut {}.file()) }
+  put("/first/2/quill-20.otf", Cut { revision: 0x20000 }.file())
+  put("/score.ly", `fonts.music = "quill"`)
+  found = survey.survey(["/score.ly"], SearchOrder { font_folders: ["/first"] })
+  expect found.problems.is_empty()
+  expect found.files.values()[1..].map(file => file.path)
+    == ["/first/1/quill-11.otf", "/first/2/quill-20.otf"]
+}
+
+test "a font folder may itself be hidden" {
+  put("/.fonts/1.otf", sample_font("A"))
+  var library = Library()
+  expect library.find(request("A"), ["/.fonts"]).offers.size == 1
+}
+
 test "LilyPond's own fonts are known" {
   expect is_built_in(request(each("sans-serif", "emmentaler", "TeX Gyre Schola Bold")))
   expect not is_built_in(request("Serif Deluxe"))
@@ -86,7 +102,7 @@ test "the name that finds a font also restricts it" (files: List<Shelved>) {
   var library = Library()
   for title in Title.all {
     for is_music in [false, true] {
-      for offer in library.find(request(title.text, is_music), ["/first"]) {
+      for offer in library.find(request(title.text, is_music), ["/first"]).offers {
         font = originals.read_font(offer.path, offer.id) else panic("only fonts are offered")
         expect Policy { restrict: [title.text] }.restriction(font, [search.name_of(offer.path)])
           == :by_publisher

@@ -120,8 +120,9 @@ pub fn read_embedded_fonts(path: Str, id: FileId) -> List<Text> {
   with_file(path, id, file => embedded_fonts.names_in(file))
 }
 
-// Returns the file at `top`, or all the files below it if it's a folder. It follows links, as
-// Fontconfig does. It goes on past what can't be read, unless `on_failure` fails.
+// Returns the file at `top`, or all the files below it if it's a folder. As Fontconfig does, it
+// follows links and passes over hidden names. It goes on past what can't be read, unless
+// `on_failure` fails.
 pub fn files_at<E>(top: Str, on_failure: fn(io.Error) fails E) -> List<(Text, FileId)> {
   var files = List<(Text, FileId)>(), entered = Set<Text>(), waiting = Deque<Text>()
   waiting.push_back(top)
@@ -130,7 +131,9 @@ pub fn files_at<E>(top: Str, on_failure: fn(io.Error) fails E) -> List<(Text, Fi
       stat = io.stat(to_path(path)) else continue  // This is a link that leads nowhere.
       if stat.kind == :file { files.push((path, stat)) }
       if stat.kind == :folder and entered.add(real_path(path)) {
-        for name in io.list_names(to_path(path)) { waiting.push_back("{path}/{name}") }
+        for name in io.list_names(to_path(path)) {
+          if not name.starts_with(".") { waiting.push_back("{path}/{name}") }
+        }
       }
     } catch e {
       on_failure(e)

@@ -80,12 +80,26 @@ pub fn Plan.new(take found: Project, policy: Policy) -> Plan {
 pub fn Plan.restriction(self, id: FileId) -> Restriction? {
   claim if @project.files.get(id) is some(original) and original.content is :font(font) {
     result == @policy.restriction(font, original.all_names)
+      or (result == :by_publisher and @project.has_restricted_twin(id, @policy))
   } else {
     result is none
   }
 
-  file = @project.files[id]
-  if file.content is :font(font) { @policy.restriction(font, file.all_names) } else { none }
+  // A font that the publisher restricts doesn't leave as another file of its face.
+  claim if @project.files.get(id)?.content is some(:font(_)) {
+    every files in @project.twins {
+      every twin in files {
+        every pattern in @policy.restrict {
+          if licensing.names_font(pattern, twin.font, twin.names)
+              and any other in files { other.id == id } {
+            result == :by_publisher
+          }
+        }
+      }
+    }
+  }
+
+  @project.restriction(id, @policy)
 }
 
 pub fn Plan.copies_a_font(self) -> Bool {

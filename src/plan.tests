@@ -24,6 +24,18 @@ test "a font that's attached under a restricted name is withheld, and keeps its 
   expect not plan.copies_a_font()
 }
 
+test "a face is withheld if another of its files is attached under a restricted name" {
+  for name in ["a.otf", "b.otf"] { put("/type/{name}", sample_font("Free")) }
+  symlink("/desk/Minion.otf", "/type/b.otf")
+  put("/job/score.ly", `fonts.serif = "Free"`)
+  policy = Policy { restrict: ["Minion*"] }
+  order = SearchOrder { font_folders: ["/type"] }
+  var plan = Plan(survey.survey(["/job/score.ly"], order, policy), policy)
+  expect plan.copies_a_font()
+  plan.attach(survey.find_attachments(["/desk"], policy))
+  expect not plan.copies_a_font()
+}
+
 test "a graphic can't be attached under a font's name" {
   expect plan_with_link("Minion.pfa", "%!") fails BadAttachment { path: "/job/a.eps", .. }
 }

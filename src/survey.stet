@@ -1,14 +1,14 @@
 // Follows every reference from the scores, to find the files that they really use.
 import io
-import ./font_files { Font }
-import ./font_library { Library, Offer }
+import ./font_files { FaceKey, Font }
+import ./font_library { Choice, Library, Offer }
 import ./licensing { Policy }
 import ./naming
 import ./originals { FileId }
 import ./postscript
 import ./project {
   Attachments, Content, FileAlias, Holders, Link, Original, Problem, Project, Source, Target,
-  Trouble,
+  Trouble, Twin,
 }
 import ./references { FontRequest, Found, Reference, Use }
 import ./search { Origin, SearchOrder }
@@ -31,6 +31,7 @@ type Survey {
   project: Project = Project {},
   scanned: Map<FileId, Scanned> = Map(),
   font_choices: List<FontChoice> = [],
+  twins: Set<List<Offer>> = Set(),
 }
   // What's remembered of a source is what a new scan would find.
   claim every id: FileId {
@@ -65,14 +66,14 @@ pub fn survey(scores: [Text], order: SearchOrder, policy: Policy = Policy {}) ->
   loop {
     invariant are_holders(holders, policy)
 
-    found = follow_scores(scores, order, holders)
+    found = follow_scores(scores, order, policy, holders)
     more = find_holders(found, policy)
     if more.is_empty() { return found }
     for id, fonts in more { holders[id] = fonts }
   }
 }
 
-fn follow_scores(scores: [Text], order: SearchOrder, holders: Holders) -> Project {
+fn follow_scores(scores: [Text], order: SearchOrder, policy: Policy, holders: Holders) -> Project {
   claim if succeeds { identical(result.holders, holders) }
   claim every drive: Drive {
     if succeeds and is_seen(drive) { is_survey_of(drive, order, scores, result) }
@@ -94,7 +95,8 @@ fn follow_scores(scores: [Text], order: SearchOrder, holders: Holders) -> Projec
     work.follow_score(score)
   }
 
-  work.report_rival_fonts()
+  work.project.twins = work.twins.map(offers => offers.map(offer => read_twin(offer)))
+  work.report_rival_fonts(policy)
   work.report_renamed_fonts()
   work.project
 }

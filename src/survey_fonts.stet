@@ -20,23 +20,30 @@ fn Survey.add_fonts(edit self, score: FileId, fonts: ScoreFonts) {
   for (source, request) in fonts.requests {
     if not looked_up.add(FontRequest { ..request, offset: 0 }) { continue }
 
-    offers = @library.find(request, locations)
+    Choice { offers, twins } = @library.find(request, locations)
     if offers.is_empty() {
       if not font_library.is_built_in(request) { @project.absent_fonts.add(request.name) }
       continue
     }
 
     for offer in offers { @add(offer.id, offer.path, :font_file) }
+    @twins.extend(twins)
     @font_choices.push(FontChoice { source, request, offers })
     if edit @project.files[score].content is :source(text) { text.needs_font_folder = true }
   }
 }
 
+fn read_twin(offer: Offer) -> Twin {
+  Offer { id, path, .. } = offer
+  font = originals.read_font(path, id) else fail io.Error { path, reason: :changed }
+  Twin { id, font, names: originals.names_along(path) }
+}
+
 // All the fonts end up in one folder, where a name can't choose between two files of one face.
-fn Survey.report_rival_fonts(edit self) {
+fn Survey.report_rival_fonts(edit self, policy: Policy) {
   claim only_adds(old @project, @project)
 
-  var files_by_face = Map<Text, List<FileId>>()
+  var files_by_face = Map<FaceKey, List<FileId>>()
   for id, file in @project.files {
     for face in face_keys(file) { files_by_face.get_or_insert(face, []).push(id) }
   }
@@ -44,10 +51,21 @@ fn Survey.report_rival_fonts(edit self) {
   for choice in copy @font_choices {
     chosen = choice.offers.map(offer => offer.id)
     faces = chosen.flat_map(id => face_keys(@project.files[id]))
-    if faces.any(face => files_by_face[face].any(id => not chosen.has(id))) {
+    has_other_file = faces.any(face => files_by_face[face].any(id => not chosen.has(id)))
+
+    // A music font's files are found by their names, whatever faces they hold.
+    if has_other_file
+        or (not choice.request.is_music and sends_a_face_twice(@project, chosen, policy)) {
       @report(choice.source, choice.request.offset, :rival_fonts(choice.request.name))
     }
   }
+}
+
+// A collection that's taken for one face may also hold one that's taken from another file.
+fn sends_a_face_twice(project: Project, chosen: [FileId], policy: Policy) -> Bool {
+  sent = Set.of(chosen).keys().filter(id => project.restriction(id, policy) is none)
+  faces = sent.flat_map(id => face_keys(project.files[id]))
+  Set.of(faces).size < faces.size
 }
 
 // LilyPond finds a music font by its files' names, so there's no reference to repair if one
@@ -71,7 +89,7 @@ fn Survey.report_renamed_fonts(edit self) {
   }
 }
 
-fn face_keys(file: Original) -> List<Text> {
+fn face_keys(file: Original) -> List<FaceKey> {
   :font(font) = file.content else return []
-  font.faces.map(face => font_files.name_key(face.name))
+  Set.of(font.faces.map(face => face.key())).keys()
 }
