@@ -1221,3 +1221,24 @@ test "a collection that also holds a face from another file stops the copy" with
       == [`/job/song.ly:2: the font "Alpha" comes from two files, which can't share a folder`]
   })
 }
+
+test "a name with two style words gets the face that it means" with scenarios {
+  with_alpha(() => {
+    write_file("/job/song.ly", adding_faces + asking_for("Alpha Light Condensed"))
+    in_alpha: List<NameRecord> = [NameRecord { id: 16, text: "Alpha" }]
+    cuts: List<(Str, Cut)> = [
+      ("Bold", Cut { style: "Bold", weight: 636 }),
+      (
+        "CondensedLight",
+        Cut { family: "Alpha Condensed Light", weight: 300, width: 3, more_names: in_alpha },
+      ),
+      ("Light", Cut { family: "Alpha Light", weight: 300, more_names: in_alpha }),
+      ("Regular", Cut {}),
+    ]
+
+    for (name, cut) in cuts { write_file("/faces/Alpha-{name}.ttf", cut.file()) }
+    outcome = gather_song("")
+    expect outcome.exit_code == 0
+    expect copied_fonts(outcome.stdout).sorted() == cuts.map(pair => "/faces/Alpha-{pair.0}.ttf")
+  })
+}
