@@ -214,3 +214,23 @@ test "each face's newest file in the first place goes, unless one of its files i
   expect plan.project.problems.map(problem => problem.trouble)
     == if has_rivals { [:rival_fonts("Alpha")] } else { [] }
 }
+
+type Word = light | condensed | bold | text
+type Words = List<Word> where it.size <= 3
+
+fn alpha_with(words: [Word]) -> Text { "Alpha" + words.map(word => " {word.name}").join("") }
+
+test "every family that a name means without its last style words is offered, and no other" (
+  asked: Words,
+  shelved: List<(Place, Words)>,
+) {
+  var expected = Map<Words, Text>()
+  for number, (place, words) in shelved.sorted_by(pair => Int(pair.0)) {
+    path = "/{place.name}/{number.zero_pad(5)}.otf"
+    put(path, sample_font(alpha_with(words)))
+    is_meant = asked.first_items(words.size) == words and not asked[words.size..].has(:text)
+    if is_meant and not expected.has(words) { expected[words] = path }
+  }
+
+  expect paths_for(request(alpha_with(asked) + each("", " 12"))).sorted() == expected.values()
+}
