@@ -71,7 +71,8 @@
   and goes in fonts/, from where an older LilyPond may need it installed. If one of its files can't
   keep its name, that's reported as a reference that can't be followed.
 - A score that needs a gathered font begins by adding fonts/, unless it already begins that way.
-- In a list of families, a style or a size is read only after the last comma.
+- In a list of families, a style or a size is read only after the last comma. A music font's name
+  means only the longest family that's found.
 - Fonts' names and patterns are compared without case or spaces. A pattern has to match a whole
   name. One with a folder, quotes, `#`, a comma or a semicolon, or that begins with `=`, is refused.
   Write `?` for such a sign.

@@ -119,9 +119,11 @@ An include is looked for beside the file that includes it, then beside the score
 search folder. A graphic skips the first step. LilyPond's own files, such as english.ly, stay as
 they are.
 
-All of a family's faces are gathered, each from the first place that has it: the font files and
-folders that the sources add, and then the configured folders. Inside a folder, names that begin with
-a dot are passed over. Files are one face if they agree in family, style, weight and width.
+A font's name stands for every family that it can mean as its last style words are dropped, so
+"Alpha Light Condensed" also gathers Alpha Light and Alpha. All of a family's faces are gathered,
+each from the first place that has it: the font files and folders that the sources add, and then the
+configured folders. Inside a folder, names that begin with a dot are passed over. Files are one face
+if they agree in family, style, weight and width.
 - Of a face's files in that place, the one with the highest revision in its header is sent. **If
   they tie, it's the least deep and then the first by name,** which may not be the one LilyPond uses.
 - If you `restrict` any of them, the face is withheld. A duplicate in another place isn't compared,

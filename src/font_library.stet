@@ -25,34 +25,43 @@ pub type Library { shelves: Map<Text, Shelf> = Map() }
 
 pub fn Library.new() -> Library { Library {} }
 
-// Returns every face of the family, since any text may be made bold or italic. Each comes from the
-// newest of its files in the first of `locations` that has it. A location is a font file or a
-// folder. A file is offered by each of its paths, since any of their names may be restricted.
+// Returns every family that the name can mean. A music font's name is part of its files' names, so
+// it means only the longest that's there.
 pub fn Library.find(edit self, request: FontRequest, locations: [Text]) -> Choice {
-  for key in possible_families(request) {
-    var choice = Choice {}, faces = Set<FaceKey>(), files = Set<FileId>()
-    for location in locations {
-      if not @shelves.has(location) { @shelves[location] = read_shelf(location) }
-      shelf = @shelves[location]
-      shelved = shelf.families.get(Family { key, is_music: request.is_music }) else continue
-
-      // The sort is stable, so of equal revisions the one that was found first is taken.
-      for offer in shelved.sorted_by(one => -Int(one.revision)) {
-        if not faces.add(offer.face) or not files.add(offer.id) { continue }
-        for face in shelf.faces_in[(offer.id, request.is_music)] {
-          if shelf.faces[face].size > 1 { choice.twins.push(shelf.faces[face]) }
-        }
-      }
-
-      for offer in shelved {
-        if files.has(offer.id) { choice.offers.push_unique(offer) }
-      }
-    }
-
+  families = possible_families(request).map(key => Family { key, is_music: request.is_music })
+  if not request.is_music { return @choose(families, locations) }
+  for family in families {
+    choice = @choose([family], locations)
     if not choice.offers.is_empty() { return choice }
   }
 
   Choice {}
+}
+
+// Returns every face of the families, since any text may be made bold or italic. Each comes from
+// the newest of its files in the first of `locations` that has it. A location is a font file or a
+// folder. A file is offered by each of its paths, since any of their names may be restricted.
+fn Library.choose(edit self, families: [Family], locations: [Text]) -> Choice {
+  var choice = Choice {}, faces = Set<FaceKey>(), files = Set<FileId>()
+  for location in locations {
+    if not @shelves.has(location) { @shelves[location] = read_shelf(location) }
+    shelf = @shelves[location]
+    shelved = families.flat_map(family => shelf.families.get(family) else [])
+
+    // The sort is stable, so of equal revisions the one that was found first is taken.
+    for offer in shelved.sorted_by(one => -Int(one.revision)) {
+      if not faces.add(offer.face) or not files.add(offer.id) { continue }
+      for face in shelf.faces_in[(offer.id, families[0].is_music)] {
+        if shelf.faces[face].size > 1 { choice.twins.push(shelf.faces[face]) }
+      }
+    }
+
+    for offer in shelved {
+      if files.has(offer.id) { choice.offers.push_unique(offer) }
+    }
+  }
+
+  choice
 }
 
 const built_in_families: List<Text> = [

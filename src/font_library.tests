@@ -29,10 +29,13 @@ test "each face comes from the first folder that has it" {
   expect paths_for(request("House Sans")) == []
 }
 
-test "a word that might be a style is first tried as part of the family" {
+test "a word that might be a style may be part of the family, or may not" {
   put("/first/1.otf", sample_font("Old"))
   put("/second/2.otf", sample_font("Old Roman"))
-  expect paths_for(request("Old Roman Bold")) == ["/second/2.otf"]
+  expect paths_for(request("Old Roman Bold")) == ["/first/1.otf", "/second/2.otf"]
+
+  for name in ["old-20", "oldroman-20"] { put("/first/{name}.otf", sample_font("Emmentaler")) }
+  expect paths_for(request("Old Roman", is_music: true)) == ["/first/oldroman-20.otf"]
 }
 
 test "links are followed, even round a loop or to nothing" {
