@@ -1242,3 +1242,23 @@ test "a name with two style words gets the face that it means" with scenarios {
     expect copied_fonts(outcome.stdout).sorted() == cuts.map(pair => "/faces/Alpha-{pair.0}.ttf")
   })
 }
+
+test "a comment after a markup with no words is still a comment" with scenarios {
+  with_song(() => {
+    song = [
+      each("", `{ c4^\markup \flat d4% \include "old.ily"` + "\n}"),
+      `\markup \vspace #1`,
+      `\drums {`,
+      `  cymc1% 16" crash`,
+      `  \include "fill.ily"`,
+      each("", `  cymr1% 20" ride`),
+      "}",
+    ].join("\n")
+    write_file("/job/song.ly", song)
+    for name in ["fill.ily", "old.ily"] { write_file("/job/{name}", "sn4\n") }
+    outcome = gather_song("")
+    expect outcome.exit_code == 0 and read_file("out/song.ly") == song
+    expect rows_under("To copy", outcome.stdout)
+      == ["song.ly from /job/song.ly", "fill.ily from /job/fill.ily"]
+  })
+}
