@@ -87,3 +87,73 @@ test "tokens are in order and apart, whatever the source" (picks: List<u8>, lang
     if index > 0 { expect found[index - 1].end <= token.start }
   }
 }
+
+// Each of these is a whole markup. One that shows its word has a percent sign in it.
+table Ending | source: Str                   | shows: Bool {
+  word       | "50%shown"                    | true
+  braces     | `{ 50%shown }`                | true
+  column     | `\column { \flat 50%shown }`  | true
+  string     | `"a"`                         | false
+  scheme     | `#(make-flat-markup)`         | false
+  dollar     | `$title`                      | false
+  embedded   | `##{ \markup \mine #}`        | false
+  sign       | `\flat`                       | false
+  nothing    | `\null`                       | false
+  space      | `\vspace #1`                  | false
+  variable   | `\hspace \gap`                | false
+  glyph      | `\musicglyph "scripts.segno"` | false
+  circle     | `\draw-circle #2 #0.5 ##f`    | false
+  graphic    | `\epsfile #X #20 #"a.eps"`    | false
+  note       | `\note { 4. } #UP`            | false
+  score      | `\score { { c4 } }`           | false
+}
+
+// Each of these makes a markup of the one after it.
+table Prefix | source: Str {
+  bold       | `\bold`
+  raised     | `\raise #1`
+  aligned    | `\general-align #Y \where`
+  colored    | `\with-color "red"`
+  linked     | `\with-url a%20b`
+  after_sign | `\combine \flat`
+  after_line | `\combine \line { a }`
+  after_size | `\fraction \fontsize #2 a`
+  adjacent   | `\put-adjacent #X #RIGHT \hspace #1`
+}
+
+table Sequel | source: Str {
+  note       | "d4% hidden\n"
+  braces     | "\{ d4% hidden\n}"
+  drums      | "\\drums \{ sn% hidden\n}"
+  function   | "\\mine #1 \{ d% hidden\n}"
+}
+
+test "a markup is text to its end, and what follows is music" (
+  prefixes: List<Prefix>,
+  ending: Ending,
+  sequel: Sequel,
+) {
+  (before, after) =
+    each(("", ""), ("\{ c4^", "}"), (`\markup \score { c4^`, "}"), (`#(f #{`, `#})`))
+  markup = prefixes.map(prefix => "{prefix.source} ").join("") + ending.source
+  words = spelled("{before} \\markup {markup} {sequel.source} {after}")
+  expect words.contains("shown") == ending.shows and not words.contains("hidden")
+}
+
+test "after a command of the source's own, text goes on to the next word, string or braces" {
+  expect spelled(`\markup \mine #1 \other { 5% a } c% gone`) == `\markup|\mine|1|\other|{|5%|a|}|c`
+  expect spelled(`\markup \combine \a \b x = { c% gone`) == `\markup|\combine|\a|\b|x|=|{|c`
+  expect spelled(`\lyricsto "a" \mine #1 { per% a }`) == `\lyricsto|"a"|\mine|1|{|per%|a|}`
+}
+
+test "text ends where it's plain that music follows" {
+  source = each(
+    `\markup \title \drums {`,
+    `\addlyrics \verse \chordmode {`,
+    `\addlyrics $verse {`,
+    `\markup \mine \flat {`,
+    `red = \markup \with-color \etc {`,
+    `#(f #{ \markup \title #}) {`,
+  )
+  expect spelled("{source} c% gone").ends_with("|c")
+}
