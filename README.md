@@ -177,6 +177,10 @@ It doesn't run Scheme or PostScript, and knows commands only by their usual spel
 - A path that a source writes to, which isn't repaired.
 - The rest of a line after a word such as `50%`, if it can't tell that the word is markup, as when
   a command of your own takes a string before its braces. Put such a word in quotes.
+- What follows a comment that it takes for text. After a command or variable of your own, as in
+  `\markup \title`, it reads text until the next word, string or braces have ended. So a `%` that
+  touches a note there, as in `d4%`, begins no comment, and a reference or a quote in the comment
+  counts. Put a space before the `%`, or the markup in braces.
 
 ## What's proved
 On every run:

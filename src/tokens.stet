@@ -1,5 +1,6 @@
 // Splits LilyPond, and the Scheme inside it, into tokens. It knows just enough of both languages
 // to tell code from comments and strings. It takes bytes, since older sources aren't UTF-8.
+import ./markup
 
 pub type Language = lilypond | scheme
 
@@ -38,7 +39,15 @@ table Context    | language: Language {
 
 fn Context.is_braces(self) -> Bool { self is :music_braces | :markup_braces | :lyric_braces }
 
-type Frame { context: Context, offset: Size, first_token: Size }
+// What a command such as \markup still waits for.
+data Argument {
+  mode: Context,              // It's read as if in these braces.
+  is_value: Bool = false,     // It only says how to set some text, so braces there hold music.
+  is_in_doubt: Bool = false,  // It began with an unknown command, which may take any arguments.
+}
+
+// `awaited` is what's still to come after the frame.
+type Frame { context: Context, offset: Size, first_token: Size, awaited: List<Argument> }
 
 type Lexer {
   source: [u8],
@@ -46,7 +55,7 @@ type Lexer {
   at: Size,
   tokens: List<Token> = [],
   frames: List<Frame> = [],
-  announced: Context? = none,  // A command such as \markup has come, and its argument hasn't yet.
+  awaited: List<Argument> = [],  // The next to come is last.
 }
 
 pub fn split(source: [u8], language: Language) -> List<Token> {
@@ -92,18 +101,23 @@ fn Lexer.read_lilypond(edit self) {
     }
     '#' if @sees(`#}`) and @is_in(:embedded_music) => @close(2)
     '#' | '$' => {
+      if @awaited.last()?.is_in_doubt != true { @end_argument() }
       @enter(:expression)
       @at += 1
       if @sees("@") { @at += 1 }
     }
     '{' => {
-      if @mode() is some(braces) { @enter(braces) }
-      @announced = none
+      mode = @mode()
+      is_value = @awaited.pop()?.is_value == true
+      if mode is some(braces) {
+        @enter(if is_value { :music_braces } else { braces })
+      }
+
       @emit(:word, @at + 1)
     }
     '}' => {
-      @announced = none
-      if @mode() is not none { _ = @frames.pop() }
+      @awaited.clear()
+      if @mode() is not none { _ = @leave() }
       @emit(:word, @at + 1)
     }
     '=' => @emit(:word, @at + 1)
@@ -114,19 +128,16 @@ fn Lexer.read_lilypond(edit self) {
 
 // Returns the kind of braces that the next word is read as if in, or none outside any text.
 fn Lexer.mode(self) -> Context? {
-  context = try (@announced else @frames.last()?.context)
+  context = try (@awaited.last()?.mode else @frames.last()?.context)
   if context.is_braces() { context } else { none }
 }
 
-// A word or a string has been read. That's the announced text, unless it only says how to set it.
-fn Lexer.end_argument(edit self) {
-  if @announced is none { return }
+fn Lexer.end_argument(edit self) { _ = @awaited.pop() }
 
-  previous = @tokens.get(@tokens.size - 2) else return
-  takes_more = @source[previous.start..previous.end] is `\with-color` | `\with-url` | `\lyricsto`
-    | `\combine` | `\footnote` | `\auto-footnote` | `\fraction` | `\with-dimensions-from`
-    | `\with-outline`
-  if not takes_more { @announced = none }
+// A command stands for the next argument, and waits for its own.
+fn Lexer.wait_for(edit self, arguments: [Argument]) {
+  @end_argument()
+  @awaited.extend(arguments.reversed())
 }
 
 fn Lexer.read_command(edit self) {
@@ -136,16 +147,34 @@ fn Lexer.read_command(edit self) {
   // A sign after the backslash belongs to the command, as in \\ and \%.
   if end == @at + 1 and @source.get(end) is some(sign) and sign != '"' { end += 1 }
   match @source[@at..end] {
-    `\markup` | `\markuplist` => @announced = :markup_braces
-    `\lyricmode` | `\lyrics` | `\addlyrics` | `\lyricsto` => @announced = :lyric_braces
+    `\markup` | `\markuplist` => @wait_for([Argument { mode: :markup_braces }])
+    `\lyricmode` | `\lyrics` | `\addlyrics` => @wait_for([Argument { mode: :lyric_braces }])
+    `\lyricsto` => @wait_for([
+      Argument { mode: :lyric_braces, is_value: true },
+      Argument { mode: :lyric_braces },
+    ])
     `\score` | `\score-lines` | `\rhythm` | `\notemode` | `\relative` | `\book` | `\bookpart`
-        | `\header` | `\paper` | `\layout` => {
-      if @mode() is not none { @announced = :music_braces }
+        | `\header` | `\paper` | `\layout` | `\drums` | `\drummode` | `\chords` | `\chordmode`
+        | `\figures` | `\figuremode` => {
+      if @mode() is not none { @wait_for([Argument { mode: :music_braces }]) }
     }
-    else => {}
+    `\etc` => @awaited.clear()
+    command => @begin_argument(command)
   }
 
   @emit(:word, end)
+}
+
+fn Lexer.begin_argument(edit self, command: [u8]) {
+  Argument { mode, is_value, .. } = copy @awaited.last() else return
+  if is_value {
+    @end_argument()  // It's a variable.
+  } else if mode == :markup_braces and markup.parameters_of(command[1..]) is some(parameters) {
+    @wait_for(parameters.map(parameter => Argument { mode, is_value: parameter == :value }))
+  } else {
+    // There's no telling how many arguments are left, so the next word, string or braces end it.
+    @awaited = [Argument { mode, is_in_doubt: true }]
+  }
 }
 
 // A name is made of letters, with single dashes or underscores between them.
@@ -243,7 +272,15 @@ fn Lexer.emit(edit self, kind: Kind, end: Size) {
 }
 
 fn Lexer.enter(edit self, context: Context) {
-  @frames.push(Frame { context, offset: @at, first_token: @tokens.size })
+  awaited = replace(edit @awaited, [])
+  @frames.push(Frame { context, offset: @at, first_token: @tokens.size, awaited })
+}
+
+// Returns the index of the frame's first token.
+fn Lexer.leave(edit self) -> Size {
+  Frame { first_token, awaited, .. } = @frames.pop() else panic("only what's open is closed")
+  @awaited = awaited
+  first_token
 }
 
 fn Lexer.open(edit self, context: Context, size: Size) {
@@ -253,8 +290,8 @@ fn Lexer.open(edit self, context: Context, size: Size) {
 
 fn Lexer.close(edit self, size: Size) {
   @emit(:close, @at + size)
-  frame = @frames.pop() else panic("only what's open is closed")
-  @tokens[frame.first_token].next = @tokens.size
+  first_token = @leave()
+  @tokens[first_token].next = @tokens.size
   @end_expression()
 }
 
@@ -262,5 +299,5 @@ fn Lexer.close(edit self, size: Size) {
 fn Lexer.end_expression(edit self) {
   frame = @frames.last() else return
   if frame.context == :commented_out { @tokens.truncate(frame.first_token) }
-  if frame.context is :expression | :commented_out { _ = @frames.pop() }
+  if frame.context is :expression | :commented_out { _ = @leave() }
 }
