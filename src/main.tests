@@ -1262,3 +1262,26 @@ test "a comment after a markup with no words is still a comment" with scenarios 
       == ["song.ly from /job/song.ly", "fill.ily from /job/fill.ily"]
   })
 }
+
+test "a return that would lose a score's font stops, or comes back as it is" with scenarios {
+  with_song(() => {
+    version = "\\version \"2.24.0\"\n"
+    write_file("/job/song.ly", version + adding_faces + asking_for("Alpha"))
+    write_file("/faces/Alpha.ttf", Cut {}.file())
+    settings = "/job/song.ly {each("", "--restrict Alpha")}"
+    expect run_command("{settings} --to /sent --yes").exit_code == 0
+    write_file(
+      "/back/song.ly",
+      `#(ly:font-config-add-directory "fonts") ` + version + asking_for("Alpha"),
+    )
+
+    outcome = run_command("{settings} {and_back} --yes")
+    expect outcome.exit_code == 1 and outcome.stderr == stopped and is_free("/out")
+    expect rows_under("Can't be", outcome.stdout)
+      == [`song.ly:2: the font "Alpha" wouldn't be found in the office`]
+    expect run_command("{settings} --fonts /faces {and_back} --preview").exit_code == 0
+
+    expect run_command("{settings} {and_back} --yes --incomplete").exit_code == 0
+    expect read_file("/out/song.ly") == version + asking_for("Alpha")
+  })
+}
