@@ -1,3 +1,4 @@
+import io
 import system { FakeDisk }
 import unix { FakeProcess }
 import ./drive { put, symlink }
@@ -155,4 +156,107 @@ test "a reference in a source that stays is listed if it would lead elsewhere fo
   put("/back/viola.ly", `\include "style.ily"`)
   expect plan_return(job).changes.snags
     == [Snag { source: "/office/house/style.ily", line: 2, trouble: :ambiguous("logo.eps") }]
+}
+
+// Each family has a folder of its own, but for the one that's lost.
+type Typeface = alpha | beta | minion | lost
+type Line = ask_for(Typeface) | add_folder(Typeface) | add_font(Typeface) | include_style
+type Part = score | viola | style
+type Edit = delete(line: u8) | ask_for(Typeface) | add_folder | include_style
+type Lines = List<(Part, Line)> where it.size <= 5
+type Edits = List<(Part, Edit)> where 1 <= it.size <= 6
+
+const usual_lines: List<(Part, Line)> = [
+  (:score, :include_style),
+  (:score, :add_folder(:alpha)),
+  (:style, :ask_for(:alpha)),
+  (:viola, :add_folder(:minion)),
+  (:viola, :ask_for(:minion)),
+]
+
+fn Part.file(self) -> Text {
+  if self == :style { "style.ily" } else { "{@name}.ly" }
+}
+
+fn Line.text(self) -> Text {
+  match self {
+    :ask_for(family) => "fonts.serif = \"{family.name}\"\n"
+    :add_folder(family) => adding("/faces/{family.name}") + "\n"
+    :add_font(family) => "#(ly:font-config-add-font \"/faces/{family.name}/{family.name}.otf\")\n"
+    :include_style => "\\include \"style.ily\"\n"
+  }
+}
+
+fn Edit.apply(self, text: Str) -> Text {
+  var lines = text.lines().map(line => "{line}\n")
+  match self {
+    :delete(number) => if not lines.is_empty() { _ = lines.remove(Int(number) % lines.size) }
+    :ask_for(family) => lines.push(Line.ask_for(family).text())
+    :add_folder => lines.push(adding("fonts") + "\n")
+    :include_style => lines.push(Line.include_style.text())
+  }
+
+  lines.join("")
+}
+
+// Returns each line that asks for a family which gathering this score alone doesn't find.
+fn unmet_requests(job: Job, score: Str) -> List<(Text, Int, Text)> {
+  found = survey.survey([score], job.order)
+  var unmet = List<(Text, Int, Text)>()
+  for _, file in found.files {
+    :source(source) = file.content else continue
+    for index, line in source.bytes.utf8_lossy().lines() {
+      for family in found.absent_fonts {
+        if line.ends_with("= \"{family}\"") { unmet.push((file.name, index + 1, family)) }
+      }
+    }
+  }
+
+  unmet
+}
+
+test "a return lists each request for a sent family that its score will no longer find" (
+  written: Lines,
+  configured: Typeface,
+  edits: Edits,
+) {
+  set_time_limit(120s)
+  put("/faces/lost/licence.txt", "")
+  for family in [Typeface.alpha, :beta, :minion] {
+    put("/faces/{family.name}/{family.name}.otf", sample_font(family.name))
+  }
+
+  for part in Part.all {
+    lines = (usual_lines + written).filter(pair => pair.0 == part and pair.1 != :add_font(:lost))
+    put("/office/job/{part.file()}", lines.map(pair => pair.1.text()).join(""))
+  }
+
+  job = Job {
+    scores: ["/office/job/score.ly", "/office/job/viola.ly"],
+    order: SearchOrder { font_folders: ["/faces/{configured.name}"] },
+  }
+
+  job.send()
+  sent = job.plan().project.files.map((_, file) => file.name)
+  unmet_before = job.scores.map(score => unmet_requests(job, score))
+  for (part, change) in edits {
+    is_back = originals.identify("/back/{part.file()}") is not none
+    text = io.read_text(if is_back { "/back/{part.file()}" } else { "/sent/{part.file()}" })
+    put("/back/{part.file()}", change.apply(text))
+  }
+
+  made = plan_return(job)
+  for (path, text) in made.sources() { put(path, text) }
+  var expected = Set<Text>()
+  for index, score in job.scores {
+    for (name, line, family) in unmet_requests(job, score) {
+      if sent.has("{family}.otf") and not unmet_before[index].any(unmet => unmet.2 == family) {
+        source = if made.arrivals.has(name) { name } else { "/office/job/{name}" }
+        expected.add("{source}:{line}: the font \"{family}\" wouldn't be found in the office")
+      }
+    }
+  }
+
+  rows = made.changes.snags.filter(snag => snag.trouble is not :no_font_folder(_) | :missing(_))
+  expect rows.map(snag => snag.message()).sorted() == expected.keys().sorted()
 }
