@@ -105,8 +105,10 @@
 - A link inside BACK counts as the file that it leads to, unless it has a sent file's name. Hard
   links there are separate files. A path that ends inside BACK doesn't lead out, but one into SENT
   does.
-- Families aren't looked up in the returned project, so a new font that's only asked for by name is
-  left behind, and doesn't stop the run.
+- A new font that's only asked for by name is left behind, and doesn't stop the run.
+- A family isn't listed as lost if the score already asks for it in vain, or if LilyPond has it. One
+  that the office has begun to use counts as sent, and one that was only attached doesn't. A line in
+  a source that doesn't come back is listed by its path in the office.
 - The font command is removed with the space after it. If it's no longer at the start, it's removed
   only if it's the first to add fonts/, and the source adds fonts/ more often than its original did.
 - Where a source's original adds no font folder, fonts/ stands for the one folder that the project's

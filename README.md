@@ -87,6 +87,8 @@ are left out and the references stay as written.
 - A new file whose place is taken, ignoring case, or that would catch another file's reference.
 - A reference that can't be followed, or that leads out of the returned project, to a new font or to
   a file that has no original now. NOTES.md has a few rarer cases.
+- A line that asks for a family which you sent or withheld, if a score would no longer find it in the
+  fonts that its sources add or in your font folders. With `--incomplete`, its source comes back.
 
 A sent file's original is the file that would be sent under its name today. Reordering your includes
 or scores never gives that name to another file. A folder that an older gather sent, with its

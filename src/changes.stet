@@ -1,7 +1,8 @@
 // Compares a returned project with what was sent, and with what gathering would send today.
 import io
+import ./font_library { Family }
 import ./originals { FileId }
-import ./plan { Plan }
+import ./plan { Folder, Plan }
 import ./project { Project, Source, Target, Trouble }
 import ./references { Reference, Use }
 import ./returned { Returned, Spot }
@@ -13,6 +14,7 @@ import ./tokens { Language }
 pub data Changes {
   files: Map<Text, ReturnedFile>,  // all that the scores reach, but for holders of restricted fonts
   left_behind: List<Text>,
+  sent_families: Set<Family>,  // and those that were withheld
   refusals: Map<Text, Refusal> = Map(),
   snags: List<Snag> = [],
 }
@@ -87,7 +89,11 @@ pub fn find(plan: Plan, returned: Returned, relative_includes: Bool) -> Changes 
 
   var walk = Walk { waiting: Deque.of(scores) }
   walk.name_files(plan, returned, order, found)
-  var changes = Changes { left_behind: left_behind(returned, walk.passed), files: walk.files }
+  var changes = Changes {
+    left_behind: left_behind(returned, walk.passed),
+    sent_families: sent_families(plan, returned),
+    files: walk.files,
+  }
 
   changes.find_snags(found)
   changes.refusals = refusals(changes.files, plan, returned.sent)
@@ -187,6 +193,25 @@ fn left_behind(returned: Returned, passed: Set<Text>) -> List<Text> {
   }
 
   names
+}
+
+// The office may have stopped using a font since it was sent, so SENT is read too.
+fn sent_families(plan: Plan, returned: Returned) -> Set<Family> {
+  var families = Set<Family>()
+  for id, file in plan.project.files {
+    :font(font) = file.content else continue
+    families.extend(font_library.families_of(font, plan.places[id].name))
+  }
+
+  for name, entry in returned.in_sent {
+    if entry != :file or not name.starts_with(Folder.fonts.prefix) { continue }
+    path = search.join(returned.sent, name)
+    id = originals.identify(path) else fail io.Error { path, reason: :changed }
+    font = originals.read_font(path, id) else continue
+    families.extend(font_library.families_of(font, search.name_of(name)))
+  }
+
+  families
 }
 
 spec fn are_in_step(

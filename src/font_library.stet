@@ -1,5 +1,5 @@
 // Finds the files of a font that's asked for by name.
-import ./font_files { FaceKey, name_key }
+import ./font_files { FaceKey, Font, name_key }
 import ./originals { FileId }
 import ./references { FontRequest, is_style_or_size }
 import ./search
@@ -12,7 +12,7 @@ pub data Choice {
   twins: List<List<Offer>> = [],  // for each face in those files, all its files in that location
 }
 
-data Family { key: Text, is_music: Bool }
+pub data Family { key: Text, is_music: Bool }
 
 // What one font file or folder offers.
 data Shelf {
@@ -28,7 +28,7 @@ pub fn Library.new() -> Library { Library {} }
 // Returns every family that the name can mean. A music font's name is part of its files' names, so
 // it means only the longest that's there.
 pub fn Library.find(edit self, request: FontRequest, locations: [Text]) -> Choice {
-  families = possible_families(request).map(key => Family { key, is_music: request.is_music })
+  families = possible_families(request)
   if not request.is_music { return @choose(families, locations) }
   for family in families {
     choice = @choose([family], locations)
@@ -44,7 +44,7 @@ pub fn Library.find(edit self, request: FontRequest, locations: [Text]) -> Choic
 fn Library.choose(edit self, families: [Family], locations: [Text]) -> Choice {
   var choice = Choice {}, faces = Set<FaceKey>(), files = Set<FileId>()
   for location in locations {
-    if not @shelves.has(location) { @shelves[location] = read_shelf(location) }
+    @read(location)
     shelf = @shelves[location]
     shelved = families.flat_map(family => shelf.families.get(family) else [])
 
@@ -62,6 +62,30 @@ fn Library.choose(edit self, families: [Family], locations: [Text]) -> Choice {
   }
 
   choice
+}
+
+pub fn Library.has(edit self, family: Family, locations: [Text]) -> Bool {
+  for location in locations {
+    @read(location)
+    if @shelves[location].families.has(family) { return true }
+  }
+
+  false
+}
+
+fn Library.read(edit self, location: Str) {
+  if not @shelves.has(location) { @shelves[location] = read_shelf(location) }
+}
+
+// Returns each family that a file is found by, if it has this name.
+pub fn families_of(font: Font, file_name: Str) -> List<Family> {
+  names = font.faces.flat_map(face => face.families)
+  var families = names.map(name => Family { key: name_key(name), is_music: false })
+  if font_files.music_family(file_name) is some(key) {
+    families.push(Family { key, is_music: true })
+  }
+
+  families
 }
 
 const built_in_families: List<Text> = [
@@ -83,21 +107,23 @@ const built_in_families: List<Text> = [
 
 // Whether every copy of LilyPond has the font.
 pub fn is_built_in(request: FontRequest) -> Bool {
-  keys = possible_families(request)
-  built_in_families.any(family => keys.has(name_key(family)))
+  possible_families(request).any(family => family.is_built_in())
 }
 
-// In "Times New Roman Bold 12", any of the last three words might be a style or a size. This
-// returns the key of each family that the name may mean, from the longest to the shortest.
-fn possible_families(request: FontRequest) -> List<Text> {
-  if not request.may_have_style { return [name_key(request.name)] }
+pub fn Family.is_built_in(self) -> Bool { built_in_families.any(name => name_key(name) == @key) }
 
+// In "Times New Roman Bold 12", any of the last three words might be a style or a size. This
+// returns each family that the name may mean, from the longest to the shortest.
+pub fn possible_families(request: FontRequest) -> List<Family> {
   var words = request.name.words().list(), keys: List<Text> = [name_key(request.name)]
-  while words.size > 1 and words.pop() is some(word) and is_style_or_size(word) {
+  while request.may_have_style
+      and words.size > 1
+      and words.pop() is some(word)
+      and is_style_or_size(word) {
     keys.push(name_key(words.join("")))
   }
 
-  keys
+  keys.map(key => Family { key, is_music: request.is_music })
 }
 
 fn read_shelf(location: Str) -> Shelf {

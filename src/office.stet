@@ -8,7 +8,7 @@ import ./trail { Entry, Trail }
 
 pub type Office {
   pub readonly base: Text,  // the deepest folder that holds all the originals, apart from fonts
-  order: SearchOrder,
+  pub readonly order: SearchOrder,
   paths: Map<FileId, Text>,
   added: Map<Text, Entry> = Map(),
   listings: Map<Text, Listing> = Map(),

@@ -96,6 +96,7 @@ pub type Trouble =
   | no_original(name: Text)
   | no_font_folder(name: Text)
   | hidden(name: Text)
+  | lost_font(name: Text)
 
 pub fn Trouble.message(self) -> Text {
   match self {
@@ -113,5 +114,6 @@ pub fn Trouble.message(self) -> Text {
     :no_original(name) => "\"{name}\" has no original in the office now"
     :no_font_folder(name) => "\"{name}\" doesn't stand for any one font folder in the office"
     :hidden(name) => "\"{name}\" is LilyPond's own file, but the office has one of that name"
+    :lost_font(name) => "the font \"{name}\" wouldn't be found in the office"
   }
 }

@@ -1,7 +1,7 @@
 // Follows the scores through the office as it will be, once the corrections are copied over it.
 import ./changes { Snag }
 import ./draft { Draft, Goal }
-import ./office { Office }
+import ./office { Office, Reached }
 import ./project { Project, Source }
 import ./references { Reference, Use }
 import ./search { Origin }
@@ -13,6 +13,7 @@ pub type Rehearsal {
   pub readonly drafts: Map<Text, Draft>,
   staying: Map<Text, Set<(Text, Use)>>,  // the references in each source that isn't replaced
   origins: Map<Text, List<Origin>> = Map(),
+  leads: Map<(Text, Origin), List<(Use, Reached)>> = Map(),  // what each of those readings reaches
 }
 
 pub fn Rehearsal.new(
@@ -41,9 +42,11 @@ pub fn Rehearsal.follow(edit self, starts: [(Text, Origin)]) {
   while not waiting.is_empty() {
     for path in replace(edit waiting, Set()) {
       origins = @origins_of(path)
+      for origin in origins { @leads[(path, origin)] = [] }
       for (name, use) in @references_in(path) {
         for origin in origins {
           reached = @office.reach(name, use, origin) else continue
+          @leads[(path, origin)].push((use, reached))
           if reached.next is some(next) { @note(reached.path, next, edit waiting) }
         }
       }
@@ -64,6 +67,24 @@ fn Rehearsal.references_in(self, path: Str) -> Set<(Text, Use)> {
   Set.of(source.needs.map(need => {
     ((need.choose(@office, @origins[path]) else need.engraver).name, need.use)
   }))
+}
+
+// The sources that one score reads, and the font files and folders that they add.
+pub data Reading { sources: Set<Text> = Set(), font_locations: Set<Text> = Set() }
+
+// The score has to have been followed.
+pub fn Rehearsal.reading_of(self, score: (Text, Origin)) -> Reading {
+  var reading = Reading {}, visited = Set<(Text, Origin)>(), waiting = Deque.of([score])
+  while waiting.pop_front() is some(visit) {
+    if not visited.add(visit) { continue }
+    reading.sources.add(visit.0)
+    for (use, reached) in @leads[visit] {
+      if use is :font_file | :font_folder { reading.font_locations.add(reached.path) }
+      if reached.next is some(next) { waiting.push_back((reached.path, next)) }
+    }
+  }
+
+  reading
 }
 
 // What the corrections would do to the references in the sources that stay.

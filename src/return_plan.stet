@@ -1,6 +1,7 @@
 // Lays out the folder of corrections, to be copied over the office's BASE.
 import ./changes { Changes, Refusal, Snag }
 import ./draft { Counterparts, Draft, Habits }
+import ./lost_fonts
 import ./office { Office }
 import ./originals { FileId }
 import ./plan { Plan }
@@ -43,6 +44,7 @@ pub fn ReturnPlan.new(
 
   today = Office(plan.project, order)
   starts = scores.map(score => survey.first_visit_to(score))
+  first_reads = starts.map(score => (plan.project.files[score.source].path, score.origin))
   home = folder_for_new_files(starts[0], plan.project, today.base)
   font_folder = only_font_folder(plan.project, today)
 
@@ -51,10 +53,12 @@ pub fn ReturnPlan.new(
     var later = today
     counterparts = Counterparts { files: place(edit found, plan, home, edit later), font_folder }
     var trial = Rehearsal(later, drafts(found, plan, today, counterparts), plan.project)
-    rehearse(edit trial, starts, plan, found, counterparts)
+    trial.follow(first_reads)
+    follow_past_refusals(edit trial, starts, plan, found, counterparts)
     harm = trial.harm(plan.project, today)
     if harm.caught.is_empty() {
-      found.snags.extend(harm.snags)
+      lost = lost_fonts.find(first_reads, plan.project, today, trial, found, counterparts.files)
+      found.snags.extend(harm.snags + lost)
       return lay_out(found, counterparts, trial)
     }
 
@@ -151,16 +155,14 @@ fn drafts(
   by_path
 }
 
-fn rehearse(
+// A score may use a source only through one that's left out, which is then merged by hand.
+fn follow_past_refusals(
   edit trial: Rehearsal,
   scores: [Visit],
   plan: Plan,
   found: Changes,
   counterparts: Counterparts,
 ) {
-  trial.follow(scores.map(score => (plan.project.files[score.source].path, score.origin)))
-
-  // A score may use a source only through one that's left out, which is then merged by hand.
   for score in scores {
     score_folder = score.origin.score_folder
     for name in found.used_by(plan.places[score.source].path()) {

@@ -158,6 +158,33 @@ test "a reference in a source that stays is listed if it would lead elsewhere fo
     == [Snag { source: "/office/house/style.ily", line: 2, trouble: :ambiguous("logo.eps") }]
 }
 
+fn lost_fonts_of(job: Job) -> List<Text> {
+  plan_return(job).changes.snags.filter_map(snag => {
+    if snag.trouble is :lost_font(name) { some(name) } else { none }
+  })
+}
+
+test "another score's font is listed, even one for music or one that the office has since dropped" {
+  put("/office/job/own/quill-20.otf", sample_font("Quill Text"))
+  job = send_two(adding("own") + ` fonts.music = "quill"`, "")
+  if each(false, true) { put("/office/job/score.ly", "") }
+  put("/back/viola.ly", `fonts.music = "quill" fonts.serif = "Quill Text Bold 12, Mine, serif"`)
+  expect lost_fonts_of(job) == ["quill"]
+
+  put("/back/viola.ly", `fonts.serif = "Mine, Quill Text Bold 12"`)
+  expect lost_fonts_of(job) == ["Quill Text Bold 12"]
+}
+
+test "a font is listed if the spelling that comes back adds the other folder, unless LilyPond has it" {
+  family = each("Beta", "C059")
+  put("/office/job/a/a.otf", sample_font("Alpha"))
+  put("/office/job/b/b.otf", sample_font(family))
+  second = " fonts.sans = \"{family}\""
+  job = send(adding("a") + ` fonts.serif = "Alpha" ` + adding("b") + second)
+  put("/back/score.ly", adding("fonts") + second)
+  expect lost_fonts_of(job) == if family == "Beta" { ["Beta"] } else { [] }
+}
+
 // Each family has a folder of its own, but for the one that's lost.
 type Typeface = alpha | beta | minion | lost
 type Line = ask_for(Typeface) | add_folder(Typeface) | add_font(Typeface) | include_style

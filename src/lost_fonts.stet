@@ -1,0 +1,89 @@
+// Finds the fonts that the scores ask for by name, and would lose by a return.
+import ./changes { Changes, Snag }
+import ./font_library { Family, Library }
+import ./office { Office }
+import ./project { Project }
+import ./references
+import ./rehearsal { Rehearsal }
+import ./search { Origin }
+import ./survey
+import ./tokens { Language }
+
+// A request for a family that was sent or withheld, and what's listed if that isn't found.
+data Wanted { family: Family, snag: Snag }
+
+// What each source wants, by its real path in the office.
+type Wants = Map<Text, List<Wanted>>
+
+// A family that the score already asks for in vain isn't lost by the return. `paths` says where the
+// returned files will be.
+pub fn find(
+  scores: [(Text, Origin)],
+  project: Project,
+  today: Office,
+  later: Rehearsal,
+  found: Changes,
+  paths: Map<Text, Text>,
+) -> List<Snag> {
+  if found.sent_families.is_empty() { return [] }
+
+  var wants_today = Wants()
+  for _, file in project.files {
+    :source(source) = file.content else continue
+    wants_today[file.path] =
+      wanted_in(file.path, source.bytes, source.language, found.sent_families)
+  }
+
+  var wants_later = copy wants_today
+  for name, file in found.files {
+    if found.comes_back(name) and file.text is some(text) {
+      wants_later[paths[name]] = wanted_in(name, text, file.language, found.sent_families)
+    }
+  }
+
+  var library = Library(), now = Rehearsal(today, Map(), project), snags = Set<Snag>()
+  for score in scores {
+    missed = unmet(score, later, wants_later, edit library)
+    if missed.is_empty() { continue }
+
+    now.follow(scores)  // Only the first call has anything to do.
+    missed_today = unmet(score, now, wants_today, edit library).map(wanted => wanted.family)
+    for wanted in missed {
+      if not missed_today.has(wanted.family) { snags.add(wanted.snag) }
+    }
+  }
+
+  snags.keys()
+}
+
+fn wanted_in(source: Str, text: [u8], language: Language, sent: Set<Family>) -> List<Wanted> {
+  found = references.find(text, language) catch _ { panic("the survey has read it") }
+  line_starts = survey.find_line_starts(text)
+  found.fonts.flat_map(request => {
+    line = survey.line_at(line_starts, request.offset)
+    font_library.possible_families(request)
+      .filter(family => sent.has(family) and not family.is_built_in())
+      .map(family => Wanted {
+        family,
+        snag: Snag { source, line, trouble: :lost_font(request.name) },
+      })
+  })
+}
+
+fn unmet(
+  score: (Text, Origin),
+  rehearsal: Rehearsal,
+  wants: Wants,
+  edit library: Library,
+) -> List<Wanted> {
+  reading = rehearsal.reading_of(score)
+  locations = reading.font_locations.keys() + rehearsal.office.order.font_folders
+  var missed = List<Wanted>()
+  for path in reading.sources {
+    for wanted in wants.get(path) else [] {
+      if not library.has(wanted.family, locations) { missed.push(wanted) }
+    }
+  }
+
+  missed
+}
