@@ -1285,3 +1285,19 @@ test "a return that would lose a score's font stops, or comes back as it is" wit
     expect read_file("/out/song.ly") == version + asking_for("Alpha")
   })
 }
+
+test "a changed attachment that a score now uses is listed as an attachment" with scenarios {
+  with_song(() => {
+    write_file("/docs/fig.eps", "%!PS\n")
+    settings = "/job/song.ly --attach /docs/fig.eps"
+    expect run_command("{settings} --to /sent --yes").exit_code == 0
+    send_back("song.ly", `\markup \epsfile #X #20 "attachments/fig.eps"`)
+    send_back("attachments/fig.eps", "% redrawn\n")
+    outcome = run_command("{settings} {and_back} --yes")
+    expect outcome.exit_code == 1 and outcome.stderr == stopped and is_free("/out")
+    expect rows_under("Can't be", outcome.stdout) == [
+      "attachments/fig.eps was sent as an attachment",
+      `song.ly:2: "attachments/fig.eps" was sent as an attachment`,
+    ]
+  })
+}
