@@ -2,8 +2,9 @@ import file_details
 import system { FakeDisk }
 import unix { FakeProcess }
 import ./drive { put, symlink }
-import ./engraving { send }
+import ./engraving { Job, send }
 import ./sample_fonts { sample_font }
+import ./saving
 
 with Fs, Disk, FileInfo, FileControl = FakeDisk.new(), Process = FakeProcess {}
 
@@ -115,4 +116,45 @@ test "a corrected file that's only reached under another sent name is left behin
   put("/back/a.ily", "edited")
   symlink("/back/b.ily", "a.ily")
   expect job.changes().left_behind == ["a.ily"]
+}
+
+// An attachment of each kind, and a line that uses it.
+table Enclosure | file: Str    | line: Str {
+  graphic       | "fig.eps"    | `\epsfile #X #9 "attachments/fig.eps"`
+  sample        | "sample.ly"  | `\include "./attachments/sample.ly"`
+  letter        | "letter.txt" | `\verbatim-file "link.txt"`
+  font          | "free.otf"   | `#(ly:font-config-add-font "attachments/free.otf")`
+}
+
+test "while the office is as it was, a return blames only the attaching" (
+  used: List<Enclosure>,
+  changed: List<Enclosure>,
+) {
+  put("/office/job/score.ly", "")
+  for one in Enclosure.all {
+    put("/docs/{one.file}", if one == :font { sample_font("Free") } else { "".bytes })
+  }
+
+  job = Job { order: SearchOrder {} }
+  var plan = job.plan()
+  plan.attach(survey.find_attachments(["/docs"], job.policy))
+  saving.save(plan, "/sent")
+
+  // A file that the engraver adds there wasn't sent, and comes back.
+  put("/back/score.ly", used.map(one => "{one.line}\n").join("") + `\include "attachments/new.ily"`)
+  put("/back/attachments/new.ily", "")
+  symlink("/back/link.txt", "attachments/letter.txt")
+  for one in changed { put("/back/attachments/{one.file}", "% changed") }
+
+  found = job.changes()
+  expect found.comes_back("attachments/new.ily")
+  expect found.snags.size == used.size
+  for index, one in used {
+    expect found.snags[index].message()
+      == "score.ly:{index + 1}: \"{one.line.split('"').list()[1]}\" was sent as an attachment"
+  }
+
+  refused = used.filter(one => changed.has(one) and one != :font)
+  expect Set.of(found.refusals.map((name, why) => why.message(name)))
+    == Set.of(refused.map(one => "attachments/{one.file} was sent as an attachment"))
 }
