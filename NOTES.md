@@ -99,7 +99,6 @@
 - A new file doesn't clash if the reference that it would catch is in a source that comes back. That
   reference gets the next spelling that reaches its own file.
 - A new file may supply a reference that reaches nothing in the office.
-- A sent attachment has no original, so a reference that the engraver adds to one is listed.
 - A score whose copy is in neither SENT nor BACK, or is a link that leads out, stops the run with 2.
   So does a folder in either that can't be read, or a returned source that can't be made sense of.
 - A link inside BACK counts as the file that it leads to, unless it has a sent file's name. Hard

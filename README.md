@@ -75,7 +75,9 @@ lacks is taken from what you sent. A corrected file is bound for its original's 
 one for the first score's folder. Changed fonts, and changed files that no score reaches, are left
 behind. If there's nothing to copy, no folder is made, and it exits with 0.
 
-`--attach` and `attach` are ignored, even if PATH has gone, so a marked-up scan is left behind.
+`--attach` and `attach` are ignored, even if PATH has gone, so a marked-up scan is left behind. If a
+score now uses an attachment, the reference is listed with "was sent as an attachment", and so is the
+file if it has changed.
 
 A source loses the font command that gathering added. Each of its references gets the first of these
 that will reach the right file from every score that uses it: its original's spelling, the

@@ -43,11 +43,12 @@ pub type Aim =
   | unresolved  // A Snag says why.
 
 // Why a corrected or new file can't be brought back.
-pub type Refusal = changed_in_office | no_longer_a_source | clash(other: Text)
+pub type Refusal = changed_in_office | attachment | no_longer_a_source | clash(other: Text)
 
 pub fn Refusal.message(self, name: Str) -> Text {
   match self {
     :changed_in_office => "{name} has changed in the office"
+    :attachment => "{name} was sent as an attachment"
     :no_longer_a_source =>
       "{name} is no longer used as a source, so its references can't be restored"
     :clash(other) => "{name} clashes with {other}"
@@ -234,13 +235,17 @@ fn refusals(files: Map<Text, ReturnedFile>, plan: Plan, sent: Str) -> Map<Text, 
   var refused = Map<Text, Refusal>()
   for name, file in files {
     if file.state != :corrected or file.is_font { continue }
-    if refusal(file, plan, search.join(sent, name)) is some(why) { refused[name] = why }
+    if refusal(name, file, plan, search.join(sent, name)) is some(why) { refused[name] = why }
   }
 
   refused
 }
 
-fn refusal(corrected: ReturnedFile, plan: Plan, sent_path: Str) -> Refusal? {
+// A return's plan has no attachments, so only its place shows that a sent file was one.
+fn is_attachment(sent_name: Str) -> Bool { sent_name.starts_with(Folder.attachments.prefix) }
+
+fn refusal(name: Str, corrected: ReturnedFile, plan: Plan, sent_path: Str) -> Refusal? {
+  if is_attachment(name) { return :attachment }
   id = corrected.original else return :changed_in_office
   if not gathers_into(plan, id, sent_path) { return :changed_in_office }
 
@@ -290,7 +295,9 @@ fn Changes.trouble(self, mention: Mention, source: State) -> Trouble? {
       if @files[name].is_font { :new_font(written) } else { none }
     }
     // If the source is as it was sent, that's a change in the office alone.
-    :file(name) if @files[name].original is none and source != :unchanged => :no_original(written)
+    :file(name) if @files[name].original is none and source != :unchanged => {
+      if is_attachment(name) { :attachment(written) } else { :no_original(written) }
+    }
     else => none
   }
 }

@@ -94,6 +94,7 @@ pub type Trouble =
   | leads_out(name: Text)
   | new_font(name: Text)
   | no_original(name: Text)
+  | attachment(name: Text)
   | no_font_folder(name: Text)
   | hidden(name: Text)
   | lost_font(name: Text)
@@ -112,6 +113,7 @@ pub fn Trouble.message(self) -> Text {
     :leads_out(name) => "\"{name}\" leads out of the returned project"
     :new_font(name) => "\"{name}\" is a new font, and fonts aren't brought back"
     :no_original(name) => "\"{name}\" has no original in the office now"
+    :attachment(name) => "\"{name}\" was sent as an attachment"
     :no_font_folder(name) => "\"{name}\" doesn't stand for any one font folder in the office"
     :hidden(name) => "\"{name}\" is LilyPond's own file, but the office has one of that name"
     :lost_font(name) => "the font \"{name}\" wouldn't be found in the office"
