@@ -44,8 +44,8 @@ pub fn Library.find(edit self, request: FontRequest, locations: [Text]) -> Choic
 fn Library.choose(edit self, families: [Family], locations: [Text]) -> Choice {
   var choice = Choice {}, faces = Set<FaceKey>(), files = Set<FileId>()
   for location in locations {
-    @read(location)
-    shelf = @shelves[location]
+    key = @read(location)
+    shelf = @shelves[key]
     shelved = families.flat_map(family => shelf.families.get(family) else [])
 
     // The sort is stable, so of equal revisions the one that was found first is taken.
@@ -66,15 +66,20 @@ fn Library.choose(edit self, families: [Family], locations: [Text]) -> Choice {
 
 pub fn Library.has(edit self, family: Family, locations: [Text]) -> Bool {
   for location in locations {
-    @read(location)
-    if @shelves[location].families.has(family) { return true }
+    key = @read(location)
+    if @shelves[key].families.has(family) { return true }
   }
 
   false
 }
 
-fn Library.read(edit self, location: Str) {
-  if not @shelves.has(location) { @shelves[location] = read_shelf(location) }
+// Returns the key of the location's shelf. A folder is read once, however each score spells its
+// path. A file's own spelling is kept, since a link's name may be restricted.
+fn Library.read(edit self, location: Str) -> Text {
+  if @shelves.has(location) { return location }
+  key: Text = if originals.is_folder(location) { originals.real_path(location) } else { location }
+  if not @shelves.has(key) { @shelves[key] = read_shelf(key) }
+  key
 }
 
 // Returns each family that a file is found by, if it has this name.

@@ -30,6 +30,7 @@ type Survey {
   library: Library,
   project: Project = Project {},
   scanned: Map<FileId, Scanned> = Map(),
+  paths_taken: Set<(FileId, Text)> = Set(),
   font_choices: List<FontChoice> = [],
   twins: Set<List<Offer>> = Set(),
 }
@@ -169,16 +170,14 @@ fn Survey.walk_from(edit self, first: Visit) -> ScoreFonts {
 fn Survey.add(edit self, id: FileId, path: Str, use: Use) {
   claim if succeeds { only_adds(old @project, @project) and @project.files.has(id) }
 
-  reached = FileAlias { name: search.name_of(path), path: originals.real_path(path) }
   if not @project.files.has(id) {
-    content = content_of(reached.path, id, use)
-    @project.files[id] = Original { path: reached.path, name: reached.name, content }
+    real = originals.real_path(path)
+    content = content_of(real, id, use)
+    @project.files[id] = Original { path: real, name: search.name_of(path), content }
   }
 
   edit file = @project.files[id]
-  edit alias = file.aliases.get_or_insert(naming.key_of(reached.name), reached)
-  if reached.path < alias.path { alias.path = reached.path }
-
+  if @paths_taken.add((id, path)) { add_alias(edit file.aliases, path) }
   names = originals.names_along(path)
   for name in names { file.all_names.push_unique(name) }
   if use is :graphic | :data_file or names.any(name => postscript.has_extension(name)) {
@@ -189,6 +188,12 @@ fn Survey.add(edit self, id: FileId, path: Str, use: Use) {
     if file.content is :source(_) { fail font_as_source(file.path) }
     if file.content is not :font(_) { file.content = :font(Font {}) }
   }
+}
+
+fn add_alias(edit aliases: Map<Text, FileAlias>, path: Str) {
+  reached = FileAlias { name: search.name_of(path), path: originals.real_path(path) }
+  edit alias = aliases.get_or_insert(naming.key_of(reached.name), reached)
+  if reached.path < alias.path { alias.path = reached.path }
 }
 
 fn font_as_source(path: Str) -> BadSource {

@@ -19,8 +19,11 @@ pub fn restrictions(policy: Policy, found: Project) -> List<Pattern> {
     })
   }
 
+  var searched = Set<Text>()
   for folder in found.font_folders {
     if patterns.is_empty() { break }
+    real = originals.real_path(folder) catch _ { continue }
+    if not searched.add(real) { continue }
     for (path, id) in originals.files_at(folder, on_failure: _ => {}) {
       drop_matches_at(edit patterns, path, id) catch io.Error(_) {}
     }

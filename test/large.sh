@@ -49,3 +49,13 @@ mv scan.eps office/scan.eps
 "$PROGRAM" office/score.ly --to held --yes --incomplete --restrict Minion > preview
 test "$(grep -c 'holds the restricted font Minion-Bold' held/READ-ME.txt)" = 200000
 test ! -e held/graphics
+
+# A hymnal's 300 scores each reach one folder of 1,000 fonts by a path of their own.
+seq 1 300 | sed 's|.*|hymns/&|' | xargs mkdir -p faces
+for size in $(seq 1 1000); do echo outlines > "faces/quill$size-20.otf"; done
+for hymn in $(seq 1 300); do
+  echo '#(ly:font-config-add-directory "../../faces") fonts.music = "quill1"' > "hymns/$hymn/hymn.ly"
+done
+"$PROGRAM" hymns/*/hymn.ly --allow quill1-20.otf --restrict Minion --to hymnal --yes > preview
+test "$(ls hymnal/fonts)" = quill1-20.otf
+test "$(ls hymnal | grep -c '^[0-9]*-hymn.ly$')" = 300
