@@ -39,8 +39,8 @@ pub fn parameters_of(name: [u8]) -> List<Parameter>? {
       | "pad-around" | "pad-markup" | "pad-x" | "page-link" | "raise" | "remove-with-tag"
       | "replace" | "rotate" | "scale" | "tag" | "translate" | "translate-scaled" | "unless"
       | "with-color" | "with-link" | "with-string-transformer" | "with-true-dimension" | "with-url"
-      | "wordwrap-internal" => [:value, :markup]
-    "general-align" | "pad-to-box" | "table" | "with-dimension" | "with-dimensions" => [
+      | "table" | "wordwrap-internal" => [:value, :markup]
+    "general-align" | "pad-to-box" | "with-dimension" | "with-dimensions" => [
       :value,
       :value,
       :markup,

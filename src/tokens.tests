@@ -89,23 +89,24 @@ test "tokens are in order and apart, whatever the source" (picks: List<u8>, lang
 }
 
 // Each of these is a whole markup. One that shows its word has a percent sign in it.
-table Ending | source: Str                   | shows: Bool {
-  word       | "50%shown"                    | true
-  braces     | `{ 50%shown }`                | true
-  column     | `\column { \flat 50%shown }`  | true
-  string     | `"a"`                         | false
-  scheme     | `#(make-flat-markup)`         | false
-  dollar     | `$title`                      | false
-  embedded   | `##{ \markup \mine #}`        | false
-  sign       | `\flat`                       | false
-  nothing    | `\null`                       | false
-  space      | `\vspace #1`                  | false
-  variable   | `\hspace \gap`                | false
-  glyph      | `\musicglyph "scripts.segno"` | false
-  circle     | `\draw-circle #2 #0.5 ##f`    | false
-  graphic    | `\epsfile #X #20 #"a.eps"`    | false
-  note       | `\note { 4. } #UP`            | false
-  score      | `\score { { c4 } }`           | false
+table Ending | source: Str                     | shows: Bool {
+  word       | "50%shown"                      | true
+  braces     | `{ 50%shown }`                  | true
+  column     | `\column { \flat 50%shown }`    | true
+  grid       | `\table #'(0 1) { a 50%shown }` | true
+  string     | `"a"`                           | false
+  scheme     | `#(make-flat-markup)`           | false
+  dollar     | `$title`                        | false
+  embedded   | `##{ \markup \mine #}`          | false
+  sign       | `\flat`                         | false
+  nothing    | `\null`                         | false
+  space      | `\vspace #1`                    | false
+  variable   | `\hspace \gap`                  | false
+  glyph      | `\musicglyph "scripts.segno"`   | false
+  circle     | `\draw-circle #2 #0.5 ##f`      | false
+  graphic    | `\epsfile #X #20 #"a.eps"`      | false
+  note       | `\note { 4. } #UP`              | false
+  score      | `\score { { c4 } }`             | false
 }
 
 // Each of these makes a markup of the one after it.
