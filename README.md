@@ -98,8 +98,9 @@ namesakes numbered in the order they were reached, may be refused.
 
 It doesn't notice:
 - **That the office has replaced a file by an equal namesake.** If the score now includes another
-  notes.ily with the same bytes, the correction goes to that one. Likewise for equal files in an
-  older gather's folder, if they're still numbered today, but in another order.
+  notes.ily with the same bytes, the correction goes to that one. A reference that the engraver adds
+  goes there even if the bytes differ, as it does to a font that now comes from another folder.
+  Likewise for files in an older gather's folder that are still numbered, but in another order.
 - What a change does to other jobs that share a file, or an edit in the office after the run.
 - That a new Style.ily would catch a reference to another folder's style.ily, on a disk that ignores
   case.
@@ -218,7 +219,8 @@ When you gather:
 For the fonts in a gathered folder:
 - A withheld font's file is never copied. The preview and READ-ME.txt list it, with the reason.
 - A font is withheld, whatever you `allow`, if a `restrict` pattern matches its family, face or file,
-  or if its flags mark its licence as restricted. A free font is withheld only if you restrict it.
+  or if its flags mark its licence as restricted. It's also withheld if a pattern matches another
+  file that was found for one of its faces. Only your patterns withhold a free font.
 - A font whose flags leave doubt is withheld unless you `allow` it. If some of its names can't be
   read and you restrict anything, `allow` has to give its file's whole name.
 - A graphic, data file or attachment isn't copied if a font that you `restrict` was found inside it.
@@ -241,14 +243,18 @@ also trust that `add_piece`, in src/saving.stet, is the only code that hands the
 bytes, and that it hands them over unchanged.
 
 ## What's only tested
-- Recognizing the references in a source, including those that are only reported.
+- Recognizing the references in a source, including those that are only reported, and where a markup
+  ends. LilyPond's markup commands are listed by hand, and no test runs LilyPond.
+- Which name each namesake takes, and that **reordering never gives a name to another file.**
+  Generated offices, with links, are planned in several orders.
 - That a reference which can be followed isn't reported, that nothing unused is copied, and that two
   paths are seen to be one file. Generated office drives, with several scores, any search order,
   loads and links, are gathered, and each copy and reported line is compared with a model's.
 - Recognizing fonts, reading their names and flags, comparing names without case or spaces, finding
   a family's files and noticing rivals, which scores get the font command, and that a font that you
   `allow` does go. The whole command runs on generated fonts, rules and configuration files, and what
-  it copies and lists is compared with a model.
+  it copies and lists is compared with a model. So are the choice among a face's files, **finding
+  the other files of a restricted face,** and the families that a name can mean.
 - Finding the fonts inside PostScript, noticing that a source is a graphic or data too, and that
   each reference to such a file is listed with the first restricted font. Generated graphics are
   gathered and compared with a model.
@@ -261,7 +267,7 @@ bytes, and that it hands them over unchanged.
   places and spellings, marking the font command, and noticing clashes. So it's **only tested** that
   each reference reaches the right file afterward, and that every change is found. Generated offices
   are gathered, corrected on both sides, brought back and copied over, and then read again.
-  REVIEWS.md has cases that these tests miss, where a return goes wrong with no warning.
+  The fonts that a return would lose are compared with what gathering again doesn't find.
 - That the folder appears whole or not at all, through crashes, disk failures and a second run.
 
 That no original has changed since the preview is checked on every run, by its size and time, as

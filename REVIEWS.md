@@ -1,4 +1,6 @@
 # Reviews
+Of the bugs below, 3 and 4 are still open. The others have been mended, as have two of the points for
+the owner: a restricted font's duplicate, and a score that takes another score's font.
 
 ## 2027-01-08, at 2ac5cd8
 I read the code and ran the built program, mostly on attachments and returns. There's no LilyPond

@@ -175,7 +175,7 @@ test "another score's font is listed, even one for music or one that the office 
   expect lost_fonts_of(job) == ["Quill Text Bold 12"]
 }
 
-test "a font is listed if the spelling that comes back adds the other folder, unless LilyPond has it" {
+test "a font is listed if its source comes back adding another folder, unless LilyPond has it" {
   family = each("Beta", "C059")
   put("/office/job/a/a.otf", sample_font("Alpha"))
   put("/office/job/b/b.otf", sample_font(family))

@@ -54,7 +54,8 @@ test ! -e held/graphics
 seq 1 300 | sed 's|.*|hymns/&|' | xargs mkdir -p faces
 for size in $(seq 1 1000); do echo outlines > "faces/quill$size-20.otf"; done
 for hymn in $(seq 1 300); do
-  echo '#(ly:font-config-add-directory "../../faces") fonts.music = "quill1"' > "hymns/$hymn/hymn.ly"
+  echo '#(ly:font-config-add-directory "../../faces") fonts.music = "quill1"' \
+    > "hymns/$hymn/hymn.ly"
 done
 "$PROGRAM" hymns/*/hymn.ly --allow quill1-20.otf --restrict Minion --to hymnal --yes > preview
 test "$(ls hymnal/fonts)" = quill1-20.otf
