@@ -4,6 +4,9 @@
 - **Is a withheld collection a rival of another file that's chosen for the same name?** It's taken
   not to be, since the ticket speaks of "two files that would go". The engraver's own copy of it may
   then displace the other file's face.
+- **What if reordering two includes changes which font folder comes first?** The score then uses
+  another file of the font, which is taken as a replacement by a namesake, and outside rule 16. If
+  the engraver has added that font by its path in fonts/, the reference goes to the new file.
 
 ## Rules that must always hold
 1. Each rewritten reference reaches the copy of the same file that it reached before.

@@ -93,8 +93,8 @@ are left out and the references stay as written.
   fonts that its sources add or in your font folders. With `--incomplete`, its source comes back.
 
 A sent file's original is the file that would be sent under its name today. Reordering your includes
-or scores never gives that name to another file. A folder that an older gather sent, with its
-namesakes numbered in the order they were reached, may be refused.
+or scores never gives that name to another file, so long as they use the same files. A folder that an
+older gather sent, with its namesakes numbered in the order they were reached, may be refused.
 
 It doesn't notice:
 - **That the office has replaced a file by an equal namesake.** If the score now includes another
