@@ -187,6 +187,12 @@ It doesn't run Scheme or PostScript, and knows commands only by their usual spel
   touches a note there, as in `d4%`, begins no comment, and a reference or a quote in the comment
   counts. Put a space before the `%`, or the markup in braces.
 
+## Limits
+- A withheld collection isn't compared with the font files that do go. If it shares a face with one
+  of them, nothing is reported, and the engraver's own copy of it may displace that face.
+- If reordering your includes changes which font folder comes first, the score uses another file of
+  the font. A reference that the engraver added to that font's path comes back to the new file.
+
 ## What's proved
 On every run:
 - The only thing that the program writes is one new folder, which replaces nothing.
