@@ -3,7 +3,8 @@ import io
 import ./font_library { Family }
 import ./originals { FileId }
 import ./plan { Folder, Plan }
-import ./project { Project, Source, Target, Trouble }
+import ./problems { Problem, ReturnTrouble }
+import ./project { Project, Source, Target }
 import ./references { Reference, Use }
 import ./returned { Returned, Spot }
 import ./rewrite
@@ -16,7 +17,7 @@ pub data Changes {
   left_behind: List<Text>,
   sent_families: Set<Family>,  // and those that were withheld
   refusals: Map<Text, Refusal> = Map(),
-  snags: List<Snag> = [],
+  problems: List<Problem<Text>> = [],  // the references that can't be brought back
 }
 
 pub data ReturnedFile {
@@ -40,7 +41,7 @@ pub type Aim =
   | file(name: Text)
   | font_folder(name: Text)
   | built_in
-  | unresolved  // A Snag says why.
+  | unresolved  // A Problem says why.
 
 // Why a corrected or new file can't be brought back.
 pub type Refusal = changed_in_office | attachment | no_longer_a_source | clash(other: Text)
@@ -54,11 +55,6 @@ pub fn Refusal.message(self, name: Str) -> Text {
     :clash(other) => "{name} clashes with {other}"
   }
 }
-
-// A reference that can't be brought back.
-pub data Snag { source: Text, line: Int, trouble: Trouble }
-
-pub fn Snag.message(self) -> Text { "{@source}:{@line}: {@trouble.message()}" }
 
 // Whether it's to be brought back, unless it's refused.
 pub fn ReturnedFile.is_offered(self) -> Bool { @state != :unchanged and not @is_font }
@@ -96,7 +92,7 @@ pub fn find(plan: Plan, returned: Returned, relative_includes: Bool) -> Changes 
     files: walk.files,
   }
 
-  changes.find_snags(found)
+  changes.find_problems(found)
   changes.refusals = refusals(changes.files, plan, returned.sent)
   changes
 }
@@ -268,26 +264,26 @@ fn gathers_into(plan: Plan, id: FileId, path: Str) -> Bool {
 }
 
 // Lists the survey's problems, and leaves unresolved each reference that has no counterpart.
-fn Changes.find_snags(edit self, found: Project) {
-  problems = found.problems.keys().group_by(problem => problem.source)
+fn Changes.find_problems(edit self, found: Project) {
+  by_source = found.problems.keys().group_by(problem => problem.source)
   for name in @files.keys() {
-    var snags = List<Snag>()
-    for problem in problems.get(@files[name].id) else [] {
-      snags.push(Snag { source: name, line: problem.line, trouble: problem.trouble })
+    var problems = List<Problem<Text>>()
+    for problem in by_source.get(@files[name].id) else [] {
+      problems.push(Problem { source: name, line: problem.line, trouble: problem.trouble })
     }
 
     for index in 0..@files[name].mentions.size {
       trouble = @trouble(@files[name].mentions[index], @files[name].state) else continue
       edit mention = @files[name].mentions[index]
-      snags.push(Snag { source: name, line: mention.line, trouble })
+      problems.push(Problem { source: name, line: mention.line, trouble: :in_return(trouble) })
       mention.aim = :unresolved
     }
 
-    @snags.append(snags.sorted_by(snag => snag.line))
+    @problems.append(problems.sorted_by(problem => problem.line))
   }
 }
 
-fn Changes.trouble(self, mention: Mention, source: State) -> Trouble? {
+fn Changes.trouble(self, mention: Mention, source: State) -> ReturnTrouble? {
   written = mention.reference.name
   match mention.aim {
     :font_folder(name) if name != "fonts" => :no_font_folder(written)

@@ -3,6 +3,7 @@ import system { FakeDisk }
 import unix { FakeProcess }
 import ./drive { put, symlink }
 import ./engraving { Job, send }
+import ./problems { Trouble }
 import ./sample_fonts { sample_font }
 import ./saving
 
@@ -22,7 +23,7 @@ test "a file is corrected if its bytes differ, and new if it wasn't sent" {
   found = job.changes()
   expect found.offered()
     == [("b.ily", :corrected), ("graphics/logo.eps", :corrected), ("parts/c.ily", :new)]
-  expect found.left_behind.is_empty() and found.refusals.is_empty() and found.snags.is_empty()
+  expect found.left_behind.is_empty() and found.refusals.is_empty() and found.problems.is_empty()
 }
 
 test "changed fonts, and changed files that no score reaches, are left behind" {
@@ -36,7 +37,7 @@ test "changed fonts, and changed files that no score reaches, are left behind" {
   symlink("/back/tools", "/engraver/tools")
   found = job.changes()
   expect found.left_behind == ["READ-ME.txt", "a.ily", "fonts/free.otf", "fonts/mine.otf", "tools"]
-  expect found.offered() == [("score.ly", :corrected)] and found.snags.is_empty()
+  expect found.offered() == [("score.ly", :corrected)] and found.problems.is_empty()
 }
 
 test "a corrected file is refused if its original has changed or gone, and only then" {
@@ -44,7 +45,7 @@ test "a corrected file is refused if its original has changed or gone, and only 
   job = send(`\include "a.ily" \epsfile #X #9 "logo.eps"`)
   (original, name) = each(("a.ily", "a.ily"), ("logo.eps", "graphics/logo.eps"))
   put("/office/job/{each(original, "score.ly")}", "d4")
-  expect job.changes().refusals.is_empty() and job.changes().snags.is_empty()
+  expect job.changes().refusals.is_empty() and job.changes().problems.is_empty()
 
   put("/back/{name}", "e4")
   expect job.changes().refusals == Map.of_pairs([(copy name, Refusal.changed_in_office)])
@@ -70,16 +71,16 @@ test "a reference that has no counterpart in the office is listed with its line"
     (`\include "unused.txt"`, :missing("unused.txt")),
     (`\include \name`, :computed(`\include`)),
     (`\epsfile #X #9 "cue.eps"`, :holds_font("cue.eps", "Minion-It")),
-    (`\include "/office/job/a.ily"`, :leads_out("/office/job/a.ily")),
-    (`\verbatim-file "READ-ME.txt"`, :no_original("READ-ME.txt")),
-    (`#(ly:font-config-add-font "mine/new.otf")`, :new_font("mine/new.otf")),
-    (`#(ly:font-config-add-directory "mine")`, :no_font_folder("mine")),
+    (`\include "/office/job/a.ily"`, :in_return(:leads_out("/office/job/a.ily"))),
+    (`\verbatim-file "READ-ME.txt"`, :in_return(:no_original("READ-ME.txt"))),
+    (`#(ly:font-config-add-font "mine/new.otf")`, :in_return(:new_font("mine/new.otf"))),
+    (`#(ly:font-config-add-directory "mine")`, :in_return(:no_font_folder("mine"))),
   ]
 
   (line, trouble) = each(cases)
   put("/back/a.ily", "c4\n{line}")
   found = job.changes()
-  expect found.snags == [Snag { source: "a.ily", line: 2, trouble }]
+  expect found.problems == [Problem { source: "a.ily", line: 2, trouble }]
   expect found.files["a.ily"].mentions.all(mention => mention.aim == :unresolved)
   expect found.offered() == [("a.ily", :corrected)]
 }
@@ -90,7 +91,8 @@ test "a corrected graphic that holds a restricted font is listed, though its sou
   put("/back/graphics/logo.eps", "%!PS\n/FontName /Minion-It def")
   found = job.changes()
   expect found.offered().is_empty()
-  expect found.snags.map(snag => snag.trouble) == [:holds_font("graphics/logo.eps", "Minion-It")]
+  expect found.problems.map(problem => problem.trouble)
+    == [:holds_font("graphics/logo.eps", "Minion-It")]
 }
 
 test "two sent files stay two, even if they come back linked" {
@@ -148,9 +150,10 @@ test "while the office is as it was, a return blames only the attaching" (
 
   found = job.changes()
   expect found.comes_back("attachments/new.ily")
-  expect found.snags.size == used.size
+  expect found.problems.size == used.size
   for index, one in used {
-    expect found.snags[index].message()
+    problem = found.problems[index]
+    expect problem.message(problem.source)
       == "score.ly:{index + 1}: \"{one.line.split('"').list()[1]}\" was sent as an attachment"
   }
 

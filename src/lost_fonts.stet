@@ -1,7 +1,8 @@
 // Finds the fonts that the scores ask for by name, and would lose by a return.
-import ./changes { Changes, Snag }
+import ./changes { Changes }
 import ./font_library { Family, Library }
 import ./office { Office }
+import ./problems { Problem }
 import ./project { Project }
 import ./references
 import ./rehearsal { Rehearsal }
@@ -10,7 +11,7 @@ import ./survey
 import ./tokens { Language }
 
 // A request for a family that was sent or withheld, and what's listed if that isn't found.
-data Wanted { family: Family, snag: Snag }
+data Wanted { family: Family, problem: Problem<Text> }
 
 // What each source wants, by its real path in the office.
 type Wants = Map<Text, List<Wanted>>
@@ -24,7 +25,7 @@ pub fn find(
   later: Rehearsal,
   found: Changes,
   paths: Map<Text, Text>,
-) -> List<Snag> {
+) -> List<Problem<Text>> {
   if found.sent_families.is_empty() { return [] }
 
   var wants_today = Wants()
@@ -41,7 +42,7 @@ pub fn find(
     }
   }
 
-  var library = Library(), now = Rehearsal(today, Map(), project), snags = Set<Snag>()
+  var library = Library(), now = Rehearsal(today, Map(), project), problems = Set<Problem<Text>>()
   for score in scores {
     missed = unmet(score, later, wants_later, edit library)
     if missed.is_empty() { continue }
@@ -49,11 +50,11 @@ pub fn find(
     now.follow(scores)  // Only the first call has anything to do.
     missed_today = unmet(score, now, wants_today, edit library).map(wanted => wanted.family)
     for wanted in missed {
-      if not missed_today.has(wanted.family) { snags.add(wanted.snag) }
+      if not missed_today.has(wanted.family) { problems.add(wanted.problem) }
     }
   }
 
-  snags.keys()
+  problems.keys()
 }
 
 fn wanted_in(source: Str, text: [u8], language: Language, sent: Set<Family>) -> List<Wanted> {
@@ -65,7 +66,7 @@ fn wanted_in(source: Str, text: [u8], language: Language, sent: Set<Family>) -> 
       .filter(family => sent.has(family) and not family.is_built_in())
       .map(family => Wanted {
         family,
-        snag: Snag { source, line, trouble: :lost_font(request.name) },
+        problem: Problem { source, line, trouble: :in_return(:lost_font(request.name)) },
       })
   })
 }

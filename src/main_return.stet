@@ -13,7 +13,7 @@ fn bring_back(options: Options, sent: cli.File, back: cli.File) {
   claim before saving.save_return(saved, _) {
     not saved.arrivals.is_empty()
       and (options.incomplete
-        or (saved.changes.refusals.is_empty() and saved.changes.snags.is_empty()))
+        or (saved.changes.refusals.is_empty() and saved.changes.problems.is_empty()))
   }
 
   // SENT and BACK are never touched.

@@ -3,6 +3,7 @@
 import ./font_files { Font }
 import ./licensing { Policy, Restriction }
 import ./originals { FileId }
+import ./problems { Problem }
 import ./references { Reference, Use }
 import ./search { Origin }
 import ./tokens { Language }
@@ -14,7 +15,7 @@ pub data Project {
   absent_fonts: Set<Text> = Set(),  // asked for by name, but in no font folder
   holders: Holders = Map(),         // left out of `files`
   twins: List<List<Twin>> = [],     // each face that's gathered from among several files
-  problems: Set<Problem> = Set(),
+  problems: Set<Problem<FileId>> = Set(),
 }
 
 // One of a face's files in the place that it's gathered from. It needn't be in the project.
@@ -78,44 +79,3 @@ pub type Target =
   | font_folder
   | built_in    // one of LilyPond's own files
   | unresolved  // A Problem says why.
-
-// A reference that can't be carried over into the new folder.
-pub data Problem { source: FileId, line: Int, trouble: Trouble }
-
-pub type Trouble =
-  | missing(name: Text)
-  | holds_font(name: Text, font: Text)
-  | ambiguous(name: Text)
-  | rival_fonts(name: Text)
-  | renamed_font(file: Text)
-  | scheme_module(file: Text)
-  | other_search_order
-  | computed(command: Text)
-  | leads_out(name: Text)
-  | new_font(name: Text)
-  | no_original(name: Text)
-  | attachment(name: Text)
-  | no_font_folder(name: Text)
-  | hidden(name: Text)
-  | lost_font(name: Text)
-
-pub fn Trouble.message(self) -> Text {
-  match self {
-    :missing(name) => "\"{name}\" isn't anywhere in the search order"
-    :holds_font(name, font) => "\"{name}\" holds the restricted font {font}"
-    :ambiguous(name) => "\"{name}\" leads to different files, depending on what includes this one"
-    :rival_fonts(name) => "the font \"{name}\" comes from two files, which can't share a folder"
-    :renamed_font(file) =>
-      "the music font's file {file} is found by its name, which its copy can't keep"
-    :scheme_module(file) => "{file} is used as a Scheme module, and modules aren't gathered"
-    :other_search_order => "relative-includes is set here, and disagrees with the search order"
-    :computed(command) => "can't tell what {command} uses without running it"
-    :leads_out(name) => "\"{name}\" leads out of the returned project"
-    :new_font(name) => "\"{name}\" is a new font, and fonts aren't brought back"
-    :no_original(name) => "\"{name}\" has no original in the office now"
-    :attachment(name) => "\"{name}\" was sent as an attachment"
-    :no_font_folder(name) => "\"{name}\" doesn't stand for any one font folder in the office"
-    :hidden(name) => "\"{name}\" is LilyPond's own file, but the office has one of that name"
-    :lost_font(name) => "the font \"{name}\" wouldn't be found in the office"
-  }
-}

@@ -1,7 +1,7 @@
 // Follows the scores through the office as it will be, once the corrections are copied over it.
-import ./changes { Snag }
 import ./draft { Draft, Goal }
 import ./office { Office, Reached }
+import ./problems { Problem }
 import ./project { Project, Source }
 import ./references { Reference, Use }
 import ./search { Origin }
@@ -90,7 +90,7 @@ pub fn Rehearsal.reading_of(self, score: (Text, Origin)) -> Reading {
 // What the corrections would do to the references in the sources that stay.
 pub data Harm {
   caught: Map<Text, Text> = Map(),  // by each new file or folder, what a reference is meant for
-  snags: List<Snag> = [],
+  problems: List<Problem<Text>> = [],
 }
 
 pub fn Rehearsal.harm(self, found: Project, today: Office) -> Harm {
@@ -128,7 +128,7 @@ fn Rehearsal.check(self, path: Str, source: Source, today: Office, edit harm: Ha
     Reference { name, use, start, .. } = link.reference
     if strays.has((name, use)) {
       line = survey.line_at(line_starts, start)
-      harm.snags.push(Snag { source: path, line, trouble: :ambiguous(name) })
+      harm.problems.push(Problem { source: path, line, trouble: :ambiguous(name) })
     }
   }
 }

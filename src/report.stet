@@ -2,7 +2,7 @@
 import printf
 import unicode
 import ./plan { Plan }
-import ./project { Original, Problem }
+import ./project { Original }
 import ./return_plan { ReturnPlan }
 
 const withheld_in_preview = "Fonts that can't be passed on:"
@@ -21,7 +21,7 @@ pub fn preview(plan: Plan, destination: Str) -> Text {
   }
 
   problems = plan.project.problems.map(problem => {
-    problem_row(plan.project.files[problem.source].path, problem)
+    row([problem.message(plan.project.files[problem.source].path)])
   })
 
   join_sections([
@@ -69,13 +69,13 @@ fn obstacles(plan: ReturnPlan) -> List<List<Text>> {
     any cells in result { cells.first() == refusal.message(name) }
   }
 
-  claim every snag in plan.changes.snags {
-    any cells in result { cells.first() == snag.message() }
+  claim every problem in plan.changes.problems {
+    any cells in result { cells.first() == problem.message(problem.source) }
   }
 
   var rows = List<List<Text>>()
   for name, refusal in plan.changes.refusals { rows.push([refusal.message(name)]) }
-  for snag in plan.changes.snags { rows.push([snag.message()]) }
+  for problem in plan.changes.problems { rows.push([problem.message(problem.source)]) }
   rows
 }
 
@@ -85,7 +85,7 @@ pub fn note(plan: Plan) -> Text {
 
   scores = plan.project.scores.map(id => row([plan.places[id].path()]))
   problems =
-    plan.project.problems.map(problem => problem_row(plan.places[problem.source].path(), problem))
+    plan.project.problems.map(problem => row([problem.message(plan.places[problem.source].path())]))
 
   join_sections([
     section("Run LilyPond from this folder, on:", scores),
@@ -136,10 +136,6 @@ fn kept_back(plan: Plan, audience: Audience) -> List<List<Text>> {
     name = if audience == :publisher { kept.path } else { kept.name }
     row([name, "holds the restricted font {kept.font}"])
   })
-}
-
-fn problem_row(path: Str, problem: Problem) -> List<Text> {
-  ["{path}:{problem.line}: {problem.trouble.message()}"]
 }
 
 fn absent_fonts(plan: Plan) -> List<List<Text>> {

@@ -1,11 +1,12 @@
 // Lays out the folder of corrections, to be copied over the office's BASE.
-import ./changes { Changes, Refusal, Snag }
+import ./changes { Changes, Refusal }
 import ./draft { Counterparts, Draft, Habits }
 import ./lost_fonts
 import ./office { Office }
 import ./originals { FileId }
 import ./plan { Plan }
-import ./project { Project, Trouble }
+import ./problems { Problem, ReturnTrouble }
+import ./project { Project }
 import ./rehearsal { Rehearsal }
 import ./search { SearchOrder }
 import ./survey { Visit }
@@ -58,7 +59,7 @@ pub fn ReturnPlan.new(
     harm = trial.harm(plan.project, today)
     if harm.caught.is_empty() {
       lost = lost_fonts.find(first_reads, plan.project, today, trial, found, counterparts.files)
-      found.snags.extend(harm.snags + lost)
+      found.problems.extend(harm.problems + lost)
       return lay_out(found, counterparts, trial)
     }
 
@@ -71,7 +72,7 @@ spec fn keeps(earlier: Changes, later: Changes) -> Bool {
   identical(later.files, earlier.files)
     and later.left_behind == earlier.left_behind
     and (every name, _ in earlier.refusals { later.refusals.has(name) })
-    and every snag in earlier.snags { later.snags.has(snag) }
+    and every problem in earlier.problems { later.problems.has(problem) }
 }
 
 // A new folder may catch a reference to a font folder, and then all that's in it is refused.
@@ -86,7 +87,7 @@ fn refuse_catchers(edit found: Changes, paths: Map<Text, Text>, caught: Map<Text
 }
 
 pub fn ReturnPlan.is_stopped(self) -> Bool {
-  not @changes.refusals.is_empty() or not @changes.snags.is_empty()
+  not @changes.refusals.is_empty() or not @changes.problems.is_empty()
 }
 
 // If the score is a link, the folder that it's run in may be outside BASE.
@@ -181,22 +182,22 @@ fn lay_out(take found: Changes, counterparts: Counterparts, trial: Rehearsal) ->
   claim if succeeds { keeps(old found, result.changes) }
 
   base = trial.office.base
-  var arrivals = Map<Text, Arrival>(), snags = List<Snag>()
+  var arrivals = Map<Text, Arrival>(), problems = List<Problem<Text>>()
   for name, file in found.files {
     if not found.comes_back(name) { continue }
     path = counterparts.files[name]
     arrivals[name] = Arrival {
       place: trail.below(base, path) else panic("only fonts are outside BASE"),
-      text: if file.text is none { none } else { restore(name, path, trial, edit snags) },
+      text: if file.text is none { none } else { restore(name, path, trial, edit problems) },
     }
   }
 
-  found.snags.append(snags)
+  found.problems.append(problems)
   ReturnPlan { base, changes: found, arrivals }
 }
 
 // A reference for which no spelling will do is listed, and stays as written.
-fn restore(name: Str, path: Str, trial: Rehearsal, edit snags: List<Snag>) -> List<u8> {
+fn restore(name: Str, path: Str, trial: Rehearsal, edit problems: List<Problem<Text>>) -> List<u8> {
   source = trial.drafts[path]
   chosen = source.needs.map(need => need.choose(trial.office, trial.origins_of(path)))
   for slot in source.slots {
@@ -204,13 +205,13 @@ fn restore(name: Str, path: Str, trial: Rehearsal, edit snags: List<Snag>) -> Li
     if chosen[index] is not none { continue }
     need = source.needs[index]
     written = need.engraver.name
-    trouble: Trouble = if need.goal == :built_in {
+    trouble: ReturnTrouble = if need.goal == :built_in {
       :hidden(written)
     } else {
       :no_font_folder(written)
     }
 
-    snags.push(Snag { source: name, line: slot.line, trouble })
+    problems.push(Problem { source: name, line: slot.line, trouble: :in_return(trouble) })
   }
 
   source.fill(List.filled_by(chosen.size, index => chosen[index] else source.needs[index].engraver))

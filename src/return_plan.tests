@@ -94,8 +94,8 @@ test "an include of LilyPond's own file is listed if the office has one of that 
   expect not plan_return(job).is_stopped()
 
   put("/office/house/english.ly", "")
-  expect plan_return(job).changes.snags
-    == [Snag { source: "score.ly", line: 1, trouble: :hidden("english.ly") }]
+  expect plan_return(job).changes.problems
+    == [Problem { source: "score.ly", line: 1, trouble: :in_return(:hidden("english.ly")) }]
 }
 
 fn adding(folder: Str) -> Text { "#(ly:font-config-add-directory \"{folder}\")" }
@@ -116,8 +116,8 @@ test "a new reference to fonts/ gets the project's one font folder, or is listed
   put("/back/a.ily", adding("fonts"))
   made = plan_return(job)
   expect made.sources() == [("/office/job/a.ily", adding(folder else "fonts"))]
-  expect made.changes.snags.map(snag => snag.trouble)
-    == if folder is none { [:no_font_folder("fonts")] } else { [] }
+  expect made.changes.problems.map(problem => problem.trouble)
+    == if folder is none { [:in_return(:no_font_folder("fonts"))] } else { [] }
 }
 
 test "a new file that would catch a reference clashes, unless that one can be spelled another way" {
@@ -145,7 +145,7 @@ test "a new file may not hide one of LilyPond's, or a font folder, but may be on
     ("english.ly", :clash("LilyPond's english.ly")),
     ("type/b.ily", :clash("/office/house/type")),
   ]
-  expect made.arrivals.keys() == ["gone.ily", "a.ily"] and made.changes.snags.is_empty()
+  expect made.arrivals.keys() == ["gone.ily", "a.ily"] and made.changes.problems.is_empty()
 }
 
 test "a reference in a source that stays is listed if it would lead elsewhere for another score" {
@@ -154,13 +154,13 @@ test "a reference in a source that stays is listed if it would lead elsewhere fo
   if each(false, true) { put("/office/parts/logo.eps", "") }
   job = send_two(`\include "style.ily"`, "")
   put("/back/viola.ly", `\include "style.ily"`)
-  expect plan_return(job).changes.snags
-    == [Snag { source: "/office/house/style.ily", line: 2, trouble: :ambiguous("logo.eps") }]
+  expect plan_return(job).changes.problems
+    == [Problem { source: "/office/house/style.ily", line: 2, trouble: :ambiguous("logo.eps") }]
 }
 
 fn lost_fonts_of(job: Job) -> List<Text> {
-  plan_return(job).changes.snags.filter_map(snag => {
-    if snag.trouble is :lost_font(name) { some(name) } else { none }
+  plan_return(job).changes.problems.filter_map(problem => {
+    if problem.trouble is :in_return(:lost_font(name)) { some(name) } else { none }
   })
 }
 
@@ -284,6 +284,8 @@ test "a return lists each request for a sent family that its score will no longe
     }
   }
 
-  rows = made.changes.snags.filter(snag => snag.trouble is not :no_font_folder(_) | :missing(_))
-  expect rows.map(snag => snag.message()).sorted() == expected.keys().sorted()
+  rows = made.changes.problems.filter(
+    problem => problem.trouble is not :in_return(:no_font_folder(_)) | :missing(_)
+  )
+  expect rows.map(problem => problem.message(problem.source)).sorted() == expected.keys().sorted()
 }

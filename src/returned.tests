@@ -45,7 +45,7 @@ test "a reference that leads out is a problem, and what's there isn't read" {
   put("/back/score.ly", "\\include \"{name}\"")
   found = follow(Returned.read("/back", "/sent"))
   expect found.files.size == 1
-  expect found.problems.map(problem => problem.trouble) == [:leads_out(name)]
+  expect found.problems.map(problem => problem.trouble) == [:in_return(:leads_out(name))]
 }
 
 test "a link has the name of its file, unless its own name was sent" {

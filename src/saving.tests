@@ -421,8 +421,11 @@ fn Trip.check(self, job: Job, sent: Map<Text, Spot>) {
   }
 
   // Each reference reaches what it should, unless it or its file was listed, or it reached nothing.
-  var skipped =
-    Set.of(plan.changes.snags.map(snag => (mark_of(search.join("/desk", snag.source)), snag.line)))
+  var skipped = Set.of(
+    plan.changes.problems.map(
+      problem => (mark_of(search.join("/desk", problem.source)), problem.line)
+    )
+  )
   var meant = in_office.filter((line, _) => not came_back.has(line.0))
   skipped.extend(meant.filter((_, marks) => marks.has("missing".bytes)).keys())
   for line, marks in at_desk {

@@ -6,9 +6,9 @@ import ./licensing { Policy }
 import ./naming
 import ./originals { FileId }
 import ./postscript
+import ./problems { Problem, Trouble }
 import ./project {
-  Attachments, Content, FileAlias, Holders, Link, Original, Problem, Project, Source, Target,
-  Trouble, Twin,
+  Attachments, Content, FileAlias, Holders, Link, Original, Project, Source, Target, Twin,
 }
 import ./references { FontRequest, Found, Reference, Use }
 import ./search { Origin, SearchOrder }
@@ -386,7 +386,7 @@ fn Survey.follow(edit self, reference: Reference, from: Visit, edit walk: Walk) 
   }
 
   if @order.spot(reference.name, reference.use, from.origin) is some(spot) and spot.path is none {
-    @report(from.source, reference.start, :leads_out(reference.name))
+    @report(from.source, reference.start, :in_return(:leads_out(reference.name)))
     return :unresolved
   }
 
