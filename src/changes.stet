@@ -8,7 +8,7 @@ import ./project { Project, Source, Target }
 import ./references { Reference, Use }
 import ./returned { Returned, Spot }
 import ./rewrite
-import ./search { SearchOrder }
+import ./search
 import ./survey { BadSource }
 import ./tokens { Language }
 
@@ -76,16 +76,15 @@ pub fn Changes.used_by(self, score: Str) -> Set<Text> {
   names
 }
 
-pub fn find(plan: Plan, returned: Returned, relative_includes: Bool) -> Changes {
+pub fn find(plan: Plan, returned: Returned) -> Changes {
   // The office's work isn't overwritten: a corrected file's original is as it was when it was sent.
   claim if succeeds { are_in_step(result.files, result.refusals, returned.sent) }
 
   scores = plan.project.scores.map(id => score_named(plan.places[id].path(), returned))
-  order = SearchOrder { relative_includes, within: returned }
-  found = survey.survey(scores.filter_map(score => score.path), order, plan.policy)
+  found = survey.survey(scores.filter_map(score => score.path), :returned(returned), plan.policy)
 
   var walk = Walk { waiting: Deque.of(scores) }
-  walk.name_files(plan, returned, order, found)
+  walk.name_files(plan, returned, found)
   var changes = Changes {
     left_behind: left_behind(returned, walk.passed),
     sent_families: sent_families(plan, returned),
@@ -115,7 +114,7 @@ data Walk {
 }
 
 // The survey takes linked files to be one. Here each sent name counts, since each has its original.
-fn Walk.name_files(edit self, plan: Plan, returned: Returned, order: SearchOrder, found: Project) {
+fn Walk.name_files(edit self, plan: Plan, returned: Returned, found: Project) {
   gathered = Map.of(plan.places.keys(), id => (plan.places[id].path(), id))
   while @waiting.pop_front() is some(spot) {
     if spot.path is some(path) and not @files.has(spot.name) {
@@ -128,7 +127,7 @@ fn Walk.name_files(edit self, plan: Plan, returned: Returned, order: SearchOrder
           or (original is some(own) and plan.project.files[own].content is :font(_))
 
         var file = ReturnedFile { path: surveyed.path, id, state, original, is_font }
-        if surveyed.content is :source(source) { @read(source, order, edit file) }
+        if surveyed.content is :source(source) { @read(source, returned, edit file) }
         @files[spot.name] = file
       }
     }
@@ -142,11 +141,11 @@ fn Walk.name_files(edit self, plan: Plan, returned: Returned, order: SearchOrder
   }
 }
 
-fn Walk.read(edit self, source: Source, order: SearchOrder, edit file: ReturnedFile) {
+fn Walk.read(edit self, source: Source, returned: Returned, edit file: ReturnedFile) {
   var names = Map<(Text, Use), Text>()
   for (written, use) in source.distinct_references() {
     for origin in source.origins {
-      spot = order.spot(written, use, origin) else continue
+      spot = returned.spot(written, use, origin) else continue
       names[(written, use)] = spot.name
       if use == :font_folder {
         @passed.extend(spot.way)

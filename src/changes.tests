@@ -137,7 +137,7 @@ test "while the office is as it was, a return blames only the attaching" (
     put("/docs/{one.file}", if one == :font { sample_font("Free") } else { "".bytes })
   }
 
-  job = Job { order: SearchOrder {} }
+  job = Job { order: search.SearchOrder {} }
   var plan = job.plan()
   plan.attach(survey.find_attachments(["/docs"], job.policy))
   saving.save(plan, "/sent")

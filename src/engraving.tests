@@ -15,7 +15,9 @@ pub data Job {
   policy: Policy = Policy { restrict: ["Minion"] },
 }
 
-pub fn Job.plan(self) -> Plan { Plan(survey.survey(@scores, @order, @policy), @policy) }
+pub fn Job.plan(self) -> Plan {
+  Plan(survey.survey(@scores, :office(@order), @policy), @policy)
+}
 
 pub fn Job.send(self) {
   for folder in ["/office/house", "/type"] { put("{folder}/unused.txt", "") }
@@ -25,9 +27,9 @@ pub fn Job.send(self) {
 
 pub fn Job.changes(self) -> Changes {
   plan = @plan()
-  var returned = Returned.read("/back", "/sent")
+  var returned = Returned.read("/back", "/sent", @order.relative_includes)
   returned.add_font_places(plan)
-  changes.find(plan, returned, @order.relative_includes)
+  changes.find(plan, returned)
 }
 
 // Sends a job that has one score.

@@ -65,7 +65,7 @@ test "a music font's newest files are taken, and their faces may share a name" {
   for name in ["1/quill-11", "1/quill-20"] { put("/first/{name}.otf", Cut {}.file()) }
   put("/first/2/quill-20.otf", Cut { revision: 0x20000 }.file())
   put("/score.ly", `fonts.music = "quill"`)
-  found = survey.survey(["/score.ly"], SearchOrder { font_folders: ["/first"] })
+  found = survey.survey(["/score.ly"], :office(SearchOrder { font_folders: ["/first"] }))
   expect found.problems.is_empty()
   expect found.files.values()[1..].map(file => file.path)
     == ["/first/1/quill-11.otf", "/first/2/quill-20.otf"]
@@ -167,7 +167,7 @@ fn plan_for(stock: [Stored]) -> Plan {
 
   put("/score.ly", `#(ly:font-config-add-directory "first") fonts.serif = "Alpha"`)
   order = SearchOrder { font_folders: ["/second"] }
-  var plan = Plan(survey.survey(["/score.ly"], order, policy), policy)
+  var plan = Plan(survey.survey(["/score.ly"], :office(order), policy), policy)
   plan.attach(survey.find_attachments(attached, policy))
   plan
 }

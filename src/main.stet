@@ -192,8 +192,9 @@ fn make_plan(options: Options) -> Gathering {
     }
   }
 
-  claim before survey.survey(scores, order, policy) {
+  claim before survey.survey(scores, scope, policy) {
     scores == options.scores.map(score => score.text())
+      and scope is :office(order)
       and any read_config_files(given) returned files {
         given == options
           and is_order_of(order, options, files)
@@ -210,7 +211,7 @@ fn make_plan(options: Options) -> Gathering {
   }
 
   Configuration { order, policy, to_attach } = configure(options, read_config_files(options))
-  project = read_or_stop(() => survey.survey(options.score_paths(), order, policy))
+  project = read_or_stop(() => survey.survey(options.score_paths(), :office(order), policy))
   Gathering { plan: Plan(project, policy), order, to_attach }
 }
 

@@ -71,9 +71,9 @@ fn plan_return(options: Options, sent: Str, back: Str) -> ReturnPlan {
 
   Gathering { plan, order, to_attach: _ } = make_plan(options)
   read_or_stop(() => {
-    var returned = Returned.read(back, sent)
+    var returned = Returned.read(back, sent, order.relative_includes)
     returned.add_font_places(plan)
-    found = changes.find(plan, returned, order.relative_includes)
+    found = changes.find(plan, returned)
     ReturnPlan(plan, found, options.score_paths(), order)
   })
 }

@@ -41,7 +41,6 @@ spec fn is_order_of(order: SearchOrder, options: Options, files: [ConfigFile]) -
   order.folders == options.search.map(folder => folder.text().bytes) + paths_in("search", files)
     and order.font_folders
       == options.fonts.map(folder => folder.text().bytes) + paths_in("fonts", files)
-    and order.within is none
     and order.relative_includes
       == (not options.no_relative_includes and every file in files {
         not values_of("relative-includes", lines_of(file.text)).has("no")

@@ -12,7 +12,7 @@ fn office_with_job() -> Office {
   put("/office/house/style.ily", "")
   put("/type/a.otf", sample_font("A"))
   order = SearchOrder { folders: ["/office/house"] }
-  Office(survey.survey(["{job}/score.ly"], order), order)
+  Office(survey.survey(["{job}/score.ly"], :office(order)), order)
 }
 
 test "BASE holds all the originals but the fonts" {

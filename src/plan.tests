@@ -13,7 +13,7 @@ fn plan_with_link(link: Str, contents: [u8]) -> Plan {
   put("/job/a.eps", contents)
   symlink("/desk/{link}", "/job/a.eps")
   policy = Policy { restrict: ["Minion*"], allow: ["b.pfa"] }
-  var plan = Plan(survey.survey(["/job/score.ly"], SearchOrder {}, policy), policy)
+  var plan = Plan(survey.survey(["/job/score.ly"], :office(SearchOrder {}), policy), policy)
   plan.attach(survey.find_attachments(["/desk"], policy))
   plan
 }
@@ -30,7 +30,7 @@ test "a face is withheld if another of its files is attached under a restricted 
   put("/job/score.ly", `fonts.serif = "Free"`)
   policy = Policy { restrict: ["Minion*"] }
   order = SearchOrder { font_folders: ["/type"] }
-  var plan = Plan(survey.survey(["/job/score.ly"], order, policy), policy)
+  var plan = Plan(survey.survey(["/job/score.ly"], :office(order), policy), policy)
   expect plan.copies_a_font()
   plan.attach(survey.find_attachments(["/desk"], policy))
   expect not plan.copies_a_font()
@@ -86,7 +86,7 @@ fn files_by_place(uses: [Use], files: [Spot]) -> Map<Text, FileId> {
   included = uses.filter(use => not use.is_score)
   put("/main.ly", included.map(use => "\\include \"{use.write(files)}\"\n").join(""))
   scores = uses.filter(use => use.is_score).map(use => use.write(files)) + ["/main.ly"]
-  plan = Plan(survey.survey(scores, SearchOrder {}), Policy {})
+  plan = Plan(survey.survey(scores, :office(SearchOrder {})), Policy {})
   Map.of_pairs(plan.places.map((id, place) => (place.path(), id)))
     .filter((place, _) => place != "main.ly")
 }
@@ -143,7 +143,7 @@ test "each namesake takes the fewest folders' names that tell it from the others
 
 fn places_of(includes: [Str]) -> List<Text> {
   put("/job/score.ly", includes.map(name => "\\include \"{name}\"\n").join(""))
-  plan = Plan(survey.survey(["/job/score.ly"], SearchOrder {}), Policy {})
+  plan = Plan(survey.survey(["/job/score.ly"], :office(SearchOrder {})), Policy {})
   plan.places.values()[1..].map(place => place.path())
 }
 

@@ -136,5 +136,5 @@ fn Rehearsal.check(self, path: Str, source: Source, today: Office, edit harm: Ha
 // A reference that reaches nothing isn't meant for any file, so a new one may supply it.
 fn goal_of(name: Str, use: Use, take reached_today: List<Text>) -> Goal {
   if not reached_today.is_empty() { return :one_of(reached_today) }
-  if use == :include and search.built_in_files.has(name) { :built_in } else { :anything }
+  if search.is_built_in_file(name, use) { :built_in } else { :anything }
 }

@@ -228,7 +228,7 @@ fn Edit.apply(self, text: Str) -> Text {
 
 // Returns each line that asks for a family which gathering this score alone doesn't find.
 fn unmet_requests(job: Job, score: Str) -> List<(Text, Int, Text)> {
-  found = survey.survey([score], job.order)
+  found = survey.survey([score], :office(job.order))
   var unmet = List<(Text, Int, Text)>()
   for _, file in found.files {
     :source(source) = file.content else continue

@@ -2,7 +2,8 @@
 // name here is its path from the top of either.
 import ./originals
 import ./plan { Plan }
-import ./search { Origin }
+import ./references { Use }
+import ./search { Origin, SearchOrder }
 import ./trail { Entry }
 
 pub data Returned {
@@ -10,6 +11,7 @@ pub data Returned {
   sent: Text,
   in_back: Map<Text, Entry>,
   in_sent: Map<Text, Entry>,
+  order: SearchOrder,                 // The engraver has none of the office's folders.
   withheld: Map<Text, Text> = Map(),  // the office's font that each of these places stands for
 }
 
@@ -20,12 +22,13 @@ pub data Spot {
   way: List<Text>,  // the names of the links that were followed, and of what they led to
 }
 
-pub fn Returned.read(back: Str, sent: Str) -> Returned {
+pub fn Returned.read(back: Str, sent: Str, relative_includes: Bool = true) -> Returned {
   Returned {
     back: originals.real_path(back),
     sent: originals.real_path(sent),
     in_back: originals.entries_below(back),
     in_sent: originals.entries_below(sent),
+    order: SearchOrder { relative_includes },
   }
 }
 
@@ -42,8 +45,21 @@ pub fn Returned.was_sent(self, name: Str) -> Bool {
   @in_sent.get(name) is some(entry) and entry != :folder
 }
 
+// Returns where a reference leads, or none if it finds nothing.
+pub fn Returned.spot(self, name: Str, use: Use, origin: Origin) -> Spot? {
+  for path in @order.candidates(name, use, @as_in_back(origin)) {
+    if @find(path, search.wanted_by(use)) is some(spot) { return spot }
+  }
+
+  none
+}
+
+pub fn Returned.leads_out(self, name: Str, use: Use, origin: Origin) -> Bool {
+  @spot(name, use, origin) is some(spot) and spot.path is none
+}
+
 // A source that's taken from SENT looks for its files in BACK all the same.
-pub fn Returned.as_in_back(self, origin: Origin) -> Origin {
+fn Returned.as_in_back(self, origin: Origin) -> Origin {
   Origin {
     ..origin,
     score_folder: search.join(@back, @name_at(origin.score_folder)),
@@ -61,7 +77,7 @@ pub fn Returned.file_named(self, name: Str) -> Spot? { @find(search.join(@back, 
 
 // Returns none if a search for what's `wanted` has to go on. It ends at a path that leads out,
 // whatever is there, since the engraver's drive isn't this one.
-pub fn Returned.find(self, path: Str, wanted: Entry) -> Spot? {
+fn Returned.find(self, path: Str, wanted: Entry) -> Spot? {
   followed = trail.follow(path, step => @entry_at(step))
   way = @names_of(followed.crossings.map(crossing => crossing.link) + [followed.end])
   aliases = @names_of(followed.crossings.map(crossing => crossing.whole) + [followed.end])

@@ -3,14 +3,13 @@ import ./drive { put, symlink }
 import ./licensing { Policy }
 import ./project { Project }
 import ./sample_fonts { sample_font }
-import ./search { SearchOrder }
 import ./survey
 
 with Fs, Disk, FileInfo, FileControl = FakeDisk.new()
 
 fn follow(returned: Returned) -> Project {
   score = returned.file_named("score.ly")?.path else panic("there's no score")
-  survey.survey([score], SearchOrder { within: returned })
+  survey.survey([score], :returned(returned))
 }
 
 fn paths_used(returned: Returned) -> List<Text> {
@@ -69,6 +68,8 @@ test "a withheld font's place stands for that font, whatever is there" {
   }
 
   var returned = Returned.read("/back", "/sent")
-  returned.add_font_places(Plan(survey.survey(["/job/score.ly"], SearchOrder {}), Policy {}))
+  returned.add_font_places(
+    Plan(survey.survey(["/job/score.ly"], :office(SearchOrder {})), Policy {})
+  )
   expect paths_used(returned) == ["/sent/score.ly", "/type/bought.otf"]
 }

@@ -11,7 +11,7 @@ test "comments, line endings and Latin-1 survive"
   put("/job/score.ly", concat([around, `\include "/house/\"a\".ily"`, around]))
   put(`/house/"a".ily`, "")
 
-  made = Plan(survey.survey(["/job/score.ly"], SearchOrder {}), Policy {})
+  made = Plan(survey.survey(["/job/score.ly"], :office(SearchOrder {})), Policy {})
   :source(score) = made.project.files[made.project.scores[0]].content else panic("not a source")
   expect copy_of(score, made.places) == concat([around, `\include "_a_.ily"`, around])
 }

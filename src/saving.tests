@@ -195,7 +195,7 @@ fn Office.places(self, plan: Plan) -> Map<Spot, Text> {
 fn Office.check(self) {
   @write()
   drive_before = files_below("/drive")
-  plan = Plan(survey.survey(@scores().map(spot => spot.path()), @order()), Policy {})
+  plan = Plan(survey.survey(@scores().map(spot => spot.path()), :office(@order())), Policy {})
   save(plan, "sent")
 
   readings = @readings()
@@ -249,8 +249,10 @@ test "attaching adds one exact copy of each other file, and leaves the scores' c
 ) {
   set_time_limit(120s)
   office.write()
-  var plan =
-    Plan(survey.survey(office.scores().map(spot => spot.path()), office.order()), Policy {})
+  var plan = Plan(
+    survey.survey(office.scores().map(spot => spot.path()), :office(office.order())),
+    Policy {},
+  )
   save(plan, "plain")
   attached = chosen.filter(spot => office.has(spot))
   plan.attach(survey.find_attachments(attached.map(spot => spot.path()), Policy {}))

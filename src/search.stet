@@ -1,6 +1,5 @@
 // Where a reference is looked for, and in what order.
 import ./references { Use }
-import ./returned { Returned, Spot }
 import ./tokens { Language }
 import ./trail { Entry }
 
@@ -8,24 +7,18 @@ pub data SearchOrder {
   folders: List<Text> = [],
   font_folders: List<Text> = [],
   relative_includes: Bool = true,  // as LilyPond's option of that name
-  within: Returned? = none,        // the returned project, if the search is kept inside one
 }
 
 // Where a reference stands. LilyPond is taken to run in the score's folder.
 pub data Origin { score_folder: Text, source_folder: Text, language: Language }
 
-pub spec fn search_paths(
+// The search order: for some uses beside the source, then beside the score, then each folder.
+pub spec fn paths_in_order(
   order: SearchOrder,
   name: Str,
   use: Use,
   origin: Origin,
 ) -> List<List<u8>> {
-  if order.within is none { return paths_in_order(order, name, use, origin) }
-  if order.spot(name, use, origin)?.path is some(path) { [path.bytes] } else { [] }
-}
-
-// The search order: for some uses beside the source, then beside the score, then each folder.
-spec fn paths_in_order(order: SearchOrder, name: Str, use: Use, origin: Origin) -> List<List<u8>> {
   if name.bytes.first() == '/' { return [name.bytes] }
 
   beside_source =
@@ -37,27 +30,6 @@ spec fn paths_in_order(order: SearchOrder, name: Str, use: Use, origin: Origin) 
 
 // Returns the paths that a reference's name may mean. It reaches the first one that's there.
 pub fn SearchOrder.candidates(self, name: Str, use: Use, origin: Origin) -> List<Text> {
-  claim result == search_paths(self, name, use, origin)
-
-  if @within is none { return @paths(name, use, origin) }
-  if @spot(name, use, origin)?.path is some(path) { [path] } else { [] }
-}
-
-// Returns where a reference leads in the returned project.
-pub fn SearchOrder.spot(self, name: Str, use: Use, origin: Origin) -> Spot? {
-  returned = try @within
-  for path in @paths(name, use, returned.as_in_back(origin)) {
-    if returned.find(path, wanted_by(use)) is some(spot) { return spot }
-  }
-
-  none
-}
-
-pub fn wanted_by(use: Use) -> Entry {
-  if use == :font_folder { :folder } else { :file }
-}
-
-fn SearchOrder.paths(self, name: Str, use: Use, origin: Origin) -> List<Text> {
   claim result == paths_in_order(self, name, use, origin)
 
   if name.starts_with("/") { return [name] }
@@ -75,6 +47,10 @@ fn SearchOrder.paths(self, name: Str, use: Use, origin: Origin) -> List<Text> {
   folders.map(folder => join(folder, name))
 }
 
+pub fn wanted_by(use: Use) -> Entry {
+  if use == :font_folder { :folder } else { :file }
+}
+
 // The files that come with LilyPond, which every engraver has. They're searched last.
 pub const built_in_files: List<Text> = """
   arabic articulate bagpipe base-tkit catalan chord-modifiers-init chord-repetition-init
@@ -88,6 +64,10 @@ pub const built_in_files: List<Text> = """
   text-replacements titling-init toc-init turkish-makam vlaams vocal-tkit voice-tkit
   """.words()
   .map(stem => "{stem}.ly")
+
+pub fn is_built_in_file(name: Str, use: Use) -> Bool {
+  use == :include and built_in_files.has(name)
+}
 
 // Whether a module's file is in one of the folders that come with Guile or LilyPond.
 pub fn is_built_in_module(file: Str) -> Bool {

@@ -11,7 +11,8 @@ import ./project {
   Attachments, Content, FileAlias, Holders, Link, Original, Project, Source, Target, Twin,
 }
 import ./references { FontRequest, Found, Reference, Use }
-import ./search { Origin, SearchOrder }
+import ./scope { Scope }
+import ./search { Origin }
 import ./tokens { Language }
 
 part survey_fonts, survey_graphics, survey_attachments, survey_claims, survey_proofs
@@ -26,7 +27,7 @@ pub data Visit { source: FileId, origin: Origin }
 data Scanned { found: Found, line_starts: List<Size> }
 
 type Survey {
-  order: SearchOrder,
+  scope: Scope,
   library: Library,
   project: Project = Project {},
   scanned: Map<FileId, Scanned> = Map(),
@@ -46,9 +47,9 @@ type Survey {
 // The state of the walk from one score.
 data Walk { waiting: Deque<Visit> = Deque(), fonts: ScoreFonts = ScoreFonts {} }
 
-pub fn survey(scores: [Text], order: SearchOrder, policy: Policy = Policy {}) -> Project {
+pub fn survey(scores: [Text], scope: Scope, policy: Policy = Policy {}) -> Project {
   claim every drive: Drive {
-    if succeeds and is_seen(drive) { is_survey_of(drive, order, scores, result) }
+    if succeeds and is_seen(drive) { is_survey_of(drive, scope, scores, result) }
   }
 
   // No graphic or data file in the project holds a restricted font, so none can be copied.
@@ -67,28 +68,30 @@ pub fn survey(scores: [Text], order: SearchOrder, policy: Policy = Policy {}) ->
   loop {
     invariant are_holders(holders, policy)
 
-    found = follow_scores(scores, order, policy, holders)
+    found = follow_scores(scores, scope, policy, holders)
     more = find_holders(found, policy)
     if more.is_empty() { return found }
     for id, fonts in more { holders[id] = fonts }
   }
 }
 
-fn follow_scores(scores: [Text], order: SearchOrder, policy: Policy, holders: Holders) -> Project {
+fn follow_scores(scores: [Text], scope: Scope, policy: Policy, holders: Holders) -> Project {
   claim if succeeds { identical(result.holders, holders) }
   claim every drive: Drive {
-    if succeeds and is_seen(drive) { is_survey_of(drive, order, scores, result) }
+    if succeeds and is_seen(drive) { is_survey_of(drive, scope, scores, result) }
   }
+
+  order = scope.order()
 
   // If a drive isn't mounted, the search would quietly take a file from a later folder.
   for folder in order.folders + order.font_folders { originals.check_folder(folder) }
 
   font_folders = Set.of(order.font_folders)
-  var work = Survey { order, library: Library(), project: Project { font_folders, holders } }
+  var work = Survey { scope, library: Library(), project: Project { font_folders, holders } }
   for index, score in scores {
     invariant every drive: Drive {
       if is_seen(drive) {
-        is_on_track(drive, order, work.project, [])
+        is_on_track(drive, scope, work.project, [])
           and every path in scores[..index] { has_score(drive, work.project, path) }
       }
     }
@@ -109,19 +112,19 @@ fn Survey.follow_score(edit self, path: Str) {
   }
 
   claim every drive: Drive {
-    if succeeds and is_seen(drive) and is_on_track(drive, @order, old @project, []) {
-      is_on_track(drive, @order, @project, []) and has_score(drive, @project, path)
+    if succeeds and is_seen(drive) and is_on_track(drive, @scope, old @project, []) {
+      is_on_track(drive, @scope, @project, []) and has_score(drive, @project, path)
     }
   }
 
   first = first_visit_to(path)
   @add(first.source, path, :include)
   @project.scores.push_unique(first.source)
-  proof additions_keep_track(@order, old @project, @project)
+  proof additions_keep_track(@scope, old @project, @project)
   fonts = @walk_from(first)
   spec walked = @project
   @add_fonts(first.source, fonts)
-  proof additions_keep_track(@order, walked, @project)
+  proof additions_keep_track(@scope, walked, @project)
 }
 
 pub fn first_visit_to(path: Str) -> Visit {
@@ -144,8 +147,8 @@ fn Survey.walk_from(edit self, first: Visit) -> ScoreFonts {
 
   claim if succeeds { @project.scores == old @project.scores }
   claim every drive: Drive {
-    if succeeds and is_seen(drive) and is_on_track(drive, @order, old @project, []) {
-      is_on_track(drive, @order, @project, [])
+    if succeeds and is_seen(drive) and is_on_track(drive, @scope, old @project, []) {
+      is_on_track(drive, @scope, @project, [])
     }
   }
 
@@ -155,12 +158,12 @@ fn Survey.walk_from(edit self, first: Visit) -> ScoreFonts {
     invariant every done in visited { is_read(@project, done) }
     invariant is_read(@project, first) or walk.waiting.items().has(first)
     invariant every drive: Drive {
-      if is_seen(drive) and is_on_track(drive, @order, old @project, []) {
-        is_on_track(drive, @order, @project, walk.waiting.items())
+      if is_seen(drive) and is_on_track(drive, @scope, old @project, []) {
+        is_on_track(drive, @scope, @project, walk.waiting.items())
       }
     }
 
-    proof read_needs_no_visit(@order, @project, visit, walk.waiting.items())
+    proof read_needs_no_visit(@scope, @project, visit, walk.waiting.items())
     if visited.add(visit) { @visit(visit, edit walk) }
   }
 
@@ -209,8 +212,8 @@ fn content_of(path: Str, id: FileId, use: Use) -> Content {
 
 fn Survey.visit(edit self, visit: Visit, edit walk: Walk) {
   claim every drive: Drive {
-    if succeeds and is_seen(drive) and is_sound(drive, @order, old @project) {
-      is_sound(drive, @order, @project)
+    if succeeds and is_seen(drive) and is_sound(drive, @scope, old @project) {
+      is_sound(drive, @scope, @project)
     }
   }
 
@@ -225,8 +228,8 @@ fn Survey.visit(edit self, visit: Visit, edit walk: Walk) {
   claim every drive: Drive {
     if succeeds
         and is_seen(drive)
-        and is_on_track(drive, @order, old @project, [visit] + (old walk).waiting.items()) {
-      is_complete(drive, @order, @project, walk.waiting.items())
+        and is_on_track(drive, @scope, old @project, [visit] + (old walk).waiting.items()) {
+      is_complete(drive, @scope, @project, walk.waiting.items())
     }
   }
 
@@ -237,7 +240,7 @@ fn Survey.visit(edit self, visit: Visit, edit walk: Walk) {
   for request in found.fonts { walk.fonts.requests.push((visit.source, request)) }
   @report_unfollowed(found, visit)
   proof visit_completes(
-    @order,
+    @scope,
     old @project,
     @project,
     visit,
@@ -255,8 +258,8 @@ fn Survey.follow_all(edit self, all: [Reference], from: Visit, edit walk: Walk) 
 
   claim every drive: Drive {
     if succeeds and is_seen(drive) {
-      are_right(drive, @order, result, from.origin)
-        and are_waiting(drive, @order, result, from.origin, walk.waiting.items(), @project.holders)
+      are_right(drive, @scope, result, from.origin)
+        and are_waiting(drive, @scope, result, from.origin, walk.waiting.items(), @project.holders)
     }
   }
 
@@ -273,7 +276,7 @@ fn Survey.report_unfollowed(edit self, found: Found, visit: Visit) {
   claim if succeeds and not found.computed.is_empty() { has_problem(@project, visit.source) }
 
   for switch in found.switches {
-    if switch.relative_includes != @order.relative_includes {
+    if switch.relative_includes != @scope.order().relative_includes {
       @report(visit.source, switch.offset, :other_search_order)
     }
   }
@@ -292,7 +295,7 @@ fn Survey.report_unfollowed(edit self, found: Found, visit: Visit) {
 // An office may put its own module in a folder with a built-in name, as in scm/house.scm.
 fn Survey.is_office_module(self, file: Str, origin: Origin) -> Bool {
   not search.is_built_in_module(file)
-    or @order.candidates(file, :data_file, origin).any(path => originals.identify(path) is not none)
+    or @scope.candidates(file, :data_file, origin).any(path => originals.identify(path) is not none)
 }
 
 fn Survey.scan(edit self, id: FileId, language: Language) -> Found {
@@ -361,19 +364,19 @@ fn Survey.follow(edit self, reference: Reference, from: Visit, edit walk: Walk) 
   }
 
   claim every drive: Drive {
-    if succeeds and is_seen(drive) { is_right(drive, @order, reference, from.origin, result) }
+    if succeeds and is_seen(drive) { is_right(drive, @scope, reference, from.origin, result) }
   }
 
   claim if succeeds { walk.keeps(old walk) }
   claim every drive: Drive {
     if succeeds
         and is_seen(drive)
-        and next_visit(drive, @order, reference, from.origin) is some(next) {
+        and next_visit(drive, @scope, reference, from.origin) is some(next) {
       walk.waiting.items().has(next) or @project.holders.has(next.source)
     }
   }
 
-  paths = @order.candidates(reference.name, reference.use, from.origin)
+  paths = @scope.candidates(reference.name, reference.use, from.origin)
   for index, path in paths {
     invariant only_adds(old @project, @project) and walk.keeps(old walk)
     invariant every drive: Drive {
@@ -385,13 +388,8 @@ fn Survey.follow(edit self, reference: Reference, from: Visit, edit walk: Walk) 
     if @reach(path, reference, from, edit walk) is some(target) { return target }
   }
 
-  if @order.spot(reference.name, reference.use, from.origin) is some(spot) and spot.path is none {
-    @report(from.source, reference.start, :in_return(:leads_out(reference.name)))
-    return :unresolved
-  }
-
-  if reference.use == :include and search.built_in_files.has(reference.name) { return :built_in }
-  @report(from.source, reference.start, :missing(reference.name))
+  trouble = @scope.why_unreached(reference, from.origin) else return :built_in
+  @report(from.source, reference.start, trouble)
   :unresolved
 }
 

@@ -4,17 +4,18 @@ import ./drive { put, symlink }
 import ./licensing { Policy }
 import ./plan { Plan }
 import ./sample_fonts { sample_font }
+import ./search { SearchOrder }
 
 with Fs, Disk, FileInfo, FileControl = FakeDisk.new()
 
 fn paths_used(order: SearchOrder = SearchOrder {}) -> List<Text> {
-  found = survey(["/job/score.ly"], order)
+  found = survey(["/job/score.ly"], :office(order))
   expect found.problems.is_empty()
   found.files.map((_, file) => file.path)
 }
 
 fn troubles(scores: [Text]) -> List<(Int, Trouble)> {
-  survey(scores, SearchOrder {}).problems.map(problem => (problem.line, problem.trouble))
+  survey(scores, :office(SearchOrder {})).problems.map(problem => (problem.line, problem.trouble))
 }
 
 test "an include is looked for beside its source, beside the score, and then in each folder" {
@@ -152,7 +153,7 @@ test "setting relative-includes is a problem, unless it's known to agree with th
   option = if is_negated { "no-relative-includes" } else { "relative-includes" }
   put("/job/score.ly", "#(ly:set-option {each(ways_to_quote(option))} {value})")
   relative_includes = each(false, true)
-  found = survey(["/job/score.ly"], SearchOrder { relative_includes })
+  found = survey(["/job/score.ly"], :office(SearchOrder { relative_includes }))
   expect found.problems.map(problem => problem.trouble) == match means {
     none => [:computed("ly:set-option")]
     some(is_on) if is_on == (relative_includes != is_negated) => []
@@ -197,7 +198,7 @@ test "a font has the name of each hard link that it's reached through, in any or
   symlink("/job/link.otf", "bought.otf")
   names = each(["free", "link"], ["link", "free"])
   put("/job/score.ly", names.map(name => "#(ly:font-config-add-font \"{name}.otf\")").join(""))
-  font = survey(["/job/score.ly"], SearchOrder {}).files.values()[1]
+  font = survey(["/job/score.ly"], :office(SearchOrder {})).files.values()[1]
   expect font.all_names.sorted() == ["bought.otf", "free.otf", "link.otf"]
 }
 
@@ -205,7 +206,8 @@ test "a file is a font if a link to it is named like one" {
   put("/job/outlines", "in no known format")
   symlink("/job/bought.pfb", "outlines")
   put("/job/score.ly", `\verbatim-file "bought.pfb"`)
-  expect survey(["/job/score.ly"], SearchOrder {}).files.values()[1].content == :font(Font {})
+  expect survey(["/job/score.ly"], :office(SearchOrder {})).files.values()[1].content
+    == :font(Font {})
 }
 
 const svg_start = """
@@ -234,12 +236,12 @@ test "a font is known by its contents, whatever its format, its name and its use
   (start, is_font) = each(formats)
   put("/job/a.dat", start)
   put("/job/score.ly", each(`#(ly:gulp-file "a.dat")`, `\epsfile #X #1 "a.dat"`))
-  made = Plan(survey(["/job/score.ly"], SearchOrder {}), Policy { restrict: ["a.*"] })
+  made = Plan(survey(["/job/score.ly"], :office(SearchOrder {})), Policy { restrict: ["a.*"] })
   expect (made.restriction(made.project.files.keys()[1]) == :by_publisher) == is_font
 }
 
 fn names_of_font(order: SearchOrder = SearchOrder {}) -> List<Text> {
-  survey(["/job/score.ly"], order).files.values()[1].all_names.sorted()
+  survey(["/job/score.ly"], :office(order)).files.values()[1].all_names.sorted()
 }
 
 test "a font has the name of a link in the middle of a chain" {
@@ -319,7 +321,7 @@ test "a music font's files keep their names, or that's reported" (
     real_files[link] = file
   }
 
-  made = Plan(survey(["/a/score.ly", "/b/score.ly"], SearchOrder {}), Policy {})
+  made = Plan(survey(["/a/score.ly", "/b/score.ly"], :office(SearchOrder {})), Policy {})
   keeps_names = real_files.all((file, _) => {
     id = originals.identify(file.path()) else panic("it was just saved")
     made.places[id].path() == "fonts/{file.name()}"
@@ -331,7 +333,7 @@ test "a music font's files keep their names, or that's reported" (
 test "a comma ends a family's name, and a style after it isn't a family" {
   put("/job/score.ly", `\tweak font-name "Old Roman, Bold 12"`)
   put("/type/old.otf", sample_font("Old"))
-  found = survey(["/job/score.ly"], SearchOrder { font_folders: ["/type"] })
+  found = survey(["/job/score.ly"], :office(SearchOrder { font_folders: ["/type"] }))
   expect found.absent_fonts.keys() == ["Old Roman"] and found.files.size == 1
 }
 
@@ -356,7 +358,7 @@ test "each family before a comma is gathered or listed, and nothing else is" (
   put("/type/licence.txt", "")
   for family in shelved { put("/type/{family.title}", sample_font(family.title)) }
 
-  found = survey(["/job/score.ly"], SearchOrder { font_folders: ["/type"] })
+  found = survey(["/job/score.ly"], :office(SearchOrder { font_folders: ["/type"] }))
   expect Set.of(found.files.values()[1..].map(file => file.name))
     == Set.of(asked_for.filter(family => shelved.has(family)).map(family => copy family.title))
   expect found.absent_fonts
@@ -366,7 +368,7 @@ test "each family before a comma is gathered or listed, and nothing else is" (
 const holds_minion = "%!PS\n%%BeginFont: Minion-Bold\n"
 
 fn without_minion(order: SearchOrder = SearchOrder {}) -> Project {
-  survey(["/job/score.ly"], order, Policy { restrict: ["Minion"] })
+  survey(["/job/score.ly"], :office(order), Policy { restrict: ["Minion"] })
 }
 
 test "the search ends at a file that holds a restricted font, by whatever link" {

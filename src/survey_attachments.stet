@@ -13,7 +13,7 @@ pub fn find_attachments(paths: [Text], policy: Policy) -> Attachments {
     every id, file in result.files { result.holders.has(id) or is_fit_to_attach(id, file, policy) }
   }
 
-  var work = Survey { order: SearchOrder {}, library: Library() }
+  var work = Survey { scope: :office(search.SearchOrder {}), library: Library() }
   for given in paths {
     for (path, id) in originals.attached_files(given) { work.add(id, path, :data_file) }
   }

@@ -16,25 +16,20 @@ spec fn is_seen(drive: Drive) -> Bool {
 }
 
 // The first path in the search order at which there's a file.
-spec fn first_path(
-  drive: Drive,
-  order: SearchOrder,
-  reference: Reference,
-  origin: Origin,
-) -> List<u8>? {
-  search.search_paths(order, reference.name, reference.use, origin)
+spec fn first_path(drive: Drive, scope: Scope, reference: Reference, origin: Origin) -> List<u8>? {
+  scope.search_paths(reference.name, reference.use, origin)
     .first_where(path => drive.files.has(path))
 }
 
 // Whether a reference may be given this target, when it's read from `origin`.
 spec fn is_right(
   drive: Drive,
-  order: SearchOrder,
+  scope: Scope,
   reference: Reference,
   origin: Origin,
   target: Target,
 ) -> Bool {
-  first = first_path(drive, order, reference, origin)
+  first = first_path(drive, scope, reference, origin)
   match target {
     :file(id) => first is some(path) and drive.files.get(path) == id
     :font_folder => reference.use == :font_folder
@@ -44,8 +39,8 @@ spec fn is_right(
   }
 }
 
-spec fn are_right(drive: Drive, order: SearchOrder, links: [Link], origin: Origin) -> Bool {
-  every link in links { is_right(drive, order, link.reference, origin, link.target) }
+spec fn are_right(drive: Drive, scope: Scope, links: [Link], origin: Origin) -> Bool {
+  every link in links { is_right(drive, scope, link.reference, origin, link.target) }
 }
 
 spec fn source_of(project: Project, id: FileId) -> Source? {
@@ -78,15 +73,15 @@ spec fn are_links_of(links: [Link], all: [Reference]) -> Bool {
 }
 
 // Each source's links are all of its references, and are right for each way that it's reached.
-spec fn is_sound(drive: Drive, order: SearchOrder, project: Project) -> Bool {
+spec fn is_sound(drive: Drive, scope: Scope, project: Project) -> Bool {
   every id: FileId {
-    if source_of(project, id) is some(source) { is_sound_source(drive, order, project, id, source) }
+    if source_of(project, id) is some(source) { is_sound_source(drive, scope, project, id, source) }
   }
 }
 
 spec fn is_sound_source(
   drive: Drive,
-  order: SearchOrder,
+  scope: Scope,
   project: Project,
   id: FileId,
   source: Source,
@@ -97,7 +92,7 @@ spec fn is_sound_source(
     and (found.computed.is_empty() or has_problem(project, id))
     and are_accounted_for(source.links, id, project)
     and not source.origins.is_empty()
-    and every origin in source.origins { are_right(drive, order, source.links, origin) }
+    and every origin in source.origins { are_right(drive, scope, source.links, origin) }
 }
 
 // How a score is read.
@@ -122,8 +117,8 @@ spec fn visit_at(drive: Drive, path: [u8], use: Use, from: Origin) -> Visit? {
   Visit { source: try drive.files.get(path), origin }
 }
 
-spec fn next_visit(drive: Drive, order: SearchOrder, reference: Reference, from: Origin) -> Visit? {
-  visit_at(drive, try first_path(drive, order, reference, from), reference.use, from)
+spec fn next_visit(drive: Drive, scope: Scope, reference: Reference, from: Origin) -> Visit? {
+  visit_at(drive, try first_path(drive, scope, reference, from), reference.use, from)
 }
 
 spec fn is_read(project: Project, visit: Visit) -> Bool {
@@ -139,12 +134,12 @@ spec fn has_score(drive: Drive, project: Project, path: Str) -> Bool {
 }
 
 // Whatever a source includes or loads has been read too, unless it's waiting or is left out.
-spec fn is_complete(drive: Drive, order: SearchOrder, project: Project, waiting: [Visit]) -> Bool {
+spec fn is_complete(drive: Drive, scope: Scope, project: Project, waiting: [Visit]) -> Bool {
   every id: FileId {
     if source_of(project, id) is some(source) {
       every origin in source.origins {
         every link in source.links {
-          if next_visit(drive, order, link.reference, origin) is some(next) {
+          if next_visit(drive, scope, link.reference, origin) is some(next) {
             is_read(project, next) or waiting.has(next) or project.holders.has(next.source)
           }
         }
@@ -156,8 +151,8 @@ spec fn is_complete(drive: Drive, order: SearchOrder, project: Project, waiting:
 // Each score is read, and all that it includes or loads, but for the holders of restricted fonts.
 // Every reference in those either leads to the first file in the search order, for each way that
 // its source is reached, or is reported.
-spec fn is_survey_of(drive: Drive, order: SearchOrder, scores: [Text], project: Project) -> Bool {
+spec fn is_survey_of(drive: Drive, scope: Scope, scores: [Text], project: Project) -> Bool {
   (every path in scores { has_score(drive, project, path) })
-    and is_sound(drive, order, project)
-    and is_complete(drive, order, project, [])
+    and is_sound(drive, scope, project)
+    and is_complete(drive, scope, project, [])
 }

@@ -12,10 +12,7 @@ data FontChoice { source: FileId, request: FontRequest, offers: List<Offer> }
 fn Survey.add_fonts(edit self, score: FileId, fonts: ScoreFonts) {
   claim if succeeds { only_adds(old @project, @project) }
 
-  // No font comes back, and a returned font folder may have links that lead out.
-  if @order.within is not none { return }
-
-  locations = fonts.locations + @order.font_folders
+  locations = @scope.font_locations(fonts.locations)
   var looked_up = Set<FontRequest>()
   for (source, request) in fonts.requests {
     if not looked_up.add(FontRequest { ..request, offset: 0 }) { continue }

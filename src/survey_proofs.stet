@@ -56,14 +56,14 @@ spec fn forgets_nothing(earlier: Project, later: Project) -> Bool {
 
 spec fn are_waiting(
   drive: Drive,
-  order: SearchOrder,
+  scope: Scope,
   links: [Link],
   from: Origin,
   waiting: [Visit],
   holders: Holders,
 ) -> Bool {
   every link in links {
-    if next_visit(drive, order, link.reference, from) is some(next) {
+    if next_visit(drive, scope, link.reference, from) is some(next) {
       waiting.has(next) or holders.has(next.source)
     }
   }
@@ -73,28 +73,28 @@ spec fn Walk.keeps(self, earlier: Walk) -> Bool {
   every visit in earlier.waiting.items() { @waiting.items().has(visit) }
 }
 
-spec fn is_on_track(drive: Drive, order: SearchOrder, project: Project, waiting: [Visit]) -> Bool {
-  is_sound(drive, order, project) and is_complete(drive, order, project, waiting)
+spec fn is_on_track(drive: Drive, scope: Scope, project: Project, waiting: [Visit]) -> Bool {
+  is_sound(drive, scope, project) and is_complete(drive, scope, project, waiting)
 }
 
-proof fn additions_keep_track(order: SearchOrder, earlier: Project, later: Project) {
+proof fn additions_keep_track(scope: Scope, earlier: Project, later: Project) {
   require only_adds(earlier, Project { ..later, scores: earlier.scores })
   claim forgets_nothing(earlier, later)
   claim every drive: Drive {
-    if is_on_track(drive, order, earlier, []) { is_on_track(drive, order, later, []) }
+    if is_on_track(drive, scope, earlier, []) { is_on_track(drive, scope, later, []) }
   }
 }
 
-proof fn read_needs_no_visit(order: SearchOrder, project: Project, visit: Visit, waiting: [Visit]) {
+proof fn read_needs_no_visit(scope: Scope, project: Project, visit: Visit, waiting: [Visit]) {
   claim every drive: Drive {
-    if is_read(project, visit) and is_on_track(drive, order, project, [visit] + waiting) {
-      is_on_track(drive, order, project, waiting)
+    if is_read(project, visit) and is_on_track(drive, scope, project, [visit] + waiting) {
+      is_on_track(drive, scope, project, waiting)
     }
   }
 }
 
 proof fn visit_completes(
-  order: SearchOrder,
+  scope: Scope,
   earlier: Project,
   later: Project,
   visit: Visit,
@@ -117,10 +117,10 @@ proof fn visit_completes(
 
   claim forgets_nothing(earlier, later)
   claim every drive: Drive {
-    if is_on_track(drive, order, earlier, [visit] + waited)
-        and is_sound(drive, order, later)
-        and are_waiting(drive, order, links, visit.origin, waiting, later.holders) {
-      is_complete(drive, order, later, waiting)
+    if is_on_track(drive, scope, earlier, [visit] + waited)
+        and is_sound(drive, scope, later)
+        and are_waiting(drive, scope, links, visit.origin, waiting, later.holders) {
+      is_complete(drive, scope, later, waiting)
     }
   }
 }
