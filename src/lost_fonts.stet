@@ -6,7 +6,7 @@ import ./problems { Problem }
 import ./project { Project }
 import ./references
 import ./rehearsal { Rehearsal }
-import ./search { Origin }
+import ./search { Visit }
 import ./survey
 import ./tokens { Language }
 
@@ -19,7 +19,7 @@ type Wants = Map<Text, List<Wanted>>
 // A family that the score already asks for in vain isn't lost by the return. `paths` says where the
 // returned files will be.
 pub fn find(
-  scores: [(Text, Origin)],
+  scores: [Visit<Text>],
   project: Project,
   today: Office,
   later: Rehearsal,
@@ -72,7 +72,7 @@ fn wanted_in(source: Str, text: [u8], language: Language, sent: Set<Family>) -> 
 }
 
 fn unmet(
-  score: (Text, Origin),
+  score: Visit<Text>,
   rehearsal: Rehearsal,
   wants: Wants,
   edit library: Library,

@@ -3,7 +3,7 @@ import unicode
 import ./originals { FileId }
 import ./project { Project }
 import ./references { Use }
-import ./search { Origin, SearchOrder }
+import ./search { Origin, SearchOrder, Visit }
 import ./trail { Entry, Trail }
 
 pub type Office {
@@ -22,6 +22,8 @@ pub data Reached {
   path: Text,     // real, and the same for each hard link to one original
   next: Origin?,  // how its own references are followed, if it's included or loaded
 }
+
+pub fn Reached.visit(self) -> Visit<Text>? { Visit { source: @path, origin: try @next } }
 
 pub type Placing = placed(path: Text) | clash(path: Text)
 
@@ -51,13 +53,7 @@ pub fn Office.reach(self, name: Str, use: Use, origin: Origin) -> Reached? {
     if entry != search.wanted_by(use) { continue }
 
     path = if originals.identify(end) is some(id) { @paths.get(id) else end } else { end }
-    if use is not :include | :load | :primitive_load { return Reached { path, next: none } }
-    next = Origin {
-      score_folder: origin.score_folder,
-      source_folder: @follow(search.folder_of(candidate)).end,
-      language: if use == :include { :lilypond } else { :scheme },
-    }
-
+    next = origin.next(candidate, use, folder => @follow(folder).end)
     return Reached { path, next }
   }
 

@@ -4,7 +4,7 @@ import ./office { Office, Reached }
 import ./problems { Problem }
 import ./project { Project, Source }
 import ./references { Reference, Use }
-import ./search { Origin }
+import ./search { Origin, Visit }
 import ./survey
 
 // Files are known by their real paths in the office.
@@ -13,7 +13,7 @@ pub type Rehearsal {
   pub readonly drafts: Map<Text, Draft>,
   staying: Map<Text, Set<(Text, Use)>>,  // the references in each source that isn't replaced
   origins: Map<Text, List<Origin>> = Map(),
-  leads: Map<(Text, Origin), List<(Use, Reached)>> = Map(),  // what each of those readings reaches
+  leads: Map<Visit<Text>, List<(Use, Reached)>> = Map(),  // what each of those readings reaches
 }
 
 pub fn Rehearsal.new(
@@ -36,29 +36,29 @@ pub fn Rehearsal.origins_of(self, path: Str) -> List<Origin> { @origins.get(path
 
 // A spelling depends on how its source is read, and through a link, how a source is read depends on
 // the spelling that reaches it. No origin is ever taken back, so this ends, and has all that count.
-pub fn Rehearsal.follow(edit self, starts: [(Text, Origin)]) {
+pub fn Rehearsal.follow(edit self, starts: [Visit<Text>]) {
   var waiting = Set<Text>()
-  for (path, origin) in starts { @note(path, origin, edit waiting) }
+  for visit in starts { @note(visit, edit waiting) }
   while not waiting.is_empty() {
     for path in replace(edit waiting, Set()) {
-      origins = @origins_of(path)
-      for origin in origins { @leads[(path, origin)] = [] }
+      visits = @origins_of(path).map(origin => Visit { source: path, origin })
+      for visit in visits { @leads[visit] = [] }
       for (name, use) in @references_in(path) {
-        for origin in origins {
-          reached = @office.reach(name, use, origin) else continue
-          @leads[(path, origin)].push((use, reached))
-          if reached.next is some(next) { @note(reached.path, next, edit waiting) }
+        for visit in visits {
+          reached = @office.reach(name, use, visit.origin) else continue
+          @leads[visit].push((use, reached))
+          if reached.visit() is some(next) { @note(next, edit waiting) }
         }
       }
     }
   }
 }
 
-fn Rehearsal.note(edit self, path: Str, origin: Origin, edit waiting: Set<Text>) {
-  edit known = @origins.get_or_insert(path, [])
-  if known.has(origin) { return }
-  known.push(origin)
-  waiting.add(path)
+fn Rehearsal.note(edit self, visit: Visit<Text>, edit waiting: Set<Text>) {
+  edit known = @origins.get_or_insert(visit.source, [])
+  if known.has(visit.origin) { return }
+  known.push(visit.origin)
+  waiting.add(visit.source)
 }
 
 // A file outside the project isn't read. Only a reference that's been listed can reach one.
@@ -73,14 +73,14 @@ fn Rehearsal.references_in(self, path: Str) -> Set<(Text, Use)> {
 pub data Reading { sources: Set<Text> = Set(), font_locations: Set<Text> = Set() }
 
 // The score has to have been followed.
-pub fn Rehearsal.reading_of(self, score: (Text, Origin)) -> Reading {
-  var reading = Reading {}, visited = Set<(Text, Origin)>(), waiting = Deque.of([score])
+pub fn Rehearsal.reading_of(self, score: Visit<Text>) -> Reading {
+  var reading = Reading {}, visited = Set<Visit<Text>>(), waiting = Deque.of([score])
   while waiting.pop_front() is some(visit) {
     if not visited.add(visit) { continue }
-    reading.sources.add(visit.0)
+    reading.sources.add(visit.source)
     for (use, reached) in @leads[visit] {
       if use is :font_file | :font_folder { reading.font_locations.add(reached.path) }
-      if reached.next is some(next) { waiting.push_back((reached.path, next)) }
+      if reached.visit() is some(next) { waiting.push_back(next) }
     }
   }
 

@@ -8,8 +8,8 @@ import ./plan { Plan }
 import ./problems { Problem, ReturnTrouble }
 import ./project { Project }
 import ./rehearsal { Rehearsal }
-import ./search { SearchOrder }
-import ./survey { Visit }
+import ./search { Origin, SearchOrder, Visit }
+import ./survey
 import ./trail
 
 pub type ReturnPlan {
@@ -45,7 +45,11 @@ pub fn ReturnPlan.new(
 
   today = Office(plan.project, order)
   starts = scores.map(score => survey.first_visit_to(score))
-  first_reads = starts.map(score => (plan.project.files[score.source].path, score.origin))
+  first_reads = starts.map(score => Visit {
+    source: plan.project.files[score.source].path,
+    origin: score.origin,
+  })
+
   home = folder_for_new_files(starts[0], plan.project, today.base)
   font_folder = only_font_folder(plan.project, today)
 
@@ -91,7 +95,7 @@ pub fn ReturnPlan.is_stopped(self) -> Bool {
 }
 
 // If the score is a link, the folder that it's run in may be outside BASE.
-fn folder_for_new_files(score: Visit, today: Project, base: Str) -> Text {
+fn folder_for_new_files(score: Visit<FileId>, today: Project, base: Str) -> Text {
   if trail.below(base, score.origin.score_folder) is not none { return score.origin.score_folder }
   search.folder_of(today.files[score.source].path)
 }
@@ -159,7 +163,7 @@ fn drafts(
 // A score may use a source only through one that's left out, which is then merged by hand.
 fn follow_past_refusals(
   edit trial: Rehearsal,
-  scores: [Visit],
+  scores: [Visit<FileId>],
   plan: Plan,
   found: Changes,
   counterparts: Counterparts,
@@ -171,9 +175,8 @@ fn follow_past_refusals(
       is_read = trial.origins_of(path).any(origin => origin.score_folder == score_folder)
       if is_read or not trial.drafts.has(path) { continue }
       language = found.files[name].language
-      trial.follow([
-        (path, search.Origin { score_folder, source_folder: search.folder_of(path), language }),
-      ])
+      origin = Origin { score_folder, source_folder: search.folder_of(path), language }
+      trial.follow([Visit { source: path, origin }])
     }
   }
 }

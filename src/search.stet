@@ -12,6 +12,23 @@ pub data SearchOrder {
 // Where a reference stands. LilyPond is taken to run in the score's folder.
 pub data Origin { score_folder: Text, source_folder: Text, language: Language }
 
+// One reading of a source. A source may be reached in several ways, and its references are followed
+// for each. A survey knows it by its FileId, and a rehearsal by its path, as it may not be there
+// yet.
+pub data Visit<Id> { source: Id, origin: Origin }
+
+// Returns how the file that a reference finds at `path` is read, or none if it isn't included or
+// loaded. If the file is a link, its own references start from beside the link.
+pub fn Origin.next<E>(self, path: Str, use: Use, real_path: fn(Str) -> Text fails E) -> Origin? {
+  language: Language = match use {
+    :include => :lilypond
+    :load | :primitive_load => :scheme
+    :graphic | :data_file | :font_file | :font_folder => return none
+  }
+
+  Origin { score_folder: @score_folder, source_folder: real_path(folder_of(path)), language }
+}
+
 // The search order: for some uses beside the source, then beside the score, then each folder.
 pub spec fn paths_in_order(
   order: SearchOrder,

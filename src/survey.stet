@@ -20,8 +20,7 @@ part survey_fonts, survey_graphics, survey_attachments, survey_claims, survey_pr
 // A source that can't be made sense of.
 pub data BadSource { path: Text, line: Int, message: Text }
 
-// One source may be reached in several ways, and its references are followed for each of them.
-pub data Visit { source: FileId, origin: Origin }
+type Visit = search.Visit<FileId>
 
 // A source is only read once.
 data Scanned { found: Found, line_starts: List<Size> }
@@ -439,14 +438,7 @@ fn Survey.reach(
 
   @add(id, path, use)
   if use == :font_file { walk.fonts.locations.push_unique(path) }
-  if use is :include | :load | :primitive_load {
-    // If the file is a link, its own references start from beside the link.
-    origin = Origin {
-      score_folder: from.origin.score_folder,
-      source_folder: originals.real_path(search.folder_of(path)),
-      language: if use == :include { :lilypond } else { :scheme },
-    }
-
+  if from.origin.next(path, use, folder => originals.real_path(folder)) is some(origin) {
     walk.waiting.push_back(Visit { source: id, origin })
   }
 
