@@ -4,7 +4,7 @@ import ./font_library { Family }
 import ./originals { FileId }
 import ./plan { Folder, Plan }
 import ./problems { Problem, ReturnTrouble }
-import ./project { Project, Source, Target }
+import ./project { FontMention, Project, Source, Target }
 import ./references { Reference, Use }
 import ./returned { Returned, Spot }
 import ./rewrite
@@ -29,6 +29,7 @@ pub data ReturnedFile {
   text: List<u8>? = none,  // if it's a source
   language: Language = :lilypond,
   mentions: List<Mention> = [],
+  fonts: List<FontMention> = [],
   reaches: Set<Text> = Set(),  // by any reference, even an ambiguous one
 }
 
@@ -156,9 +157,9 @@ fn Walk.read(edit self, source: Source, returned: Returned, edit file: ReturnedF
     }
   }
 
-  line_starts = survey.find_line_starts(source.bytes)
   file.text = source.bytes
   file.language = source.language
+  file.fonts = source.font_mentions()
   file.mentions = source.links.map(link => {
     reference = link.reference
     aim: Aim = match link.target {
@@ -168,7 +169,7 @@ fn Walk.read(edit self, source: Source, returned: Returned, edit file: ReturnedF
       :unresolved => :unresolved
     }
 
-    Mention { reference, line: survey.line_at(line_starts, reference.start), aim }
+    Mention { reference, line: source.lines.number_at(reference.start), aim }
   })
 }
 

@@ -3,12 +3,9 @@ import ./changes { Changes }
 import ./font_library { Family, Library }
 import ./office { Office }
 import ./problems { Problem }
-import ./project { Project }
-import ./references
+import ./project { FontMention, Project }
 import ./rehearsal { Rehearsal }
 import ./search { Visit }
-import ./survey
-import ./tokens { Language }
 
 // A request for a family that was sent or withheld, and what's listed if that isn't found.
 data Wanted { family: Family, problem: Problem<Text> }
@@ -31,14 +28,13 @@ pub fn find(
   var wants_today = Wants()
   for _, file in project.files {
     :source(source) = file.content else continue
-    wants_today[file.path] =
-      wanted_in(file.path, source.bytes, source.language, found.sent_families)
+    wants_today[file.path] = wanted_in(file.path, source.font_mentions(), found.sent_families)
   }
 
   var wants_later = copy wants_today
   for name, file in found.files {
-    if found.comes_back(name) and file.text is some(text) {
-      wants_later[paths[name]] = wanted_in(name, text, file.language, found.sent_families)
+    if found.comes_back(name) and file.text is not none {
+      wants_later[paths[name]] = wanted_in(name, file.fonts, found.sent_families)
     }
   }
 
@@ -57,11 +53,9 @@ pub fn find(
   problems.keys()
 }
 
-fn wanted_in(source: Str, text: [u8], language: Language, sent: Set<Family>) -> List<Wanted> {
-  found = references.find(text, language) catch _ { panic("the survey has read it") }
-  line_starts = survey.find_line_starts(text)
-  found.fonts.flat_map(request => {
-    line = survey.line_at(line_starts, request.offset)
+fn wanted_in(source: Str, fonts: [FontMention], sent: Set<Family>) -> List<Wanted> {
+  fonts.flat_map(mention => {
+    FontMention { request, line } = mention
     font_library.possible_families(request)
       .filter(family => sent.has(family) and not family.is_built_in())
       .map(family => Wanted {

@@ -2,9 +2,10 @@
 // adds the attachments after those.
 import ./font_files { Font }
 import ./licensing { Policy, Restriction }
+import ./lines { Lines }
 import ./originals { FileId }
 import ./problems { Problem }
-import ./references { Reference, Use }
+import ./references { FontRequest, Reference, Use }
 import ./search { Origin }
 import ./tokens { Language }
 
@@ -62,6 +63,8 @@ pub type Content = source(Source) | font(Font) | graphic | other
 pub data Source {
   bytes: List<u8>,
   language: Language,
+  lines: Lines,
+  font_requests: List<FontRequest>,
   links: List<Link> = [],
   origins: List<Origin> = [],       // each way in which its references have been followed
   needs_font_folder: Bool = false,  // It's a score that asks for a font which was found.
@@ -70,6 +73,12 @@ pub data Source {
 // Returns each name that it refers to, once for each use.
 pub fn Source.distinct_references(self) -> Set<(Text, Use)> {
   Set.of(@links.map(link => (link.reference.name, link.reference.use)))
+}
+
+pub data FontMention { request: FontRequest, line: Int }
+
+pub fn Source.font_mentions(self) -> List<FontMention> {
+  @font_requests.map(request => FontMention { request, line: @lines.number_at(request.offset) })
 }
 
 pub data Link { reference: Reference, target: Target }

@@ -5,7 +5,6 @@ import ./problems { Problem }
 import ./project { Project, Source }
 import ./references { Reference, Use }
 import ./search { Origin, Visit }
-import ./survey
 
 // Files are known by their real paths in the office.
 pub type Rehearsal {
@@ -123,11 +122,10 @@ fn Rehearsal.check(self, path: Str, source: Source, today: Office, edit harm: Ha
   }
 
   if strays.is_empty() { return }
-  line_starts = survey.find_line_starts(source.bytes)
   for link in source.links {
     Reference { name, use, start, .. } = link.reference
     if strays.has((name, use)) {
-      line = survey.line_at(line_starts, start)
+      line = source.lines.number_at(start)
       harm.problems.push(Problem { source: path, line, trouble: :ambiguous(name) })
     }
   }

@@ -3,6 +3,7 @@ import io
 import ./font_files { FaceKey, Font }
 import ./font_library { Choice, Library, Offer }
 import ./licensing { Policy }
+import ./lines { Lines }
 import ./naming
 import ./originals { FileId }
 import ./postscript
@@ -22,14 +23,11 @@ pub data BadSource { path: Text, line: Int, message: Text }
 
 type Visit = search.Visit<FileId>
 
-// A source is only read once.
-data Scanned { found: Found, line_starts: List<Size> }
-
 type Survey {
   scope: Scope,
   library: Library,
   project: Project = Project {},
-  scanned: Map<FileId, Scanned> = Map(),
+  scanned: Map<FileId, Found> = Map(),  // A source is only read once.
   paths_taken: Set<(FileId, Text)> = Set(),
   font_choices: List<FontChoice> = [],
   twins: Set<List<Offer>> = Set(),
@@ -39,7 +37,7 @@ type Survey {
     if source_of(@project, id) is some(source) {
       @scanned.get(id) is some(scanned)
         and references.find(source.bytes, source.language) returns found
-        and found == scanned.found
+        and found == scanned
     }
   }
 
@@ -319,42 +317,29 @@ fn Survey.scan(edit self, id: FileId, language: Language) -> Found {
 
   edit file = @project.files[id]
   if file.content is :source(source) {
-    if source.language == language { return @scanned[id].found }
+    if source.language == language { return @scanned[id] }
     fail BadSource { path: file.path, line: 1, message: "it's used as both LilyPond and Scheme" }
   }
 
   if file.content is :font(_) { fail font_as_source(file.path) }
 
   bytes = originals.read_all(file.path, id)
-  line_starts = find_line_starts(bytes)
+  lines = Lines(bytes)
 
   // No reference would be found in UTF-16, so it would seem to need nothing.
   if bytes.find(0) is some(offset) {
-    line = line_at(line_starts, offset)
+    line = lines.number_at(offset)
     fail BadSource { path: file.path, line, message: "it isn't plain text, so save it as UTF-8" }
   }
 
   found = references.find(bytes, language) catch unclosed {
-    line = line_at(line_starts, unclosed.offset)
+    line = lines.number_at(unclosed.offset)
     fail BadSource { path: file.path, line, message: "a string, comment or expression never ends" }
   }
 
-  file.content = :source(Source { bytes, language })
-  @scanned[id] = Scanned { found, line_starts }
+  file.content = :source(Source { bytes, language, lines, font_requests: found.fonts })
+  @scanned[id] = found
   found
-}
-
-pub fn find_line_starts(bytes: [u8]) -> List<Size> {
-  var starts: List<Size> = [0]
-  for offset, byte in bytes {
-    if byte == '\n' { starts.push(offset + 1) }
-  }
-
-  starts
-}
-
-pub fn line_at(line_starts: [Size], offset: Size) -> Int {
-  line_starts.partition_point(start => start <= offset)
 }
 
 fn Survey.follow(edit self, reference: Reference, from: Visit, edit walk: Walk) -> Target {
@@ -501,6 +486,7 @@ fn Survey.report(edit self, source: FileId, offset: Size, take trouble: Trouble)
   claim identical(@project.files, old @project.files) and only_adds(old @project, @project)
   claim has_problem(@project, source)
 
-  line = line_at(@scanned[source].line_starts, offset)
+  :source(text) = @project.files[source].content else panic("a source is scanned first")
+  line = text.lines.number_at(offset)
   @project.problems.add(Problem { source, line, trouble })
 }
