@@ -20,6 +20,14 @@ pub data Changes {
   problems: List<Problem<Text>> = [],  // the references that can't be brought back
 }
 
+// Whether the files are as they were found, and all that was listed still is.
+pub spec fn Changes.keeps(self, earlier: Changes) -> Bool {
+  identical(@files, earlier.files)
+    and @left_behind == earlier.left_behind
+    and (every name, _ in earlier.refusals { @refusals.has(name) })
+    and every problem in earlier.problems { @problems.has(problem) }
+}
+
 pub data ReturnedFile {
   path: Text,
   id: FileId,
@@ -82,17 +90,17 @@ pub fn find(plan: Plan, returned: Returned) -> Changes {
   claim if succeeds { are_in_step(result.files, result.refusals, returned.sent) }
 
   scores = plan.project.scores.map(id => score_named(plan.places[id].path(), returned))
-  found = survey.survey(scores.filter_map(score => score.path), :returned(returned), plan.policy)
+  project = survey.survey(scores.filter_map(score => score.path), :returned(returned), plan.policy)
 
   var walk = Walk { waiting: Deque.of(scores) }
-  walk.name_files(plan, returned, found)
+  walk.name_files(plan, returned, project)
   var changes = Changes {
     left_behind: left_behind(returned, walk.passed),
     sent_families: sent_families(plan, returned),
     files: walk.files,
   }
 
-  changes.find_problems(found)
+  changes.find_problems(project)
   changes.refusals = refusals(changes.files, plan, returned.sent)
   changes
 }
@@ -115,13 +123,13 @@ data Walk {
 }
 
 // The survey takes linked files to be one. Here each sent name counts, since each has its original.
-fn Walk.name_files(edit self, plan: Plan, returned: Returned, found: Project) {
+fn Walk.name_files(edit self, plan: Plan, returned: Returned, project: Project) {
   gathered = Map.of(plan.places.keys(), id => (plan.places[id].path(), id))
   while @waiting.pop_front() is some(spot) {
     if spot.path is some(path) and not @files.has(spot.name) {
       id = originals.identify(path) else fail io.Error { path, reason: :changed }
-      if not found.holders.has(id) {
-        surveyed = found.files.get(id) else fail io.Error { path, reason: :changed }
+      if not project.holders.has(id) {
+        surveyed = project.files.get(id) else fail io.Error { path, reason: :changed }
         state = state_of(spot.name, path, returned)
         original = if state == :new { none } else { gathered.get(spot.name) }
         is_font = surveyed.content is :font(_)
@@ -264,8 +272,8 @@ fn gathers_into(plan: Plan, id: FileId, path: Str) -> Bool {
 }
 
 // Lists the survey's problems, and leaves unresolved each reference that has no counterpart.
-fn Changes.find_problems(edit self, found: Project) {
-  by_source = found.problems.keys().group_by(problem => problem.source)
+fn Changes.find_problems(edit self, project: Project) {
+  by_source = project.problems.keys().group_by(problem => problem.source)
   for name in @files.keys() {
     var problems = List<Problem<Text>>()
     for problem in by_source.get(@files[name].id) else [] {

@@ -1,8 +1,8 @@
 // A source that comes back, with the spellings that each of its references may be given.
 import system
+import ./baseline { Baseline }
 import ./changes { Mention }
 import ./office { Office }
-import ./plan { Plan }
 import ./project { Source }
 import ./references { Reference, Use }
 import ./rewrite { add_font_folder, between }
@@ -41,7 +41,8 @@ pub data Habits {
 
 pub data Habit { reference: Reference, string: List<u8>, paths: List<Text> }
 
-pub fn Habits.new(original: Source, plan: Plan, today: Office) -> Habits {
+pub fn Habits.new(original: Source, baseline: Baseline) -> Habits {
+  plan = baseline.plan
   var habits = Habits { got_font_command: rewrite.adds_font_command(original, plan.places) }
   for link in original.links {
     reference = link.reference
@@ -52,7 +53,7 @@ pub fn Habits.new(original: Source, plan: Plan, today: Office) -> Habits {
         habits.files.get_or_insert(path, []).push(Habit { reference, string, paths: [path] })
       }
       :font_folder => {
-        paths = today.reach_all(reference.name, :font_folder, original.origins)
+        paths = baseline.office.reach_all(reference.name, :font_folder, original.origins)
         habits.font_folders.push(Habit { reference, string, paths })
       }
       :built_in | :unresolved => {}
@@ -62,7 +63,12 @@ pub fn Habits.new(original: Source, plan: Plan, today: Office) -> Habits {
   habits
 }
 
-pub fn Draft.new(text: [u8], mentions: [Mention], habits: Habits, office: Counterparts) -> Draft {
+pub fn Draft.new(
+  text: [u8],
+  mentions: [Mention],
+  habits: Habits,
+  counterparts: Counterparts,
+) -> Draft {
   command = added_font_command(text, mentions, habits)
   var slots = List<Slot>(), needs = Map<Need, Size>(), counts = Map<changes.Aim, Size>()
   for mention in mentions {
@@ -73,7 +79,7 @@ pub fn Draft.new(text: [u8], mentions: [Mention], habits: Habits, office: Counte
     }
 
     edit count = counts.get_or_insert(mention.aim, 0)
-    need = need_of(mention, text[start..end], count, habits, office)
+    need = need_of(mention, text[start..end], count, habits, counterparts)
     count += 1
     number = needs.get_or_insert(need, needs.size)
     slots.push(Slot { start, end, line: mention.line, need: number })
@@ -88,17 +94,17 @@ fn need_of(
   string: [u8],
   earlier: Size,
   habits: Habits,
-  office: Counterparts,
+  counterparts: Counterparts,
 ) -> Need {
   engraver = Spelling { name: mention.reference.name, string }
   var need = Need { use: mention.reference.use, goal: :anything, original: none, engraver }
   match mention.aim {
-    :file(name) => if office.files.get(name) is some(path) {
+    :file(name) => if counterparts.files.get(name) is some(path) {
       need.goal = :one_of([path])
       if habits.files.get(path) is some(own) { need.adopt(own, earlier, mention.reference) }
     }
     :font_folder(_) => {
-      need.goal = :one_of(if office.font_folder is some(path) { [path] } else { [] })
+      need.goal = :one_of(if counterparts.font_folder is some(path) { [path] } else { [] })
       need.adopt(habits.font_folders, earlier, mention.reference)
     }
     :built_in => need.goal = :built_in

@@ -11,17 +11,18 @@ fn restored(job: Job, corrected: Str) -> Text {
   put("/back/score.ly", corrected)
   plan = job.plan()
   found = job.changes()
-  today = Office(plan.project, job.order)
+  baseline = Baseline(plan, job.scores, job.order)
   :source(original) = plan.project.files.values()[0].content else panic("not a source")
   files = Map.of_pairs(plan.project.files.map((id, file) => (plan.places[id].path(), file.path)))
   draft = Draft(
     corrected,
     found.files["score.ly"].mentions,
-    Habits(original, plan, today),
+    Habits(original, baseline),
     Counterparts { files, font_folder: none },
   )
 
-  chosen = draft.needs.map(need => need.choose(today, original.origins) else panic("none fits"))
+  chosen =
+    draft.needs.map(need => need.choose(baseline.office, original.origins) else panic("none fits"))
   draft.fill(chosen).utf8_lossy()
 }
 

@@ -1,9 +1,11 @@
 // Helpers that send a job from a test's fake disk to /sent, and read what's come back to /back.
 import io
+import ./baseline { Baseline }
 import ./changes { Changes }
 import ./drive { put }
 import ./licensing { Policy }
 import ./plan { Plan }
+import ./return_plan { ReturnPlan }
 import ./returned { Returned }
 import ./saving
 import ./search { SearchOrder }
@@ -30,6 +32,11 @@ pub fn Job.changes(self) -> Changes {
   var returned = Returned.read("/back", "/sent", @order.relative_includes)
   returned.add_font_places(plan)
   changes.find(plan, returned)
+}
+
+pub fn Job.plan_return(self) -> ReturnPlan {
+  plan = @plan()
+  ReturnPlan(Baseline(plan, @scores, @order), @changes())
 }
 
 // Sends a job that has one score.

@@ -1,11 +1,12 @@
 // Finds the fonts that the scores ask for by name, and would lose by a return.
+import ./baseline { Baseline }
 import ./changes { Changes }
 import ./font_library { Family, Library }
-import ./office { Office }
 import ./problems { Problem }
-import ./project { FontMention, Project }
+import ./project { FontMention }
 import ./rehearsal { Rehearsal }
 import ./search { Visit }
+import ./trial { Trial }
 
 // A request for a family that was sent or withheld, and what's listed if that isn't found.
 data Wanted { family: Family, problem: Problem<Text> }
@@ -13,38 +14,33 @@ data Wanted { family: Family, problem: Problem<Text> }
 // What each source wants, by its real path in the office.
 type Wants = Map<Text, List<Wanted>>
 
-// A family that the score already asks for in vain isn't lost by the return. `paths` says where the
-// returned files will be.
-pub fn find(
-  scores: [Visit<Text>],
-  project: Project,
-  today: Office,
-  later: Rehearsal,
-  found: Changes,
-  paths: Map<Text, Text>,
-) -> List<Problem<Text>> {
-  if found.sent_families.is_empty() { return [] }
+// A family that the score already asks for in vain isn't lost by the return.
+pub fn find(baseline: Baseline, changes: Changes, trial: Trial) -> List<Problem<Text>> {
+  if changes.sent_families.is_empty() { return [] }
 
+  project = baseline.plan.project
   var wants_today = Wants()
   for _, file in project.files {
     :source(source) = file.content else continue
-    wants_today[file.path] = wanted_in(file.path, source.font_mentions(), found.sent_families)
+    wants_today[file.path] = wanted_in(file.path, source.font_mentions(), changes.sent_families)
   }
 
   var wants_later = copy wants_today
-  for name, file in found.files {
-    if found.comes_back(name) and file.text is not none {
-      wants_later[paths[name]] = wanted_in(name, file.fonts, found.sent_families)
+  for name, file in changes.files {
+    if changes.comes_back(name) and file.text is not none {
+      wants_later[trial.paths[name]] = wanted_in(name, file.fonts, changes.sent_families)
     }
   }
 
-  var library = Library(), now = Rehearsal(today, Map(), project), problems = Set<Problem<Text>>()
+  scores = baseline.first_visits()
+  var unchanged = Rehearsal(baseline.office, Map(), project)
+  var library = Library(), problems = Set<Problem<Text>>()
   for score in scores {
-    missed = unmet(score, later, wants_later, edit library)
+    missed = unmet(score, trial.rehearsal, wants_later, edit library)
     if missed.is_empty() { continue }
 
-    now.follow(scores)  // Only the first call has anything to do.
-    missed_today = unmet(score, now, wants_today, edit library).map(wanted => wanted.family)
+    unchanged.follow(scores)  // Only the first call has anything to do.
+    missed_today = unmet(score, unchanged, wants_today, edit library).map(wanted => wanted.family)
     for wanted in missed {
       if not missed_today.has(wanted.family) { problems.add(wanted.problem) }
     }

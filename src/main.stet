@@ -8,6 +8,7 @@ import file_details
 import file_trees
 import io
 import system
+import ./baseline { Baseline }
 import ./changes
 import ./configuration { Configuration, paths_of, lines_of, values_of }
 import ./licensing { Pattern, Policy }

@@ -61,7 +61,7 @@ fn check_apart(destination: cli.File, folder: cli.File) {
 }
 
 fn plan_return(options: Options, sent: Str, back: Str) -> ReturnPlan {
-  claim before return_plan.ReturnPlan.new(_, given, _, _) {
+  claim before return_plan.ReturnPlan.new(_, given) {
     last changes.find returned compared and identical(compared, given)
   }
 
@@ -73,8 +73,8 @@ fn plan_return(options: Options, sent: Str, back: Str) -> ReturnPlan {
   read_or_stop(() => {
     var returned = Returned.read(back, sent, order.relative_includes)
     returned.add_font_places(plan)
-    found = changes.find(plan, returned)
-    ReturnPlan(plan, found, options.score_paths(), order)
+    compared = changes.find(plan, returned)
+    ReturnPlan(Baseline(plan, options.score_paths(), order), compared)
   })
 }
 

@@ -1,4 +1,5 @@
 // Follows the scores through the office as it will be, once the corrections are copied over it.
+import ./baseline { Baseline }
 import ./draft { Draft, Goal }
 import ./office { Office, Reached }
 import ./problems { Problem }
@@ -18,10 +19,10 @@ pub type Rehearsal {
 pub fn Rehearsal.new(
   take office: Office,
   take drafts: Map<Text, Draft>,
-  today: Project,
+  project: Project,
 ) -> Rehearsal {
   var staying = Map<Text, Set<(Text, Use)>>()
-  for _, file in today.files {
+  for _, file in project.files {
     if file.content is :source(source) and not drafts.has(file.path) {
       staying[file.path] = source.distinct_references()
     }
@@ -92,24 +93,24 @@ pub data Harm {
   problems: List<Problem<Text>> = [],
 }
 
-pub fn Rehearsal.harm(self, found: Project, today: Office) -> Harm {
+pub fn Rehearsal.harm(self, baseline: Baseline) -> Harm {
   var harm = Harm {}
-  for _, file in found.files {
+  for _, file in baseline.plan.project.files {
     if file.content is :source(source) and @staying.has(file.path) {
-      @check(file.path, source, today, edit harm)
+      @check(file.path, source, baseline, edit harm)
     }
   }
 
   harm
 }
 
-fn Rehearsal.check(self, path: Str, source: Source, today: Office, edit harm: Harm) {
+fn Rehearsal.check(self, path: Str, source: Source, baseline: Baseline, edit harm: Harm) {
   var strays = Set<(Text, Use)>()
   for (name, use) in @staying[path] {
     for origin in @origins_of(path) {
       // If the source is read in a new way, any of the old ways says what's meant.
       old_ways: List<Origin> = if source.origins.has(origin) { [origin] } else { source.origins }
-      goal = goal_of(name, use, today.reach_all(name, use, old_ways))
+      goal = goal_of(name, use, baseline.office.reach_all(name, use, old_ways))
       reached = @office.reach(name, use, origin)?.path
       if goal.accepts(reached) { continue }
 

@@ -4,12 +4,11 @@ import unix { FakeProcess }
 import ./drive { put, symlink }
 import ./engraving { Job, send }
 import ./sample_fonts { sample_font }
+import ./search { SearchOrder }
+import ./survey
+import ./originals
 
 with Fs, Disk, FileInfo, FileControl = FakeDisk.new(), Process = FakeProcess {}
-
-fn plan_return(job: Job) -> ReturnPlan {
-  ReturnPlan(job.plan(), job.changes(), job.scores, job.order)
-}
 
 // Returns where each source will be in the office, and its text.
 fn ReturnPlan.sources(self) -> List<(Text, Text)> {
@@ -32,7 +31,7 @@ test "a corrected file is bound for its real path, and is read from beside its l
   symlink("/office/job/styles/style.ily", "../../house/v2.ily")
   job = send(`\include "styles/style.ily" \include "styles/local.ily"`)
   put("/back/style.ily", `\include "local.ily"`)
-  expect plan_return(job).sources() == [("/office/house/v2.ily", `\include "local.ily"`)]
+  expect job.plan_return().sources() == [("/office/house/v2.ily", `\include "local.ily"`)]
 }
 
 test "a spelling has to do for every score that uses the source, even one that only now does" {
@@ -41,10 +40,10 @@ test "a spelling has to do for every score that uses the source, even one that o
   job = send_two(`\include "style.ily"`, "")
   put("/back/style.ily", `\epsfile #X #5 "graphics/logo.eps" \include "new.ily"`)
   put("/back/new.ily", "")
-  expect plan_return(job).sources()[0].1 == `\epsfile #X #5 "logo.eps" \include "new.ily"`
+  expect job.plan_return().sources()[0].1 == `\epsfile #X #5 "logo.eps" \include "new.ily"`
 
   put("/back/viola.ly", `\include "style.ily"`)
-  expect plan_return(job).sources() == [
+  expect job.plan_return().sources() == [
     ("/office/parts/viola.ly", `\include "style.ily"`),
     (
       "/office/house/style.ily",
@@ -61,7 +60,7 @@ test "a source is restored for its score, though the one that includes it is lef
   put("/office/job/a.ily", "% changed")
   put("/back/a.ily", `\include "new.ily"`)
   put("/back/new.ily", `\verbatim-file "notes.ily" \verbatim-file "a.ily"`)
-  expect plan_return(job).sources() == [
+  expect job.plan_return().sources() == [
     ("/office/job/new.ily", `\verbatim-file "/office/job/viola/notes.ily" \verbatim-file "a.ily"`),
   ]
 }
@@ -71,7 +70,7 @@ test "a new file whose place is taken is refused, and references to it stay as w
   job = send("")
   put("/back/score.ly", `\include "./coda.ily"`)
   put("/back/coda.ily", "")
-  made = plan_return(job)
+  made = job.plan_return()
   expect made.changes.refusals.get("coda.ily") == :clash("/office/job/Coda.ily")
   expect made.sources() == [("/office/job/score.ly", `\include "./coda.ily"`)]
 }
@@ -85,16 +84,16 @@ test "new files go beside a score's link, unless that's outside BASE" {
   job.send()
   put("/back/style.ily", `\include "new.ily"`)
   put("/back/new.ily", "")
-  expect plan_return(job).sources()[1].0 == "{home}/new.ily"
+  expect job.plan_return().sources()[1].0 == "{home}/new.ily"
 }
 
 test "an include of LilyPond's own file is listed if the office has one of that name" {
   job = send("")
   put("/back/score.ly", `\include "english.ly"`)
-  expect not plan_return(job).is_stopped()
+  expect not job.plan_return().is_stopped()
 
   put("/office/house/english.ly", "")
-  expect plan_return(job).changes.problems
+  expect job.plan_return().changes.problems
     == [Problem { source: "score.ly", line: 1, trouble: :in_return(:hidden("english.ly")) }]
 }
 
@@ -114,7 +113,7 @@ test "a new reference to fonts/ gets the project's one font folder, or is listed
   (fonts, folder) = each(cases)
   job = send("{fonts} \\include \"a.ily\"")
   put("/back/a.ily", adding("fonts"))
-  made = plan_return(job)
+  made = job.plan_return()
   expect made.sources() == [("/office/job/a.ily", adding(folder else "fonts"))]
   expect made.changes.problems.map(problem => problem.trouble)
     == if folder is none { [:in_return(:no_font_folder("fonts"))] } else { [] }
@@ -126,12 +125,12 @@ test "a new file that would catch a reference clashes, unless that one can be sp
   job = send(`\include "style.ily" \include "../old/style.ily" \include "a.ily"`)
   put("/back/a.ily", `\include "style.ily"`)
   put("/back/style.ily", "")
-  expect plan_return(job).changes.refusals.get("style.ily") == :clash("/office/house/style.ily")
-  expect plan_return(job).sources() == [("/office/job/a.ily", `\include "style.ily"`)]
+  expect job.plan_return().changes.refusals.get("style.ily") == :clash("/office/house/style.ily")
+  expect job.plan_return().sources() == [("/office/job/a.ily", `\include "style.ily"`)]
 
   put("/back/score.ly", `\include "house-style.ily" \include "a.ily"`)
-  expect not plan_return(job).is_stopped()
-  expect plan_return(job).sources()[0].1 == `\include "/office/house/style.ily" \include "a.ily"`
+  expect not job.plan_return().is_stopped()
+  expect job.plan_return().sources()[0].1 == `\include "/office/house/style.ily" \include "a.ily"`
 }
 
 test "a new file may not hide one of LilyPond's, or a font folder, but may be one that's missing" {
@@ -140,7 +139,7 @@ test "a new file may not hide one of LilyPond's, or a font folder, but may be on
   job = send(adding("type") + ` \include "english.ly" \include "gone.ily" \include "a.ily"`)
   put("/back/a.ily", `\include "type/b.ily"`)
   for name in ["english.ly", "gone.ily", "type/b.ily"] { put("/back/{name}", "") }
-  made = plan_return(job)
+  made = job.plan_return()
   expect made.changes.refusals.map((name, why) => (name, why)) == [
     ("english.ly", :clash("LilyPond's english.ly")),
     ("type/b.ily", :clash("/office/house/type")),
@@ -154,12 +153,12 @@ test "a reference in a source that stays is listed if it would lead elsewhere fo
   if each(false, true) { put("/office/parts/logo.eps", "") }
   job = send_two(`\include "style.ily"`, "")
   put("/back/viola.ly", `\include "style.ily"`)
-  expect plan_return(job).changes.problems
+  expect job.plan_return().changes.problems
     == [Problem { source: "/office/house/style.ily", line: 2, trouble: :ambiguous("logo.eps") }]
 }
 
 fn lost_fonts_of(job: Job) -> List<Text> {
-  plan_return(job).changes.problems.filter_map(problem => {
+  job.plan_return().changes.problems.filter_map(problem => {
     if problem.trouble is :in_return(:lost_font(name)) { some(name) } else { none }
   })
 }
@@ -272,7 +271,7 @@ test "a return lists each request for a sent family that its score will no longe
     put("/back/{part.file()}", change.apply(text))
   }
 
-  made = plan_return(job)
+  made = job.plan_return()
   for (path, text) in made.sources() { put(path, text) }
   var expected = Set<Text>()
   for index, score in job.scores {

@@ -396,7 +396,7 @@ fn Trip.check(self, job: Job, sent: Map<Text, Spot>) {
   })
 
   untouched = [files_below("/drive"), files_below("/sent"), files_below("/back")]
-  plan = ReturnPlan(job.plan(), job.changes(), job.scores, job.order)
+  plan = job.plan_return()
   save_return(plan, "/out")
   expect [files_below("/drive"), files_below("/sent"), files_below("/back")] == untouched
   copy_over(plan.base)
