@@ -37,19 +37,23 @@ test "a font's flags are read" {
   ]
 }
 
+fn pair_flagged(first: u16, second: u16) -> List<u8> {
+  collection([sample_font("One", flags: first), sample_font("Two", flags: second)])
+}
+
 test "a collection is as strict as its strictest face" {
-  expect font_in(collection(0, 0)).faces.map(face => face.name) == ["One Regular", "Two Regular"]
-  expect font_in(collection(0, 0)).permission == :installing
-  expect font_in(each(collection(0, 2), collection(2, 8))).permission == :nothing
+  expect font_in(pair_flagged(0, 0)).faces.map(face => face.name) == ["One Regular", "Two Regular"]
+  expect font_in(pair_flagged(0, 0)).permission == :installing
+  expect font_in(each(pair_flagged(0, 2), pair_flagged(2, 8))).permission == :nothing
 }
 
 test "a font that's cut short is never taken to be free" {
-  whole = each(sample_font("A"), collection(0, 0))
+  whole = each(sample_font("A"), pair_flagged(0, 0))
   for size in 0..whole.size { expect font_in(whole[..size]).permission == :unknown }
 }
 
 test "a damaged font doesn't cause a panic" (position: u16, byte: u8) {
-  var file = collection(0, 0)
+  var file = pair_flagged(0, 0)
   file[Int(position) % file.size] = byte
   expect font_in(file).faces.size <= file.size
 }

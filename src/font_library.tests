@@ -3,7 +3,7 @@ import system { FakeDisk }
 import ./drive { put, symlink }
 import ./licensing { Policy }
 import ./plan { Plan }
-import ./sample_fonts { Cut, NameRecord, collection_of, sample_font }
+import ./sample_fonts { NameRecord, collection, sample_font }
 import ./search { SearchOrder }
 import ./survey
 
@@ -62,8 +62,8 @@ test "a music font is found by the names of its files" {
 }
 
 test "a music font's newest files are taken, and their faces may share a name" {
-  for name in ["1/quill-11", "1/quill-20"] { put("/first/{name}.otf", Cut {}.file()) }
-  put("/first/2/quill-20.otf", Cut { revision: 0x20000 }.file())
+  for name in ["1/quill-11", "1/quill-20"] { put("/first/{name}.otf", sample_font("Alpha")) }
+  put("/first/2/quill-20.otf", sample_font("Alpha", revision: 0x20000))
   put("/score.ly", `fonts.music = "quill"`)
   found = survey.survey(["/score.ly"], :office(SearchOrder { font_folders: ["/first"] }))
   expect found.problems.is_empty()
@@ -151,15 +151,17 @@ fn plan_for(stock: [Stored]) -> Plan {
   var policy = Policy {}, attached = List<Text>()
   for place in Place.all { put("/{place.name}/licence.txt", "") }
   for number, file in stock {
-    cuts = file.designs.map(((design, revision)) => Cut {
-      family: design.family,
-      weight: design.weight,
-      width: design.width,
-      revision: revision.number,
-      more_names: [NameRecord { id: 6, text: "Cut{number}" }],
-    })
+    fonts = file.designs.map(
+      ((design, revision)) => sample_font(
+        design.family,
+        weight: design.weight,
+        width: design.width,
+        revision: revision.number,
+        more_names: [NameRecord { id: 6, text: "Cut{number}" }],
+      )
+    )
 
-    put(file.path(number), if cuts is [cut] { cut.file() } else { collection_of(cuts) })
+    put(file.path(number), if fonts is [font] { font } else { collection(fonts) })
     if file.ban == :by_file { policy.restrict.push("*{number}.otf") }
     if file.ban == :by_postscript_name { policy.restrict.push("Cut{number}") }
     if file.is_attached { attached.push(file.path(number)) }

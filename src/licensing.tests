@@ -1,5 +1,5 @@
 import ./font_files { Face, Permission }
-import ./sample_fonts { NameRecord, collection, font_named }
+import ./sample_fonts { NameRecord, collection, sample_font }
 
 fn font(permission: Permission, families: [Str] = ["House Serif"]) -> Font {
   Font {
@@ -55,10 +55,12 @@ test "a font is restricted by each name that its file gives it, and by no other 
   is_old: Bool,
 ) {
   entries = Set.of([(Entry.family, is_old)] + drawn).keys()
-  file = font_named(entries.map(((entry, is_macintosh)) => {
+  more_names = entries[1..].map(((entry, is_macintosh)) => {
     NameRecord { id: entry.id, text: entry.text(is_macintosh), is_macintosh }
-  }))
+  })
 
+  family = Entry.family.text(is_old)
+  file = sample_font(family, style: none, is_macintosh: is_old, more_names: more_names)
   read = font_files.read((at, size) => file.slice(at, at + size).map(part => copy part))
 
   for (entry, is_macintosh) in entries {
@@ -82,7 +84,7 @@ test "a font is restricted by each name that its file gives it, and by no other 
 
 // Cutting a collection short loses the names of its second face, and then of both.
 test "no wildcard or other family lets out a restricted face, however little can be read" {
-  whole = collection(0, each(0, 4))
+  whole = collection([sample_font("One"), sample_font("Two", flags: each(0, 4))])
   policy = Policy { restrict: ["Two"], allow: [each("*", "*.ttc", "bot?.ttc", "One")] }
   for kept in 0..=whole.size {
     read = font_files.read((at, size) => whole[..kept].slice(at, at + size).map(part => copy part))

@@ -2,7 +2,7 @@
 import tasks
 import ./font_office { FontOffice, all_font_files }
 import ./graphic_office { GraphicOffice, all_spots }
-import ./sample_fonts { Cut, NameRecord, collection_of, font_named, sample_font }
+import ./sample_fonts { NameRecord, collection, sample_font }
 import server/scenarios {
   CommandResult, check_all_or_nothing, check_concurrent, count_files_containing, main_host,
   read_file, read_file_bytes, run_command, start_command, write_file,
@@ -288,14 +288,13 @@ fn expect_withheld(options: Str) {
 test "a face is restricted by the name that a font menu or a PDF shows" with scenarios {
   with_office(() => {
     names: List<(u16, Str)> = [
-      (1, "Minion Pro SmBd"),
-      (2, "Italic"),
       (6, "MinionPro-SemiboldIt"),
       (16, "Minion Pro"),
       (17, "Semibold Italic"),
     ]
 
-    write_file("/art/m.otf", font_named(names.map(((id, text)) => NameRecord { id, text })))
+    more_names = names.map(((id, text)) => NameRecord { id, text })
+    write_file("/art/m.otf", sample_font("Minion Pro SmBd", "Italic", more_names: more_names))
     write_file("a.ly", `fonts.serif = "Minion Pro"`)
     name = each("Minion Pro Semibold Italic", "MinionPro-SemiboldIt")
     expect_withheld("--fonts /art --restrict '{name}'")
@@ -1191,10 +1190,10 @@ fn copied_fonts(preview: Str) -> List<Text> {
 
 test "the newest file of each face is sent, and none from a hidden folder" with scenarios {
   with_alpha(() => {
-    write_file("/faces/.Trash/Alpha.ttf", Cut { revision: 0x30000 }.file())
-    write_file("/faces/alpha-1.0/Alpha.ttf", Cut {}.file())
-    write_file("/faces/alpha-2.0/Alpha.ttf", Cut { revision: 0x20000 }.file())
-    write_file("/faces/Alpha-Light.ttf", Cut { weight: 300 }.file())
+    write_file("/faces/.Trash/Alpha.ttf", sample_font("Alpha", revision: 0x30000))
+    write_file("/faces/alpha-1.0/Alpha.ttf", sample_font("Alpha"))
+    write_file("/faces/alpha-2.0/Alpha.ttf", sample_font("Alpha", revision: 0x20000))
+    write_file("/faces/Alpha-Light.ttf", sample_font("Alpha", weight: 300))
     outcome = gather_song("")
     expect outcome.exit_code == 0
     expect copied_fonts(outcome.stdout) == ["/faces/Alpha-Light.ttf", "/faces/alpha-2.0/Alpha.ttf"]
@@ -1203,7 +1202,10 @@ test "the newest file of each face is sent, and none from a hidden folder" with 
 
 test "a font that's restricted by its file's name doesn't leave as its duplicate" with scenarios {
   with_alpha(() => {
-    for name in ["Alpha.ttf", "Alpha copy.ttf"] { write_file("/faces/{name}", Cut {}.file()) }
+    for name in ["Alpha.ttf", "Alpha copy.ttf"] {
+      write_file("/faces/{name}", sample_font("Alpha"))
+    }
+
     outcome = gather_song("--restrict Alpha.ttf")
     expect outcome.exit_code == 0 and outcome.stdout.starts_with("To copy into out (1 file,")
     expect rows_under("Fonts that can't", outcome.stdout)
@@ -1213,8 +1215,9 @@ test "a font that's restricted by its file's name doesn't leave as its duplicate
 
 test "a collection that also holds a face from another file stops the copy" with scenarios {
   with_alpha(() => {
-    write_file("/faces/House.ttf", Cut {}.file())
-    write_file("/lib/Alpha.ttc", collection_of([Cut {}, Cut { style: "Bold", weight: 636 }]))
+    write_file("/faces/House.ttf", sample_font("Alpha"))
+    bold = sample_font("Alpha", "Bold", weight: 636)
+    write_file("/lib/Alpha.ttc", collection([sample_font("Alpha"), bold]))
     outcome = gather_song("--fonts /lib")
     expect outcome.exit_code == 1 and read_file("out/song.ly") is none
     expect rows_under("References that", outcome.stdout)
@@ -1226,20 +1229,20 @@ test "a name with two style words gets the face that it means" with scenarios {
   with_alpha(() => {
     write_file("/job/song.ly", adding_faces + asking_for("Alpha Light Condensed"))
     in_alpha: List<NameRecord> = [NameRecord { id: 16, text: "Alpha" }]
-    cuts: List<(Str, Cut)> = [
-      ("Bold", Cut { style: "Bold", weight: 636 }),
+    fonts: List<(Str, List<u8>)> = [
+      ("Bold", sample_font("Alpha", "Bold", weight: 636)),
       (
         "CondensedLight",
-        Cut { family: "Alpha Condensed Light", weight: 300, width: 3, more_names: in_alpha },
+        sample_font("Alpha Condensed Light", weight: 300, width: 3, more_names: in_alpha),
       ),
-      ("Light", Cut { family: "Alpha Light", weight: 300, more_names: in_alpha }),
-      ("Regular", Cut {}),
+      ("Light", sample_font("Alpha Light", weight: 300, more_names: in_alpha)),
+      ("Regular", sample_font("Alpha")),
     ]
 
-    for (name, cut) in cuts { write_file("/faces/Alpha-{name}.ttf", cut.file()) }
+    for (name, font) in fonts { write_file("/faces/Alpha-{name}.ttf", font) }
     outcome = gather_song("")
     expect outcome.exit_code == 0
-    expect copied_fonts(outcome.stdout).sorted() == cuts.map(pair => "/faces/Alpha-{pair.0}.ttf")
+    expect copied_fonts(outcome.stdout).sorted() == fonts.map(pair => "/faces/Alpha-{pair.0}.ttf")
   })
 }
 
@@ -1267,7 +1270,7 @@ test "a return that would lose a score's font stops, or comes back as it is" wit
   with_song(() => {
     version = "\\version \"2.24.0\"\n"
     write_file("/job/song.ly", version + adding_faces + asking_for("Alpha"))
-    write_file("/faces/Alpha.ttf", Cut {}.file())
+    write_file("/faces/Alpha.ttf", sample_font("Alpha"))
     settings = "/job/song.ly {each("", "--restrict Alpha")}"
     expect run_command("{settings} --to /sent --yes").exit_code == 0
     write_file(
