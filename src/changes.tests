@@ -3,6 +3,7 @@ import system { FakeDisk }
 import unix { FakeProcess }
 import ./drive { put, symlink }
 import ./engraving { Job, send }
+import ./planning { plan_of }
 import ./problems { Trouble }
 import ./sample_fonts { sample_font }
 import ./saving
@@ -138,9 +139,7 @@ test "while the office is as it was, a return blames only the attaching" (
   }
 
   job = Job { order: search.SearchOrder {} }
-  var plan = job.plan()
-  plan.attach(survey.find_attachments(["/docs"], job.policy))
-  saving.save(plan, "/sent")
+  saving.save(plan_of(job.scores, job.order, job.policy, attached: ["/docs"]), "/sent")
 
   // A file that the engraver adds there wasn't sent, and comes back.
   put("/back/score.ly", used.map(one => "{one.line}\n").join("") + `\include "attachments/new.ily"`)

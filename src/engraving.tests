@@ -5,11 +5,11 @@ import ./changes { Changes }
 import ./drive { put }
 import ./licensing { Policy }
 import ./plan { Plan }
+import ./planning { plan_of }
 import ./return_plan { ReturnPlan }
 import ./returned { Returned }
 import ./saving
 import ./search { SearchOrder }
-import ./survey
 
 pub data Job {
   scores: List<Text> = ["/office/job/score.ly"],
@@ -17,9 +17,7 @@ pub data Job {
   policy: Policy = Policy { restrict: ["Minion"] },
 }
 
-pub fn Job.plan(self) -> Plan {
-  Plan(survey.survey(@scores, :office(@order), @policy), @policy)
-}
+pub fn Job.plan(self) -> Plan { plan_of(@scores, @order, @policy) }
 
 pub fn Job.send(self) {
   for folder in ["/office/house", "/type"] { put("{folder}/unused.txt", "") }

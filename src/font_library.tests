@@ -3,6 +3,7 @@ import system { FakeDisk }
 import ./drive { put, symlink }
 import ./licensing { Policy }
 import ./plan { Plan }
+import ./planning { plan_of }
 import ./sample_fonts { NameRecord, collection, sample_font }
 import ./search { SearchOrder }
 import ./survey
@@ -168,10 +169,7 @@ fn plan_for(stock: [Stored]) -> Plan {
   }
 
   put("/score.ly", `#(ly:font-config-add-directory "first") fonts.serif = "Alpha"`)
-  order = SearchOrder { font_folders: ["/second"] }
-  var plan = Plan(survey.survey(["/score.ly"], :office(order), policy), policy)
-  plan.attach(survey.find_attachments(attached, policy))
-  plan
+  plan_of(["/score.ly"], SearchOrder { font_folders: ["/second"] }, policy, attached)
 }
 
 // The number of the file that the score gets this face from.

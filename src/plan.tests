@@ -1,9 +1,9 @@
 import file_details
 import system { FakeDisk }
 import ./drive { put, symlink }
+import ./planning { plan_of }
 import ./sample_fonts { sample_font }
 import ./search { SearchOrder }
-import ./survey
 
 with Fs, Disk, FileInfo, FileControl = FakeDisk.new()
 
@@ -13,9 +13,7 @@ fn plan_with_link(link: Str, contents: [u8]) -> Plan {
   put("/job/a.eps", contents)
   symlink("/desk/{link}", "/job/a.eps")
   policy = Policy { restrict: ["Minion*"], allow: ["b.pfa"] }
-  var plan = Plan(survey.survey(["/job/score.ly"], :office(SearchOrder {}), policy), policy)
-  plan.attach(survey.find_attachments(["/desk"], policy))
-  plan
+  plan_of(["/job/score.ly"], policy: policy, attached: ["/desk"])
 }
 
 test "a font that's attached under a restricted name is withheld, and keeps its place" {
@@ -30,10 +28,8 @@ test "a face is withheld if another of its files is attached under a restricted 
   put("/job/score.ly", `fonts.serif = "Free"`)
   policy = Policy { restrict: ["Minion*"] }
   order = SearchOrder { font_folders: ["/type"] }
-  var plan = Plan(survey.survey(["/job/score.ly"], :office(order), policy), policy)
-  expect plan.copies_a_font()
-  plan.attach(survey.find_attachments(["/desk"], policy))
-  expect not plan.copies_a_font()
+  expect plan_of(["/job/score.ly"], order, policy).copies_a_font()
+  expect not plan_of(["/job/score.ly"], order, policy, attached: ["/desk"]).copies_a_font()
 }
 
 test "a graphic can't be attached under a font's name" {
@@ -86,7 +82,7 @@ fn files_by_place(uses: [Use], files: [Spot]) -> Map<Text, FileId> {
   included = uses.filter(use => not use.is_score)
   put("/main.ly", included.map(use => "\\include \"{use.write(files)}\"\n").join(""))
   scores = uses.filter(use => use.is_score).map(use => use.write(files)) + ["/main.ly"]
-  plan = Plan(survey.survey(scores, :office(SearchOrder {})), Policy {})
+  plan = plan_of(scores)
   Map.of_pairs(plan.places.map((id, place) => (place.path(), id)))
     .filter((place, _) => place != "main.ly")
 }
@@ -143,7 +139,7 @@ test "each namesake takes the fewest folders' names that tell it from the others
 
 fn places_of(includes: [Str]) -> List<Text> {
   put("/job/score.ly", includes.map(name => "\\include \"{name}\"\n").join(""))
-  plan = Plan(survey.survey(["/job/score.ly"], :office(SearchOrder {})), Policy {})
+  plan = plan_of(["/job/score.ly"])
   plan.places.values()[1..].map(place => place.path())
 }
 

@@ -1,6 +1,6 @@
 import system { FakeDisk }
 import ./drive { put, symlink }
-import ./licensing { Policy }
+import ./planning { plan_of }
 import ./project { Project }
 import ./sample_fonts { sample_font }
 import ./survey
@@ -68,8 +68,6 @@ test "a withheld font's place stands for that font, whatever is there" {
   }
 
   var returned = Returned.read("/back", "/sent")
-  returned.add_font_places(
-    Plan(survey.survey(["/job/score.ly"], :office(SearchOrder {})), Policy {})
-  )
+  returned.add_font_places(plan_of(["/job/score.ly"]))
   expect paths_used(returned) == ["/sent/score.ly", "/type/bought.otf"]
 }

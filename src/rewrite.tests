@@ -1,9 +1,6 @@
 import system { FakeDisk }
 import ./drive { put }
-import ./licensing { Policy }
-import ./plan { Plan }
-import ./search { SearchOrder }
-import ./survey
+import ./planning { plan_of }
 
 test "comments, line endings and Latin-1 survive"
     with Fs, Disk, FileInfo, FileControl = FakeDisk.new() {
@@ -11,7 +8,7 @@ test "comments, line endings and Latin-1 survive"
   put("/job/score.ly", concat([around, `\include "/house/\"a\".ily"`, around]))
   put(`/house/"a".ily`, "")
 
-  made = Plan(survey.survey(["/job/score.ly"], :office(SearchOrder {})), Policy {})
+  made = plan_of(["/job/score.ly"])
   :source(score) = made.project.files[made.project.scores[0]].content else panic("not a source")
   expect copy_of(score, made.places) == concat([around, `\include "_a_.ily"`, around])
 }

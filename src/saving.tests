@@ -5,7 +5,7 @@ import system { FakeDisk }
 import unix { FakeProcess }
 import ./drive { put, symlink }
 import ./engraving { Job }
-import ./licensing { Policy }
+import ./planning { plan_of }
 import ./references
 import ./sample_fonts { sample_font }
 import ./search { Origin, SearchOrder }
@@ -195,7 +195,7 @@ fn Office.places(self, plan: Plan) -> Map<Spot, Text> {
 fn Office.check(self) {
   @write()
   drive_before = files_below("/drive")
-  plan = Plan(survey.survey(@scores().map(spot => spot.path()), :office(@order())), Policy {})
+  plan = plan_of(@scores().map(spot => spot.path()), @order())
   save(plan, "sent")
 
   readings = @readings()
@@ -249,14 +249,10 @@ test "attaching adds one exact copy of each other file, and leaves the scores' c
 ) {
   set_time_limit(120s)
   office.write()
-  var plan = Plan(
-    survey.survey(office.scores().map(spot => spot.path()), :office(office.order())),
-    Policy {},
-  )
-  save(plan, "plain")
+  scores = office.scores().map(spot => spot.path())
   attached = chosen.filter(spot => office.has(spot))
-  plan.attach(survey.find_attachments(attached.map(spot => spot.path()), Policy {}))
-  save(plan, "sent")
+  save(plan_of(scores, office.order()), "plain")
+  save(plan_of(scores, office.order(), attached: attached.map(spot => spot.path())), "sent")
 
   used = office.readings().map(reading => reading.spot)
   enclosed = Set.of(attached).keys().filter(spot => not used.has(spot) and spot.name != :locked)

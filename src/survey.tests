@@ -2,7 +2,7 @@ import file_details
 import system { FakeDisk }
 import ./drive { put, symlink }
 import ./licensing { Policy }
-import ./plan { Plan }
+import ./planning { plan_of }
 import ./sample_fonts { sample_font }
 import ./search { SearchOrder }
 
@@ -236,7 +236,7 @@ test "a font is known by its contents, whatever its format, its name and its use
   (start, is_font) = each(formats)
   put("/job/a.dat", start)
   put("/job/score.ly", each(`#(ly:gulp-file "a.dat")`, `\epsfile #X #1 "a.dat"`))
-  made = Plan(survey(["/job/score.ly"], :office(SearchOrder {})), Policy { restrict: ["a.*"] })
+  made = plan_of(["/job/score.ly"], policy: Policy { restrict: ["a.*"] })
   expect (made.restriction(made.project.files.keys()[1]) == :by_publisher) == is_font
 }
 
@@ -321,7 +321,7 @@ test "a music font's files keep their names, or that's reported" (
     real_files[link] = file
   }
 
-  made = Plan(survey(["/a/score.ly", "/b/score.ly"], :office(SearchOrder {})), Policy {})
+  made = plan_of(["/a/score.ly", "/b/score.ly"])
   keeps_names = real_files.all((file, _) => {
     id = originals.identify(file.path()) else panic("it was just saved")
     made.places[id].path() == "fonts/{file.name()}"
