@@ -120,6 +120,57 @@ test "the preview shows what can't be followed" with scenarios {
   })
 }
 
+test "Scheme's files are gathered, and an include of LilyPond's own stays" with scenarios {
+  with_machine(() => {
+    write_file("/job/song.ly", `\include "english.ly" #(load "code/tools.scm")`)
+    write_file("/job/code/tools.scm", `(load "more.scm")`)
+    write_file("/job/code/more.scm", `(define words (ly:gulp-file "texts/words.txt"))`)
+    write_file("/job/more.scm", "; not this one")
+    write_file("/house/texts/words.txt", "Kyrie")
+    outcome = gather_song("-I /house")
+    expect outcome.exit_code == 0
+    expect rows_under("To copy", outcome.stdout) == [
+      "song.ly from /job/song.ly",
+      "tools.scm from /job/code/tools.scm",
+      "more.scm from /job/code/more.scm",
+      "words.txt from /house/texts/words.txt",
+    ]
+    expect read_file("out/song.ly") == `\include "english.ly" #(load "tools.scm")`
+  })
+}
+
+test "namesakes, and names that Windows or the note has taken, are changed" with scenarios {
+  with_machine(() => {
+    write_file(
+      "/job/song.ly",
+      """
+        \\include "aux.ily"
+        \\markup \\epsfile #X #20 "art/Logo.eps"
+        \\markup \\epsfile #X #20 "old/logo.eps"
+        \\markup \\verbatim-file "docs/READ-ME.txt"
+        """,
+    )
+    originals = ["aux.ily", "art/Logo.eps", "old/logo.eps", "docs/READ-ME.txt"]
+    places = ["_aux.ily", "graphics/art-Logo.eps", "graphics/old-logo.eps", "docs-READ-ME.txt"]
+    for name in originals { write_file("/job/{name}", "% {name}") }
+    expect gather_song("").exit_code == 0
+    for index, place in places { expect read_file("out/{place}") == "% {originals[index]}" }
+  })
+}
+
+test "an include that means another file to each score stops the copy" with scenarios {
+  with_machine(() => {
+    for score in ["/a/full.ly", "/b/part.ly"] { write_file(score, `\include "style.ily"`) }
+    write_file("/house/style.ily", `\include "local.ily"`)
+    for folder in ["a", "b"] { write_file("/{folder}/local.ily", "% {folder}") }
+    outcome = run_command("/a/full.ly /b/part.ly -I /house --to out --yes")
+    expect outcome.exit_code == 1 and is_free("out")
+    expect rows_under("References that", outcome.stdout) == [
+      `/house/style.ily:1: "local.ily" leads to different files, depending on what includes this one`,
+    ]
+  })
+}
+
 test "each kind of problem stops the copy, and is explained" with scenarios {
   with_office(() => {
     (source, message) = each(
@@ -262,6 +313,35 @@ test "a configuration file's folders start from it, and come after the command l
   })
 }
 
+test "with --no-relative-includes, the first search folder that has the file gives it"
+    with scenarios {
+  with_machine(() => {
+    write_file("/job/song.ly", `\include "parts/viola.ily"`)
+    write_file("/job/parts/viola.ily", `\include "style.ily"`)
+    for folder in ["job/parts", "second", "third"] {
+      write_file("/{folder}/style.ily", "% {folder}")
+    }
+
+    write_file("/first/other.ily", "% unused")
+    write_file("/gather.conf", "search third\n")
+    expect gather_song("--no-relative-includes -c /gather.conf -I /first -I /second").exit_code == 0
+    expect read_file("out/style.ily") == "% second"
+  })
+}
+
+test "a misspelled restriction stops the run" with scenarios {
+  with_machine(() => {
+    write_file("/job/song.ly", `{ c4 }`)
+    write_file("gather.conf", "# Bought fonts\nrestirct Minion*\n")
+    expect gather_song("--config gather.conf") == CommandResult {
+      exit_code: 2,
+      stderr: "gather: gather.conf:2: there's no setting called restirct\n",
+    }
+
+    expect is_free("out")
+  })
+}
+
 // The new folder
 
 test "a destination that exists is left alone" with scenarios {
@@ -270,6 +350,7 @@ test "a destination that exists is left alone" with scenarios {
     outcome = run_command("/job/score.ly -I /house --to {destination} --yes")
     expect outcome.exit_code == 3
     expect outcome.stderr == "gather: can't make {destination}: it already exists\n"
+    expect read_file("/job/cello/notes.ily") == "d4" and read_file("/job/READ-ME.txt") is none
   })
 }
 

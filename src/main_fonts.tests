@@ -173,6 +173,28 @@ test "restricted fonts are listed, and their places are left empty" with scenari
   })
 }
 
+test "allowing a font lifts a doubt about its licence, but not a restriction" with scenarios {
+  with_machine(() => {
+    write_file(
+      "/job/song.ly",
+      `\paper { fonts.music = "quill" fonts.serif = "Ours, Doubt, Locked" }`,
+    )
+    write_file("/type/quill-20.otf", sample_font("Quill-20"))
+    write_file("/type/quill-brace.otf", sample_font("Quill-Brace"))
+    write_file("/type/ours.otf", sample_font("Ours", flags: 4))
+    write_file("/type/doubt.otf", sample_font("Doubt", flags: 4))
+    write_file("/type/locked.otf", sample_font("Locked", flags: 2))
+    outcome = gather_song("--fonts /type --allow Ours --allow Locked")
+    expect outcome.exit_code == 0
+    expect copied_fonts(outcome.stdout)
+      == ["/type/quill-20.otf", "/type/quill-brace.otf", "/type/ours.otf"]
+    expect rows_under("Fonts that can't", outcome.stdout) == [
+      "Doubt Regular /type/doubt.otf marked as only for embedding in documents",
+      "Locked Regular /type/locked.otf marked as under a restricted licence",
+    ]
+  })
+}
+
 test "a face is restricted by the name that a font menu or a PDF shows" with scenarios {
   with_machine(() => {
     names: List<(u16, Str)> = [

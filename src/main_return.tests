@@ -245,6 +245,19 @@ test "the font command is removed, and the engraver's copy of a font is left beh
   })
 }
 
+test "a new font that a source adds stops the return" with scenarios {
+  with_machine(() => {
+    write_file("/job/song.ly", `{ c4 }`)
+    expect run_command("/job/song.ly --to /sent --yes").exit_code == 0
+    write_file("/back/song.ly", `#(ly:font-config-add-font "fonts/mine.otf") { c4 }`)
+    write_file("/back/fonts/mine.otf", sample_font("Mine"))
+    outcome = run_command("/job/song.ly {and_back} --yes")
+    expect outcome.exit_code == 1 and outcome.stderr == stopped and is_free("/out")
+    expect rows_under("Can't be", outcome.stdout)
+      == [`song.ly:1: "fonts/mine.otf" is a new font, and fonts aren't brought back`]
+  })
+}
+
 test "a return that would lose a score's font stops, or comes back as it is" with scenarios {
   with_machine(() => {
     version = "\\version \"2.24.0\"\n"
