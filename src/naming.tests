@@ -4,7 +4,7 @@ fn names_for(paths: [Str], reserved: [Text] = []) -> List<Text> {
     Wish { name: search.name_of(path), path: "/{path}", is_score: path.ends_with(".ly") }
   })
 
-  choose(wishes, reserved)
+  choose(wishes.map(first => Applicant { first }), reserved)
 }
 
 test "namesakes are told apart by their folders, and then by numbers" {
@@ -17,7 +17,8 @@ test "namesakes are told apart by their folders, and then by numbers" {
 
 test "the only score with a name keeps it, so its namesake needs just one folder" {
   score = Wish { name: "a.ly", path: "/job/parts/a.ly", is_score: true }
-  expect choose([Wish { name: "a.ly", path: "/old/parts/a.ly" }, score], [])
+  other = Wish { name: "a.ly", path: "/old/parts/a.ly" }
+  expect choose([Applicant { first: other }, Applicant { first: score }], [])
     == ["parts-a.ly", "a.ly"]
 }
 

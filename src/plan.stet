@@ -2,7 +2,7 @@
 // LilyPond starts from the score's folder or from the including file's, and never needs a `..`.
 import unicode
 import ./licensing { Policy, Restriction }
-import ./naming { Wish }
+import ./naming { Applicant, Wish }
 import ./originals { FileId }
 import ./project { Attachments, Content, Holders, Original, Project }
 import ./search
@@ -61,9 +61,7 @@ pub fn Plan.new(take found: Project, policy: Policy) -> Plan {
   }
 
   ids = found.files.keys()
-  wishes = ids.map(id => wishes_of(found.files[id], found.scores.has(id)))
-  spares = wishes.flat_map(own => copy own[1..])
-  names = naming.choose(wishes.map(own => own[0]) + spares, reserved_names(found))
+  names = naming.choose(naming.applicants_in(found), reserved_names(found))
   var places = Map<FileId, Place>()
   for index, id in ids {
     invariant places.keys() == ids[..index]
@@ -79,7 +77,7 @@ pub fn Plan.new(take found: Project, policy: Policy) -> Plan {
 // which is left empty for the engraver's own copy.
 pub fn Plan.restriction(self, id: FileId) -> Restriction? {
   claim if @project.files.get(id) is some(original) and original.content is :font(font) {
-    result == @policy.restriction(font, original.all_names)
+    result == @policy.restriction(font, original.all_names())
       or (result == :by_publisher and @project.has_restricted_twin(id, @policy))
   } else {
     result is none
@@ -113,15 +111,6 @@ pub fn Plan.has_font_folder(self) -> Bool {
     :source(source) => source.links.any(link => link.target == :font_folder)
     :graphic | :other => false
   })
-}
-
-fn wishes_of(file: Original, is_score: Bool) -> List<Wish> {
-  var wishes = file.aliases.map((_, alias) => {
-    Wish { name: alias.name, path: alias.path, is_score, standing: :spare }
-  })
-
-  wishes[0].standing = if wishes.size == 1 { :only } else { :first }
-  wishes
 }
 
 // Whether a reference that couldn't be followed ends with this name.

@@ -22,8 +22,8 @@ spec fn keeps_files(earlier: Project, later: Project) -> Bool {
 }
 
 spec fn only_gains_names(earlier: Original, later: Original) -> Bool {
-  identical(earlier, Original { ..later, all_names: earlier.all_names })
-    and every name in earlier.all_names { later.all_names.has(name) }
+  identical(earlier, Original { ..later, aliases: earlier.aliases })
+    and every alias in earlier.aliases { later.aliases.has(alias) }
 }
 
 pub spec fn Plan.accounts_for(self, id: FileId, file: Original) -> Bool {
@@ -105,7 +105,7 @@ fn Plan.absorb(edit self, id: FileId, file: Original, holders: Holders) -> Bool 
   }
 
   fonts = copy @project.holders.get(id) else holders.get(id) else return false
-  @kept_back.push(KeptBack { path: file.path, name: file.name, font: fonts[0] })
+  @kept_back.push(KeptBack { path: file.path, name: file.name(), font: fonts[0] })
   @project.holders[id] = fonts
   true
 }
@@ -124,7 +124,11 @@ fn Plan.enclose(edit self, ids: [FileId], files: Map<FileId, Original>) {
   }
 
   taken = reserved_names(@project) + @places.map((_, place) => place.name)
-  names = naming.choose(ids.map(id => Wish { name: files[id].name, path: files[id].path }), taken)
+
+  // No attachment comes back, so its other names needn't be kept for it.
+  applicants =
+    ids.map(id => Applicant { first: Wish { name: files[id].name(), path: files[id].path } })
+  names = naming.choose(applicants, taken)
   prove every name in names { is_out_of_reach(name, @project) }
   prove every _, place in @places { taken.has(place.name) }
   for index, id in ids {
@@ -148,7 +152,7 @@ fn merge_attached(edit used: Original, attached: Original, holds_font: Bool) {
   claim only_gains_names(old used, used)
 
   if used.content is :font(_) {
-    for name in attached.all_names { used.all_names.push_unique(name) }
+    used.aliases.add_all(attached.aliases)
   } else if holds_font {
     fail BadAttachment {
       path: used.path,

@@ -27,7 +27,7 @@ pub fn Project.restriction(self, id: FileId, policy: Policy) -> Restriction? {
   file = @files[id]
   :font(font) = file.content else return none
   if @has_restricted_twin(id, policy) { return :by_publisher }
-  policy.restriction(font, file.all_names)
+  policy.restriction(font, file.all_names())
 }
 
 pub fn Project.has_restricted_twin(self, id: FileId, policy: Policy) -> Bool {
@@ -35,7 +35,7 @@ pub fn Project.has_restricted_twin(self, id: FileId, policy: Policy) -> Bool {
     files => files.any(twin => twin.id == id) and files.any(twin => {
       policy.restriction(twin.font, twin.names) == :by_publisher
         or (@files.get(twin.id) is some(file)
-          and policy.restriction(twin.font, file.all_names) == :by_publisher)
+          and policy.restriction(twin.font, file.all_names()) == :by_publisher)
     })
   )
 }
@@ -47,16 +47,26 @@ pub type Holders = Map<FileId, List<Text>>
 pub data Attachments { files: Map<FileId, Original>, holders: Holders }
 
 pub data Original {
-  path: Text,  // absolute, with no links in it
-  name: Text,  // the name by which it was first reached, which may be a link's
-  all_names: List<Text> = [],  // its own name, and that of each link that led to it
-  aliases: Map<Text, FileAlias> = Map(),  // each name that it was reached by, under that name's key
+  path: Text,                   // absolute, with no links in it
+  aliases: Set<Alias> = Set(),  // in the order that they were met
   content: Content,
   is_graphic_or_data: Bool = false,  // by any of its uses or names, even if it's a source too
 }
 
-// If hard links give one name several real paths, this has the least.
-pub data FileAlias { name: Text, path: Text }
+// One way to a file. Through links, it may have several.
+pub data Alias {
+  name: Text,           // the last step of the path that reached it
+  targets: List<Text>,  // if that's a symbolic link, each name that it leads on to
+  real_path: Text,      // Each hard link has its own.
+}
+
+// Returns the name by which it was first reached.
+pub fn Original.name(self) -> Str { @aliases.key_at(0).name }
+
+// Returns each name on any way to it, since a pattern may restrict it by any of them.
+pub fn Original.all_names(self) -> List<Text> {
+  Set.of(@aliases.keys().flat_map(alias => [alias.name] + alias.targets)).keys()
+}
 
 pub type Content = source(Source) | font(Font) | graphic | other
 

@@ -147,7 +147,7 @@ fn font_title(file: Original) -> Text {
     return font.faces.map(face => face.name).join(", ")
   }
 
-  file.name
+  file.name()
 }
 
 fn row(take cells: List<Text>) -> List<Text> { cells }

@@ -233,7 +233,7 @@ fn unmet_requests(job: Job, score: Str) -> List<(Text, Int, Text)> {
     :source(source) = file.content else continue
     for index, line in source.bytes.utf8_lossy().lines() {
       for family in found.absent_fonts {
-        if line.ends_with("= \"{family}\"") { unmet.push((file.name, index + 1, family)) }
+        if line.ends_with("= \"{family}\"") { unmet.push((file.name(), index + 1, family)) }
       }
     }
   }
@@ -263,7 +263,7 @@ test "a return lists each request for a sent family that its score will no longe
   }
 
   job.send()
-  sent = job.plan().project.files.map((_, file) => file.name)
+  sent = job.plan().project.files.map((_, file) => copy file.name())
   unmet_before = job.scores.map(score => unmet_requests(job, score))
   for (part, change) in edits {
     is_back = originals.identify("/back/{part.file()}") is not none

@@ -8,9 +8,7 @@ import ./naming
 import ./originals { FileId }
 import ./postscript
 import ./problems { Problem, Trouble }
-import ./project {
-  Attachments, Content, FileAlias, Holders, Link, Original, Project, Source, Target, Twin,
-}
+import ./project { Alias, Attachments, Holders, Link, Original, Project, Source, Target, Twin }
 import ./references { FontRequest, Found, Reference, Use }
 import ./scope { Scope }
 import ./search { Origin }
@@ -27,8 +25,8 @@ type Survey {
   scope: Scope,
   library: Library,
   project: Project = Project {},
-  scanned: Map<FileId, Found> = Map(),  // A source is only read once.
-  paths_taken: Set<(FileId, Text)> = Set(),
+  scanned: Map<FileId, Found> = Map(),     // A source is only read once.
+  uses: Set<(FileId, Text, Use)> = Set(),  // Each path's links are only followed once for a use.
   font_choices: List<FontChoice> = [],
   twins: Set<List<Offer>> = Set(),
 }
@@ -66,7 +64,7 @@ pub fn survey(scores: [Text], scope: Scope, policy: Policy = Policy {}) -> Proje
     invariant are_holders(holders, policy)
 
     found = follow_scores(scores, scope, policy, holders)
-    more = find_holders(found, policy)
+    more = find_holders(found.files, found.scores, policy)
     if more.is_empty() { return found }
     for id, fonts in more { holders[id] = fonts }
   }
@@ -170,16 +168,22 @@ fn Survey.walk_from(edit self, first: Visit) -> ScoreFonts {
 fn Survey.add(edit self, id: FileId, path: Str, use: Use) {
   claim if succeeds { only_adds(old @project, @project) and @project.files.has(id) }
 
-  if not @project.files.has(id) {
-    real = originals.real_path(path)
-    content = content_of(real, id, use)
-    @project.files[id] = Original { path: real, name: search.name_of(path), content }
-  }
+  edit file = @project.files.get_or_insert_by(id, () => read_original(id, path, use))
+  if @uses.add((id, path, use)) { record_use(edit file, path, use) }
+}
 
-  edit file = @project.files[id]
-  if @paths_taken.add((id, path)) { add_alias(edit file.aliases, path) }
+// A font is a font whatever refers to it, so that a restricted one can't travel as a graphic. A
+// source counts as `other` until it's scanned.
+fn read_original(id: FileId, reached_by: Str, use: Use) -> Original {
+  path = originals.real_path(reached_by)
+  if originals.read_font(path, id) is some(font) { return Original { path, content: :font(font) } }
+  Original { path, content: if use == :graphic { :graphic } else { :other } }
+}
+
+fn record_use(edit file: Original, path: Str, use: Use) {
+  real_path = originals.real_path(path)
   names = originals.names_along(path)
-  for name in names { file.all_names.push_unique(name) }
+  file.aliases.add(Alias { name: names[0], targets: names[1..], real_path })
   if use is :graphic | :data_file or names.any(name => postscript.has_extension(name)) {
     file.is_graphic_or_data = true
   }
@@ -190,21 +194,8 @@ fn Survey.add(edit self, id: FileId, path: Str, use: Use) {
   }
 }
 
-fn add_alias(edit aliases: Map<Text, FileAlias>, path: Str) {
-  reached = FileAlias { name: search.name_of(path), path: originals.real_path(path) }
-  edit alias = aliases.get_or_insert(naming.key_of(reached.name), reached)
-  if reached.path < alias.path { alias.path = reached.path }
-}
-
 fn font_as_source(path: Str) -> BadSource {
   BadSource { path, line: 1, message: "it's used as both a font and a source" }
-}
-
-// A font is a font whatever refers to it, so that a restricted one can't travel as a graphic. A
-// source counts as `other` until it's scanned.
-fn content_of(path: Str, id: FileId, use: Use) -> Content {
-  if originals.read_font(path, id) is some(font) { return :font(font) }
-  if use == :graphic { :graphic } else { :other }
 }
 
 fn Survey.visit(edit self, visit: Visit, edit walk: Walk) {
@@ -443,7 +434,7 @@ fn Survey.record_links(edit self, visit: Visit, take links: List<Link>) {
     } else {
       are_merged(source.links, earlier.links, old links)
         and every index in 0..min(earlier.links.size, (old links).size) {
-          if are_rivals(earlier.links[index].target, (old links)[index].target) {
+          if disagree(earlier.links[index].target, (old links)[index].target) {
             has_problem(@project, visit.source)
           }
         }
@@ -468,7 +459,7 @@ fn Survey.record_links(edit self, visit: Visit, take links: List<Link>) {
 fn merge(edit links: List<Link>, later: [Link]) -> List<Reference> {
   claim are_merged(links, old links, later)
   claim every index in 0..min(links.size, later.size) {
-    if are_rivals((old links)[index].target, later[index].target) { not result.is_empty() }
+    if disagree((old links)[index].target, later[index].target) { not result.is_empty() }
   }
 
   var ambiguous = List<Reference>()

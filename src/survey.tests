@@ -199,7 +199,7 @@ test "a font has the name of each hard link that it's reached through, in any or
   names = each(["free", "link"], ["link", "free"])
   put("/job/score.ly", names.map(name => "#(ly:font-config-add-font \"{name}.otf\")").join(""))
   font = survey(["/job/score.ly"], :office(SearchOrder {})).files.values()[1]
-  expect font.all_names.sorted() == ["bought.otf", "free.otf", "link.otf"]
+  expect font.all_names().sorted() == ["bought.otf", "free.otf", "link.otf"]
 }
 
 test "a file is a font if a link to it is named like one" {
@@ -241,7 +241,7 @@ test "a font is known by its contents, whatever its format, its name and its use
 }
 
 fn names_of_font(order: SearchOrder = SearchOrder {}) -> List<Text> {
-  survey(["/job/score.ly"], :office(order)).files.values()[1].all_names.sorted()
+  survey(["/job/score.ly"], :office(order)).files.values()[1].all_names().sorted()
 }
 
 test "a font has the name of a link in the middle of a chain" {
@@ -261,23 +261,26 @@ test "a font has the name of a link to it in a font folder" {
 
 // A link leads to the file, or to one of the links before it.
 type Way = relative | absolute | hard
-data Alias { way: Way, steps_back: u8 }
-type Aliases = List<Alias> where it.size <= 8
+data Shortcut { way: Way, steps_back: u8 }
+type Shortcuts = List<Shortcut> where it.size <= 8
 
-test "a font has every name that it's reached through" (aliases: Aliases, is_asked_for: Bool) {
+test "a font has every name that it's reached through" (shortcuts: Shortcuts, is_asked_for: Bool) {
   put("/type/0/0.otf", sample_font("A"))
 
   // For each name, the names on the way from it to the file.
   var ways: List<List<Text>> = [["0.otf"]]
-  for alias in aliases {
-    (own, target) = (ways.size, ways.size - 1 - Int(alias.steps_back) % ways.size)
+  for shortcut in shortcuts {
+    (own, target) = (ways.size, ways.size - 1 - Int(shortcut.steps_back) % ways.size)
     path = "/type/{own}/{own}.otf"
-    if alias.way == :hard {
+    if shortcut.way == :hard {
       put("/type/{own}/licence.txt", "")
       file_details.make_hard_link("/type/0/0.otf", system.any_path(path))
       ways.push(["{own}.otf"])
     } else {
-      symlink(path, "{if alias.way == :absolute { "/type" } else { ".." }}/{target}/{target}.otf")
+      symlink(
+        path,
+        "{if shortcut.way == :absolute { "/type" } else { ".." }}/{target}/{target}.otf",
+      )
       ways.push(ways[target] + ["{own}.otf"])
     }
   }
@@ -359,7 +362,7 @@ test "each family before a comma is gathered or listed, and nothing else is" (
   for family in shelved { put("/type/{family.title}", sample_font(family.title)) }
 
   found = survey(["/job/score.ly"], :office(SearchOrder { font_folders: ["/type"] }))
-  expect Set.of(found.files.values()[1..].map(file => file.name))
+  expect Set.of(found.files.values()[1..].map(file => copy file.name()))
     == Set.of(asked_for.filter(family => shelved.has(family)).map(family => copy family.title))
   expect found.absent_fonts
     == Set.of(asked_for.filter(family => not shelved.has(family)).map(family => copy family.title))
@@ -414,7 +417,7 @@ test "a graphic that also counts as a font is judged as one, whichever use comes
 }
 
 fn attached_names(paths: [Text]) -> List<Text> {
-  find_attachments(paths, Policy {}).files.map((_, file) => file.name)
+  find_attachments(paths, Policy {}).files.map((_, file) => copy file.name())
 }
 
 test "an attached folder stands for the files directly in it, in the byte order of their names" {

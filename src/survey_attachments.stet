@@ -13,12 +13,14 @@ pub fn find_attachments(paths: [Text], policy: Policy) -> Attachments {
     every id, file in result.files { result.holders.has(id) or is_fit_to_attach(id, file, policy) }
   }
 
-  var work = Survey { scope: :office(search.SearchOrder {}), library: Library() }
+  var files = Map<FileId, Original>()
   for given in paths {
-    for (path, id) in originals.attached_files(given) { work.add(id, path, :data_file) }
+    for (path, id) in originals.attached_files(given) {
+      edit file = files.get_or_insert_by(id, () => read_original(id, path, :data_file))
+      record_use(edit file, path, :data_file)
+    }
   }
 
-  for id, file in work.project.files { originals.check_readable(file.path, id) }
-  holders = find_holders(work.project, policy)
-  Attachments { files: work.project.files, holders }
+  for id, file in files { originals.check_readable(file.path, id) }
+  Attachments { holders: find_holders(files, scores: [], policy: policy), files }
 }

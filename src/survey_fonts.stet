@@ -36,7 +36,8 @@ fn read_twin(offer: Offer) -> Twin {
   Twin { id, font, names: originals.names_along(path) }
 }
 
-// All the fonts end up in one folder, where a name can't choose between two files of one face.
+// Two files of one face are rivals if the project has both. All the fonts end up in one folder,
+// where a name can't choose between them.
 fn Survey.report_rival_fonts(edit self, policy: Policy) {
   claim only_adds(old @project, @project)
 
@@ -66,20 +67,18 @@ fn sends_a_face_twice(project: Project, chosen: [FileId], policy: Policy) -> Boo
 }
 
 // LilyPond finds a music font by its files' names, so there's no reference to repair if one
-// changes. A copy has the name by which its file was first reached, unless another file has it too.
+// changes.
 fn Survey.report_renamed_fonts(edit self) {
   claim only_adds(old @project, @project)
 
-  var namesakes = Map<Text, Int>()
-  for _, file in @project.files {
-    for key, _ in file.aliases { namesakes.increment(key) }
-  }
+  choices = @font_choices.filter(choice => choice.request.is_music)
+  if choices.is_empty() { return }
 
-  for choice in copy @font_choices {
-    if not choice.request.is_music { continue }
+  namesakes = naming.Namesakes(naming.applicants_in(@project))
+  for choice in choices {
     for offer in choice.offers {
       name = search.name_of(offer.path)
-      if @project.files[offer.id].name != name or namesakes[naming.key_of(name)] > 1 {
+      if namesakes.may_rename(@project.files[offer.id], name) {
         @report(choice.source, choice.request.offset, :renamed_font(name))
       }
     }

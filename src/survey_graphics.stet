@@ -28,24 +28,24 @@ spec fn are_holders(holders: Holders, policy: Policy) -> Bool {
   }
 }
 
-fn find_holders(project: Project, policy: Policy) -> Holders {
+fn find_holders(files: Map<FileId, Original>, scores: [FileId], policy: Policy) -> Holders {
   claim if succeeds { are_holders(result, policy) }
   claim if succeeds {
-    every id, file in project.files {
+    every id, file in files {
       if may_hold_fonts(file) { result.has(id) or was_cleared(id, policy) }
     }
   }
 
   var holders = Holders()
   if policy.restrict.is_empty() { return holders }
-  for id, file in project.files {
+  for id, file in files {
     if not may_hold_fonts(file) { continue }
     names = originals.read_embedded_fonts(file.path, id)
     fonts = names.filter(name => policy.restricts_embedded(name))
     if fonts.is_empty() { continue }
 
     // A score has no reference to list, so it stops the run, as a missing one does.
-    if project.scores.has(id) {
+    if scores.has(id) {
       fail BadSource {
         path: file.path,
         line: 1,

@@ -32,9 +32,7 @@ spec fn keeps_others(earlier: Project, later: Project, changed: FileId) -> Bool 
   }
 }
 
-spec fn are_rivals(a: Target, b: Target) -> Bool {
-  a != b and a != :unresolved and b != :unresolved
-}
+spec fn disagree(a: Target, b: Target) -> Bool { a != b and a != :unresolved and b != :unresolved }
 
 spec fn are_merged(merged: [Link], earlier: [Link], later: [Link]) -> Bool {
   merged.size == earlier.size and every index in 0..min(merged.size, later.size) {

@@ -10,7 +10,7 @@ import ./project { Project }
 pub fn restrictions(policy: Policy, found: Project) -> List<Pattern> {
   var patterns = Set.of(policy.restrict).keys()
   for _, file in found.files {
-    if file.content is :font(font) { drop_matches(edit patterns, font, file.all_names) }
+    if file.content is :font(font) { drop_matches(edit patterns, font, file.all_names()) }
   }
 
   for _, fonts in found.holders {
