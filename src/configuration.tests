@@ -61,9 +61,9 @@ test "a line that means to restrict a font does, or is refused" {
   }
 
   name = "{each("House", "HOUSE")}{each(gaps)}Serif{each("", "\u{a0}")}"
-  expect parsed("restrict {name}").policy.restriction(house, []) == :by_publisher
+  expect parsed("restrict {name}").policy.judge_alone(house, []) == :by_publisher
   for (left, right) in wrappings {
     policy = parsed("restrict {left}{name}{right}").policy catch _ { continue }
-    expect policy.restriction(house, []) == :by_publisher
+    expect policy.judge_alone(house, []) == :by_publisher
   }
 }

@@ -82,15 +82,31 @@ fn Library.read(edit self, location: Str) -> Text {
   key
 }
 
-// Returns each family that a file is found by, if it has this name.
-pub fn families_of(font: Font, file_name: Str) -> List<Family> {
-  names = font.faces.flat_map(face => face.families)
-  var families = names.map(name => Family { key: name_key(name), is_music: false })
+// One face of a file, and the families that it's found by.
+data Listing { face: FaceKey, revision: i32, family_keys: List<Text>, is_music: Bool }
+
+fn Listing.families(self) -> List<Family> {
+  @family_keys.map(key => Family { key, is_music: @is_music })
+}
+
+fn listings_of(font: Font, file_name: Str) -> List<Listing> {
+  var listings = font.faces.map(face => {
+    family_keys = face.families.map(family => name_key(family))
+    Listing { face: face.key(), revision: face.revision, family_keys, is_music: false }
+  })
+
   if font_files.music_family(file_name) is some(key) {
-    families.push(Family { key, is_music: true })
+    face = FaceKey { name: name_key(file_name) }
+    revision = font.faces.first()?.revision else 0
+    listings.push(Listing { face, revision, family_keys: [key], is_music: true })
   }
 
-  families
+  listings
+}
+
+// Returns each family that a file is found by, if it has this name.
+pub fn families_of(font: Font, file_name: Str) -> List<Family> {
+  listings_of(font, file_name).flat_map(listing => listing.families())
 }
 
 const built_in_families: List<Text> = [
@@ -135,27 +151,15 @@ fn read_shelf(location: Str) -> Shelf {
   var shelf = Shelf {}
   for (path, id) in originals.files_at(location, on_failure: e => fail e) {
     font = originals.read_font(path, id) else continue
-    for face in font.faces {
-      offer = Offer { id, path, face: face.key(), revision: face.revision }
-      shelf.add(offer, face.families.map(family => name_key(family)), is_music: false)
-    }
-
-    file_name = search.name_of(path)
-    if font_files.music_family(file_name) is some(key) {
-      face = FaceKey { name: name_key(file_name) }
-      revision = font.faces.first()?.revision else 0
-      shelf.add(Offer { id, path, face, revision }, [key], is_music: true)
-    }
+    for listing in listings_of(font, search.name_of(path)) { shelf.add(id, path, listing) }
   }
 
   shelf
 }
 
-fn Shelf.add(edit self, offer: Offer, family_keys: [Text], is_music: Bool) {
-  for key in family_keys {
-    @families.get_or_insert(Family { key, is_music }, []).push(offer)
-  }
-
+fn Shelf.add(edit self, id: FileId, path: Str, listing: Listing) {
+  offer = Offer { id, path, face: listing.face, revision: listing.revision }
+  for family in listing.families() { @families.get_or_insert(family, []).push(offer) }
   @faces.get_or_insert(offer.face, []).push(offer)
-  @faces_in.get_or_insert((offer.id, is_music), Set()).add(offer.face)
+  @faces_in.get_or_insert((id, listing.is_music), Set()).add(offer.face)
 }

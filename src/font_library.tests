@@ -108,8 +108,7 @@ test "the name that finds a font also restricts it" (files: List<Shelved>) {
     for is_music in [false, true] {
       for offer in library.find(request(title.text, is_music), ["/first"]).offers {
         font = originals.read_font(offer.path, offer.id) else panic("only fonts are offered")
-        expect Policy { restrict: [title.text] }.restriction(font, [search.name_of(offer.path)])
-          == :by_publisher
+        expect licensing.matches_font(title.text, font, [search.name_of(offer.path)])
       }
     }
   }
@@ -209,7 +208,7 @@ test "each face's newest file in the first place goes, unless one of its files i
 
     is_banned = file.is_restricted()
       or (not file.nook.is_hidden and file.designs.any(pair => banned.has((file.place, pair.0))))
-    expect plan.restriction(id) == if is_banned { :by_publisher } else { none }
+    expect plan.policy.restriction(plan.project, id) == if is_banned { :by_publisher } else { none }
     if used.has(number) and not is_banned { sent.push(file) }
   }
 

@@ -2,6 +2,8 @@
 import glob
 import unicode
 import ./font_files { Face, Font }
+import ./originals { FileId }
+import ./project { Project, Twin }
 
 // The name of a family, a face or a file, in which * and ? are wildcards. A path, quotes, a list or
 // a comment would match nothing, and so restrict nothing.
@@ -28,7 +30,7 @@ pub table Restriction | reason: Str {
 
 // Whether the pattern matches a name of the font's file, of the music font that the file is part
 // of, of a face, or of a face's family.
-pub spec fn names_font(pattern: Str, font: Font, file_names: [Text]) -> Bool {
+spec fn names_font(pattern: Str, font: Font, file_names: [Text]) -> Bool {
   (any name in file_names {
     fits(pattern, name) or (font_files.music_family(name) is some(family) and fits(pattern, family))
   })
@@ -45,13 +47,54 @@ pub spec fn names_embedded(pattern: Str, name: Str) -> Bool {
 }
 
 // Spaces are ignored, unless a ? stands for one.
-pub spec fn fits(pattern: Str, name: Str) -> Bool {
+spec fn fits(pattern: Str, name: Str) -> Bool {
   glob.matches_wildcard(font_files.name_key(pattern), font_files.name_key(name))
     or glob.matches_wildcard(unicode.name_key(pattern), unicode.name_key(name))
 }
 
-// Returns none if the font may be passed on. `file_names` are all the names that lead to its file.
-pub fn Policy.restriction(self, font: Font, file_names: [Text]) -> Restriction? {
+// Returns why one of the project's files can't be passed on, or none if it can.
+pub fn Policy.restriction(self, project: Project, id: FileId) -> Restriction? {
+  claim if project.files.get(id) is some(original) and original.content is :font(font) {
+    result == @judge_alone(font, original.all_names())
+      or (result == :by_publisher and @restricts_a_twin_of(project, id))
+  } else {
+    result is none
+  }
+
+  // A font that the publisher restricts doesn't leave as another file of its face.
+  claim if project.files.get(id)?.content is some(:font(_)) {
+    every files in project.twins {
+      every twin in files {
+        every pattern in @restrict {
+          if names_font(pattern, twin.font, twin.names) and any other in files { other.id == id } {
+            result == :by_publisher
+          }
+        }
+      }
+    }
+  }
+
+  file = project.files[id]
+  :font(font) = file.content else return none
+  if @restricts_a_twin_of(project, id) { return :by_publisher }
+  @judge_alone(font, file.all_names())
+}
+
+fn Policy.restricts_a_twin_of(self, project: Project, id: FileId) -> Bool {
+  project.twins.any(files => {
+    files.any(twin => twin.id == id) and files.any(twin => @restricts_twin(project, twin))
+  })
+}
+
+// A twin has the names that lead to it in its font folder. If it's in the project too, a reference
+// or an attachment may have reached it by others.
+fn Policy.restricts_twin(self, project: Project, twin: Twin) -> Bool {
+  @restricts_font(twin.font, twin.names)
+    or (project.files.get(twin.id) is some(file) and @restricts_font(twin.font, file.all_names()))
+}
+
+// Judges a font's file without regard to its twins. `file_names` are all the names that lead to it.
+pub fn Policy.judge_alone(self, font: Font, file_names: [Text]) -> Restriction? {
   // Nothing that the publisher allows lifts a restriction, whether it's theirs or the font's.
   claim if font.permission == :nothing { result is not none }
   claim (result == :by_publisher)
@@ -79,9 +122,7 @@ pub fn Policy.restriction(self, font: Font, file_names: [Text]) -> Restriction? 
   // A free font is withheld only by the publisher.
   claim if font.permission == :installing { result is none or result == :by_publisher }
 
-  is_restricted = file_names.any(name => matches_file(@restrict, name))
-    or font.faces.any(face => matches_face(@restrict, face))
-  if is_restricted { return :by_publisher }
+  if @restricts_font(font, file_names) { return :by_publisher }
 
   // A collection is one file, so all of its faces go or none.
   is_allowed = matches_any(@allow, file_names)
@@ -98,11 +139,17 @@ pub fn Policy.restriction(self, font: Font, file_names: [Text]) -> Restriction? 
   }
 }
 
+fn Policy.restricts_font(self, font: Font, file_names: [Text]) -> Bool {
+  claim result == any pattern in @restrict { names_font(pattern, font, file_names) }
+
+  @restrict.any(pattern => matches_font(pattern, font, file_names))
+}
+
 // Whether a font with this name keeps back the file that it's embedded in, whatever is allowed.
 pub fn Policy.restricts_embedded(self, name: Str) -> Bool {
   claim result == any pattern in @restrict { names_embedded(pattern, name) }
 
-  matches(@restrict, name) or matches(@restrict, name.cut('-').0)
+  @restrict.any(pattern => matches_embedded(pattern, name))
 }
 
 fn spells_out(patterns: [Pattern], names: [Text]) -> Bool {
@@ -111,24 +158,33 @@ fn spells_out(patterns: [Pattern], names: [Text]) -> Bool {
   )
 }
 
-fn matches_file(patterns: [Pattern], name: Str) -> Bool {
-  matches(patterns, name)
-    or (font_files.music_family(name) is some(family) and matches(patterns, family))
+pub fn matches_font(pattern: Str, font: Font, file_names: [Text]) -> Bool {
+  claim result == names_font(pattern, font, file_names)
+
+  file_names.any(name => matches_file(pattern, name))
+    or font.faces.any(face => matches_face(pattern, face))
 }
 
-fn matches_face(patterns: [Pattern], face: Face) -> Bool {
-  matches(patterns, face.name)
-    or matches_any(patterns, face.other_names)
-    or matches_any(patterns, face.families)
+pub fn matches_embedded(pattern: Str, name: Str) -> Bool {
+  matches(pattern, name) or matches(pattern, name.cut('-').0)
+}
+
+fn matches_file(pattern: Str, name: Str) -> Bool {
+  matches(pattern, name)
+    or (font_files.music_family(name) is some(family) and matches(pattern, family))
+}
+
+fn matches_face(pattern: Str, face: Face) -> Bool {
+  matches(pattern, face.name)
+    or face.other_names.any(name => matches(pattern, name))
+    or face.families.any(family => matches(pattern, family))
 }
 
 fn matches_any(patterns: [Pattern], names: [Text]) -> Bool {
-  names.any(name => matches(patterns, name))
+  names.any(name => patterns.any(pattern => matches(pattern, name)))
 }
 
-fn matches(patterns: [Pattern], name: Str) -> Bool {
-  patterns.any(
-    pattern => glob.matches_wildcard(font_files.name_key(pattern), font_files.name_key(name))
-      or glob.matches_wildcard(unicode.name_key(pattern), unicode.name_key(name))
-  )
+fn matches(pattern: Str, name: Str) -> Bool {
+  glob.matches_wildcard(font_files.name_key(pattern), font_files.name_key(name))
+    or glob.matches_wildcard(unicode.name_key(pattern), unicode.name_key(name))
 }

@@ -9,27 +9,27 @@ fn font(permission: Permission, families: [Str] = ["House Serif"]) -> Font {
 }
 
 test "by default, only a font that may be installed is passed on" {
-  expect Permission.all.map(permission => Policy {}.restriction(font(permission), []))
+  expect Permission.all.map(permission => Policy {}.judge_alone(font(permission), []))
     == [none, :unreadable, :embedding_only, :by_licence]
 }
 
 test "a font is restricted by its family, its face or any name of its file" {
   pattern = each("House Serif", "houseserif", "HOUSE*", "House Serif Bold", "hs-?.otf", "alias.otf")
   policy = Policy { restrict: [pattern], allow: ["*"] }
-  expect policy.restriction(font(:installing), ["HS-B.otf", "alias.otf"]) == :by_publisher
-  expect policy.restriction(font(:installing, ["Farmhouse Serif"]), ["FS-B.otf"]) is none
+  expect policy.judge_alone(font(:installing), ["HS-B.otf", "alias.otf"]) == :by_publisher
+  expect policy.judge_alone(font(:installing, ["Farmhouse Serif"]), ["FS-B.otf"]) is none
 }
 
 test "the publisher can allow a font in doubt, but not one under a restricted licence" {
   policy = Policy { allow: ["House*"] }
-  expect Permission.all.map(permission => policy.restriction(font(permission), []))
+  expect Permission.all.map(permission => policy.judge_alone(font(permission), []))
     == [none, none, none, :by_licence]
 }
 
 test "allowing one family doesn't allow another in the same file, or a font with no names" {
   policy = Policy { allow: ["House*"] }
-  expect policy.restriction(font(:embedding_only, ["House Serif", "Other"]), []) == :embedding_only
-  expect policy.restriction(Font {}, ["other.pfb"]) == :unreadable
+  expect policy.judge_alone(font(:embedding_only, ["House Serif", "Other"]), []) == :embedding_only
+  expect policy.judge_alone(Font {}, ["other.pfb"]) == :unreadable
 }
 
 // The entries of OpenType's name table that say what a font is called, and one that doesn't.
@@ -65,7 +65,7 @@ test "a font is restricted by each name that its file gives it, and by no other 
 
   for (entry, is_macintosh) in entries {
     text = entry.text(is_macintosh)
-    expect (Policy { restrict: [text] }.restriction(read, []) == :by_publisher) == entry.is_name
+    expect (Policy { restrict: [text] }.judge_alone(read, []) == :by_publisher) == entry.is_name
 
     // A face is also called by a family and the style that goes with it.
     style: Entry = match entry {
@@ -77,7 +77,7 @@ test "a font is restricted by each name that its file gives it, and by no other 
 
     if entries.has((style, is_macintosh)) {
       face = "{text} {style.text(is_macintosh)}"
-      expect Policy { restrict: [face] }.restriction(read, []) == :by_publisher
+      expect Policy { restrict: [face] }.judge_alone(read, []) == :by_publisher
     }
   }
 }
@@ -88,11 +88,11 @@ test "no wildcard or other family lets out a restricted face, however little can
   policy = Policy { restrict: ["Two"], allow: [each("*", "*.ttc", "bot?.ttc", "One")] }
   for kept in 0..=whole.size {
     read = font_files.read((at, size) => whole[..kept].slice(at, at + size).map(part => copy part))
-    expect policy.restriction(read, ["both.ttc"]) is not none
+    expect policy.judge_alone(read, ["both.ttc"]) is not none
   }
 }
 
 test "a font with no names is allowed by its file's whole name, or if nothing is restricted" {
   policy = each(Policy { restrict: ["Minion*"], allow: ["ours.pfb"] }, Policy { allow: ["*.pfb"] })
-  expect policy.restriction(Font {}, ["ours.pfb"]) is none
+  expect policy.judge_alone(Font {}, ["ours.pfb"]) is none
 }

@@ -1,7 +1,7 @@
 // Lays out the new folder. Every source goes at its top, so a reference means the same whether
 // LilyPond starts from the score's folder or from the including file's, and never needs a `..`.
 import unicode
-import ./licensing { Policy, Restriction }
+import ./licensing { Policy }
 import ./naming { Applicant, Wish }
 import ./originals { FileId }
 import ./project { Attachments, Content, Holders, Original, Project }
@@ -73,35 +73,15 @@ pub fn Plan.new(take found: Project, policy: Policy) -> Plan {
   Plan { project: found, policy, places }
 }
 
-// Returns why a file isn't to be copied, or none if it is. A restricted font still has a place,
-// which is left empty for the engraver's own copy.
-pub fn Plan.restriction(self, id: FileId) -> Restriction? {
-  claim if @project.files.get(id) is some(original) and original.content is :font(font) {
-    result == @policy.restriction(font, original.all_names())
-      or (result == :by_publisher and @project.has_restricted_twin(id, @policy))
-  } else {
-    result is none
-  }
+// A font that isn't copied still has a place, which is left empty for the engraver's own copy.
+pub fn Plan.copies(self, id: FileId) -> Bool {
+  claim result == (@policy.restriction(@project, id) is none)
 
-  // A font that the publisher restricts doesn't leave as another file of its face.
-  claim if @project.files.get(id)?.content is some(:font(_)) {
-    every files in @project.twins {
-      every twin in files {
-        every pattern in @policy.restrict {
-          if licensing.names_font(pattern, twin.font, twin.names)
-              and any other in files { other.id == id } {
-            result == :by_publisher
-          }
-        }
-      }
-    }
-  }
-
-  @project.restriction(id, @policy)
+  @policy.restriction(@project, id) is none
 }
 
 pub fn Plan.copies_a_font(self) -> Bool {
-  @project.files.any((id, file) => file.content is :font(_) and @restriction(id) is none)
+  @project.files.any((id, file) => file.content is :font(_) and @copies(id))
 }
 
 // Whether a copy may refer to fonts/, even if no font is copied into it.

@@ -1,7 +1,6 @@
 // What a survey finds: the files that the scores use, and where each reference leads. A plan
 // adds the attachments after those.
 import ./font_files { Font }
-import ./licensing { Policy, Restriction }
 import ./lines { Lines }
 import ./originals { FileId }
 import ./problems { Problem }
@@ -19,26 +18,9 @@ pub data Project {
   problems: Set<Problem<FileId>> = Set(),
 }
 
-// One of a face's files in the place that it's gathered from. It needn't be in the project.
+// One of a face's files in the place that it's gathered from. It needn't be in the project, so it
+// has the names that lead to it there.
 pub data Twin { id: FileId, font: Font, names: List<Text> }
-
-// Returns why a file can't be passed on, or none if it can.
-pub fn Project.restriction(self, id: FileId, policy: Policy) -> Restriction? {
-  file = @files[id]
-  :font(font) = file.content else return none
-  if @has_restricted_twin(id, policy) { return :by_publisher }
-  policy.restriction(font, file.all_names())
-}
-
-pub fn Project.has_restricted_twin(self, id: FileId, policy: Policy) -> Bool {
-  @twins.any(
-    files => files.any(twin => twin.id == id) and files.any(twin => {
-      policy.restriction(twin.font, twin.names) == :by_publisher
-        or (@files.get(twin.id) is some(file)
-          and policy.restriction(twin.font, file.all_names()) == :by_publisher)
-    })
-  )
-}
 
 // The files that hold restricted fonts, with those fonts' names in each file's order.
 pub type Holders = Map<FileId, List<Text>>

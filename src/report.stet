@@ -14,7 +14,7 @@ pub fn preview(plan: Plan, destination: Str) -> Text {
 
   var copies = List<List<Text>>(), bytes = 0
   for id, file in plan.project.files {
-    if plan.restriction(id) is none {
+    if plan.copies(id) {
       copies.push([plan.places[id].path(), "from {file.path}"])
       bytes += id.size
     }
@@ -102,7 +102,7 @@ type Audience = publisher | engraver
 // The publisher is told where each font is, and the engraver where it belongs.
 fn withheld_fonts(plan: Plan, audience: Audience) -> List<List<Text>> {
   claim every id, file in plan.project.files {
-    if plan.restriction(id) is some(restriction) {
+    if plan.policy.restriction(plan.project, id) is some(restriction) {
       any cells in result {
         cells.size == 3 and cells[2] == restriction.reason and match audience {
           :publisher => cells[1] == file.path
@@ -114,7 +114,7 @@ fn withheld_fonts(plan: Plan, audience: Audience) -> List<List<Text>> {
 
   var rows = List<List<Text>>()
   for id, file in plan.project.files {
-    restriction = plan.restriction(id) else continue
+    restriction = plan.policy.restriction(plan.project, id) else continue
     path = if audience == :publisher { file.path } else { plan.places[id].path() }
     rows.push([font_title(file), path, restriction.reason])
   }
@@ -125,7 +125,7 @@ fn withheld_fonts(plan: Plan, audience: Audience) -> List<List<Text>> {
 fn enclosed(plan: Plan) -> List<List<Text>> {
   var rows = List<List<Text>>()
   for id, place in plan.places {
-    if place.folder == :attachments and plan.restriction(id) is none { rows.push([place.path()]) }
+    if place.folder == :attachments and plan.copies(id) { rows.push([place.path()]) }
   }
 
   rows

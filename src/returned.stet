@@ -37,7 +37,7 @@ pub fn Returned.read(back: Str, sent: Str, relative_includes: Bool = true) -> Re
 pub fn Returned.add_font_places(edit self, plan: Plan) {
   if plan.has_font_folder() and not @in_sent.has("fonts") { @in_sent["fonts"] = :folder }
   for id, file in plan.project.files {
-    if plan.restriction(id) is not none { @withheld[plan.places[id].path()] = file.path }
+    if not plan.copies(id) { @withheld[plan.places[id].path()] = file.path }
   }
 }
 

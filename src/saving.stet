@@ -40,7 +40,7 @@ fn fill(edit tree: file_trees.TreeWriter, plan: Plan) {
   // Every file that isn't restricted is copied.
   claim if succeeds {
     every id, _ in plan.project.files {
-      if plan.restriction(id) is none { add_copy(id: id) returned _ }
+      if plan.copies(id) { add_copy(id: id) returned _ }
     }
   }
 
@@ -51,7 +51,7 @@ fn fill(edit tree: file_trees.TreeWriter, plan: Plan) {
 
   if plan.has_font_folder() { tree.add_folder("fonts") }
   for id, _ in plan.project.files {
-    if plan.restriction(id) is none { add_copy(edit tree, plan, id) }
+    if plan.copies(id) { add_copy(edit tree, plan, id) }
   }
 
   add_note(edit tree, plan)
@@ -70,7 +70,7 @@ fn add_note(edit tree: file_trees.TreeWriter, plan: Plan) {
 
 fn add_copy(edit tree: file_trees.TreeWriter, plan: Plan, id: FileId) {
   // A restricted font is never copied.
-  proved require plan.restriction(id) is none
+  proved require plan.copies(id)
 
   // A copy is saved at the place that references to its file are given.
   claim before file_trees.TreeWriter.add_file(_, path, _, _) {

@@ -237,7 +237,8 @@ test "a font is known by its contents, whatever its format, its name and its use
   put("/job/a.dat", start)
   put("/job/score.ly", each(`#(ly:gulp-file "a.dat")`, `\epsfile #X #1 "a.dat"`))
   made = plan_of(["/job/score.ly"], policy: Policy { restrict: ["a.*"] })
-  expect (made.restriction(made.project.files.keys()[1]) == :by_publisher) == is_font
+  expect (made.policy.restriction(made.project, made.project.files.keys()[1]) == :by_publisher)
+    == is_font
 }
 
 fn names_of_font(order: SearchOrder = SearchOrder {}) -> List<Text> {

@@ -61,7 +61,7 @@ fn Survey.report_rival_fonts(edit self, policy: Policy) {
 
 // A collection that's taken for one face may also hold one that's taken from another file.
 fn sends_a_face_twice(project: Project, chosen: [FileId], policy: Policy) -> Bool {
-  sent = Set.of(chosen).keys().filter(id => project.restriction(id, policy) is none)
+  sent = Set.of(chosen).keys().filter(id => policy.restriction(project, id) is none)
   faces = sent.flat_map(id => face_keys(project.files[id]))
   Set.of(faces).size < faces.size
 }

@@ -14,9 +14,7 @@ pub fn restrictions(policy: Policy, found: Project) -> List<Pattern> {
   }
 
   for _, fonts in found.holders {
-    patterns.retain(pattern => {
-      not fonts.any(name => Policy { restrict: [pattern] }.restricts_embedded(name))
-    })
+    patterns.retain(pattern => not fonts.any(name => licensing.matches_embedded(pattern, name)))
   }
 
   var searched = Set<Text>()
@@ -42,7 +40,5 @@ fn drop_matches_at(edit patterns: List<Pattern>, path: Str, id: FileId) {
 }
 
 fn drop_matches(edit patterns: List<Pattern>, font: Font, file_names: [Text]) {
-  patterns.retain(pattern => {
-    Policy { restrict: [pattern] }.restriction(font, file_names) != :by_publisher
-  })
+  patterns.retain(pattern => not licensing.matches_font(pattern, font, file_names))
 }
