@@ -294,7 +294,7 @@ fn Changes.find_problems(edit self, project: Project) {
 fn Changes.trouble(self, mention: Mention, source: State) -> ReturnTrouble? {
   written = mention.reference.name
   match mention.aim {
-    :font_folder(name) if name != "fonts" => :no_font_folder(written)
+    :font_folder(name) if name != Folder.fonts.name => :no_font_folder(written)
     :file(name) if @files[name].state == :new => {
       if @files[name].is_font { :new_font(written) } else { none }
     }

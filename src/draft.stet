@@ -3,6 +3,7 @@ import system
 import ./baseline { Baseline }
 import ./changes { Mention }
 import ./office { Office }
+import ./plan { Folder }
 import ./project { Source }
 import ./references { Reference, Use }
 import ./rewrite { add_font_folder, between }
@@ -132,7 +133,7 @@ fn added_font_command(text: [u8], mentions: [Mention], habits: Habits) -> Slot? 
   // If fonts/ has been made a link that leads out, the command is there though it wasn't followed.
   adding = mentions.filter(mention => {
     Reference { use, name, .. } = mention.reference
-    mention.aim is :font_folder(_) or (use == :font_folder and name == "fonts")
+    mention.aim is :font_folder(_) or (use == :font_folder and name == Folder.fonts.name)
   })
 
   first = try adding.first()

@@ -93,7 +93,7 @@ fn main() -> u8 {
     if options.sent is some(sent) and options.returned is some(back) {
       bring_back(options, sent, back)
     } else {
-      run(options)
+      gather(options)
     }
   } catch stop {
     return io.report(stop.reason.exit_code, "gather: {system.unquoted_line(stop.message)}")
@@ -102,7 +102,7 @@ fn main() -> u8 {
   0
 }
 
-fn run(options: Options) {
+fn gather(options: Options) {
   claim file_trees.save_tree_with.calls.size <= 1
   claim if options.preview { file_trees.save_tree_with never called }
   claim before file_trees.save_tree_with(_, _, _) { options.yes or user_agrees returned true }
@@ -184,48 +184,36 @@ fn read_or_stop<T: Owned>(work: fn() -> T fails survey.BadSource | io.Error) -> 
   }
 }
 
-data Gathering { plan: Plan, order: SearchOrder, to_attach: List<Text> }
-
-fn make_plan(options: Options) -> Gathering {
-  claim if succeeds {
-    any read_config_files(given) returned files {
-      given == options and is_policy_of(result.plan.policy, options, files)
-    }
-  }
-
+fn plan_scores(options: Options, settings: Configuration) -> Plan {
+  claim if succeeds { result.policy == settings.policy }
   claim before survey.survey(scores, scope, policy) {
     scores == options.scores.map(score => score.text())
-      and scope is :office(order)
-      and any read_config_files(given) returned files {
-        given == options
-          and is_order_of(order, options, files)
-          and is_policy_of(policy, options, files)
-      }
+      and scope == :office(settings.order)
+      and policy == settings.policy
   }
 
   claim if succeeds {
-    last survey.survey returned found and identical(found, result.plan.project)
+    last survey.survey returned found and identical(found, result.project)
   }
 
   claim if succeeds {
-    every _, place in result.plan.places { place.folder != :attachments }
+    every _, place in result.places { place.folder != :attachments }
   }
 
-  Configuration { order, policy, to_attach } = configure(options, read_config_files(options))
-  project = read_or_stop(() => survey.survey(options.score_paths(), :office(order), policy))
-  Gathering { plan: Plan(project, policy), order, to_attach }
+  Configuration { order, policy, .. } = settings
+  Plan(read_or_stop(() => survey.survey(options.score_paths(), :office(order), policy)), policy)
 }
 
 fn plan_with_attachments(options: Options) -> Plan {
+  claim before plan_scores(given, used) { given == options and are_settings_of(used, options) }
+
   // Attaching never changes the place of a file that the scores use, and adds none outside
   // attachments/.
   claim if succeeds {
-    last make_plan(given) returned made
+    last plan_scores(given, _) returned made
       and given == options
-      and result.keeps(made.plan)
-      and every id, place in result.places {
-        made.plan.places.has(id) or place.folder == :attachments
-      }
+      and result.keeps(made)
+      and every id, place in result.places { made.places.has(id) or place.folder == :attachments }
   }
 
   claim if succeeds {
@@ -242,9 +230,9 @@ fn plan_with_attachments(options: Options) -> Plan {
       and every id, file in found.files { result.accounts_for(id, file) }
   }
 
-  gathering = make_plan(options)
-  var plan = take gathering.plan
-  attached = read_or_stop(() => survey.find_attachments(gathering.to_attach, plan.policy))
+  settings = read_settings(options)
+  var plan = plan_scores(options, settings)
+  attached = read_or_stop(() => survey.find_attachments(settings.to_attach, plan.policy))
   plan.attach(attached) catch bad {
     fail Stop { reason: :bad_input, message: "can't attach {bad.path}: {bad.message}" }
   }

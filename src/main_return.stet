@@ -61,6 +61,8 @@ fn check_apart(destination: cli.File, folder: cli.File) {
 }
 
 fn plan_return(options: Options, sent: Str, back: Str) -> ReturnPlan {
+  claim before plan_scores(given, used) { given == options and are_settings_of(used, options) }
+
   claim before return_plan.ReturnPlan.new(_, given) {
     last changes.find returned compared and identical(compared, given)
   }
@@ -69,12 +71,13 @@ fn plan_return(options: Options, sent: Str, back: Str) -> ReturnPlan {
     last return_plan.ReturnPlan.new returned made and identical(made, result)
   }
 
-  Gathering { plan, order, to_attach: _ } = make_plan(options)
+  settings = read_settings(options)
+  plan = plan_scores(options, settings)
   read_or_stop(() => {
-    var returned = Returned.read(back, sent, order.relative_includes)
+    var returned = Returned.read(back, sent, settings.order.relative_includes)
     returned.add_font_places(plan)
     compared = changes.find(plan, returned)
-    ReturnPlan(Baseline(plan, options.score_paths(), order), compared)
+    ReturnPlan(Baseline(plan, options.score_paths(), settings.order), compared)
   })
 }
 

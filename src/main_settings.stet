@@ -1,6 +1,20 @@
 // Puts together the settings from the options and from each configuration file.
 part of main
 
+fn read_settings(options: Options) -> Configuration {
+  claim if succeeds { are_settings_of(result, options) }
+
+  configure(options, read_config_files(options))
+}
+
+spec fn are_settings_of(settings: Configuration, options: Options) -> Bool {
+  any read_config_files(given) returned files {
+    given == options
+      and is_order_of(settings.order, options, files)
+      and is_policy_of(settings.policy, options, files)
+  }
+}
+
 data ConfigFile { path: Text, text: Text }
 
 fn read_config_files(options: Options) -> List<ConfigFile> {

@@ -114,7 +114,7 @@ fn reserved_names(found: Project) -> List<Text> {
     }
   }
 
-  var names = search.built_in_files + ["graphics", "fonts", note_name]
+  var names = search.built_in_files + [Folder.graphics.name, Folder.fonts.name, note_name]
   for _, file in found.files {
     :source(source) = file.content else continue
     for link in source.links {

@@ -79,7 +79,7 @@ pub fn Plan.attach(edit self, attached: Attachments) {
   }
 
   first = ids.first() else return
-  if @places.any((_, place) => unicode.name_key(place.path()) == "attachments") {
+  if @places.any((_, place) => unicode.name_key(place.path()) == Folder.attachments.name) {
     fail BadAttachment {
       path: attached.files[first].path,
       message: "the scores use a file called attachments, so the folder can't have that name",

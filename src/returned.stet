@@ -1,7 +1,7 @@
 // The project as the engraver had it: what's in BACK, and from SENT whatever BACK lacks. A file's
 // name here is its path from the top of either.
 import ./originals
-import ./plan { Plan }
+import ./plan { Folder, Plan }
 import ./references { Use }
 import ./search { Origin, SearchOrder }
 import ./trail { Entry }
@@ -35,7 +35,8 @@ pub fn Returned.read(back: Str, sent: Str, relative_includes: Bool = true) -> Re
 // Adds the places that were left empty. An empty fonts/ is easily lost on the way, as in an
 // archive.
 pub fn Returned.add_font_places(edit self, plan: Plan) {
-  if plan.has_font_folder() and not @in_sent.has("fonts") { @in_sent["fonts"] = :folder }
+  fonts = Folder.fonts.name
+  if plan.has_font_folder() and not @in_sent.has(fonts) { @in_sent[fonts] = :folder }
   for id, file in plan.project.files {
     if not plan.copies(id) { @withheld[plan.places[id].path()] = file.path }
   }

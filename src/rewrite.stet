@@ -1,6 +1,6 @@
 // Makes the text of a source's copy.
 import ./originals { FileId }
-import ./plan { Place }
+import ./plan { Folder, Place }
 import ./project { Link, Source }
 import ./tokens
 
@@ -67,7 +67,7 @@ fn relink(source: [u8], links: [Link], places: Map<FileId, Place>) -> List<u8> {
     text.extend(source[copied..link.reference.start])
     match link.target {
       :file(id) => text.extend("\"{places[id].path()}\"")
-      :font_folder => text.extend(`"fonts"`)
+      :font_folder => text.extend("\"{Folder.fonts.name}\"")
       :built_in | :unresolved => text.extend(source[link.reference.start..link.reference.end])
     }
 

@@ -3,7 +3,7 @@ import file_trees
 import io
 import system
 import ./originals { FileId }
-import ./plan { Plan, note_name }
+import ./plan { Folder, Plan, note_name }
 import ./report
 import ./return_plan { ReturnPlan }
 import ./rewrite
@@ -49,7 +49,7 @@ fn fill(edit tree: file_trees.TreeWriter, plan: Plan) {
     any add_note(_, given) returned _ { identical(given, plan) }
   }
 
-  if plan.has_font_folder() { tree.add_folder("fonts") }
+  if plan.has_font_folder() { tree.add_folder(Folder.fonts.name) }
   for id, _ in plan.project.files {
     if plan.copies(id) { add_copy(edit tree, plan, id) }
   }
