@@ -109,7 +109,7 @@ pub fn families_of(font: Font, file_name: Str) -> List<Family> {
   listings_of(font, file_name).flat_map(listing => listing.families())
 }
 
-const built_in_families: List<Text> = [
+const built_in_keys: List<Text> = [
   "serif",
   "sans",
   "sans-serif",
@@ -124,14 +124,14 @@ const built_in_families: List<Text> = [
   "TeX Gyre Schola",
   "TeX Gyre Heros",
   "TeX Gyre Cursor",
-]
+].map(name => name_key(name))
 
 // Whether every copy of LilyPond has the font.
 pub fn is_built_in(request: FontRequest) -> Bool {
   possible_families(request).any(family => family.is_built_in())
 }
 
-pub fn Family.is_built_in(self) -> Bool { built_in_families.any(name => name_key(name) == @key) }
+pub fn Family.is_built_in(self) -> Bool { built_in_keys.has(@key) }
 
 // In "Times New Roman Bold 12", any of the last three words might be a style or a size. This
 // returns each family that the name may mean, from the longest to the shortest.

@@ -47,7 +47,13 @@ pub fn Original.name(self) -> Str { @aliases.key_at(0).name }
 
 // Returns each name on any way to it, since a pattern may restrict it by any of them.
 pub fn Original.all_names(self) -> List<Text> {
-  Set.of(@aliases.keys().flat_map(alias => [alias.name] + alias.targets)).keys()
+  var names = List<Text>()
+  for alias in @aliases {
+    names.push_unique(alias.name)
+    for target in alias.targets { names.push_unique(target) }
+  }
+
+  names
 }
 
 pub type Content = source(Source) | font(Font) | graphic | other
