@@ -4,7 +4,7 @@ import ./font_library { Family }
 import ./originals { FileId }
 import ./plan { Folder, Plan }
 import ./problems { Problem, ReturnTrouble }
-import ./project { FontMention, Project, Source, Target }
+import ./project { FontMention, Project, Source }
 import ./references { Reference, Use }
 import ./returned { Returned, Spot }
 import ./rewrite

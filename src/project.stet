@@ -47,13 +47,27 @@ pub fn Original.name(self) -> Str { @aliases.key_at(0).name }
 
 // Returns each name on any way to it, since a pattern may restrict it by any of them.
 pub fn Original.all_names(self) -> List<Text> {
-  var names = List<Text>()
-  for alias in @aliases {
-    names.push_unique(alias.name)
-    for target in alias.targets { names.push_unique(target) }
+  claim every alias in @aliases { lists(result, alias) }
+  claim every name in result {
+    any alias in @aliases { alias.name == name or alias.targets.has(name) }
   }
 
-  names
+  var names = List<Text>()
+  for alias in @aliases {
+    invariant every done in @aliases { _rest.has(done) or lists(names, done) }
+    invariant every name in names {
+      any done in @aliases { done.name == name or done.targets.has(name) }
+    }
+
+    names.push(alias.name)
+    names.extend(alias.targets)
+  }
+
+  Set.of(names).into_list()
+}
+
+spec fn lists(names: [Text], alias: Alias) -> Bool {
+  names.has(alias.name) and every target in alias.targets { names.has(target) }
 }
 
 pub type Content = source(Source) | font(Font) | graphic | other
