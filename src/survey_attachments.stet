@@ -18,8 +18,6 @@ pub fn find_attachments(paths: [Text], policy: Policy) -> Attachments {
     invariant every _, found in files { found.content is not :source(_) }
 
     for (path, id) in originals.attached_files(given) {
-      invariant every _, found in files { found.content is not :source(_) }
-
       edit file = files.get_or_insert_by(id, () => read_original(id, path, :data_file))
       record_use(edit file, path, :data_file)
     }
